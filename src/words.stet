@@ -1,0 +1,95 @@
+// What a word is, and when two words are the same.
+import unicode
+
+const ascii_letters = ascii_set_where(c => c is 'a'..='z' | 'A'..='Z' | '0'..='9')
+
+type Kind =
+  | letter      // This includes digits.
+  | standalone  // A word by itself, such as an emoji, a currency sign or a Chinese character.
+  | attached    // An accent or an invisible character, which belongs to the word before it.
+  | apostrophe
+  | separator
+
+// Calls visit with the byte offsets at which each word starts and ends.
+pub inline fn each_word<E>(text: Str, visit: fn(Int, Int) fails E) {
+  var at = 0
+  while at < text.size {
+    start = at
+    (kind, size) = kind_at(text, at)
+    at += size
+    match kind {
+      :letter => at = end_of_letters(text, at)
+      :standalone => at = end_of_attached(text, at)
+      :attached | :apostrophe | :separator => continue
+    }
+
+    visit(start, at)
+  }
+}
+
+// Two words are the same if they have the same key. It ignores case, invisible characters, the
+// shape of an apostrophe, and whether an accent was typed as a character of its own.
+pub fn key(word: Str) -> Text {
+  if word.bytes.is_ascii() { return word.lower_ascii() }
+  var visible = ""
+  for c in word.chars {
+    if not unicode.is_default_ignorable(c) {
+      visible.push_char(if c == '’' { '\'' } else { c })
+    }
+  }
+
+  unicode.name_key(visible)
+}
+
+inline fn end_of_letters(text: Str, from: Int) -> Int {
+  var at = from
+  loop {
+    at = text.bytes.skip(at, ascii_letters)
+    if at == text.size { return at }
+    (kind, size) = kind_at(text, at)
+    continues = match kind {
+      :letter | :attached => true
+      :apostrophe => at + size < text.size and kind_at(text, at + size).0 == :letter
+      :standalone | :separator => false
+    }
+
+    if not continues { return at }
+    at += size
+  }
+}
+
+fn end_of_attached(text: Str, from: Int) -> Int {
+  var at = from
+  while at < text.size and kind_at(text, at) is (:attached, size) { at += size }
+  at
+}
+
+// Returns the kind of the character at a byte offset, and its size.
+inline fn kind_at(text: Str, at: Int) -> (Kind, Int) {
+  if text[at] < 0x80 { return (ascii_kind(text[at]), 1) }
+  (c, size) = text.bytes.decode_char(at) else panic("a scan stops only between characters")
+  (unicode_kind(c), size)
+}
+
+table ascii_kind(byte: u8) -> Kind {
+  'a'..='z' or 'A'..='Z' or '0'..='9' => :letter
+  '$' or '%' or '&'                   => :standalone
+  '\''                                => :apostrophe
+  else                                => :separator
+}
+
+fn unicode_kind(c: Char) -> Kind {
+  if c == '’' { return :apostrophe }
+  match unicode.category(c) {
+    :uppercase_letter | :lowercase_letter | :titlecase_letter | :modifier_letter => :letter
+    :decimal_number | :letter_number | :other_number => :letter
+    :other_letter => if is_written_without_spaces(c) { :standalone } else { :letter }
+    :currency_symbol | :math_symbol | :other_symbol | :private_use | :unassigned => :standalone
+    :nonspacing_mark | :spacing_mark | :enclosing_mark | :format => :attached
+    else => :separator
+  }
+}
+
+fn is_written_without_spaces(c: Char) -> Bool {
+  unicode.script(c) is :han | :hiragana | :katakana | :thai | :lao | :khmer | :myanmar
+}
