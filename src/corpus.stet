@@ -1,0 +1,88 @@
+// All of the responses, laid end to end. This is the only copy of their text. Other modules refer
+// to a word by its position here, and compare words by their numbers.
+import unicode
+import ./span { Span }
+import ./words
+
+const white_space = ascii_set(" \t\r\n")
+
+// Words that are the same have the same number.
+pub type Word = u32
+
+pub data Response { name: Text, span: Span }
+
+// Positions are stored in 32 bits, which limits the text to 4 GiB.
+pub data TooMuchText {}
+
+pub type Corpus {
+  pub readonly responses: List<Response> = [],
+  pub readonly words: List<Word> = [],
+
+  // Each response ends with a line feed here, so that any word can be printed before another.
+  text: Text = "",
+
+  // Where each word's text starts. It runs to the next word's, so it includes punctuation, and no
+  // character of a response falls between two words.
+  starts: List<u32> = [],
+  vocabulary: Vocabulary = Vocabulary {},
+}
+
+pub fn Corpus.new() -> Corpus { Corpus {} }
+
+pub fn Corpus.add(edit self, take name: Text, response: Str) {
+  text = unicode.trim(response)
+  if @text.size + text.size >= u32.max_value() { fail TooMuchText {} }
+
+  first = @words.size
+  var previous_end = 0
+  words.each_word(text, (start, end) => {
+    text_start = if previous_end == 0 { 0 } else { with_opening_marks(text, previous_end, start) }
+    @starts.push(u32(@text.size + text_start))
+    @words.push(@vocabulary.number(text[start..end]))
+    previous_end = end
+  })
+
+  if not text.is_empty() {
+    // A response such as "???" still has to be shown, so it counts as one word.
+    if @words.size == first {
+      @starts.push(u32(@text.size))
+      @words.push(@vocabulary.number(text))
+    }
+
+    @text.add(text)
+    @text.push('\n')
+  }
+
+  @responses.push(Response { name, span: Span { start: first, end: @words.size } })
+}
+
+// Returns these words as they were typed, with their punctuation and the space after them.
+pub fn Corpus.text_of(self, span: Span) -> Str { @text[@offset(span.start)..@offset(span.end)] }
+
+pub fn Corpus.word_text(self, position: Size) -> Str {
+  @text_of(Span { start: position, end: position + 1 })
+}
+
+fn Corpus.offset(self, position: Size) -> Int {
+  if position == @starts.size { @text.size } else { @starts[position] }
+}
+
+// Punctuation between a space and a word, such as an opening quote, goes with that word.
+inline fn with_opening_marks(text: Str, previous_end: Int, start: Int) -> Int {
+  for at in reverse previous_end..start {
+    if white_space.has(text[at]) { return at + 1 }
+  }
+
+  start
+}
+
+// A key is slow to work out, so that's done only once for each spelling.
+type Vocabulary { by_spelling: Map<Text, Word> = Map(), by_key: Map<Text, Word> = Map() }
+
+fn Vocabulary.number(edit self, spelling: Str) -> Word {
+  if @by_spelling.get(spelling) is some(known) { return known }
+  unused = u32(@by_key.size)
+  word: Word = @by_key.get_or_insert(words.key(spelling), unused)
+  @by_spelling[spelling] = word
+  word
+}

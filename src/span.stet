@@ -1,0 +1,6 @@
+// The words from start up to, but not including, end.
+pub data Span { start: Size, end: Size } where start <= end
+
+pub fn Span.size(self) -> Size { @end - @start }
+
+pub fn Span.is_empty(self) -> Bool { @start == @end }
