@@ -1,0 +1,104 @@
+// The runs that enough responses have, and where each of those responses has them.
+import ./corpus { Corpus }
+import ./run_table { RunSize, RunTable }
+import ./span { Span }
+
+// A text that one response has can't be shared, however often it's repeated there.
+pub type Threshold = Int where 2 <= it
+
+// Common runs are numbered in the order that they first appear.
+pub type Run = u32
+
+pub data Occurrence { response: u32, position: u32 }
+
+const rare = u32.max_value()
+
+pub type CommonRuns {
+  pub readonly run_size: RunSize,
+  pub readonly min_supporters: Threshold,
+  run_at: List<u32>,  // the run that starts at each position, or `rare`
+  bounds: List<u32>,  // Run r's occurrences go from bounds[r] up to bounds[r + 1].
+  all_occurrences: List<Occurrence>,
+}
+
+pub fn CommonRuns.find(corpus: Corpus, run_size: RunSize, min_supporters: Threshold) -> CommonRuns {
+  var firsts = List.filled(corpus.words.size, rare)
+  common = count_runs(corpus, run_size, min_supporters, edit firsts)
+
+  var bounds: List<u32> = [0], total: u32 = 0
+  for (_, count) in common {
+    total += count
+    bounds.push(total)
+  }
+
+  run_at = number_runs(firsts, common)
+  all_occurrences = list_occurrences(corpus, run_at, bounds)
+  CommonRuns { run_size, min_supporters, run_at, bounds, all_occurrences }
+}
+
+pub fn CommonRuns.count(self) -> Size { @bounds.size - 1 }
+
+// Returns the run that starts at this position, unless it's rare or the response ends first.
+pub fn CommonRuns.at(self, position: Size) -> Run? {
+  if @run_at[position] == rare { none } else { @run_at[position] }
+}
+
+// Returns the run's first occurrence in each response that has it, in the order of the responses.
+pub fn CommonRuns.occurrences(self, run: Run) -> [Occurrence] {
+  @all_occurrences[@bounds[run]..@bounds[run + 1]]
+}
+
+pub fn CommonRuns.span_at(self, position: Size) -> Span {
+  Span { start: position, end: position + @run_size }
+}
+
+// Returns the first position and the count of each common run, in order of position.
+fn count_runs(
+  corpus: Corpus,
+  run_size: RunSize,
+  min_supporters: Threshold,
+  edit firsts: [u32],
+) -> List<(u32, u32)> {
+  var runs = RunTable.new(run_size), common = List<(u32, u32)>()
+  for response in corpus.responses { runs.add(corpus.words, response.span, edit firsts) }
+  runs.each_run((first, count) => if count >= min_supporters { common.push((first, count)) })
+  common.sort_by_int(((first, _)) => first)
+  common
+}
+
+// Replaces each run's first position with its number. That's done in place, which works because a
+// first position is always replaced before any that refers to it.
+fn number_runs(take firsts: List<u32>, common: [(u32, u32)]) -> List<u32> {
+  var next = 0
+  for position in 0..firsts.size {
+    first = firsts[position]
+    if first == rare { continue }
+    if first < position {
+      firsts[position] = firsts[first]
+    } else if next < common.size and common[next].0 == position {
+      firsts[position] = u32(next)
+      next += 1
+    } else {
+      firsts[position] = rare
+    }
+  }
+
+  firsts
+}
+
+fn list_occurrences(corpus: Corpus, run_at: [u32], bounds: [u32]) -> List<Occurrence> {
+  var ends = copy bounds
+  var occurrences = List.filled(bounds[bounds.size - 1], Occurrence { response: 0, position: 0 })
+  for number, response in corpus.responses {
+    for position in response.span.start..response.span.end {
+      run = run_at[position]
+      if run == rare { continue }
+      end = ends[run]
+      if end > bounds[run] and occurrences[end - 1].response == number { continue }
+      occurrences[end] = Occurrence { response: u32(number), position: u32(position) }
+      ends[run] += 1
+    }
+  }
+
+  occurrences
+}
