@@ -1,0 +1,184 @@
+// Lines up one response with the words of a passage. It never uses a word on either side twice, so
+// an inserted word is left over even if the passage has that word somewhere else.
+import ./corpus { Word }
+import ./span { Direction, Span }
+
+// An edit is small if it adds and removes at most this many words in all.
+pub const small_edit = 4
+
+// The words from `position` in a response are the same as those from `offset` in a passage.
+pub data Match { position: Size, offset: Size, size: Size }
+
+pub fn Match.in_response(self) -> Span { Span { start: @position, end: @position + @size } }
+
+pub fn Match.in_passage(self) -> Span { Span { start: @offset, end: @offset + @size } }
+
+// A word of the response beside a word of the passage. Either may be out of range.
+data Pair { position: Int, offset: Int }
+
+type Aligner {
+  words: [Word],
+  response: Span,
+  passage: [Word],
+  run_size: Int,
+  used_in_response: List<Bool>,
+  used_in_passage: List<Bool>,
+  matches: List<Match> = [],
+}
+
+// Returns the matches in the response's order. Anchors are where to look, and they may overlap.
+pub fn align(
+  words: [Word],
+  taken: [Bool],
+  response: Span,
+  passage: [Word],
+  anchors: [Match],
+  run_size: Int,
+) -> List<Match> {
+  var aligner = Aligner {
+    words,
+    response,
+    passage,
+    run_size,
+    used_in_response: copy taken[response.start..response.end],
+    used_in_passage: List.filled(passage.size, false),
+  }
+
+  for stretch in aligner.longest_first(anchors) { aligner.place(stretch) }
+  for anchored in copy aligner.matches {
+    for direction in Direction.all { aligner.bridge_edits(anchored, direction) }
+  }
+
+  aligner.matches.sorted_by(found => found.position)
+}
+
+// Grows each anchor as far as the words agree. The longest go first, or a phrase that the passage
+// repeats could be matched with the wrong copy.
+fn Aligner.longest_first(self, anchors: [Match]) -> List<Match> {
+  var grown = List<Match>()
+  for anchor in anchors {
+    if grown.last() is some(last) and last.contains(anchor) { continue }
+    pair = Pair { position: anchor.position, offset: anchor.offset }
+    behind = @match_size(pair.moved(:backward, 1, 1), :backward)
+    ahead = @match_size(pair.moved(:forward, anchor.size, anchor.size), :forward)
+    first = pair.moved(:backward, behind, behind)
+    size = behind + anchor.size + ahead
+    grown.push(Match { position: first.position, offset: first.offset, size })
+  }
+
+  grown.sorted_by(found => -found.size)
+}
+
+// Matches each part of the stretch that's still unused, if it's at least a whole run.
+fn Aligner.place(edit self, stretch: Match) {
+  var done = 0
+  while done < stretch.size {
+    pair = Pair { position: stretch.position + done, offset: stretch.offset + done }
+    size = @match_size(pair, :forward)
+    if size >= @run_size { _ = @accept(pair, :forward, size) }
+    done += max(size, 1)
+  }
+}
+
+// An edit near a passage's end, or near another edit, cuts off words that are too few to make a
+// run. This picks those up, so that only the edit itself is shown as an addition.
+fn Aligner.bridge_edits(edit self, anchored: Match, direction: Direction) {
+  var edge = anchored.beyond(direction)
+  loop {
+    pair = @past_small_edit(edge, direction) else @past_insertion(edge, direction) else return
+    edge = @accept(pair, direction, @match_size(pair, direction)).beyond(direction)
+  }
+}
+
+// A single word is likely to match by chance, so it only counts if it's the last one missing.
+fn Aligner.past_small_edit(self, edge: Pair, direction: Direction) -> Pair? {
+  for changed in 1..=small_edit {
+    for removed in 0..=changed {
+      added = changed - removed
+      pair = edge.moved(direction, added, removed)
+      size = @match_size(pair, direction)
+      is_enough = size >= 2 or (size == 1 and @closes_gap(pair, direction, size))
+      if is_enough and @can_skip(edge, direction, added, removed) { return pair }
+    }
+  }
+
+  none
+}
+
+// Looks past an insertion of any length, such as a paragraph before "Yours faithfully".
+fn Aligner.past_insertion(self, edge: Pair, direction: Direction) -> Pair? {
+  var pair = edge
+  while @is_free_position(pair.position) and @is_free_offset(pair.offset) {
+    size = @match_size(pair, direction)
+    if size >= @run_size or (size >= 2 and @closes_gap(pair, direction, size)) { return pair }
+    pair = pair.moved(direction, 1, 0)
+  }
+
+  none
+}
+
+fn Aligner.closes_gap(self, pair: Pair, direction: Direction, size: Int) -> Bool {
+  not @is_free_offset(pair.moved(direction, size, size).offset)
+}
+
+fn Aligner.can_skip(self, edge: Pair, direction: Direction, added: Int, removed: Int) -> Bool {
+  for i in 0..added {
+    if not @is_free_position(edge.position + i * direction.step) { return false }
+  }
+
+  for i in 0..removed {
+    if not @is_free_offset(edge.offset + i * direction.step) { return false }
+  }
+
+  true
+}
+
+// Returns how many unused words agree, starting with this pair.
+fn Aligner.match_size(self, from: Pair, direction: Direction) -> Size {
+  var pair = from, size = 0
+  while @is_free_position(pair.position)
+      and @is_free_offset(pair.offset)
+      and @words[pair.position] == @passage[pair.offset] {
+    pair = pair.moved(direction, 1, 1)
+    size += 1
+  }
+
+  size
+}
+
+fn Aligner.accept(edit self, from: Pair, direction: Direction, size: Size) -> Match {
+  first = if direction == :forward { from } else { from.moved(direction, size - 1, size - 1) }
+  found = Match { position: first.position, offset: first.offset, size }
+  index = found.position - @response.start
+  @used_in_response[index..index + size].fill(true)
+  @used_in_passage[found.offset..found.offset + size].fill(true)
+  @matches.push(found)
+  found
+}
+
+inline fn Aligner.is_free_position(self, position: Int) -> Bool {
+  @used_in_response.get(position - @response.start) is some(false)
+}
+
+inline fn Aligner.is_free_offset(self, offset: Int) -> Bool {
+  @used_in_passage.get(offset) is some(false)
+}
+
+inline fn Pair.moved(self, direction: Direction, in_response: Int, in_passage: Int) -> Pair {
+  Pair {
+    position: @position + in_response * direction.step,
+    offset: @offset + in_passage * direction.step,
+  }
+}
+
+// Returns the first pair outside the match on that side.
+fn Match.beyond(self, direction: Direction) -> Pair {
+  distance = if direction == :forward { @size } else { 1 }
+  Pair { position: @position, offset: @offset }.moved(direction, distance, distance)
+}
+
+fn Match.contains(self, other: Match) -> Bool {
+  other.position - @position == other.offset - @offset
+    and @offset <= other.offset
+    and other.in_passage().end <= @in_passage().end
+}

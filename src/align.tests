@@ -1,0 +1,77 @@
+import ./samples { corpus_of }
+
+const run_size = 3
+
+type FewWords = u32 where it < 3
+
+// Every run that both have is an anchor.
+fn aligned(passage: [Word], response: [Word], taken: [Bool]) -> List<Match> {
+  var anchors = List<Match>()
+  for position in 0..response.size - run_size + 1 {
+    for offset in 0..passage.size - run_size + 1 {
+      if response[position..position + run_size] == passage[offset..offset + run_size] {
+        anchors.push(Match { position, offset, size: run_size })
+      }
+    }
+  }
+
+  align(response, taken, Span { start: 0, end: response.size }, passage, anchors, run_size)
+}
+
+// Returns the response's words that weren't matched.
+fn left_over(passage: Str, response: Str) -> Text {
+  corpus = corpus_of(["{response}", "{passage}"])
+  size = corpus.responses[0].span.size()
+  matches = aligned(corpus.words[size..], corpus.words[..size], List.filled(size, false))
+  List
+    .filled_by(size, i => i)
+    .filter(i => not matches.any(found => found.position <= i < found.position + found.size))
+    .map(i => "{corpus.word_text(i).trim()}")
+    .join(" ")
+}
+
+test "an inserted word is all that's left over, wherever it is" {
+  letter: List<Text> = ["a", "b", "c", "d", "e", "f", "g", "h"]
+  var changed = copy letter
+  changed.insert(each(0..9), "not")
+  expect left_over(letter.join(" "), changed.join(" ")) == "not"
+}
+
+test "an inserted word is left over even if it makes a run from elsewhere in the passage" {
+  expect left_over("we do want it and we do not mind", "we do not want it and we do not mind")
+    == "not"
+}
+
+test "words between two close edits are matched" {
+  expect left_over("a b c d e f g h i", "a b c x d e y g h i") == "x y"
+  expect left_over("a b c d e f g", "a b c x d y e f g") == "x y"
+}
+
+test "a short ending is found after a long insertion" {
+  expect left_over("a b c d yours truly", "a b c d u v w x y z yours truly") == "u v w x y z"
+}
+
+test "a rewritten sentence isn't broken up by a word that it has by chance" {
+  expect left_over("a b c d the e f g h i", "a b c x the y g h i") == "x the y"
+}
+
+test "reordered parts are matched, and a second copy isn't" {
+  expect left_over("a b c d e f", "d e f a b c") == ""
+  expect left_over("a b c", "a b c a b c") == "a b c"
+}
+
+test "matches are exact, and use no word twice or one that's taken" (
+  drawn_passage: List<FewWords>,
+  drawn_response: List<(FewWords, u8)>,
+) {
+  passage: List<Word> = drawn_passage.map(word => u32(word))
+  response: List<Word> = drawn_response.map(((word, _)) => u32(word))
+  var taken = drawn_response.map(((_, chance)) => chance % 8 == 7), offsets = Set<Int>()
+  for found in aligned(passage, response, copy taken) {
+    for i in 0..found.size {
+      expect response[found.position + i] == passage[found.offset + i]
+      expect not taken[found.position + i] and offsets.add(found.offset + i)
+      taken[found.position + i] = true
+    }
+  }
+}
