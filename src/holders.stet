@@ -1,0 +1,102 @@
+// Finds the responses that hold a draft, either as its supporters or by quoting a part of it.
+import ./align { Match }
+import ./common_runs { CommonRuns, Run }
+import ./corpus { Corpus }
+import ./stitch { Draft }
+
+// The matches are in the response's order.
+pub data Holder { response: Size, is_supporter: Bool, matches: List<Match> }
+
+// Anything shorter than two runs is more likely a stock phrase than part of a letter.
+pub fn min_passage_size(common: CommonRuns) -> Int { 2 * common.run_size }
+
+// It keeps a list for each response between searches, so that a search costs nothing for the
+// responses that it doesn't find.
+pub type HolderSearch { anchors: List<List<Match>> }
+
+pub fn HolderSearch.new(corpus: Corpus) -> HolderSearch {
+  HolderSearch { anchors: List.filled_by(corpus.responses.size, _ => List<Match>()) }
+}
+
+// Returns the holders in the order of their responses. It only matches words that aren't taken.
+pub fn HolderSearch.find(
+  edit self,
+  corpus: Corpus,
+  common: CommonRuns,
+  taken: [Bool],
+  draft: Draft,
+) -> List<Holder> {
+  min_size = min_passage_size(common)
+  var holders = List<Holder>()
+  for response in @gather_anchors(common, taken, draft) {
+    span = corpus.responses[response].span
+    edit anchors = @anchors[response]
+    all_matches = align.align(corpus.words, taken, span, draft.words, anchors, common.run_size)
+    anchors.clear()
+
+    is_supporter = supports(all_matches.sum(found => found.size), draft.words.size, min_size)
+    matches = if is_supporter { all_matches } else { long_quotes(all_matches, min_size) }
+    if not matches.is_empty() { holders.push(Holder { response, is_supporter, matches }) }
+  }
+
+  holders
+}
+
+// A supporter has half of the passage. Half of a short one could be chance, so that takes more.
+fn supports(matched: Int, passage_size: Int, min_size: Int) -> Bool {
+  2 * matched >= passage_size and (matched >= min_size or 4 * matched >= 3 * passage_size)
+}
+
+// Joins the draft's runs into anchors in each response, and returns the responses that have any.
+fn HolderSearch.gather_anchors(
+  edit self,
+  common: CommonRuns,
+  taken: [Bool],
+  draft: Draft,
+) -> List<Size> {
+  var responses = List<Size>(), seen = Set<Run>()
+  for offset, run in draft.runs {
+    if not seen.add(run) { continue }
+    for occurrence in common.occurrences(run) {
+      edit anchors = @anchors[occurrence.response]
+      position: Size = occurrence.position
+      if anchors.size > 0 {
+        edit last = anchors[anchors.size - 1]
+        runs_in_last = last.size - common.run_size + 1
+        if last.offset + runs_in_last == offset and last.position + runs_in_last == position {
+          last.size += 1
+          continue
+        }
+      }
+
+      if taken[position] { continue }
+      if anchors.is_empty() { responses.push(occurrence.response) }
+      anchors.push(Match { position, offset, size: common.run_size })
+    }
+  }
+
+  responses.sort()
+  responses
+}
+
+// Keeps each chain of matches that's as long as a passage. A writer's own sentence is left whole if
+// it only has a phrase or two from the draft.
+fn long_quotes(matches: [Match], min_size: Int) -> List<Match> {
+  var quotes = List<Match>(), first = 0
+  for i, found in matches {
+    if matches.get(i + 1) is some(next) and is_small_edit_between(found, next) { continue }
+    if found.in_response().end - matches[first].position >= min_size {
+      quotes.extend(matches[first..i + 1])
+    }
+
+    first = i + 1
+  }
+
+  quotes
+}
+
+fn is_small_edit_between(before: Match, after: Match) -> Bool {
+  added = after.position - before.in_response().end
+  removed = after.offset - before.in_passage().end
+  removed >= 0 and added + removed <= align.small_edit
+}
