@@ -10,3 +10,8 @@ pub fn corpus_of(texts: [Text]) -> Corpus {
 
   corpus
 }
+
+// Each text is sent that many times.
+pub fn sent(batches: [(Int, Text)]) -> List<Text> {
+  batches.flat_map(((count, text)) => List.filled(count, text))
+}

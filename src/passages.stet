@@ -1,0 +1,157 @@
+// Chooses the shared passages, most popular first. Each takes the words that it matches, so a later
+// one can't use them. That's why a word that many writers inserted stays an addition: the words on
+// either side are already taken, and it's too short to be a passage by itself.
+import ./common_runs { CommonRuns, Run }
+import ./corpus { Corpus }
+import ./holders { Holder, HolderSearch, min_passage_size }
+import ./span { Span }
+import ./stitch { Draft }
+
+// Once one way of typing a word is this far ahead, the remaining holders aren't asked.
+const decisive_lead = 16
+
+// A passage holds no text. For each of its words, `sources` has a position in the corpus.
+pub data Passage { sources: List<Size>, holders: List<Holder> }
+
+pub fn Passage.supporter_count(self) -> Int { @holders.count(holder => holder.is_supporter) }
+
+// A run to start a draft from, and how many responses had it free when that was last counted.
+data Seed { run: Run, count: Int }
+
+type Chooser {
+  corpus: read Corpus,
+  common: read CommonRuns,
+  search: HolderSearch,
+  taken: List<Bool>,
+  passages: List<Passage> = [],
+}
+
+// Returns the passages, starting with the one that has the most supporters.
+pub fn find(corpus: Corpus, common: CommonRuns) -> List<Passage> {
+  var chooser = Chooser {
+    corpus,
+    common,
+    search: HolderSearch.new(corpus),
+    taken: List.filled(corpus.words.size, false),
+  }
+
+  chooser.try_every_seed()
+  var passages = take chooser.passages
+  passages.sort_by_int(passage => -passage.supporter_count())
+  passages
+}
+
+fn Chooser.try_every_seed(edit self) {
+  all_seeds = List.filled_by(@common.count(), run => {
+    Seed { run: u32(run), count: @common.occurrences(u32(run)).size }
+  })
+
+  var seeds = Heap.of(all_seeds, goes_first), is_spent = List.filled(@common.count(), false)
+  while seeds.pop(goes_first) is some(seed) {
+    if is_spent[seed.run] { continue }
+    occurrences = stitch.free_occurrences(@common, @taken, seed.run)
+    if occurrences.size < @common.min_supporters { continue }
+    if occurrences.size < seed.count {
+      seeds.push(Seed { ..seed, count: occurrences.size }, goes_first)
+      continue
+    }
+
+    draft = stitch.draft(@corpus.words, @common, @taken, occurrences)
+    if draft.words.size < min_passage_size(@common) { continue }
+    if @settle(draft) {
+      seeds.push(seed, goes_first)  // It may be in a part of the draft that was dropped.
+    } else {
+      // Each of these would lead to the same draft again, which would take quadratic time.
+      for run in draft.runs { is_spent[run] = true }
+    }
+  }
+}
+
+fn goes_first(a: Seed, b: Seed) -> Bool { (-a.count, a.run) < (-b.count, b.run) }
+
+// Cuts the draft down to the parts that its holders agree on, and makes each of them a passage.
+// Returns false if there are none.
+fn Chooser.settle(edit self, take whole: Draft) -> Bool {
+  passages_before = @passages.size
+  var drafts: List<Draft> = [whole]
+  while drafts.pop() is some(draft) {
+    found = @search.find(@corpus, @common, @taken, draft)
+    parts = agreed_parts(@common, draft.words.size, found)
+    if parts == [Span { start: 0, end: draft.words.size }] {
+      if found.count(holder => holder.is_supporter) >= @common.min_supporters {
+        @accept(draft.words.size, found)
+      }
+    } else {
+      for part in reverse parts { drafts.push(draft.part(part)) }
+    }
+  }
+
+  @passages.size > passages_before
+}
+
+fn Chooser.accept(edit self, size: Size, take found: List<Holder>) {
+  for holder in found {
+    for each_match in holder.matches {
+      @taken[each_match.position..each_match.position + each_match.size].fill(true)
+    }
+  }
+
+  @passages.push(Passage { sources: usual_spellings(@corpus, size, found), holders: found })
+}
+
+// Returns the stretches in which every word has two thirds as many holders as the draft's most
+// popular word. So a paragraph that's also in another large campaign becomes a passage of its own,
+// and a word that the writers are divided on is in no passage.
+fn agreed_parts(common: CommonRuns, size: Size, found: [Holder]) -> List<Span> {
+  counts = holders_of_each_word(size, found)
+  supporters = found.count(holder => holder.is_supporter)
+  peak = counts.max() else panic("a draft has words")
+  parts = held_by_two_thirds(common, counts, max(peak, supporters))
+
+  // Quotes that overlap can make a peak that's too narrow to be a passage.
+  if parts.is_empty() { held_by_two_thirds(common, counts, supporters) } else { parts }
+}
+
+fn held_by_two_thirds(common: CommonRuns, counts: [Int], of: Int) -> List<Span> {
+  needed = max((2 * of).ceil_div(3), common.min_supporters)
+  var parts = List<Span>(), start = 0
+  for end in 0..=counts.size {
+    if end < counts.size and counts[end] >= needed { continue }
+    if end - start >= min_passage_size(common) { parts.push(Span { start, end }) }
+    start = end + 1
+  }
+
+  parts
+}
+
+fn holders_of_each_word(size: Size, found: [Holder]) -> List<Int> {
+  var counts = List.filled(size, 0)
+  for holder in found {
+    for each_match in holder.matches {
+      for edit count in counts[each_match.offset..each_match.offset + each_match.size] {
+        count += 1
+      }
+    }
+  }
+
+  counts
+}
+
+// Takes a Boyer-Moore vote on each word's case and punctuation, so that the passage isn't printed
+// in one writer's capitals just because they came first.
+fn usual_spellings(corpus: Corpus, size: Size, found: [Holder]) -> List<Size> {
+  var sources: List<Size> = List.filled(size, 0), leads = List.filled(size, 0)
+  for holder in found {
+    for each_match in holder.matches {
+      for i in 0..each_match.size {
+        (position, offset) = (each_match.position + i, each_match.offset + i)
+        if leads[offset] == decisive_lead { continue }
+        if leads[offset] == 0 { sources[offset] = position }
+        agrees = corpus.word_text(position) == corpus.word_text(sources[offset])
+        leads[offset] += if agrees { 1 } else { -1 }
+      }
+    }
+  }
+
+  sources
+}

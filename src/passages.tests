@@ -1,0 +1,50 @@
+import ./samples { corpus_of, sent }
+
+// Lists each passage with its supporters. Runs have three words, so a passage has at least six.
+fn found_in(batches: [(Int, Text)]) -> List<Text> {
+  corpus = corpus_of(sent(batches))
+  find(corpus, CommonRuns.find(corpus, 3, 3)).map(passage => {
+    words = passage.sources.map(position => "{corpus.word_text(position).trim()}")
+    "{passage.supporter_count()}: {words.join(" ")}"
+  })
+}
+
+test "each letter is one passage, with the most popular first" {
+  expect found_in([(3, "a b c d e f"), (4, "u v w x y z"), (2, "k l m n o p")])
+    == ["4: u v w x y z", "3: a b c d e f"]
+}
+
+test "a stock phrase isn't a passage, and doesn't join two letters" {
+  expect found_in([
+    (5, "a b c as you know d e f"),
+    (4, "u v w as you know x y z"),
+    (9, "as you know"),
+  ]) == ["5: a b c as you know d e f", "4: u v w as you know x y z"]
+}
+
+test "a word that a few writers insert doesn't make another passage" {
+  expect found_in([(3, "a b c d not e f g h"), (9, "a b c d e f g h")]) == ["12: a b c d e f g h"]
+}
+
+test "a word that the writers are divided on is in no passage" {
+  expect found_in([(each(5, 6), "a b c d e f not u v w x y z"), (5, "a b c d e f u v w x y z")])
+    .all(passage => not passage.contains("not"))
+}
+
+test "an inserted word can't make a short text long enough to be a passage" {
+  expect found_in([(3, "a b c not d e"), (3, "a b c d e")]).is_empty()
+}
+
+test "a paragraph that two campaigns use is one passage" {
+  expect found_in([(5, "a b c d e f g h k l m n o p"), (4, "k l m n o p s t u v w x y z")])
+    == ["9: k l m n o p", "5: a b c d e f g h", "4: s t u v w x y z"]
+}
+
+test "a few who quote a paragraph don't split the letter or count as its supporters" {
+  expect found_in([(9, "a b c d e f g h k l m n o p"), (3, "k l m n o p")])
+    == ["9: a b c d e f g h k l m n o p"]
+}
+
+test "a passage is spelled as most of its writers spelled it" {
+  expect found_in([(1, "A B C D E F?"), (3, "a b, c d e f.")]) == ["4: a b, c d e f."]
+}
