@@ -1,0 +1,62 @@
+import ./common_runs { CommonRuns }
+import ./samples { corpus_of, sent }
+
+// Shows each response with its own words in brackets. Runs have three words.
+fn marked(texts: [Text]) -> List<Text> {
+  corpus = corpus_of(texts)
+  of_responses(corpus, passages.find(corpus, CommonRuns.find(corpus, 3, 3))).map(account => {
+    account.pieces
+      .map(piece => {
+        text = corpus.text_of(piece.span).trim()
+        if piece.copy_of is none { "[{text}]" } else { "{text}" }
+      })
+      .join(" ")
+  })
+}
+
+test "a response is divided into shared words and its own" {
+  texts = sent([(3, "a b c d e f"), (1, "Hello. a b c not d e f. Bye!"), (1, "just me"), (1, "")])
+  expect marked(texts)[2..]
+    == ["a b c d e f", "[Hello.] a b c [not] d e f. [Bye!]", "[just me]", ""]
+}
+
+// With so few words, responses overlap in every way. The check in of_responses runs on them too.
+type Letter = a | b | c
+type Copies = Int where 1 <= it <= 4
+
+test "every word is accounted for once, in order" (drawn: List<(Copies, List<Letter>)>) {
+  texts = sent(drawn.map(((copies, letters)) => (Int(copies), letters.map(l => l.name).join(" "))))
+  expect marked(texts).map(text => text.replace("[", "").replace("]", "")) == texts
+}
+
+test "repeating a phrase never makes it shared" (letters: List<Letter>, times: u8) {
+  phrase = letters.map(letter => "{letter.name} ").join("") + "end "
+  repeated = phrase.repeat(times % 20 + 1)
+
+  // Two responses are one short of the threshold.
+  expect marked(sent([(2, repeated)])) == sent([(2, "[{repeated.trim()}]")])
+}
+
+test "an inserted word is an addition, wherever it is and however many insert it" {
+  letter = "we do want a park and we do not want a road or more traffic here"
+  var words = letter.words().map(word => "{word}")
+  words.insert(each(0..=words.size), "not")
+  changed = sent([(each(1, 3, 6, 11), words.join(" "))])
+  unchanged = sent([(6, letter)])
+  texts = if each(true, false) { changed + unchanged } else { unchanged + changed }
+
+  own_nots = marked(texts).map(text => {
+    text.split_text("[")[1..].sum(own => own.cut(']').0.count("not"))
+  })
+
+  for i, text in texts {
+    if text != letter { expect own_nots[i] > own_nots[texts.find(letter) else 0] }
+  }
+}
+
+test "the check refuses words that aren't the passage's" {
+  corpus = corpus_of(["a b c", "a x c"])
+  passage = Passage { sources: [0, 1, 2], holders: [] }
+  expect is_copy(corpus, Span { start: 5, end: 6 }, passage, Span { start: 2, end: 3 })
+  expect not is_copy(corpus, Span { start: 3, end: 6 }, passage, Span { start: 0, end: 3 })
+}
