@@ -1,0 +1,57 @@
+import ./common_runs { CommonRuns }
+import ./samples { corpus_of, sent }
+
+const letter: List<Text> = [
+  "a", "b", "c", "d", "e", "f", "g", "h", "i", "j", "k", "l", "m", "n", "o", "p",
+]
+
+// Returns how a response changes the letter, which nine others sent as it is. Runs have three
+// words.
+fn changes_in(response: Str) -> List<Text> {
+  corpus = corpus_of(sent([(1, "{response}"), (9, letter.join(" "))]))
+  found = passages.find(corpus, CommonRuns.find(corpus, 3, 3))
+  of_account(accounts.of_responses(corpus, found)[0], found).map(change => match change {
+    :added(own, _, _) => "added {corpus.text_of(own).trim()}"
+    :left_out(excerpt) => "left out {words_of(excerpt)}"
+    :moved(excerpt) => "moved {words_of(excerpt)}"
+    :quoted(excerpt) => "quoted {words_of(excerpt)}"
+  })
+}
+
+fn words_of(excerpt: Excerpt) -> Text { letter[excerpt.span.start..excerpt.span.end].join(" ") }
+
+test "case and punctuation aren't changes" {
+  expect changes_in("A, B: c d e f g h i j k l m n o P!").is_empty()
+}
+
+test "one word that's inserted, left out or replaced is exactly what's shown" {
+  at = each(0..letter.size)
+  (before, after) = (letter[..at].join(" "), letter[at + 1..].join(" "))
+  expect changes_in("{before} not {letter[at]} {after}") == ["added not"]
+  expect changes_in("{before} {after}") == ["left out {letter[at]}"]
+  expect changes_in("{before} not {after}").sorted() == ["added not", "left out {letter[at]}"]
+}
+
+test "a part that was moved is shown" {
+  expect changes_in("a b c d k l m n o p e f g h i j") == ["moved e f g h i j"]
+}
+
+test "a word that's left out of a quote is shown" {
+  expect changes_in("so c d e f h i j")
+    == ["added so", "quoted c d e f", "left out g", "quoted h i j"]
+}
+
+type Edit = insert(at: u8, word: u8) | remove(at: u8) | rotate(at: u8)
+
+test "a supporter has no changes only if they sent the letter word for word" (edits: List<Edit>) {
+  var words = copy letter
+  for change in edits.first_items(4) {
+    match change {
+      :insert(at, word) => words.insert(at % words.size, letter[word % letter.size])
+      :remove(at) => _ = words.remove(at % words.size)
+      :rotate(at) => words = words[at % words.size..] + words[..at % words.size]
+    }
+  }
+
+  expect changes_in(words.join(" ")).is_empty() == (words == letter)
+}
