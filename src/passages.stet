@@ -99,42 +99,57 @@ fn Chooser.accept(edit self, size: Size, take found: List<Holder>) {
   @passages.push(Passage { sources: usual_spellings(@corpus, size, found), holders: found })
 }
 
+// How many holders have a word, and how many of those have the word before it too.
+data Tally { holders: Int = 0, with_previous: Int = 0 }
+
 // Returns the stretches in which every word has two thirds as many holders as the draft's most
 // popular word. So a paragraph that's also in another large campaign becomes a passage of its own,
 // and a word that the writers are divided on is in no passage.
 fn agreed_parts(common: CommonRuns, size: Size, found: [Holder]) -> List<Span> {
-  counts = holders_of_each_word(size, found)
+  tallies = tally_words(size, found)
   supporters = found.count(holder => holder.is_supporter)
-  peak = counts.max() else panic("a draft has words")
-  parts = held_by_two_thirds(common, counts, max(peak, supporters))
+  peak = tallies.map(tally => tally.holders).max() else panic("a draft has words")
+  parts = held_by_two_thirds(common, tallies, max(peak, supporters))
 
   // Quotes that overlap can make a peak that's too narrow to be a passage.
-  if parts.is_empty() { held_by_two_thirds(common, counts, supporters) } else { parts }
+  if parts.is_empty() { held_by_two_thirds(common, tallies, supporters) } else { parts }
 }
 
-fn held_by_two_thirds(common: CommonRuns, counts: [Int], of: Int) -> List<Span> {
-  needed = max((2 * of).ceil_div(3), common.min_supporters)
+fn held_by_two_thirds(common: CommonRuns, tallies: [Tally], of: Int) -> List<Span> {
+  needed = max(two_thirds(of), common.min_supporters)
   var parts = List<Span>(), start = 0
-  for end in 0..=counts.size {
-    if end < counts.size and counts[end] >= needed { continue }
+  for end in 0..=tallies.size {
+    is_held = end < tallies.size and tallies[end].holders >= needed
+    if is_held and (end == start or has_same_holders(tallies[end - 1], tallies[end])) { continue }
     if end - start >= min_passage_size(common) { parts.push(Span { start, end }) }
-    start = end + 1
+    start = if is_held { end } else { end + 1 }
   }
 
   parts
 }
 
-fn holders_of_each_word(size: Size, found: [Holder]) -> List<Int> {
-  var counts = List.filled(size, 0)
+// Two paragraphs may be equally popular, but with different people.
+fn has_same_holders(previous: Tally, next: Tally) -> Bool {
+  next.with_previous >= two_thirds(max(previous.holders, next.holders))
+}
+
+fn two_thirds(count: Int) -> Int { (2 * count).ceil_div(3) }
+
+fn tally_words(size: Size, found: [Holder]) -> List<Tally> {
+  var tallies = List.filled(size, Tally {})
   for holder in found {
-    for each_match in holder.matches {
-      for edit count in counts[each_match.offset..each_match.offset + each_match.size] {
-        count += 1
+    var previous_end: Size? = none
+    for span in holder.matches.map(each_match => each_match.in_passage()).sorted_by(s => s.start) {
+      for offset in span.start..span.end {
+        tallies[offset].holders += 1
+        tallies[offset].with_previous += Int(offset > span.start or previous_end == offset)
       }
+
+      previous_end = span.end
     }
   }
 
-  counts
+  tallies
 }
 
 // Takes a Boyer-Moore vote on each word's case and punctuation, so that the passage isn't printed

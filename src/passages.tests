@@ -40,6 +40,11 @@ test "a paragraph that two campaigns use is one passage" {
     == ["9: k l m n o p", "5: a b c d e f g h", "4: s t u v w x y z"]
 }
 
+test "two paragraphs are separate passages if many send only one of them" {
+  expect found_in([(4, "a b c d e f u v w x y z"), (3, "a b c d e f"), (3, "u v w x y z")])
+    == ["7: a b c d e f", "7: u v w x y z"]
+}
+
 test "a few who quote a paragraph don't split the letter or count as its supporters" {
   expect found_in([(9, "a b c d e f g h k l m n o p"), (3, "k l m n o p")])
     == ["9: a b c d e f g h k l m n o p"]
