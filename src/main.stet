@@ -5,20 +5,28 @@
 import cli
 import io
 import system
+import ./common_runs { Threshold }
 import ./corpus { Corpus }
 import ./input { InputError }
+import ./report
+import ./run_table { RunSize }
+import ./separation { separate }
 
 // Groups the campaign letters in a CSV file of responses, and shows what each writer added.
 data Options {
-  file: cli.File?,             // the responses, or standard input if it's left out
-  text_column: Text = "text",  // the column that holds each response
-  id_column: Text?,            // the column that names each response, in place of its row number
+  file: cli.File?,                // the responses, or standard input if it's left out
+  text_column: Text = "text",     // the column that holds each response
+  id_column: Text?,               // the column that names each response, in place of its row number
+  run_size: RunSize = 5,          // the words in a run. A passage has at least twice as many
+  min_supporters: Threshold = 3,  // how many responses must have a text for it to be shared
 }
 
 Options is cli.Cli {
   file as "FILE"
   text_column as "--text COLUMN"
   id_column as "--id COLUMN"
+  run_size as "--run WORDS"
+  min_supporters as "--min RESPONSES"
 }
 
 fn main() -> u8 {
@@ -30,7 +38,11 @@ fn main() -> u8 {
     }
   }
 
-  Console.print("{corpus.responses.size} responses, {corpus.words.size} words")
+  separation = separate(corpus, options.run_size, options.min_supporters)
+  io.with_stdout(add => report.write(corpus, separation, text => add(text))) catch e {
+    return report_error(3, "the report is incomplete: {e}")
+  }
+
   0
 }
 

@@ -1,15 +1,29 @@
 // These tests run the real main on a simulated machine.
 import server/scenarios { CommandResult, run_command, start_command }
 
+const example: Str = embed "../example/responses.csv"
+const example_report: Str = embed "../example/report.txt"
+
 fn with_tool(scene: fn()) {
-  scenarios.run(main, autostart: false, files: [("in.csv", "ref,text\nA,Keep it open\n")], scene)
+  scenarios.run(main, autostart: false, files: [("in.csv", example)], scene)
 }
 
-test "it reads a file or standard input" with scenarios {
+test "it reports on a file or standard input" with scenarios {
   with_tool(() => {
-    expect run_command("in.csv") == CommandResult { stdout: "1 responses, 3 words\n" }
-    expect run_command("--text view", input: "view\nNo\nYes\n")
-      == CommandResult { stdout: "2 responses, 2 words\n" }
+    expect run_command("in.csv --id ref") == CommandResult { stdout: example_report }
+    expect run_command("--id ref", input: example) == CommandResult { stdout: example_report }
+    expect run_command("--text view", input: "view\n")
+      == CommandResult { stdout: "0 responses, 0 words: 0 shared and 0 individual\n" }
+  })
+}
+
+test "the options decide what counts as shared" with scenarios {
+  with_tool(() => {
+    input = "text\nKeep the pool open\nKeep the pool open\n"
+    expect run_command("--run 2 --min 2", input: input).stdout.contains("8 shared")
+    expect run_command("--run 2", input: input).stdout.contains("0 shared")
+    expect run_command("--min 2", input: input).stdout.contains("0 shared")
+    expect run_command("in.csv --min 1").exit_code == 2
   })
 }
 

@@ -15,6 +15,15 @@ pub data Passage { sources: List<Size>, holders: List<Holder> }
 
 pub fn Passage.supporter_count(self) -> Int { @holders.count(holder => holder.is_supporter) }
 
+pub fn Passage.whole(self) -> Span { Span { start: 0, end: @sources.size } }
+
+pub fn Passage.text_of(self, corpus: Corpus, span: Span) -> Text {
+  var text = ""
+  for source in @sources[span.start..span.end] { text.add(corpus.word_text(source)) }
+  text.truncate(text.trim_end().size)
+  text
+}
+
 // A run to start a draft from, and how many responses had it free when that was last counted.
 data Seed { run: Run, count: Int }
 

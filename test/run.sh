@@ -19,9 +19,8 @@ expect_text() {
 }
 
 printf 'text\nKeep it open\nClose it\n' > in
-printf '2 responses, 5 words\n' > expected
 expect_exit 0 "$PROGRAM" in
-diff expected out
+expect_text out 'wrote: Keep it open'
 
 expect_exit 2 "$PROGRAM" missing
 expect_text err 'no such file or folder'
