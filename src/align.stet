@@ -1,6 +1,6 @@
 // Lines up one response with the words of a passage. It never uses a word on either side twice, so
 // an inserted word is left over even if the passage has that word somewhere else.
-import ./corpus { Word }
+import ./corpus { Corpus, Word }
 import ./span { Direction, Span }
 
 // An edit is small if it adds and removes at most this many words in all.
@@ -28,7 +28,7 @@ type Aligner {
 
 // Returns the matches in the response's order. Anchors are where to look, and they may overlap.
 pub fn align(
-  words: [Word],
+  corpus: Corpus,
   taken: [Bool],
   response: Span,
   passage: [Word],
@@ -36,7 +36,7 @@ pub fn align(
   run_size: Int,
 ) -> List<Match> {
   var aligner = Aligner {
-    words,
+    words: corpus.words,
     response,
     passage,
     run_size,
@@ -49,7 +49,9 @@ pub fn align(
     for direction in Direction.all { aligner.bridge_edits(anchored, direction) }
   }
 
-  aligner.matches.sorted_by(found => found.position)
+  aligner.matches.sort_by(found => found.position)
+  for seam in 1..aligner.matches.size { aligner.slide_to_sentence_end(corpus, seam) }
+  aligner.matches
 }
 
 // Grows each anchor as far as the words agree. The longest go first, or a phrase that the passage
@@ -133,12 +135,48 @@ fn Aligner.can_skip(self, edge: Pair, direction: Direction, added: Int, removed:
   true
 }
 
+// If "I live here." is inserted before "I object.", then "live here. I" fits just as well. This
+// moves the seam between matches[seam - 1] and matches[seam] to the end of a sentence, if it can.
+fn Aligner.slide_to_sentence_end(edit self, corpus: Corpus, seam: Int) {
+  for direction in Direction.all {
+    var steps = 0
+    loop {
+      if corpus.ends_sentence(@matches[seam - 1].in_response().end - 1) { return }
+      if not @slide(seam, direction) { break }
+      steps += 1
+    }
+
+    for _ in 0..steps { _ = @slide(seam, direction.opposite()) }
+  }
+}
+
+// Hands one word from the match on one side of the seam to the other. Returns false if it can't.
+fn Aligner.slide(edit self, seam: Int, direction: Direction) -> Bool {
+  (growing, shrinking) = if direction == :forward { (seam - 1, seam) } else { (seam, seam - 1) }
+  gained = @matches[growing].beyond(direction)
+  lost = @matches[shrinking].beyond(direction.opposite()).moved(direction, 1, 1)
+  if @matches[shrinking].size == 1 { return false }
+  if gained.position != lost.position and gained.offset != lost.offset { return false }
+
+  @set_used(lost, 1, false)
+  if not @can_match(gained) {
+    @set_used(lost, 1, true)
+    return false
+  }
+
+  @set_used(gained, 1, true)
+  @matches[seam - 1].size += direction.step
+  edit after = @matches[seam]
+  after.position += direction.step
+  after.offset += direction.step
+  after.size -= direction.step
+  true
+}
+
 // Returns how many unused words agree, starting with this pair.
 fn Aligner.match_size(self, from: Pair, direction: Direction) -> Size {
   var pair = from, size = 0
-  while @is_free_position(pair.position)
-      and @is_free_offset(pair.offset)
-      and @words[pair.position] == @passage[pair.offset] {
+  while @can_match(pair) {
     pair = pair.moved(direction, 1, 1)
     size += 1
   }
@@ -149,11 +187,21 @@ fn Aligner.match_size(self, from: Pair, direction: Direction) -> Size {
 fn Aligner.accept(edit self, from: Pair, direction: Direction, size: Size) -> Match {
   first = if direction == :forward { from } else { from.moved(direction, size - 1, size - 1) }
   found = Match { position: first.position, offset: first.offset, size }
-  index = found.position - @response.start
-  @used_in_response[index..index + size].fill(true)
-  @used_in_passage[found.offset..found.offset + size].fill(true)
+  @set_used(first, size, true)
   @matches.push(found)
   found
+}
+
+fn Aligner.set_used(edit self, first: Pair, size: Size, is_used: Bool) {
+  index = first.position - @response.start
+  @used_in_response[index..index + size].fill(is_used)
+  @used_in_passage[first.offset..first.offset + size].fill(is_used)
+}
+
+inline fn Aligner.can_match(self, pair: Pair) -> Bool {
+  @is_free_position(pair.position)
+    and @is_free_offset(pair.offset)
+    and @words[pair.position] == @passage[pair.offset]
 }
 
 inline fn Aligner.is_free_position(self, position: Int) -> Bool {

@@ -2,10 +2,17 @@ import ./samples { corpus_of }
 
 const run_size = 3
 
-type FewWords = u32 where it < 3
+table FewWords | text: Str {
+  a            | "a"
+  a_stop       | "a."
+  b            | "b"
+  c            | "c"
+}
 
-// Every run that both have is an anchor.
-fn aligned(passage: [Word], response: [Word], taken: [Bool]) -> List<Match> {
+// The corpus has a response and then a passage. Every run that both have is an anchor.
+fn aligned(corpus: Corpus, taken: [Bool]) -> List<Match> {
+  span = corpus.responses[0].span
+  (response, passage) = (corpus.words[..span.end], corpus.words[span.end..])
   var anchors = List<Match>()
   for position in 0..response.size - run_size + 1 {
     for offset in 0..passage.size - run_size + 1 {
@@ -15,14 +22,14 @@ fn aligned(passage: [Word], response: [Word], taken: [Bool]) -> List<Match> {
     }
   }
 
-  align(response, taken, Span { start: 0, end: response.size }, passage, anchors, run_size)
+  align(corpus, taken, span, passage, anchors, run_size)
 }
 
 // Returns the response's words that weren't matched.
 fn left_over(passage: Str, response: Str) -> Text {
   corpus = corpus_of(["{response}", "{passage}"])
   size = corpus.responses[0].span.size()
-  matches = aligned(corpus.words[size..], corpus.words[..size], List.filled(size, false))
+  matches = aligned(corpus, List.filled(size, false))
   List
     .filled_by(size, i => i)
     .filter(i => not matches.any(found => found.position <= i < found.position + found.size))
@@ -55,6 +62,12 @@ test "a rewritten sentence isn't broken up by a word that it has by chance" {
   expect left_over("a b c d the e f g h i", "a b c x the y g h i") == "x the y"
 }
 
+test "an inserted sentence is left over whole, though it starts or ends as its neighbor does" {
+  expect left_over("a b c d e. I object now.", "a b c d e. I live here. I object now.")
+    == "I live here."
+  expect left_over("a b road. c d e f g", "a b road. My road. c d e f g") == "My road."
+}
+
 test "reordered parts are matched, and a second copy isn't" {
   expect left_over("a b c d e f", "d e f a b c") == ""
   expect left_over("a b c", "a b c a b c") == "a b c"
@@ -64,10 +77,14 @@ test "matches are exact, and use no word twice or one that's taken" (
   drawn_passage: List<FewWords>,
   drawn_response: List<(FewWords, u8)>,
 ) {
-  passage: List<Word> = drawn_passage.map(word => u32(word))
-  response: List<Word> = drawn_response.map(((word, _)) => u32(word))
+  corpus = corpus_of([
+    drawn_response.map(((word, _)) => word.text).join(" "),
+    drawn_passage.map(word => word.text).join(" "),
+  ])
+
+  (response, passage) = (corpus.words[..drawn_response.size], corpus.words[drawn_response.size..])
   var taken = drawn_response.map(((_, chance)) => chance % 8 == 7), offsets = Set<Int>()
-  for found in aligned(passage, response, copy taken) {
+  for found in aligned(corpus, copy taken) {
     for i in 0..found.size {
       expect response[found.position + i] == passage[found.offset + i]
       expect not taken[found.position + i] and offsets.add(found.offset + i)

@@ -63,6 +63,11 @@ pub fn Corpus.word_text(self, position: Size) -> Str {
   @text_of(Span { start: position, end: position + 1 })
 }
 
+// Returns whether a sentence or a line ends after this word. It's a guess, which "Dr." fools.
+pub fn Corpus.ends_sentence(self, position: Size) -> Bool {
+  @word_text(position).chars.any(c => c is '.' | '!' | '?' | '\n' | '。' | '！' | '？')
+}
+
 fn Corpus.offset(self, position: Size) -> Int {
   if position == @starts.size { @text.size } else { @starts[position] }
 }

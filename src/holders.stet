@@ -31,7 +31,7 @@ pub fn HolderSearch.find(
   for response in @gather_anchors(common, taken, draft) {
     span = corpus.responses[response].span
     edit anchors = @anchors[response]
-    all_matches = align.align(corpus.words, taken, span, draft.words, anchors, common.run_size)
+    all_matches = align.align(corpus, taken, span, draft.words, anchors, common.run_size)
     anchors.clear()
 
     is_supporter = supports(all_matches.sum(found => found.size), draft.words.size, min_size)

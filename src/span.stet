@@ -9,3 +9,7 @@ pub table Direction | step: Int {
   forward           | 1
   backward          | -1
 }
+
+pub fn Direction.opposite(self) -> Direction {
+  if self == :forward { :backward } else { :forward }
+}
