@@ -8,6 +8,7 @@ import system
 import ./common_runs { Threshold }
 import ./corpus { Corpus }
 import ./input { InputError }
+import ./json_report
 import ./report
 import ./run_table { RunSize }
 import ./separation { separate }
@@ -19,6 +20,7 @@ data Options {
   id_column: Text?,               // the column that names each response, in place of its row number
   run_size: RunSize = 5,          // the words in a run. A passage has at least twice as many
   min_supporters: Threshold = 3,  // how many responses must have a text for it to be shared
+  json: Bool,                     // print JSON Lines, with every part of every response
 }
 
 Options is cli.Cli {
@@ -39,7 +41,13 @@ fn main() -> u8 {
   }
 
   separation = separate(corpus, options.run_size, options.min_supporters)
-  io.with_stdout(add => report.write(corpus, separation, text => add(text))) catch e {
+  io.with_stdout(add => {
+    if options.json {
+      json_report.write(corpus, separation, text => add(text))
+    } else {
+      report.write(corpus, separation, text => add(text))
+    }
+  }) catch e {
     return report_error(3, "the report is incomplete: {e}")
   }
 

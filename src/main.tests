@@ -27,6 +27,22 @@ test "the options decide what counts as shared" with scenarios {
   })
 }
 
+test "--json gives each passage, and then every part of every response" with scenarios {
+  with_tool(() => {
+    input = "text\nWe do want it.\nWe do want it.\nWe do NOT want it\n"
+    whole = `"group":1,"supports":[1],"parts":[{"passage":1,"first_word":1,"words":4,`
+      + `"text":"We do want it.\n"}]}`
+    expect run_command("--json --run 2 --min 2", input: input).stdout.lines() == [
+      `{"passage":1,"supporters":3,"word_for_word":2,"words":4,"text":"We do want it."}`,
+      `{"response":"row 2",` + whole,
+      `{"response":"row 3",` + whole,
+      `{"response":"row 4","group":1,"supports":[1],"parts":[`
+        + `{"passage":1,"first_word":1,"words":2,"text":"We do "},{"words":1,"text":"NOT "},`
+        + `{"passage":1,"first_word":3,"words":2,"text":"want it\n"}]}`,
+    ]
+  })
+}
+
 test "bad input exits with 1, and a missing file with 2" with scenarios {
   with_tool(() => {
     expect run_command("in.csv --id name") == CommandResult {
