@@ -1,0 +1,117 @@
+#!/usr/bin/env python3
+"""Makes up a consultation of 50,000 responses, and checks the built program's answer against what
+each writer really did. With a number as its argument, it prints that many responses instead."""
+import csv
+import itertools
+import json
+import os
+import random
+import re
+import subprocess
+import sys
+import time
+
+rng = random.Random(1)
+
+# As in English, a few words are very common. "not" is kept for the writers who insert it.
+vocabulary = [f"w{rank}" for rank in range(20_000)]
+weights = list(itertools.accumulate(1 / (rank + 1) for rank in range(len(vocabulary))))
+
+
+def phrase(size):
+    return rng.choices(vocabulary, cum_weights=weights, k=size)
+
+
+stock_phrases = [phrase(7) for _ in range(20)]
+
+
+def sentence():
+    opening = rng.choice(stock_phrases) if rng.random() < 0.1 else ["I"]
+    return " ".join(opening + phrase(rng.randint(10, 20))) + "."
+
+
+letters = [[sentence() for _ in range(size)] for size in (18, 25, 10, 14, 5, 20)]
+popularity = [35, 20, 12, 8, 4, 1]
+
+
+def respond():
+    """Returns a response, the letter that it's from if any, and what it has to show as additions."""
+    if rng.random() < 0.2:
+        return " ".join(sentence() for _ in range(rng.randint(1, 30))), None, []
+
+    [letter] = rng.choices(range(len(letters)), popularity)
+    sentences, additions = list(letters[letter]), []
+    habit = rng.random()
+    if habit < 0.15:
+        # Half of these writers pick the same place, so their runs are common too.
+        index = rng.choice([0, rng.randrange(len(sentences))])
+        words = sentences[index].split()
+        words.insert(2 if index == 0 else rng.randrange(len(words)), "not")
+        sentences[index] = " ".join(words)
+        additions.append("not")
+    elif habit < 0.25:
+        del sentences[rng.randrange(len(sentences))]
+    elif habit < 0.65:
+        additions.append(sentence())
+        sentences.insert(rng.randint(0, len(sentences)), additions[0])
+
+    return " ".join(sentences), letter, additions
+
+
+def write_csv(file, texts):
+    writer = csv.writer(file)
+    writer.writerow(["ref", "text"])
+    writer.writerows(enumerate(texts))
+
+
+def run(*options):
+    start = time.monotonic()
+    command = [os.environ["PROGRAM"], "responses.csv", "--id", "ref", *options]
+    output = subprocess.run(command, check=True, stdout=subprocess.PIPE).stdout.decode()
+    print(f"{options} took {time.monotonic() - start:.1f} s")
+    return output
+
+
+def check_json(responses):
+    lines = [json.loads(line) for line in run("--json").splitlines()]
+    passages = {line["passage"]: line for line in lines if "passage" in line}
+    accounts = {int(line["response"]): line for line in lines if "response" in line}
+    assert len(accounts) == len(lines) - len(passages) == len(responses)
+
+    # Each letter is one passage, with exactly its writers as supporters.
+    numbers = []
+    for index, letter in enumerate(letters):
+        text = " ".join(letter)
+        [passage] = [passage for passage in passages.values() if passage["text"] == text]
+        assert passage["supporters"] == sum(source == index for _, source, _ in responses)
+        assert passage["word_for_word"] == sum(sent == text for sent, _, _ in responses)
+        numbers.append(passage["passage"])
+
+    for ref, (text, letter, additions) in enumerate(responses):
+        parts, supports = accounts[ref]["parts"], accounts[ref]["supports"]
+        assert "".join(part["text"] for part in parts) == text + "\n", ref
+        assert supports == ([] if letter is None else [numbers[letter]]), ref
+        if letter is not None:
+            own = [part["text"].strip() for part in parts if "passage" not in part]
+            assert own == additions, (ref, own, additions)
+
+
+def check_report(responses):
+    report = run()
+    names = re.findall(r"^  (?:[\d,]+ responses: )?(\d[\d, ]*)$", report, re.MULTILINE)
+    assert sorted(map(int, re.findall(r"\d+", " ".join(names)))) == list(range(len(responses)))
+    for letter in letters:
+        assert report.count(" ".join(letter)) == 1
+
+    shown = set(re.findall(r"^      added .*”: (.*)$", report, re.MULTILINE))
+    assert all(addition in shown for _, _, additions in responses for addition in additions)
+
+
+if len(sys.argv) > 1:
+    write_csv(sys.stdout, (respond()[0] for _ in range(int(sys.argv[1]))))
+else:
+    responses = [respond() for _ in range(50_000)]
+    with open("responses.csv", "w", newline="") as file:
+        write_csv(file, (text for text, _, _ in responses))
+    check_json(responses)
+    check_report(responses)
