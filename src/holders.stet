@@ -4,6 +4,9 @@ import ./common_runs { CommonRuns, Run }
 import ./corpus { Corpus }
 import ./stitch { Draft }
 
+// A stock phrase is in this many times more responses than a draft's median run.
+const stock_phrase_factor = 8
+
 // The matches are in the response's order.
 pub data Holder { response: Size, is_supporter: Bool, matches: List<Match> }
 
@@ -55,8 +58,9 @@ fn HolderSearch.gather_anchors(
   draft: Draft,
 ) -> List<Size> {
   var responses = List<Size>(), seen = Set<Run>()
+  stock_count = stock_phrase_count(common, draft)
   for offset, run in draft.runs {
-    if not seen.add(run) { continue }
+    if not seen.add(run) or common.occurrences(run).size >= stock_count { continue }
     for occurrence in common.occurrences(run) {
       edit anchors = @anchors[occurrence.response]
       position: Size = occurrence.position
@@ -77,6 +81,15 @@ fn HolderSearch.gather_anchors(
 
   responses.sort()
   responses
+}
+
+// A run that this many responses have is a stock phrase in this draft, and isn't used as an anchor.
+// Otherwise each of a thousand small campaigns would be lined up with everyone who has "I am
+// writing to object". A short draft uses all of its runs, since such a phrase may be most of it.
+fn stock_phrase_count(common: CommonRuns, draft: Draft) -> Int {
+  if draft.words.size < 2 * min_passage_size(common) { return Int.max_value() }
+  counts = draft.runs.map(run => common.occurrences(run).size).sorted()
+  stock_phrase_factor * counts[counts.size / 2]
 }
 
 // Keeps each chain of matches that's as long as a passage. A writer's own sentence is left whole if

@@ -64,12 +64,17 @@ def write_csv(file, texts):
     writer.writerows(enumerate(texts))
 
 
+def save_responses(texts):
+    with open("responses.csv", "w", newline="") as file:
+        write_csv(file, texts)
+
+
 def run(*options):
     start = time.monotonic()
     command = [os.environ["PROGRAM"], "responses.csv", "--id", "ref", *options]
-    output = subprocess.run(command, check=True, stdout=subprocess.PIPE).stdout.decode()
+    output = subprocess.run(command, check=True, stdout=subprocess.PIPE, timeout=60).stdout
     print(f"{options} took {time.monotonic() - start:.1f} s")
-    return output
+    return output.decode()
 
 
 def check_json(responses):
@@ -107,11 +112,20 @@ def check_report(responses):
     assert all(addition in shown for _, _, additions in responses for addition in additions)
 
 
+def check_small_campaigns():
+    """Ten thousand letters have one phrase in common, which once took quadratic time."""
+    texts = [
+        " ".join([f"by{i}", *stock_phrases[0], *rng.sample(vocabulary, 40)]) for i in range(10_000)
+    ]
+    save_responses(texts * 5)
+    assert run().count(": 5 supporters, 5 word for word") == len(texts)
+
+
 if len(sys.argv) > 1:
     write_csv(sys.stdout, (respond()[0] for _ in range(int(sys.argv[1]))))
 else:
     responses = [respond() for _ in range(50_000)]
-    with open("responses.csv", "w", newline="") as file:
-        write_csv(file, (text for text, _, _ in responses))
+    save_responses(text for text, _, _ in responses)
     check_json(responses)
     check_report(responses)
+    check_small_campaigns()
