@@ -17,7 +17,7 @@ pub fn Match.in_passage(self) -> Span { Span { start: @offset, end: @offset + @s
 data Pair { position: Int, offset: Int }
 
 type Aligner {
-  words: [Word],
+  corpus: read Corpus,
   response: Span,
   passage: [Word],
   run_size: Int,
@@ -36,7 +36,7 @@ pub fn align(
   run_size: Int,
 ) -> List<Match> {
   var aligner = Aligner {
-    words: corpus.words,
+    corpus,
     response,
     passage,
     run_size,
@@ -50,7 +50,7 @@ pub fn align(
   }
 
   aligner.matches.sort_by(found => found.position)
-  for seam in 1..aligner.matches.size { aligner.slide_to_sentence_end(corpus, seam) }
+  for seam in 1..aligner.matches.size { aligner.slide_to_sentence_end(seam) }
   aligner.matches
 }
 
@@ -112,7 +112,11 @@ fn Aligner.past_insertion(self, edge: Pair, direction: Direction) -> Pair? {
   var pair = edge
   while @is_free_position(pair.position) and @is_free_offset(pair.offset) {
     size = @match_size(pair, direction)
-    if size >= @run_size or (size >= 2 and @closes_gap(pair, direction, size)) { return pair }
+    if size >= @run_size { return pair }
+    if size >= 2 and @closes_gap(pair, direction, size) and @stands_apart(pair, direction, size) {
+      return pair
+    }
+
     pair = pair.moved(direction, 1, 0)
   }
 
@@ -121,6 +125,14 @@ fn Aligner.past_insertion(self, edge: Pair, direction: Direction) -> Pair? {
 
 fn Aligner.closes_gap(self, pair: Pair, direction: Direction, size: Int) -> Bool {
   not @is_free_offset(pair.moved(direction, size, size).offset)
+}
+
+// A few words in the middle of a writer's sentence, such as "of the", are there by chance. They
+// stand apart if the insertion ends a sentence before them, or if nothing of the writer's follows.
+fn Aligner.stands_apart(self, pair: Pair, direction: Direction, size: Int) -> Bool {
+  before_seam = if direction == :forward { pair.position - 1 } else { pair.position }
+  @corpus.ends_sentence(before_seam)
+    or not @is_free_position(pair.moved(direction, size, size).position)
 }
 
 fn Aligner.can_skip(self, edge: Pair, direction: Direction, added: Int, removed: Int) -> Bool {
@@ -137,11 +149,11 @@ fn Aligner.can_skip(self, edge: Pair, direction: Direction, added: Int, removed:
 
 // If "I live here." is inserted before "I object.", then "live here. I" fits just as well. This
 // moves the seam between matches[seam - 1] and matches[seam] to the end of a sentence, if it can.
-fn Aligner.slide_to_sentence_end(edit self, corpus: Corpus, seam: Int) {
+fn Aligner.slide_to_sentence_end(edit self, seam: Int) {
   for direction in Direction.all {
     var steps = 0
     loop {
-      if corpus.ends_sentence(@matches[seam - 1].in_response().end - 1) { return }
+      if @corpus.ends_sentence(@matches[seam - 1].in_response().end - 1) { return }
       if not @slide(seam, direction) { break }
       steps += 1
     }
@@ -201,7 +213,7 @@ fn Aligner.set_used(edit self, first: Pair, size: Size, is_used: Bool) {
 inline fn Aligner.can_match(self, pair: Pair) -> Bool {
   @is_free_position(pair.position)
     and @is_free_offset(pair.offset)
-    and @words[pair.position] == @passage[pair.offset]
+    and @corpus.words[pair.position] == @passage[pair.offset]
 }
 
 inline fn Aligner.is_free_position(self, position: Int) -> Bool {

@@ -56,6 +56,12 @@ test "words between two close edits are matched" {
 
 test "a short ending is found after a long insertion" {
   expect left_over("a b c d yours truly", "a b c d u v w x y z yours truly") == "u v w x y z"
+  expect left_over("a b c d yours truly", "a b c d u v w x y z. yours truly Ann")
+    == "u v w x y z. Ann"
+}
+
+test "a short ending isn't found in the middle of a writer's sentence" {
+  expect left_over("a b c d of it", "a b c d u v w x y of it z") == "u v w x y of it z"
 }
 
 test "a rewritten sentence isn't broken up by a word that it has by chance" {
