@@ -4,8 +4,8 @@ import ./common_runs { CommonRuns, Run }
 import ./corpus { Corpus }
 import ./stitch { Draft }
 
-// A stock phrase is in this many times more responses than a draft's median run.
-const stock_phrase_factor = 8
+// A run is a stock phrase if it's this many times more common than the rest of its draft.
+const stock_phrase_factor = 32
 
 // The matches are in the response's order.
 pub data Holder { response: Size, is_supporter: Bool, matches: List<Match> }
@@ -58,10 +58,10 @@ fn HolderSearch.gather_anchors(
   draft: Draft,
 ) -> List<Size> {
   var responses = List<Size>(), seen = Set<Run>()
-  stock_count = stock_phrase_count(common, draft)
+  limit = occurrence_limit(common, draft)
   for offset, run in draft.runs {
-    if not seen.add(run) or common.occurrences(run).size >= stock_count { continue }
-    for occurrence in common.occurrences(run) {
+    if not seen.add(run) { continue }
+    for occurrence in common.occurrences(run).first_items(limit) {
       edit anchors = @anchors[occurrence.response]
       position: Size = occurrence.position
       if anchors.size > 0 {
@@ -83,13 +83,13 @@ fn HolderSearch.gather_anchors(
   responses
 }
 
-// A run that this many responses have is a stock phrase in this draft, and isn't used as an anchor.
-// Otherwise each of a thousand small campaigns would be lined up with everyone who has "I am
-// writing to object". A short draft uses all of its runs, since such a phrase may be most of it.
-fn stock_phrase_count(common: CommonRuns, draft: Draft) -> Int {
-  if draft.words.size < 2 * min_passage_size(common) { return Int.max_value() }
+// Only this many of a run's occurrences are used as anchors, or each of a thousand drafts would be
+// lined up with everyone who has "I am writing to object". A real holder has other anchors. Such a
+// phrase may be most of a short draft, so that goes by its rarest run and not its median.
+fn occurrence_limit(common: CommonRuns, draft: Draft) -> Size {
   counts = draft.runs.map(run => common.occurrences(run).size).sorted()
-  stock_phrase_factor * counts[counts.size / 2]
+  is_short = draft.words.size < 2 * min_passage_size(common)
+  stock_phrase_factor * counts[if is_short { 0 } else { counts.size / 2 }]
 }
 
 // Keeps each chain of matches that's as long as a passage. A writer's own sentence is left whole if

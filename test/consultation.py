@@ -121,6 +121,13 @@ def check_small_campaigns():
     assert run().count(": 5 supporters, 5 word for word") == len(texts)
 
 
+def check_stock_opening():
+    """Everyone opens with the same nine words, so each way to go on is a short draft."""
+    opening = "I am writing to you today to object to"
+    save_responses(f"{opening} next{i % 5000} by{i}" for i in range(50_000))
+    assert "PASSAGE" not in run()
+
+
 if len(sys.argv) > 1:
     write_csv(sys.stdout, (respond()[0] for _ in range(int(sys.argv[1]))))
 else:
@@ -129,3 +136,4 @@ else:
     check_json(responses)
     check_report(responses)
     check_small_campaigns()
+    check_stock_opening()
