@@ -45,13 +45,56 @@ test "an inserted word is an addition, wherever it is and however many insert it
   unchanged = sent([(6, letter)])
   texts = if each(true, false) { changed + unchanged } else { unchanged + changed }
 
-  own_nots = marked(texts).map(text => {
-    text.split_text("[")[1..].sum(own => own.cut(']').0.count("not"))
-  })
+  own_nots = marked(texts).map(text => own_count(text, "not"))
 
   for i, text in texts {
     if text != letter { expect own_nots[i] > own_nots[texts.find(letter) else 0] }
   }
+}
+
+test "an inserted word is an addition, even in a letter that's full of that word" (
+  letter: List<Letter>,
+  inserted: Letter,
+  at: u8,
+  inserters: Copies,
+) {
+  expect shows_insertion(
+    letter.map(word => "{word.name}"),
+    at % (letter.size + 1),
+    inserted.name,
+    inserters,
+  )
+}
+
+test "an inserted word is an addition in every short letter of two different words" {
+  for size in 5..=8 {
+    for bits in 0..1 << (size - 1) {
+      letter = List
+        .filled_by(size, i => if (bits >> i) & 1 == 1 { "b" } else { "a" })
+        .map(word => "{word}")
+      for at in 0..=size {
+        for inserted in Letter.all { expect shows_insertion(letter, at, inserted.name, 3) }
+      }
+    }
+  }
+}
+
+test "an inserted word is an addition in letters that are hard to line up" {
+  expect shows_insertion("a ".repeat(15).words().map(word => "{word}"), 10, "not", 4)
+  expect shows_insertion("a b a a a b a a b a a a".words().map(word => "{word}"), 4, "not", 3)
+}
+
+// Four writers send the letter as it is.
+fn shows_insertion(letter: [Text], at: Int, word: Str, inserters: Int) -> Bool {
+  var changed = copy letter
+  changed.insert(at, word)
+  shown = marked(sent([(inserters, changed.join(" ")), (4, letter.join(" "))]))
+  own_count(shown[0], word) > own_count(shown[inserters], word)
+}
+
+// Returns how many times a word is shown as the writer's own.
+fn own_count(marked_text: Str, word: Str) -> Int {
+  marked_text.split_text("[")[1..].sum(own => own.cut(']').0.words().list().count(w => w == word))
 }
 
 test "the check refuses words that aren't the passage's" {

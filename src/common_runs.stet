@@ -19,6 +19,7 @@ pub type CommonRuns {
   run_at: List<u32>,  // the run that starts at each position, or `rare`
   bounds: List<u32>,  // Run r's occurrences go from bounds[r] up to bounds[r + 1].
   all_occurrences: List<Occurrence>,
+  repeats: Map<u32, u32>,  // from a position to the next one in its response that has the same run
 }
 
 pub fn CommonRuns.find(corpus: Corpus, run_size: RunSize, min_supporters: Threshold) -> CommonRuns {
@@ -32,8 +33,8 @@ pub fn CommonRuns.find(corpus: Corpus, run_size: RunSize, min_supporters: Thresh
   }
 
   run_at = number_runs(firsts, common)
-  all_occurrences = list_occurrences(corpus, run_at, bounds)
-  CommonRuns { run_size, min_supporters, run_at, bounds, all_occurrences }
+  (all_occurrences, repeats) = list_occurrences(corpus, run_at, bounds)
+  CommonRuns { run_size, min_supporters, run_at, bounds, all_occurrences, repeats }
 }
 
 pub fn CommonRuns.count(self) -> Size { @bounds.size - 1 }
@@ -46,6 +47,13 @@ pub fn CommonRuns.at(self, position: Size) -> Run? {
 // Returns the run's first occurrence in each response that has it, in the order of the responses.
 pub fn CommonRuns.occurrences(self, run: Run) -> [Occurrence] {
   @all_occurrences[@bounds[run]..@bounds[run + 1]]
+}
+
+// Returns the first place where the occurrence's response has its run, and no passage has taken it.
+pub fn CommonRuns.first_free(self, occurrence: Occurrence, taken: [Bool]) -> Size? {
+  var position = occurrence.position
+  while taken[position] { position = try @repeats.get(position) }
+  position
 }
 
 pub fn CommonRuns.span_at(self, position: Size) -> Span {
@@ -86,19 +94,26 @@ fn number_runs(take firsts: List<u32>, common: [(u32, u32)]) -> List<u32> {
   firsts
 }
 
-fn list_occurrences(corpus: Corpus, run_at: [u32], bounds: [u32]) -> List<Occurrence> {
-  var ends = copy bounds
+fn list_occurrences(
+  corpus: Corpus,
+  run_at: [u32],
+  bounds: [u32],
+) -> (List<Occurrence>, Map<u32, u32>) {
   var occurrences = List.filled(bounds[bounds.size - 1], Occurrence { response: 0, position: 0 })
+  var ends = copy bounds, latest = List.filled(bounds.size, rare), repeats = Map<u32, u32>()
   for number, response in corpus.responses {
     for position in response.span.start..response.span.end {
       run = run_at[position]
       if run == rare { continue }
-      end = ends[run]
-      if end > bounds[run] and occurrences[end - 1].response == number { continue }
-      occurrences[end] = Occurrence { response: u32(number), position: u32(position) }
-      ends[run] += 1
+      previous = replace(edit latest[run], u32(position))
+      if response.span.start <= previous < position {
+        repeats[previous] = u32(position)
+      } else {
+        occurrences[ends[run]] = Occurrence { response: u32(number), position: u32(position) }
+        ends[run] += 1
+      }
     }
   }
 
-  occurrences
+  (occurrences, repeats)
 }

@@ -63,17 +63,17 @@ fn HolderSearch.gather_anchors(
     if not seen.add(run) { continue }
     for occurrence in common.occurrences(run).first_items(limit) {
       edit anchors = @anchors[occurrence.response]
-      position: Size = occurrence.position
       if anchors.size > 0 {
         edit last = anchors[anchors.size - 1]
         runs_in_last = last.size - common.run_size + 1
-        if last.offset + runs_in_last == offset and last.position + runs_in_last == position {
+        if last.offset + runs_in_last == offset
+            and last.position + runs_in_last == occurrence.position {
           last.size += 1
           continue
         }
       }
 
-      if taken[position] { continue }
+      position = common.first_free(occurrence, taken) else continue
       if anchors.is_empty() { responses.push(occurrence.response) }
       anchors.push(Match { position, offset, size: common.run_size })
     }
@@ -87,7 +87,7 @@ fn HolderSearch.gather_anchors(
 // lined up with everyone who has "I am writing to object". A real holder has other anchors. Such a
 // phrase may be most of a short draft, so that goes by its rarest run and not its median.
 fn occurrence_limit(common: CommonRuns, draft: Draft) -> Size {
-  counts = draft.runs.map(run => common.occurrences(run).size).sorted()
+  counts = draft.sorted_counts(common)
   is_short = draft.words.size < 2 * min_passage_size(common)
   stock_phrase_factor * counts[if is_short { 0 } else { counts.size / 2 }]
 }

@@ -87,7 +87,8 @@ fn Chooser.settle(edit self, take whole: Draft) -> Bool {
     found = @search.find(@corpus, @common, @taken, draft)
     parts = agreed_parts(@common, draft.words.size, found)
     if parts == [Span { start: 0, end: draft.words.size }] {
-      if found.count(holder => holder.is_supporter) >= @common.min_supporters {
+      supporters = found.count(holder => holder.is_supporter)
+      if supporters >= @common.min_supporters and not is_minority_wording(@common, draft, found) {
         @accept(draft.words.size, found)
       }
     } else {
@@ -96,6 +97,17 @@ fn Chooser.settle(edit self, take whole: Draft) -> Bool {
   }
 
   @passages.size > passages_before
+}
+
+// A popular text may fail to be a passage, as when it's too short. The few who inserted a word in
+// it mustn't then have their version taken for the shared one. That shows in the draft's runs,
+// which many more responses have than hold the draft. If it's only just long enough, one run is a
+// sign.
+fn is_minority_wording(common: CommonRuns, draft: Draft, found: [Holder]) -> Bool {
+  counts = draft.sorted_counts(common)
+  is_barely_long_enough = draft.words.size <= min_passage_size(common) + 1
+  rank = if is_barely_long_enough { counts.size - 1 } else { counts.size / 2 }
+  found.size < two_thirds(counts[rank])
 }
 
 fn Chooser.accept(edit self, size: Size, take found: List<Holder>) {
@@ -117,11 +129,16 @@ data Tally { holders: Int = 0, with_previous: Int = 0 }
 fn agreed_parts(common: CommonRuns, size: Size, found: [Holder]) -> List<Span> {
   tallies = tally_words(size, found)
   supporters = found.count(holder => holder.is_supporter)
-  peak = tallies.map(tally => tally.holders).max() else panic("a draft has words")
+  counts = tallies.map(tally => tally.holders).sorted()
+  (median, peak) = (counts[size / 2], counts[size - 1])
   parts = held_by_two_thirds(common, tallies, max(peak, supporters))
 
   // Quotes that overlap can make a peak that's too narrow to be a passage.
-  if parts.is_empty() { held_by_two_thirds(common, tallies, supporters) } else { parts }
+  if parts.is_empty() {
+    held_by_two_thirds(common, tallies, max(median, supporters))
+  } else {
+    parts
+  }
 }
 
 fn held_by_two_thirds(common: CommonRuns, tallies: [Tally], of: Int) -> List<Span> {

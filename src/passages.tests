@@ -33,6 +33,7 @@ test "a word that the writers are divided on is in no passage" {
 
 test "an inserted word can't make a short text long enough to be a passage" {
   expect found_in([(3, "a b c not d e"), (3, "a b c d e")]).is_empty()
+  expect found_in([(3, "a not a a a a"), (4, "a a a a a")]).is_empty()
 }
 
 test "a paragraph that two campaigns use is one passage" {

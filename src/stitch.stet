@@ -38,6 +38,11 @@ pub fn Draft.part(self, span: Span) -> Draft {
   Draft { words: @words[span.start..span.end], runs: @runs[span.start..span.end - overhang] }
 }
 
+// Returns how many responses have each of the draft's runs, smallest first.
+pub fn Draft.sorted_counts(self, common: CommonRuns) -> List<Int> {
+  @runs.map(run => common.occurrences(run).size).sorted()
+}
+
 // Returns a position of each run that comes next. Each writer only moves one way through their own
 // response, so a phrase that a letter repeats can't make this go around in a circle.
 fn follow(
