@@ -4,9 +4,9 @@
 - **Which wording is the original?** The responses don't say, so the one that most writers use is
   taken for the letter. If two thirds or more of a letter's writers insert the same word, it becomes
   part of the shared text, and the others are shown as leaving it out. Should officials be able to
-  supply the circulated letters?
+  supply the circulated letters? Until then, that's the one exception to rule 3.
 - **Is someone who changes a letter still its supporter?** The program can't tell "not" from "very".
-  It counts everyone who has most of a passage, and says how many of them changed it.
+  It counts everyone who has half of a passage, and says how many of them changed it.
 
 ## Rules that must always hold
 1. Every word of a response is accounted for, exactly once, as shared or individual.
@@ -16,3 +16,26 @@
    passage word for word unless they did.
 5. Every response is in exactly one group, and counts at most once among a passage's supporters.
 6. The table of runs holds locations and counts, and copies no text.
+
+## Other rules
+- Case, punctuation, spacing, invisible characters and the shape of an apostrophe aren't changes.
+- An emoji, `%`, `&`, a currency sign or a non-ASCII symbol is a word. So is each character of a
+  script that has no spaces, and a whole response that has only punctuation.
+- A passage is printed with the case and punctuation that most of its writers used.
+- A passage is split where more than a third of its writers come or go, as at a paragraph that two
+  large campaigns both use. A word that they're that divided on is an addition for all who have it.
+- A passage is also split where fewer than `--min` responses have a run intact. A piece that's then
+  too short to be a passage is shown as an addition.
+- A text that only just reaches a passage's length, or does by one word, isn't a passage if one of
+  its runs is much more popular than it is.
+- To support a passage, a response needs half of its words. If those are fewer than two runs, it
+  needs three quarters.
+- A response with less, but with two runs' worth in one place, quotes the passage. Those words are
+  shared, but they don't make it a supporter or affect its group.
+- A supporter is "word for word" only if their whole response is whole passages.
+- A second copy of a passage in one response is shown as an addition.
+- Responses in a group that made the same changes are listed together, most numerous first. That
+  includes identical responses that are too short to be a passage.
+- The header decides whether the separator is a comma, a semicolon, a tab or a bar. An empty cell is
+  a blank response, and an empty line is skipped.
+- In the report, an addition's line breaks become spaces, and control characters become U+FFFD.
