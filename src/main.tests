@@ -1,5 +1,6 @@
 // These tests run the real main on a simulated machine.
 import server/scenarios { CommandResult, run_command, start_command }
+import ./samples { sent }
 
 const example: Str = embed "../example/responses.csv"
 const example_report: Str = embed "../example/report.txt"
@@ -61,4 +62,169 @@ test "a reader that goes away ends the tool with 141" with scenarios {
     process.close_output()
     expect process.wait_for_exit(1m) == 141
   })
+}
+
+const salutation = "Dear councillors, I"
+const plan = "support the plan to close Mill Road to through traffic."
+
+const reasons =
+  "It will make the walk to school safer for our children. Please approve it this year."
+
+const mill_road: Text = "{salutation} {plan} {reasons}"
+const denial = "do not think that anyone who lives near here could"
+const bypass = "But do not close it until the new bypass has opened."
+
+// Runs the tool on these responses, which are named from 0, and expects exactly this output.
+fn expect_output(options: Str, batches: [(Int, Text)], expected: Str) {
+  var input = "ref,text\n"
+  for i, text in sent(batches) { input.add("{i},\"{text}\"\n") }
+  with_tool(() => {
+    expect run_command("--id ref {options}", input: input) == CommandResult { stdout: expected }
+  })
+}
+
+test "a clause that three writers insert is an addition" with scenarios {
+  expect_output("", [(7, mill_road), (3, "{salutation} {denial} {plan} {reasons}")], """
+    10 responses, 320 words: 320 shared and 0 individual
+
+    PASSAGE 1: 10 supporters, 7 word for word and 3 with changes
+        {mill_road}
+
+    PASSAGE 2: 3 supporters, 0 word for word and 3 with changes
+        {denial}
+
+    GROUP 1: 7 responses with passage 1
+      7 responses: 0, 1, 2, 3, 4, 5, 6
+          word for word
+
+    GROUP 2: 3 responses with passages 1, 2
+      3 responses: 7, 8, 9
+          added from passage 2, words 1-10, between “Dear councillors, I” and “support the plan to”: {denial}
+
+    """)
+}
+
+test "--json says which passage a part is inside" with scenarios {
+  whole = `"group":1,"supports":[1],"parts":[{"passage":1,"first_word":1,"words":29,`
+    + "\"text\":\"{mill_road}\\n\"}]}"
+  broken = `"group":2,"supports":[1,2],"parts":[`
+    + `{"passage":1,"first_word":1,"words":3,"text":"Dear councillors, I "},`
+    + `{"passage":2,"first_word":1,"inside":1,"words":10,"text":"`
+    + denial
+    + ` "},`
+    + `{"passage":1,"first_word":4,"words":26,"text":"`
+    + "{plan} {reasons}"
+    + `\n"}]}`
+  expect_output("--json", [(4, mill_road), (3, "{salutation} {denial} {plan} {reasons}")], """
+    \{"passage":1,"supporters":7,"word_for_word":4,"words":29,"text":"{mill_road}"}
+    \{"passage":2,"supporters":3,"word_for_word":0,"words":10,"text":"{denial}"}
+    \{"response":"0",{whole}
+    \{"response":"1",{whole}
+    \{"response":"2",{whole}
+    \{"response":"3",{whole}
+    \{"response":"4",{broken}
+    \{"response":"5",{broken}
+    \{"response":"6",{broken}
+
+    """)
+}
+
+test "another letter that's put inside one is an addition, given by its ends" with scenarios {
+  shops = "Our shops cannot survive without passing trade, and the closure should not go ahead."
+  both = "{salutation} {plan} {shops} {reasons}"
+  expect_output("", [(4, mill_road), (3, "{shops}"), (1, both)], """
+    8 responses, 201 words: 201 shared and 0 individual
+
+    PASSAGE 1: 5 supporters, 4 word for word and 1 with changes
+        {mill_road}
+
+    PASSAGE 2: 4 supporters, 3 word for word and 1 with changes
+        {shops}
+
+    GROUP 1: 4 responses with passage 1
+      4 responses: 0, 1, 2, 3
+          word for word
+
+    GROUP 2: 3 responses with passage 2
+      3 responses: 4, 5, 6
+          word for word
+
+    GROUP 3: 1 response with passages 1, 2
+      7
+          added from passage 2, words 1-14, between “Road to through traffic.” and “It will make the”: Our shops cannot survive […] should not go ahead.
+
+    """)
+}
+
+test "shared words are placed by the enclosing passage, past a writer's own" with scenarios {
+  inserted = "{salutation} {plan} {bypass} {reasons}"
+  with_own = "{salutation} {plan} I cycle daily. {bypass} {reasons}"
+  expect_output("", [(7, mill_road), (2, inserted), (1, with_own)], """
+    10 responses, 326 words: 323 shared and 3 individual
+
+    PASSAGE 1: 10 supporters, 7 word for word and 3 with changes
+        {mill_road}
+
+    PASSAGE 2: 3 supporters, 0 word for word and 3 with changes
+        {bypass}
+
+    GROUP 1: 7 responses with passage 1
+      7 responses: 0, 1, 2, 3, 4, 5, 6
+          word for word
+
+    GROUP 2: 3 responses with passages 1, 2
+      2 responses: 7, 8
+          added from passage 2, words 1-11, between “Road to through traffic.” and “It will make the”: {bypass}
+      9
+          added between “Road to through traffic.” and “But do not close”: I cycle daily.
+          added from passage 2, words 1-11, between “Road to through traffic.” and “It will make the”: {bypass}
+
+    """)
+}
+
+test "a quote inside a passage is an addition" with scenarios {
+  quote = "Buses on the number 9 route already run late every morning."
+  buses = "{quote} A diversion along Station Lane would add twelve minutes. "
+    + "Nobody has asked passengers what they think about that."
+  expect_output("", [(6, mill_road), (5, buses), (1, "{salutation} {plan} {quote} {reasons}")], """
+    12 responses, 359 words: 359 shared and 0 individual
+
+    PASSAGE 1: 7 supporters, 6 word for word and 1 with changes
+        {mill_road}
+
+    PASSAGE 2: 5 supporters, 5 word for word and 0 with changes; quoted in part by 1 more
+        {buses}
+
+    GROUP 1: 7 responses with passage 1
+      6 responses: 0, 1, 2, 3, 4, 5
+          word for word
+      11
+          added from passage 2, words 1-11, between “Road to through traffic.” and “It will make the”: {quote}
+
+    GROUP 2: 5 responses with passage 2
+      5 responses: 6, 7, 8, 9, 10
+          word for word
+
+    """)
+}
+
+test "whole passages, one after another, are word for word" with scenarios {
+  expect_output("", [(7, mill_road), (3, "{mill_road} {bypass}")], """
+    10 responses, 323 words: 323 shared and 0 individual
+
+    PASSAGE 1: 10 supporters, 10 word for word and 0 with changes
+        {mill_road}
+
+    PASSAGE 2: 3 supporters, 3 word for word and 0 with changes
+        {bypass}
+
+    GROUP 1: 7 responses with passage 1
+      7 responses: 0, 1, 2, 3, 4, 5, 6
+          word for word
+
+    GROUP 2: 3 responses with passages 1, 2
+      3 responses: 7, 8, 9
+          word for word
+
+    """)
 }
