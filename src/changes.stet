@@ -12,6 +12,15 @@ pub type Change =
 // Returns the changes in the response's order. If there are none, the response is nothing but whole
 // passages, word for word.
 pub fn of_account(account: Account, passages: [Passage]) -> List<Change> {
+  // Nobody who broke into a passage is word for word.
+  claim every first in 0..account.pieces.size {
+    every last in first..account.pieces.size {
+      every i in first..last {
+        if breaks_into(account, first, i, last) { not result.is_empty() }
+      }
+    }
+  }
+
   gaps = gaps_in_passages(account, passages)
   var changes = List<Change>(), last_offsets = Map<Size, Size>()
   for i, piece in account.pieces {
@@ -32,6 +41,18 @@ pub fn of_account(account: Account, passages: [Passage]) -> List<Change> {
   }
 
   changes
+}
+
+// The first and last of these pieces are from one supported passage, and the middle one isn't.
+spec fn breaks_into(account: Account, first: Int, middle: Int, last: Int) -> Bool {
+  passage_at(account, first) is some(passage)
+    and account.supported.has(passage)
+    and passage_at(account, last) == passage
+    and passage_at(account, middle) != passage
+}
+
+spec fn passage_at(account: Account, index: Int) -> Size? {
+  (try account.pieces.get(index)).copy_of?.passage
 }
 
 fn excerpt_at(account: Account, index: Int) -> Excerpt? { (try account.pieces.get(index)).copy_of }

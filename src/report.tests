@@ -66,3 +66,99 @@ test "a response can't forge a line or control the terminal" {
   expect report_on(["Hi\nPASSAGE 1:\u{2028}x \u{1b}[2J"])
     .ends_with("  r0\n      wrote: Hi PASSAGE 1: x \u{fffd}[2J\n")
 }
+
+// Three campaigns each have a letter of five lines, such as "a1 a2 … a30". A line has six words,
+// which is enough to be a quote, and it takes three lines to support a letter.
+table Campaign | senders: Int {
+  a            | 16
+  b            | 12
+  c            | 8
+}
+
+type Lines = Int where 1 <= it <= 5
+type Writers = Int where 1 <= it <= 3
+type Step = send(Campaign, Lines) | put_off_line(Campaign) | own_word
+
+// A stretch of a response. It's a word of the writer's own if it has no campaign.
+data Stretch { campaign: Campaign?, first: Int, last: Int }
+
+fn numbered(prefix: Str, first: Int, last: Int) -> Text {
+  List.filled_by(last - first + 1, i => "{prefix}{first + i}").join(" ")
+}
+
+// Each line is sent at most once, and so is each own word, which never follows another.
+fn stretches_of(steps: [Step]) -> List<Stretch> {
+  var unsent = Campaign.all.map(_ => List.filled_by(5, line => 6 * line + 1))
+  var stretches = List<Stretch>()
+  for i, step in steps {
+    match step {
+      :send(campaign, lines) => for _ in 0..min(lines, unsent[Int(campaign)].size) {
+        first = unsent[Int(campaign)].remove(0)
+        if stretches.last() is some(end) and end.campaign == campaign and end.last + 1 == first {
+          stretches[stretches.size - 1].last += 6
+        } else {
+          stretches.push(Stretch { campaign, first, last: first + 5 })
+        }
+      }
+      :put_off_line(campaign) => {
+        edit firsts = unsent[Int(campaign)]
+        if not firsts.is_empty() { firsts = firsts[1..] + firsts[..1] }
+      }
+      :own_word => if stretches.last()?.campaign is not none {
+        stretches.push(Stretch { campaign: none, first: i, last: i })
+      }
+    }
+  }
+
+  stretches
+}
+
+fn is_supported(stretches: [Stretch], campaign: Campaign) -> Bool {
+  stretches.filter(s => s.campaign == campaign).sum(s => s.last - s.first + 1) >= 15
+}
+
+// Returns how the report has to place a stretch, if it's inside another letter.
+fn expected_place(stretches: [Stretch], at: Int) -> Text? {
+  for before in reverse stretches[..at] {
+    outer = before.campaign else continue
+    if outer == stretches[at].campaign or not is_supported(stretches, outer) { continue }
+    after = stretches[at + 1..].first_where(s => s.campaign == outer) else continue
+    return "between “{numbered(outer.name, before.last - 3, before.last)}” "
+      + "and “{numbered(outer.name, after.first, after.first + 3)}”"
+  }
+
+  none
+}
+
+test "however letters are mixed, what's inside one is an addition at its place" (
+  steps: List<Step>,
+  writers: Writers,
+) {
+  stretches = stretches_of(steps)
+  response = stretches.map(s => numbered(s.campaign?.name else "own", s.first, s.last)).join(" ")
+  letters = Campaign.all.map(campaign => (campaign.senders, numbered(campaign.name, 1, 30)))
+  report = report_on(sent(letters + [(Int(writers), response)]))
+
+  var expected = List<Text>()
+  for at, stretch in stretches {
+    campaign = stretch.campaign else continue
+    source = "passage {Int(campaign) + 1}, words {stretch.first}-{stretch.last}"
+    if expected_place(stretches, at) is some(place) {
+      expected.push("added from {source}, {place}")
+    } else if not is_supported(stretches, campaign) {
+      expected.push("quoted from {source}")
+    }
+  }
+
+  shown = report.lines().filter(line => line.contains(" from passage "))
+  expect shown.map(line => "{line.cut(':').0.trim()}") == expected
+
+  is_whole_letters = stretches.all(s => s.first == 1 and s.last == 30)
+  for campaign in Campaign.all {
+    supporters = campaign.senders + if is_supported(stretches, campaign) { writers } else { 0 }
+    unchanged = if is_whole_letters { supporters } else { campaign.senders }
+    expect report.contains(
+      "PASSAGE {Int(campaign) + 1}: {supporters} supporters, {unchanged} word for word"
+    )
+  }
+}
