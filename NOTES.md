@@ -1,23 +1,18 @@
 # Notes
 
-## Open questions
-- **Which wording is the original?** The responses don't say, so the one that most writers use is
-  taken for the letter. If two thirds or more of a letter's writers insert the same word, it becomes
-  part of the shared text, and the others are shown as leaving it out. Should officials be able to
-  supply the circulated letters? Until then, that's the one exception to rule 3.
-- **Is someone who changes a letter still its supporter?** The program can't tell "not" from "very".
-  It counts everyone who has half of a passage, and says how many of them changed it.
-
 ## Rules that must always hold
 1. Every word of a response is accounted for, exactly once, as shared or individual.
 2. Repeating a phrase within one response never makes it count as shared.
-3. A word that a writer inserts in a shared passage, such as "not", is always shown as an addition.
+3. Whatever a writer puts inside a passage, such as "not", is shown as an addition at its place,
+   even if others sent those words too. Nobody who broke into a passage is counted word for word.
 4. A word that a writer leaves out of a passage is shown too, so nobody is counted as sending a
    passage word for word unless they did.
 5. Every response is in exactly one group, and counts at most once among a passage's supporters.
 6. The table of runs holds locations and counts, and copies no text.
 
 ## Other rules
+- The wording of two thirds of a letter's writers is the letter, even if they inserted some of it.
+- Someone who changes a letter remains its supporter, with changes.
 - Case, punctuation, spacing, invisible characters and the shape of an apostrophe aren't changes.
 - An emoji, `%`, `&`, a currency sign or a non-ASCII symbol is a word. So is each character of a
   script that has no spaces, and a whole response that has only punctuation.
@@ -32,7 +27,12 @@
   needs three quarters.
 - A response with less, but with two runs' worth in one place, quotes the passage. Those words are
   shared, but they don't make it a supporter or affect its group.
-- A supporter is "word for word" only if their whole response is whole passages.
+- A supporter is "word for word" only if their whole response is whole passages, one after another.
+- Shared words are inside another passage if the response supports that passage, and has shared words
+  of it both before and after them. If several fit, it's the one whose words come nearest before.
+- Each such part gets an "added from" line, between the enclosing passage's nearest words, and no
+  "quoted from" line. If it was also moved, its "moved within" line comes next. It stays shared, and
+  still counts toward supporting or quoting its own passage.
 - A second copy of a passage in one response is shown as an addition.
 - Responses in a group that made the same changes are listed together, most numerous first. That
   includes identical responses that are too short to be a passage.

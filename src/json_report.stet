@@ -1,8 +1,9 @@
 // The whole account as JSON Lines: a line for each passage, and then one for each response.
 // Passages, groups and words are numbered from 1, as they are in the report.
 import json { Json }
-import ./accounts { Piece }
+import ./accounts { Account }
 import ./corpus { Corpus }
+import ./enclosures
 import ./separation { Separation }
 
 data PassageLine is Json {
@@ -15,8 +16,9 @@ data PassageLine is Json {
 
 data ResponseLine is Json { response: Text, group: Int, supports: List<Int>, parts: List<Part> }
 
-// The text is as this writer typed it. An individual part has no passage.
-data Part is Json { passage: Int?, first_word: Int?, words: Int, text: Text }
+// The text is as this writer typed it. An individual part has no passage. Only a shared part
+// can be `inside` another passage.
+data Part is Json { passage: Int?, first_word: Int?, inside: Int?, words: Int, text: Text }
 
 pub fn write<E>(corpus: Corpus, separation: Separation, add: fn(Str) fails E) {
   for index, passage in separation.passages {
@@ -37,7 +39,7 @@ pub fn write<E>(corpus: Corpus, separation: Separation, add: fn(Str) fails E) {
         response: corpus.responses[response].name,
         group: index + 1,
         supports: group.passages.map(passage => passage + 1),
-        parts: separation.accounts[response].pieces.map(piece => part(corpus, piece)),
+        parts: parts(corpus, separation.accounts[response]),
       }
 
       add(json.encode(line) + "\n")
@@ -45,11 +47,16 @@ pub fn write<E>(corpus: Corpus, separation: Separation, add: fn(Str) fails E) {
   }
 }
 
-fn part(corpus: Corpus, piece: Piece) -> Part {
-  Part {
-    passage: piece.copy_of.map(excerpt => excerpt.passage + 1),
-    first_word: piece.copy_of.map(excerpt => excerpt.span.start + 1),
-    words: piece.span.size(),
-    text: corpus.text_of(piece.span),
-  }
+fn parts(corpus: Corpus, account: Account) -> List<Part> {
+  enclosed_by = enclosures.of_account(account)
+  List.filled_by(account.pieces.size, i => {
+    piece = account.pieces[i]
+    Part {
+      passage: piece.copy_of.map(excerpt => excerpt.passage + 1),
+      first_word: piece.copy_of.map(excerpt => excerpt.span.start + 1),
+      inside: enclosed_by[i].map(enclosure => enclosure.passage + 1),
+      words: piece.span.size(),
+      text: corpus.text_of(piece.span),
+    }
+  })
 }

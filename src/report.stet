@@ -88,6 +88,8 @@ fn Describer.describe_all(self, changes: [Change], group: Group) -> Text {
 fn Describer.describe(self, change: Change) -> Text {
   match change {
     :added(own, before, after) => "{@place(before, after)}: {one_line(@corpus.text_of(own))}"
+    :inserted(excerpt, before, after) =>
+      "added from {reference(excerpt)}, {@between(before, after)}: {@abridged(excerpt)}"
     :left_out(excerpt) => "left out of {@cite(excerpt)}"
     :moved(excerpt) => "moved within {@cite(excerpt)}"
     :quoted(excerpt) => "quoted from {@cite(excerpt)}"
@@ -99,22 +101,29 @@ fn Describer.place(self, before: Excerpt?, after: Excerpt?) -> Text {
     (none, none) => "wrote"
     (none, some(next)) => "added before “{@first_words(next)}”"
     (some(previous), none) => "added after “{@last_words(previous)}”"
-    (some(previous), some(next)) =>
-      "added between “{@last_words(previous)}” and “{@first_words(next)}”"
+    (some(previous), some(next)) => "added {@between(previous, next)}"
   }
 }
 
-// The passage has already been printed, so a long excerpt is only given by its ends.
-fn Describer.cite(self, excerpt: Excerpt) -> Text {
+fn Describer.between(self, before: Excerpt, after: Excerpt) -> Text {
+  "between “{@last_words(before)}” and “{@first_words(after)}”"
+}
+
+fn Describer.cite(self, excerpt: Excerpt) -> Text { "{reference(excerpt)}: {@abridged(excerpt)}" }
+
+fn reference(excerpt: Excerpt) -> Text {
   span = excerpt.span
   numbers = if span.size() == 1 { "word {span.end}" } else { "words {span.start + 1}-{span.end}" }
-  text = if span.size() > 3 * context_size {
+  "passage {excerpt.passage + 1}, {numbers}"
+}
+
+// The passage has already been printed, so a long excerpt is only given by its ends.
+fn Describer.abridged(self, excerpt: Excerpt) -> Text {
+  if excerpt.span.size() > 3 * context_size {
     "{@first_words(excerpt)} […] {@last_words(excerpt)}"
   } else {
-    @words(excerpt, span.start, span.end)
+    @words(excerpt, excerpt.span.start, excerpt.span.end)
   }
-
-  "passage {excerpt.passage + 1}, {numbers}: {text}"
 }
 
 fn Describer.first_words(self, excerpt: Excerpt) -> Text {

@@ -162,3 +162,18 @@ test "however letters are mixed, what's inside one is an addition at its place" 
     )
   }
 }
+
+test "a part that's inside another letter is still shown as moved, and its gaps as left out" {
+  parts = [("a", 1, 6), ("b", 13, 30), ("a", 7, 12), ("b", 1, 6), ("a", 13, 30)]
+  response = parts.map(((name, first, last)) => numbered(name, first, last)).join(" ")
+  texts = sent([(9, numbered("a", 1, 30)), (8, numbered("b", 1, 30)), (1, response)])
+  expect report_on(texts).ends_with("""
+      r17
+          added from passage 2, words 13-30, between “a3 a4 a5 a6” and “a7 a8 a9 a10”: b13 b14 b15 b16 […] b27 b28 b29 b30
+          added from passage 1, words 7-12, between “b27 b28 b29 b30” and “b1 b2 b3 b4”: a7 a8 a9 a10 a11 a12
+          added from passage 2, words 1-6, between “a9 a10 a11 a12” and “a13 a14 a15 a16”: b1 b2 b3 b4 b5 b6
+          moved within passage 2, words 1-6: b1 b2 b3 b4 b5 b6
+          left out of passage 2, words 7-12: b7 b8 b9 b10 b11 b12
+
+    """)
+}
