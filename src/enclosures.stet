@@ -26,7 +26,6 @@ pub fn of_account(account: Account) -> List<Enclosure?> {
   var enclosures = List<Enclosure?>.filled(account.pieces.size, none)
   var next_pieces = Map<Size, Size>(), unplaced = List<Size>()
   for before, piece in reverse account.pieces {
-    invariant enclosures.size == account.pieces.size
     invariant every passage, next in next_pieces {
       before <= next and passage_at(account, next) == passage
     }
@@ -54,7 +53,6 @@ pub fn of_account(account: Account) -> List<Enclosure?> {
     if next_pieces.put(passage, before) is some(after) and account.supported.has(passage) {
       spec earlier = enclosures
       while unplaced.last() is some(inner) and inner < after {
-        invariant enclosures.size == account.pieces.size
         invariant is_stack_of_unplaced(account, enclosures, unplaced, before + 1)
         invariant every i in 0..enclosures.size {
           enclosures[i] == earlier[i]
