@@ -1,5 +1,16 @@
 # Notes
 
+## Open questions
+Rule 3 goes by the passages and shared words that were found. In these two cases a reader would
+expect more of it, and giving that would change the passages or the word counts.
+- **Should a letter stay whole when from half to two thirds of its writers insert the same clause?**
+  It's split there, as it is when fewer than `--min` send that place intact. The clause is then
+  between two passages and not inside one, so its writers can be word for word.
+- **Should a letter's first or last few words be found beyond a shared clause?** If they're fewer than
+  a run, they may be taken for the writer's own or for part of the clause. That happens if the clause
+  is more popular than the letter, or if it cuts off a single word, for example. The writer counts as
+  "with changes" and is shown as leaving those words out, but the clause gets no "added from" line.
+
 ## Rules that must always hold
 1. Every word of a response is accounted for, exactly once, as shared or individual.
 2. Repeating a phrase within one response never makes it count as shared.

@@ -177,3 +177,29 @@ test "a part that's inside another letter is still shown as moved, and its gaps 
 
     """)
 }
+
+test "nobody who puts a shared clause in a letter is word for word, wherever it goes" {
+  (at, others) = (each(1..30), each(0, 20))
+  clause = numbered("b", 1, 6)
+  changed = "{numbered("a", 1, at)} {clause} {numbered("a", at + 1, 30)}"
+  report = report_on(sent([(7, numbered("a", 1, 30)), (3, changed), (others, clause)]))
+  expect report.contains("10 supporters, 7 word for word and 3 with changes")
+
+  // Less than a run may be too little to find as the letter's. NOTES.md has the question.
+  too_few = if others == 0 { 1 } else { 2 }
+  is_end_lost = min(at, 30 - at) <= too_few
+  expect report.contains("left out of passage") == is_end_lost
+  expect report.contains("a{at}” and “a{at + 1}") == not is_end_lost
+}
+
+test "a clause is an addition below half of the writers, and the letter from two thirds" {
+  (start, clause, end) = (numbered("a", 1, 6), numbered("b", 1, 6), numbered("a", 7, 12))
+  inserters = each(3..=9)
+  report =
+    report_on(sent([(12 - inserters, "{start} {end}"), (inserters, "{start} {clause} {end}")]))
+  expect report.contains(match inserters {
+    3..=5 => "added from passage 2, words 1-6, between “a3 a4 a5 a6” and “a7 a8 a9 a10”: {clause}"
+    6..=7 => "{inserters} responses with passages 1, 3, 2"  // The letter is split at the clause.
+    else => "left out of passage 1, words 7-12: {clause}"
+  })
+}

@@ -128,6 +128,21 @@ def check_stock_opening():
     assert "PASSAGE" not in run()
 
 
+def check_nested_letters():
+    """One response has ten thousand letters, each in the middle of the one before."""
+    starts, ends = (
+        [" ".join(f"{half}{i}x{j}" for j in range(6)) for i in range(10_000)] for half in "ab"
+    )
+    texts = [f"{start} {end}" for start, end in zip(starts, ends)]
+    save_responses([" ".join(starts + ends[::-1]), *texts * 4])
+    assert run().count(": 5 supporters, 4 word for word") == len(texts)
+
+    lines = map(json.loads, run("--json").splitlines())
+    [parts] = [line["parts"] for line in lines if line.get("response") == "0"]
+    outer = [part["passage"] for part in parts[: len(texts) - 1]]
+    assert [part.get("inside") for part in parts] == [None, *outer, *outer[-2::-1], None]
+
+
 if len(sys.argv) > 1:
     write_csv(sys.stdout, (respond()[0] for _ in range(int(sys.argv[1]))))
 else:
@@ -137,3 +152,4 @@ else:
     check_report(responses)
     check_small_campaigns()
     check_stock_opening()
+    check_nested_letters()
