@@ -6,10 +6,9 @@ expect more of it, and giving that would change the passages or the word counts.
 - **Should a letter stay whole when from half to two thirds of its writers insert the same clause?**
   It's split there, as it is when fewer than `--min` send that place intact. The clause is then
   between two passages and not inside one, so its writers can be word for word.
-- **Should a letter's first or last few words be found beyond a shared clause?** If they're fewer than
-  a run, they may be taken for the writer's own or for part of the clause. That happens if the clause
-  is more popular than the letter, or if it cuts off a single word, for example. The writer counts as
-  "with changes" and is shown as leaving those words out, but the clause gets no "added from" line.
+- **Should a letter's first or last few words be taken back from a more popular passage?** If a clause
+  is mostly sent with the letter's "I" before it, that word is the clause's, and the clause gets no
+  "added from" line.
 
 ## Rules that must always hold
 1. Every word of a response is accounted for, exactly once, as shared or individual.
@@ -34,6 +33,9 @@ expect more of it, and giving that would change the passages or the word counts.
   too short to be a passage is shown as an addition.
 - A text that only just reaches a passage's length, or does by one word, isn't a passage if one of
   its runs is much more popular than it is.
+- Beyond a long insertion, a passage's last words are found even if they're fewer than a run, when
+  the insertion ends a sentence, or a pause or nothing of the writer's follows them. The same goes
+  for its first words.
 - To support a passage, a response needs half of its words. If those are fewer than two runs, it
   needs three quarters.
 - A response with less, but with two runs' worth in one place, quotes the passage. Those words are

@@ -21,6 +21,7 @@ type Aligner {
   response: Span,
   passage: [Word],
   run_size: Int,
+  taken: [Bool],  // the response's words that are in other passages
   used_in_response: List<Bool>,
   used_in_passage: List<Bool>,
   matches: List<Match> = [],
@@ -40,6 +41,7 @@ pub fn align(
     response,
     passage,
     run_size,
+    taken: taken[response.start..response.end],
     used_in_response: copy taken[response.start..response.end],
     used_in_passage: List.filled(passage.size, false),
   }
@@ -107,13 +109,15 @@ fn Aligner.past_small_edit(self, edge: Pair, direction: Direction) -> Pair? {
   none
 }
 
-// Looks past an insertion of any length, such as a paragraph before "Yours faithfully".
+// Looks past an insertion of any length, such as a paragraph before "Yours faithfully". A more
+// popular passage may have taken the insertion's words, so only this passage's own end the search.
 fn Aligner.past_insertion(self, edge: Pair, direction: Direction) -> Pair? {
+  if not @is_free_offset(edge.offset) { return none }
   var pair = edge
-  while @is_free_position(pair.position) and @is_free_offset(pair.offset) {
+  while @is_free_position(pair.position) or @is_taken(pair.position) {
     size = @match_size(pair, direction)
     if size >= @run_size { return pair }
-    if size >= 2 and @closes_gap(pair, direction, size) and @stands_apart(pair, direction, size) {
+    if size > 0 and @closes_gap(pair, direction, size) and @stands_apart(pair, direction, size) {
       return pair
     }
 
@@ -128,11 +132,14 @@ fn Aligner.closes_gap(self, pair: Pair, direction: Direction, size: Int) -> Bool
 }
 
 // A few words in the middle of a writer's sentence, such as "of the", are there by chance. They
-// stand apart if the insertion ends a sentence before them, or if nothing of the writer's follows.
+// stand apart if the insertion ends a sentence before them, or if a pause or nothing of the
+// writer's follows.
 fn Aligner.stands_apart(self, pair: Pair, direction: Direction, size: Int) -> Bool {
-  before_seam = if direction == :forward { pair.position - 1 } else { pair.position }
-  @corpus.ends_sentence(before_seam)
-    or not @is_free_position(pair.moved(direction, size, size).position)
+  beyond = pair.moved(direction, size, size).position
+  to_seam = if direction == :forward { -1 } else { 0 }
+  @corpus.ends_sentence(pair.position + to_seam)
+    or not @is_free_position(beyond)
+    or @corpus.ends_clause(beyond + to_seam)
 }
 
 fn Aligner.can_skip(self, edge: Pair, direction: Direction, added: Int, removed: Int) -> Bool {
@@ -218,6 +225,10 @@ inline fn Aligner.can_match(self, pair: Pair) -> Bool {
 
 inline fn Aligner.is_free_position(self, position: Int) -> Bool {
   @used_in_response.get(position - @response.start) is some(false)
+}
+
+inline fn Aligner.is_taken(self, position: Int) -> Bool {
+  @taken.get(position - @response.start) is some(true)
 }
 
 inline fn Aligner.is_free_offset(self, offset: Int) -> Bool {

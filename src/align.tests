@@ -60,6 +60,19 @@ test "a short ending is found after a long insertion" {
     == "u v w x y z. Ann"
 }
 
+test "a single first or last word is found beyond a long insertion" {
+  expect left_over("I a b c d", "I u v w x y z a b c d") == "u v w x y z"
+  expect left_over("I a b c d", "Dear Sir, I u v w x y z a b c d") == "Dear Sir, u v w x y z"
+  expect left_over("a b c d now", "a b c d u v w x y z now. Ann") == "u v w x y z Ann"
+  expect left_over("I a b c d", "so I u v w x y z a b c d") == "so I u v w x y z"
+}
+
+test "a short ending is found beyond words that another passage took" {
+  corpus = corpus_of(["a b c x y z end", "a b c end"])
+  expect aligned(corpus, [false, false, false, true, true, true, false])
+    == [Match { position: 0, offset: 0, size: 3 }, Match { position: 6, offset: 3, size: 1 }]
+}
+
 test "a short ending isn't found in the middle of a writer's sentence" {
   expect left_over("a b c d of it", "a b c d u v w x y of it z") == "u v w x y of it z"
 }

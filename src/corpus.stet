@@ -68,6 +68,11 @@ pub fn Corpus.ends_sentence(self, position: Size) -> Bool {
   @word_text(position).chars.any(c => c is '.' | '!' | '?' | '\n' | '。' | '！' | '？')
 }
 
+pub fn Corpus.ends_clause(self, position: Size) -> Bool {
+  @ends_sentence(position)
+    or @word_text(position).chars.any(c => c is ',' | ';' | ':' | '，' | '、' | '；' | '：')
+}
+
 fn Corpus.offset(self, position: Size) -> Int {
   if position == @starts.size { @text.size } else { @starts[position] }
 }

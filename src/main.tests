@@ -104,6 +104,27 @@ test "a clause that three writers insert is an addition" with scenarios {
     """)
 }
 
+test "a clause that five of twelve put after the first word is an addition" with scenarios {
+  expect_output("", [(7, "I {plan} {reasons}"), (5, "I {denial} {plan} {reasons}")], """
+    12 responses, 374 words: 374 shared and 0 individual
+
+    PASSAGE 1: 12 supporters, 7 word for word and 5 with changes
+        I {plan} {reasons}
+
+    PASSAGE 2: 5 supporters, 0 word for word and 5 with changes
+        {denial}
+
+    GROUP 1: 7 responses with passage 1
+      7 responses: 0, 1, 2, 3, 4, 5, 6
+          word for word
+
+    GROUP 2: 5 responses with passages 1, 2
+      5 responses: 7, 8, 9, 10, 11
+          added from passage 2, words 1-10, between “I” and “support the plan to”: {denial}
+
+    """)
+}
+
 test "--json says which passage a part is inside" with scenarios {
   whole = `"group":1,"supports":[1],"parts":[{"passage":1,"first_word":1,"words":29,`
     + "\"text\":\"{mill_road}\\n\"}]}"

@@ -178,18 +178,20 @@ test "a part that's inside another letter is still shown as moved, and its gaps 
     """)
 }
 
-test "nobody who puts a shared clause in a letter is word for word, wherever it goes" {
-  (at, others) = (each(1..30), each(0, 20))
+// Any number below half of the writers insert it. If others send it alone, it's chosen first.
+test "a shared clause is an addition at its place, and its writers aren't word for word" {
+  (at, inserters, others) = (each(1..30), each(3..=6), each(0, 20))
   clause = numbered("b", 1, 6)
   changed = "{numbered("a", 1, at)} {clause} {numbered("a", at + 1, 30)}"
-  report = report_on(sent([(7, numbered("a", 1, 30)), (3, changed), (others, clause)]))
-  expect report.contains("10 supporters, 7 word for word and 3 with changes")
+  report = report_on(sent([(7, numbered("a", 1, 30)), (inserters, changed), (others, clause)]))
+  expect report.contains(
+    "{7 + inserters} supporters, 7 word for word and {inserters} with changes\n"
+      + "    {numbered("a", 1, 30)}\n"
+  )
 
-  // Less than a run may be too little to find as the letter's. NOTES.md has the question.
-  too_few = if others == 0 { 1 } else { 2 }
-  is_end_lost = min(at, 30 - at) <= too_few
-  expect report.contains("left out of passage") == is_end_lost
-  expect report.contains("a{at}” and “a{at + 1}") == not is_end_lost
+  (before, after) = (numbered("a", max(at - 3, 1), at), numbered("a", at + 1, min(at + 4, 30)))
+  expect report.contains(", words 1-6, between “{before}” and “{after}”: {clause}\n")
+  expect not report.contains("left out of passage")
 }
 
 test "a clause is an addition below half of the writers, and the letter from two thirds" {
