@@ -3,12 +3,14 @@
 ## Open questions
 Rule 3 goes by the passages and shared words that were found. In these two cases a reader would
 expect more of it, and giving that would change the passages or the word counts.
-- **Should a letter stay whole when from half to two thirds of its writers insert the same clause?**
-  It's split there, as it is when fewer than `--min` send that place intact. The clause is then
-  between two passages and not inside one, so its writers can be word for word.
+- **Should a letter stay whole where its writers are divided?** It's split where from half to two
+  thirds of them insert the same clause, where more than a third replace its words with the same
+  clause, and where fewer than `--min` send it intact. The clause is then beside a passage and not
+  inside one, so its writers can be word for word. Those who changed nothing may then be shown as
+  adding a word or two of the letter.
 - **Should a letter's first or last few words be taken back from a more popular passage?** If a clause
-  is mostly sent with the letter's "I" before it, that word is the clause's, and the clause gets no
-  "added from" line.
+  is mostly sent with the letter's "I" before it, that word is the clause's. Those who inserted it
+  count as "with changes" and are shown as leaving the word out, but get no "added from" line.
 
 ## Rules that must always hold
 1. Every word of a response is accounted for, exactly once, as shared or individual.
@@ -29,6 +31,8 @@ expect more of it, and giving that would change the passages or the word counts.
 - A passage is printed with the case and punctuation that most of its writers used.
 - A passage is split where more than a third of its writers come or go, as at a paragraph that two
   large campaigns both use. A word that they're that divided on is an addition for all who have it.
+- If most of a letter's writers open or close with it, its first or last words also count for those
+  who open or close with them as part of a more popular passage.
 - A passage is also split where fewer than `--min` responses have a run intact. A piece that's then
   too short to be a passage is shown as an addition.
 - A text that only just reaches a passage's length, or does by one word, isn't a passage if one of

@@ -84,6 +84,12 @@ test "an inserted word is an addition in letters that are hard to line up" {
   expect shows_insertion("a b a a a b a a b a a a".words().map(word => "{word}"), 4, "not", 3)
 }
 
+test "a word that most inserted is an addition, though another passage has it at the letter's end" {
+  (start, end) = ("we do want a new park", "and a road is what we want not")
+  shown = marked(sent([(7, "{start} not {end}"), (6, "{start} {end}")]))
+  expect (shown[0], shown[7]) == ("{start} [not] {end}", "{start} {end}")
+}
+
 // Four writers send the letter as it is.
 fn shows_insertion(letter: [Text], at: Int, word: Str, inserters: Int) -> Bool {
   var changed = copy letter

@@ -248,7 +248,7 @@ fn Match.beyond(self, direction: Direction) -> Pair {
   Pair { position: @position, offset: @offset }.moved(direction, distance, distance)
 }
 
-fn Match.contains(self, other: Match) -> Bool {
+pub fn Match.contains(self, other: Match) -> Bool {
   other.position - @position == other.offset - @offset
     and @offset <= other.offset
     and other.in_passage().end <= @in_passage().end

@@ -2,6 +2,7 @@
 import ./align { Match }
 import ./common_runs { CommonRuns, Run }
 import ./corpus { Corpus }
+import ./span { Direction }
 import ./stitch { Draft }
 
 // A run is a stock phrase if it's this many times more common than the rest of its draft.
@@ -43,6 +44,60 @@ pub fn HolderSearch.find(
   }
 
   holders
+}
+
+// A popular clause may have taken a letter's first or last few words from those who inserted it
+// there. This gives them those words as well, if most holders open or close with them. Anywhere
+// else in a response, a taken word such as "not" could match by chance.
+pub fn with_taken_ends(
+  corpus: Corpus,
+  taken: [Bool],
+  draft: Draft,
+  found: [Holder],
+) -> List<Holder> {
+  var as_sent = copy found
+  for side in Direction.all {
+    at_edge = found.count(holder => {
+      outermost = edge_match(corpus, draft, holder, side, 1)
+      holder.matches.any(each_match => each_match.contains(outermost))
+    })
+
+    if 2 * at_edge <= found.size { continue }
+    for edit holder in as_sent {
+      if taken_end(corpus, taken, draft, holder, side) is some(end) { holder.matches.push(end) }
+    }
+  }
+
+  as_sent
+}
+
+// Returns the draft's missing words on one side, if they're at that end of the response and taken.
+fn taken_end(
+  corpus: Corpus,
+  taken: [Bool],
+  draft: Draft,
+  holder: Holder,
+  side: Direction,
+) -> Match? {
+  margins = holder.matches.map(found => {
+    if side == :backward { found.offset } else { draft.words.size - found.in_passage().end }
+  })
+
+  missing = try margins.min()
+  if not (0 < missing < corpus.responses[holder.response].span.size()) { return none }
+  end = edge_match(corpus, draft, holder, side, missing)
+  (sent, wanted) = (end.in_response(), end.in_passage())
+  is_same = corpus.words[sent.start..sent.end] == draft.words[wanted.start..wanted.end]
+  if is_same and not taken[sent.start..sent.end].has(false) { end } else { none }
+}
+
+// Pairs the words at one end of the holder's response with those at that end of the draft.
+fn edge_match(corpus: Corpus, draft: Draft, holder: Holder, side: Direction, size: Size) -> Match {
+  response = corpus.responses[holder.response].span
+  match side {
+    :backward => Match { position: response.start, offset: 0, size }
+    :forward => Match { position: response.end - size, offset: draft.words.size - size, size }
+  }
 }
 
 // A supporter has half of the passage. Half of a short one could be chance, so that takes more.

@@ -85,7 +85,8 @@ fn Chooser.settle(edit self, take whole: Draft) -> Bool {
   var drafts: List<Draft> = [whole]
   while drafts.pop() is some(draft) {
     found = @search.find(@corpus, @common, @taken, draft)
-    parts = agreed_parts(@common, draft.words.size, found)
+    as_sent = holders.with_taken_ends(@corpus, @taken, draft, found)
+    parts = agreed_parts(@common, draft.words.size, found, as_sent)
     if parts == [Span { start: 0, end: draft.words.size }] {
       supporters = found.count(holder => holder.is_supporter)
       if supporters >= @common.min_supporters and not is_minority_wording(@common, draft, found) {
@@ -126,26 +127,31 @@ data Tally { holders: Int = 0, with_previous: Int = 0 }
 // Returns the stretches in which every word has two thirds as many holders as the draft's most
 // popular word. So a paragraph that's also in another large campaign becomes a passage of its own,
 // and a word that the writers are divided on is in no passage.
-fn agreed_parts(common: CommonRuns, size: Size, found: [Holder]) -> List<Span> {
-  tallies = tally_words(size, found)
+//
+// That goes by what was sent, so a letter keeps its first word even if a popular clause took it
+// from some of the writers.
+fn agreed_parts(common: CommonRuns, size: Size, found: [Holder], as_sent: [Holder]) -> List<Span> {
+  (free, tallies) = (tally_words(size, found), tally_words(size, as_sent))
   supporters = found.count(holder => holder.is_supporter)
   counts = tallies.map(tally => tally.holders).sorted()
   (median, peak) = (counts[size / 2], counts[size - 1])
-  parts = held_by_two_thirds(common, tallies, max(peak, supporters))
+  parts = held_by_two_thirds(common, free, tallies, max(peak, supporters))
 
   // Quotes that overlap can make a peak that's too narrow to be a passage.
   if parts.is_empty() {
-    held_by_two_thirds(common, tallies, max(median, supporters))
+    held_by_two_thirds(common, free, tallies, max(median, supporters))
   } else {
     parts
   }
 }
 
-fn held_by_two_thirds(common: CommonRuns, tallies: [Tally], of: Int) -> List<Span> {
-  needed = max(two_thirds(of), common.min_supporters)
+fn held_by_two_thirds(common: CommonRuns, free: [Tally], tallies: [Tally], of: Int) -> List<Span> {
+  needed = two_thirds(of)
   var parts = List<Span>(), start = 0
   for end in 0..=tallies.size {
-    is_held = end < tallies.size and tallies[end].holders >= needed
+    is_held = end < tallies.size
+      and tallies[end].holders >= needed
+      and free[end].holders >= common.min_supporters
     if is_held and (end == start or has_same_holders(tallies[end - 1], tallies[end])) { continue }
     if end - start >= min_passage_size(common) { parts.push(Span { start, end }) }
     start = if is_held { end } else { end + 1 }

@@ -194,6 +194,31 @@ test "a shared clause is an addition at its place, and its writers aren't word f
   expect not report.contains("left out of passage")
 }
 
+// The clause is chosen first, and takes those words. NOTES.md asks whether it should give them
+// back.
+test "a letter keeps its first or last words, though a more popular clause has them too" {
+  (at, inserters) = (each(1, 2, 28, 29), each(3..=6))
+  (start, clause, end) = (numbered("a", 1, at), numbered("b", 1, 6), numbered("a", at + 1, 30))
+  (popular, lost) = if at < 15 { ("{start} {clause}", start) } else { ("{clause} {end}", end) }
+  texts = sent([(7, "{start} {end}"), (inserters, "{start} {clause} {end}"), (20, popular)])
+  report = report_on(texts)
+  expect report.contains(
+    "{7 + inserters} supporters, 7 word for word and {inserters} with changes\n    {start} {end}\n"
+  )
+
+  left_out = report.lines().filter(line => line.contains("left out of passage 2"))
+  expect left_out.size == 1 and left_out[0].ends_with(": {lost}")
+}
+
+test "nobody is word for word who put one clause after the first word of several letters" {
+  clause = numbered("b", 1, 6)
+  rests = ["x", "y", "z"].map(name => numbered(name, 1, 20))
+  report = report_on(rests.flat_map(rest => sent([(7, "I {rest}"), (5, "I {clause} {rest}")])))
+  for rest in rests {
+    expect report.contains("12 supporters, 7 word for word and 5 with changes\n    I {rest}\n")
+  }
+}
+
 test "a clause is an addition below half of the writers, and the letter from two thirds" {
   (start, clause, end) = (numbered("a", 1, 6), numbered("b", 1, 6), numbered("a", 7, 12))
   inserters = each(3..=9)
