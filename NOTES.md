@@ -37,6 +37,8 @@ expect more of it, and giving that would change the passages or the word counts.
   too short to be a passage is shown as an addition.
 - A text that only just reaches a passage's length, or does by one word, isn't a passage if one of
   its runs is much more popular than it is.
+- Between two edits, one word alone is the passage's only if a run's worth of the passage goes on
+  from it, or all that's missing does, with at most four words inserted at each place.
 - Beyond a long insertion, a passage's last words are found even if they're fewer than a run, when
   the insertion ends a sentence, or a pause or nothing of the writer's follows them. The same goes
   for its first words.

@@ -90,6 +90,11 @@ test "a word that most inserted is an addition, though another passage has it at
   expect (shown[0], shown[7]) == ("{start} [not] {end}", "{start} {end}")
 }
 
+test "words that several writers insert close together don't become a passage" {
+  texts = sent([(3, "a not b not c not d e f g h"), (8, "a b c d e f g h")])
+  expect marked(texts)[0] == "a [not] b [not] c [not] d e f g h"
+}
+
 // Four writers send the letter as it is.
 fn shows_insertion(letter: [Text], at: Int, word: Str, inserters: Int) -> Bool {
   var changed = copy letter

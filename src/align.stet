@@ -94,16 +94,41 @@ fn Aligner.bridge_edits(edit self, anchored: Match, direction: Direction) {
   }
 }
 
-// A single word is likely to match by chance, so it only counts if it's the last one missing.
+// An edit that only adds words is tried first, so that an inserted "the" isn't taken for a later
+// one.
 fn Aligner.past_small_edit(self, edge: Pair, direction: Direction) -> Pair? {
-  for changed in 1..=small_edit {
-    for removed in 0..=changed {
-      added = changed - removed
+  for removed in 0..=small_edit {
+    for added in 0..=small_edit - removed {
       pair = edge.moved(direction, added, removed)
       size = @match_size(pair, direction)
-      is_enough = size >= 2 or (size == 1 and @closes_gap(pair, direction, size))
+
+      // A single word is likely to match by chance, so it only counts if the passage goes on from
+      // it.
+      is_enough = size >= 2 or (size == 1 and @leads_on(pair, direction))
       if is_enough and @can_skip(edge, direction, added, removed) { return pair }
     }
+  }
+
+  none
+}
+
+// Returns whether a run's worth of the passage starts at this word, or else all that's missing,
+// with only small insertions between its words.
+fn Aligner.leads_on(self, from: Pair, direction: Direction) -> Bool {
+  var pair = from
+  for _ in 1..@run_size {
+    if @closes_gap(pair, direction, 1) { break }
+    pair = @next_word(pair, direction) else return false
+  }
+
+  true
+}
+
+fn Aligner.next_word(self, pair: Pair, direction: Direction) -> Pair? {
+  edge = pair.moved(direction, 1, 1)
+  for added in 0..=small_edit {
+    next = edge.moved(direction, added, 0)
+    if @can_match(next) and @can_skip(edge, direction, added, 0) { return next }
   }
 
   none

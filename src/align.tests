@@ -54,6 +54,15 @@ test "words between two close edits are matched" {
   expect left_over("a b c d e f g", "a b c x d y e f g") == "x y"
 }
 
+test "single words are matched between insertions, as far as the passage's start" {
+  expect left_over("a b c d e f", "a x b y c z d e f") == "x y z"
+  expect left_over("a b c d e f g h", "a v b w c x d y e z f g h") == "v w x y z"
+}
+
+test "an inserted word isn't taken for the passage's first, at the cost of its second" {
+  expect left_over("the road is not wide", "the road the the is not wide") == "the the"
+}
+
 test "a short ending is found after a long insertion" {
   expect left_over("a b c d yours truly", "a b c d u v w x y z yours truly") == "u v w x y z"
   expect left_over("a b c d yours truly", "a b c d u v w x y z. yours truly Ann")

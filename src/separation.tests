@@ -37,3 +37,69 @@ test "each paragraph is found once, with the writers who picked it" (picks: List
   expect found.sorted() == expected.sorted()
   expect separation.groups.flat_map(group => group.responses.map(i => Int(i))).sorted() == everyone
 }
+
+// These letters have words in common, including "not".
+table Campaign | senders: Int | text: Str {
+  park         | 15           | "we do want a park and we do not want a road or more traffic"
+  pool         | 14           | "please do not close the pool where all of our children learn to swim"
+  road         | 13           | "the road is not wide enough for a bus lane as well as parking"
+}
+
+table Extra | text: Str {
+  negation  | "not"
+  article   | "the"
+  noun      | "road"
+  unused    | "never"
+}
+
+type Insertions = List<(u8, Extra)> where it.size <= 3
+type Copies = Int where 1 <= it <= 4
+
+// Some writers send the same letters, one after another, with the same words inserted.
+data Version { writers: Copies, letters: List<(Campaign, Insertions)> }
+type Versions = List<Version> where it.size <= 3
+
+// A second copy of a letter would be an addition as a whole, so it isn't sent.
+fn Version.sent_letters(self) -> List<(Campaign, Insertions)> { Map.of_pairs(@letters).into_list() }
+
+fn Version.inserted(self) -> List<Extra> {
+  @sent_letters().flat_map(((_, insertions)) => insertions.map(((_, extra)) => extra))
+}
+
+fn Version.text(self) -> Text {
+  @sent_letters()
+    .map(((campaign, insertions)) => {
+      var words = campaign.text.words().map(word => "{word}")
+      for (at, extra) in insertions { words.insert(at % (words.size + 1), extra.text) }
+      words.join(" ")
+    })
+    .join(" ")
+}
+
+test "words that are inserted in several letters at once are all additions" (versions: Versions) {
+  changed = versions.flat_map(version => List.filled(version.writers, version))
+  unchanged = sent(Campaign.all.map(campaign => (campaign.senders, "{campaign.text}")))
+  corpus = corpus_of(changed.map(version => version.text()) + unchanged)
+  separation = separate(corpus, 4, 3)
+
+  expect separation.passages.size == Campaign.all.size
+  for campaign in Campaign.all {
+    passage = separation.passages.first_where(passage => {
+      passage.text_of(corpus, passage.whole()).words().list() == campaign.text.words().list()
+    }) else panic("each letter should be a passage")
+
+    writers = changed.filter(version => version.letters.any(letter => letter.0 == campaign))
+    expect passage.supporter_count() == campaign.senders + writers.size
+    expect separation.unchanged_count(passage)
+      == campaign.senders + writers.count(version => version.inserted().is_empty())
+  }
+
+  for response, version in changed {
+    changes = separation.changes[response].map(change => {
+      if change is :added(own, _, _) { corpus.text_of(own) } else { "something else" }
+    })
+
+    expect changes.join(" ").words().list().sorted()
+      == version.inserted().map(extra => extra.text).sorted()
+  }
+}
