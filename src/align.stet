@@ -13,6 +13,22 @@ pub fn Match.in_response(self) -> Span { Span { start: @position, end: @position
 
 pub fn Match.in_passage(self) -> Span { Span { start: @offset, end: @offset + @size } }
 
+pub spec fn has_word(found: Match, offset: Int) -> Bool {
+  found.offset <= offset < found.offset + found.size
+}
+
+// No match is empty, and no two have the same word of the passage.
+pub spec fn are_apart(matches: [Match]) -> Bool {
+  every i in 0..matches.size {
+    matches[i].size > 0
+      and every j in 0..matches.size { i == j or is_apart(matches[i], matches[j]) }
+  }
+}
+
+spec fn is_apart(a: Match, b: Match) -> Bool {
+  a.offset + a.size <= b.offset or b.offset + b.size <= a.offset
+}
+
 // A word of the response beside a word of the passage. Either may be out of range.
 data Pair { position: Int, offset: Int }
 
@@ -27,6 +43,21 @@ type Aligner {
   matches: List<Match> = [],
 }
 
+spec fn Aligner.is_sound(self) -> Bool {
+  @run_size > 0 and are_apart(@matches) and every found in @matches {
+    found.offset + found.size <= @used_in_passage.size
+      and every offset in found.offset..found.offset + found.size { @used_in_passage[offset] }
+  }
+}
+
+// The passage has this many unused words, starting at the pair.
+spec fn Aligner.has_room(self, from: Pair, direction: Direction, size: Int) -> Bool {
+  first = if direction == :forward { from.offset } else { from.offset - size + 1 }
+  every offset in first..first + size {
+    0 <= offset < @used_in_passage.size and not @used_in_passage[offset]
+  }
+}
+
 // Returns the matches in the response's order. Anchors are where to look, and they may overlap.
 pub fn align(
   corpus: Corpus,
@@ -36,6 +67,11 @@ pub fn align(
   anchors: [Match],
   run_size: Int,
 ) -> List<Match> {
+  require run_size > 0
+
+  // However often the response repeats a phrase, it's matched with each word of the passage once.
+  claim are_apart(result)
+
   var aligner = Aligner {
     corpus,
     response,
@@ -46,13 +82,29 @@ pub fn align(
     used_in_passage: List.filled(passage.size, false),
   }
 
-  for stretch in aligner.longest_first(anchors) { aligner.place(stretch) }
+  for stretch in aligner.longest_first(anchors) {
+    invariant aligner.is_sound()
+
+    aligner.place(stretch)
+  }
+
   for anchored in copy aligner.matches {
-    for direction in Direction.all { aligner.bridge_edits(anchored, direction) }
+    invariant aligner.is_sound()
+
+    for direction in Direction.all {
+      invariant aligner.is_sound()
+
+      aligner.bridge_edits(anchored, direction)
+    }
   }
 
   aligner.matches.sort_by(found => found.position)
-  for seam in 1..aligner.matches.size { aligner.slide_to_sentence_end(seam) }
+  for seam in 1..aligner.matches.size {
+    invariant aligner.is_sound()
+
+    aligner.slide_to_sentence_end(seam)
+  }
+
   aligner.matches
 }
 
@@ -75,6 +127,9 @@ fn Aligner.longest_first(self, anchors: [Match]) -> List<Match> {
 
 // Matches each part of the stretch that's still unused, if it's at least a whole run.
 fn Aligner.place(edit self, stretch: Match) {
+  proved require @is_sound()
+  claim @is_sound()
+
   var done = 0
   while done < stretch.size {
     pair = Pair { position: stretch.position + done, offset: stretch.offset + done }
@@ -87,6 +142,9 @@ fn Aligner.place(edit self, stretch: Match) {
 // An edit near a passage's end, or near another edit, cuts off words that are too few to make a
 // run. This picks those up, so that only the edit itself is shown as an addition.
 fn Aligner.bridge_edits(edit self, anchored: Match, direction: Direction) {
+  proved require @is_sound()
+  claim @is_sound()
+
   var edge = anchored.beyond(direction)
   loop {
     pair = @past_small_edit(edge, direction) else @past_insertion(edge, direction) else return
@@ -97,6 +155,8 @@ fn Aligner.bridge_edits(edit self, anchored: Match, direction: Direction) {
 // An edit that only adds words is tried first, so that an inserted "the" isn't taken for a later
 // one.
 fn Aligner.past_small_edit(self, edge: Pair, direction: Direction) -> Pair? {
+  claim if @run_size > 0 and result is some(found) { @can_match(found) }
+
   for removed in 0..=small_edit {
     for added in 0..=small_edit - removed {
       pair = edge.moved(direction, added, removed)
@@ -137,6 +197,8 @@ fn Aligner.next_word(self, pair: Pair, direction: Direction) -> Pair? {
 // Looks past an insertion of any length, such as a paragraph before "Yours faithfully". A more
 // popular passage may have taken the insertion's words, so only this passage's own end the search.
 fn Aligner.past_insertion(self, edge: Pair, direction: Direction) -> Pair? {
+  claim if @run_size > 0 and result is some(found) { @can_match(found) }
+
   if not @is_free_offset(edge.offset) { return none }
   var pair = edge
   while @is_free_position(pair.position) or @is_taken(pair.position) {
@@ -182,6 +244,9 @@ fn Aligner.can_skip(self, edge: Pair, direction: Direction, added: Int, removed:
 // If "I live here." is inserted before "I object.", then "live here. I" fits just as well. This
 // moves the seam between matches[seam - 1] and matches[seam] to the end of a sentence, if it can.
 fn Aligner.slide_to_sentence_end(edit self, seam: Int) {
+  proved require @is_sound()
+  claim @is_sound()
+
   for direction in Direction.all {
     var steps = 0
     loop {
@@ -196,6 +261,9 @@ fn Aligner.slide_to_sentence_end(edit self, seam: Int) {
 
 // Hands one word from the match on one side of the seam to the other. Returns false if it can't.
 fn Aligner.slide(edit self, seam: Int, direction: Direction) -> Bool {
+  proved require @is_sound()
+  claim @is_sound()
+
   (growing, shrinking) = if direction == :forward { (seam - 1, seam) } else { (seam, seam - 1) }
   gained = @matches[growing].beyond(direction)
   lost = @matches[shrinking].beyond(direction.opposite()).moved(direction, 1, 1)
@@ -219,8 +287,16 @@ fn Aligner.slide(edit self, seam: Int, direction: Direction) -> Bool {
 
 // Returns how many unused words agree, starting with this pair.
 fn Aligner.match_size(self, from: Pair, direction: Direction) -> Size {
+  claim @has_room(from, direction, result)
+  claim (result > 0) == @can_match(from)
+
   var pair = from, size = 0
   while @can_match(pair) {
+    invariant pair.offset
+      == if direction == :forward { from.offset + size } else { from.offset - size }
+    invariant @has_room(from, direction, size)
+    invariant if size == 0 { pair == from } else { @can_match(from) }
+
     pair = pair.moved(direction, 1, 1)
     size += 1
   }
@@ -229,6 +305,9 @@ fn Aligner.match_size(self, from: Pair, direction: Direction) -> Size {
 }
 
 fn Aligner.accept(edit self, from: Pair, direction: Direction, size: Size) -> Match {
+  proved require @is_sound() and size > 0 and @has_room(from, direction, size)
+  claim @is_sound()
+
   first = if direction == :forward { from } else { from.moved(direction, size - 1, size - 1) }
   found = Match { position: first.position, offset: first.offset, size }
   @set_used(first, size, true)
