@@ -1,5 +1,5 @@
 // Finds the responses that hold a draft, either as its supporters or by quoting a part of it.
-import ./align { Match }
+import ./align { Match, are_apart, has_word }
 import ./common_runs { CommonRuns, Run }
 import ./corpus { Corpus }
 import ./span { Direction }
@@ -10,6 +10,19 @@ const stock_phrase_factor = 32
 
 // The matches are in the response's order.
 pub data Holder { response: Size, is_supporter: Bool, matches: List<Match> }
+
+// Each holder is a different response, and has no word of the passage twice.
+pub spec fn are_distinct(holders: [Holder]) -> Bool {
+  every i in 0..holders.size {
+    holders[i].matches.size > 0
+      and are_apart(holders[i].matches)
+      and every j in 0..i { holders[j].response < holders[i].response }
+  }
+}
+
+pub spec fn count_with_word(holders: [Holder], offset: Int) -> Int {
+  holders.count(holder => any found in holder.matches { has_word(found, offset) })
+}
 
 // Anything shorter than two runs is more likely a stock phrase than part of a letter.
 pub fn min_passage_size(common: CommonRuns) -> Int { 2 * common.run_size }
@@ -30,9 +43,17 @@ pub fn HolderSearch.find(
   taken: [Bool],
   draft: Draft,
 ) -> List<Holder> {
+  claim are_distinct(result)
+
   min_size = min_passage_size(common)
   var holders = List<Holder>()
-  for response in @gather_anchors(common, taken, draft) {
+  responses = @gather_anchors(common, taken, draft)
+  for i, response in responses {
+    invariant are_distinct(holders)
+    invariant every holder in holders {
+      every later in i..responses.size { holder.response < responses[later] }
+    }
+
     span = corpus.responses[response].span
     edit anchors = @anchors[response]
     all_matches = align.align(corpus, taken, span, draft.words, anchors, common.run_size)
@@ -112,11 +133,19 @@ fn HolderSearch.gather_anchors(
   taken: [Bool],
   draft: Draft,
 ) -> List<Size> {
+  claim every i in 0..result.size {
+    every j in 0..i { result[j] < result[i] }
+  }
+
   var responses = List<Size>(), seen = Set<Run>()
   limit = occurrence_limit(common, draft)
   for offset, run in draft.runs {
+    invariant are_listed_once(responses, @anchors)
+
     if not seen.add(run) { continue }
     for occurrence in common.occurrences(run).first_items(limit) {
+      invariant are_listed_once(responses, @anchors)
+
       edit anchors = @anchors[occurrence.response]
       if anchors.size > 0 {
         edit last = anchors[anchors.size - 1]
@@ -138,6 +167,14 @@ fn HolderSearch.gather_anchors(
   responses
 }
 
+spec fn are_listed_once(responses: [Size], anchors: [List<Match>]) -> Bool {
+  every i, response in responses {
+    response < anchors.size
+      and anchors[response].size > 0
+      and every j in 0..i { responses[j] != response }
+  }
+}
+
 // Only this many of a run's occurrences are used as anchors, or each of a thousand drafts would be
 // lined up with everyone who has "I am writing to object". A real holder has other anchors. Such a
 // phrase may be most of a short draft, so that goes by its rarest run and not its median.
@@ -150,8 +187,13 @@ fn occurrence_limit(common: CommonRuns, draft: Draft) -> Size {
 // Keeps each chain of matches that's as long as a passage. A writer's own sentence is left whole if
 // it only has a phrase or two from the draft.
 fn long_quotes(matches: [Match], min_size: Int) -> List<Match> {
+  proved require are_apart(matches)
+  claim are_apart(result)
+
   var quotes = List<Match>(), first = 0
   for i, found in matches {
+    invariant 0 <= first <= i and are_apart(quotes + matches[first..])
+
     if matches.get(i + 1) is some(next) and is_small_edit_between(found, next) { continue }
     if found.in_response().end - matches[first].position >= min_size {
       quotes.extend(matches[first..i + 1])

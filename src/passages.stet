@@ -1,9 +1,10 @@
 // Chooses the shared passages, most popular first. Each takes the words that it matches, so a later
 // one can't use them. That's why a word that many writers inserted stays an addition: the words on
 // either side are already taken, and it's too short to be a passage by itself.
+import ./align { are_apart, has_word }
 import ./common_runs { CommonRuns, Run }
 import ./corpus { Corpus }
-import ./holders { Holder, HolderSearch, min_passage_size }
+import ./holders { Holder, HolderSearch, are_distinct, count_with_word, min_passage_size }
 import ./span { Span }
 import ./stitch { Draft }
 
@@ -14,6 +15,13 @@ const decisive_lead = 16
 pub data Passage { sources: List<Size>, holders: List<Holder> }
 
 pub fn Passage.supporter_count(self) -> Int { @holders.count(holder => holder.is_supporter) }
+
+// This many different responses support the passage, and as many have each one of its words.
+pub spec fn Passage.is_shared_by(self, responses: Int) -> Bool {
+  are_distinct(@holders)
+    and @holders.count(holder => holder.is_supporter) >= responses
+    and every offset in 0..@sources.size { count_with_word(@holders, offset) >= responses }
+}
 
 pub fn Passage.whole(self) -> Span { Span { start: 0, end: @sources.size } }
 
@@ -34,9 +42,13 @@ type Chooser {
   taken: List<Bool>,
   passages: List<Passage> = [],
 }
+  claim every passage in @passages { passage.is_shared_by(@common.min_supporters) }
 
 // Returns the passages, starting with the one that has the most supporters.
 pub fn find(corpus: Corpus, common: CommonRuns) -> List<Passage> {
+  // Nothing is shared for being repeated within one response, since that's still one holder.
+  claim every passage in result { passage.is_shared_by(common.min_supporters) }
+
   var chooser = Chooser {
     corpus,
     common,
@@ -112,6 +124,12 @@ fn is_minority_wording(common: CommonRuns, draft: Draft, found: [Holder]) -> Boo
 }
 
 fn Chooser.accept(edit self, size: Size, take found: List<Holder>) {
+  proved require are_distinct(found)
+  proved require found.count(holder => holder.is_supporter) >= @common.min_supporters
+  proved require every offset in 0..size {
+    count_with_word(found, offset) >= @common.min_supporters
+  }
+
   for holder in found {
     for each_match in holder.matches {
       @taken[each_match.position..each_match.position + each_match.size].fill(true)
@@ -131,6 +149,11 @@ data Tally { holders: Int = 0, with_previous: Int = 0 }
 // That goes by what was sent, so a letter keeps its first word even if a popular clause took it
 // from some of the writers.
 fn agreed_parts(common: CommonRuns, size: Size, found: [Holder], as_sent: [Holder]) -> List<Span> {
+  proved require are_distinct(found)
+  claim every part in result {
+    every offset in part.start..part.end { count_with_word(found, offset) >= common.min_supporters }
+  }
+
   (free, tallies) = (tally_words(size, found), tally_words(size, as_sent))
   supporters = found.count(holder => holder.is_supporter)
   counts = tallies.map(tally => tally.holders).sorted()
@@ -146,9 +169,19 @@ fn agreed_parts(common: CommonRuns, size: Size, found: [Holder], as_sent: [Holde
 }
 
 fn held_by_two_thirds(common: CommonRuns, free: [Tally], tallies: [Tally], of: Int) -> List<Span> {
+  claim every part in result {
+    every offset in part.start..part.end {
+      offset < free.size and free[offset].holders >= common.min_supporters
+    }
+  }
+
   needed = two_thirds(of)
   var parts = List<Span>(), start = 0
   for end in 0..=tallies.size {
+    invariant every offset in start..end {
+      offset < free.size and free[offset].holders >= common.min_supporters
+    }
+
     is_held = end < tallies.size
       and tallies[end].holders >= needed
       and free[end].holders >= common.min_supporters
@@ -168,20 +201,55 @@ fn has_same_holders(previous: Tally, next: Tally) -> Bool {
 fn two_thirds(count: Int) -> Int { (2 * count).ceil_div(3) }
 
 fn tally_words(size: Size, found: [Holder]) -> List<Tally> {
-  var tallies = List.filled(size, Tally {})
-  for holder in found {
-    var previous_end: Size? = none
-    for span in holder.matches.map(each_match => each_match.in_passage()).sorted_by(s => s.start) {
-      for offset in span.start..span.end {
-        tallies[offset].holders += 1
-        tallies[offset].with_previous += Int(offset > span.start or previous_end == offset)
-      }
+  claim result.size == size
+  claim if are_distinct(found) {
+    every word in 0..size { result[word].holders == count_with_word(found, word) }
+  }
 
-      previous_end = span.end
+  var tallies = List.filled(size, Tally {})
+  for i, holder in found {
+    invariant if are_distinct(found) {
+      every word in 0..size { tallies[word].holders == count_with_word(found[..i], word) }
     }
+
+    tally_holder(edit tallies, holder)
   }
 
   tallies
+}
+
+fn tally_holder(edit tallies: [Tally], holder: Holder) {
+  claim if are_apart(holder.matches) {
+    every word in 0..tallies.size {
+      tallies[word].holders
+        == (old tallies)[word].holders + Int(any found in holder.matches { has_word(found, word) })
+    }
+  }
+
+  var previous_end: Size? = none
+  in_order = holder.matches.sorted_by(found => found.offset)
+  prove if are_apart(holder.matches) { are_apart(in_order) }
+  for i, found in in_order {
+    invariant if are_apart(in_order) {
+      every word in 0..tallies.size {
+        tallies[word].holders
+          == (old tallies)[word].holders + Int(any j in 0..i { has_word(in_order[j], word) })
+      }
+    }
+
+    span = found.in_passage()
+    spec before = tallies
+    for offset in span.start..span.end {
+      invariant every word in 0..tallies.size {
+        tallies[word].holders == before[word].holders + Int(span.start <= word < offset)
+      }
+
+      tallies[offset].holders += 1
+      tallies[offset].with_previous += Int(offset > span.start or previous_end == offset)
+    }
+
+    previous_end = span.end
+  }
 }
 
 // Takes a Boyer-Moore vote on each word's case and punctuation, so that the passage isn't printed
