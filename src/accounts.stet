@@ -18,6 +18,9 @@ pub data Account { pieces: List<Piece> = [], supported: List<Size> = [] }
 pub fn of_responses(corpus: Corpus, passages: [Passage]) -> List<Account> {
   proved require every passage in passages { are_distinct(passage.holders) }
   claim result.size == corpus.responses.size
+  claim every passage in passages {
+    every holder in passage.holders { holder.response < result.size }
+  }
 
   // Every word of a response is in exactly one of its pieces, and those are in the response's
   // order.
@@ -52,6 +55,10 @@ pub fn of_responses(corpus: Corpus, passages: [Passage]) -> List<Account> {
 fn shared_pieces(corpus: Corpus, passages: [Passage]) -> List<Account> {
   proved require every passage in passages { are_distinct(passage.holders) }
   claim result.size == corpus.responses.size
+  claim every passage in passages {
+    every holder in passage.holders { holder.response < result.size }
+  }
+
   claim every response, account in result { is_account_of(account, response, passages) }
   claim every account in result {
     every piece in account.pieces { is_true_copy(corpus, passages, piece) }
@@ -220,13 +227,17 @@ pub spec fn is_account_of(account: Account, response: Int, passages: [Passage]) 
 }
 
 spec fn agrees_with(account: Account, response: Int, number: Int, holders: [Holder]) -> Bool {
-  (account.supported.any(other => other == number)
+  (account.supports(number)
       == any holder in holders { holder.response == response and holder.is_supporter })
     and every offset: Int {
       account.has_word(number, offset) == any holder in holders {
         holder.response == response and any found in holder.matches { has_word(found, offset) }
       }
     }
+}
+
+pub spec fn Account.supports(self, passage: Int) -> Bool {
+  @supported.any(other => other == passage)
 }
 
 pub spec fn Account.has_word(self, passage: Int, offset: Int) -> Bool {
