@@ -1,6 +1,7 @@
 // Works out how a response differs from the passages that it supports.
 import ./accounts { Account, Excerpt, Piece }
-import ./enclosures { breaks_into }
+import ./enclosures { Enclosure, breaks_into, encloses, passage_at }
+import ./gaps { is_expected, is_lacking }
 import ./passages { Passage }
 import ./span { Span }
 
@@ -11,9 +12,10 @@ pub type Change =
   | moved(Excerpt)   // It comes after words that follow it in the passage.
   | quoted(Excerpt)  // It's from a passage that the response doesn't support, and isn't inside one.
 
-// Returns the changes in the response's order. If there are none, the response is nothing but whole
-// passages, one after another and word for word.
+// Returns the changes in the response's order.
 pub fn of_account(account: Account, passages: [Passage]) -> List<Change> {
+  proved require account.fits(passages)
+
   // Nobody who broke into a passage is word for word, and what they put there is an addition.
   claim every first: Int, i: Int, last: Int {
     if breaks_into(account, first, i, last) {
@@ -21,9 +23,36 @@ pub fn of_account(account: Account, passages: [Passage]) -> List<Change> {
     }
   }
 
-  gaps = gaps_in_passages(account, passages)
+  // Whatever isn't from a supported passage is listed, wherever it stands.
+  claim every piece in account.pieces {
+    is_supported(account, piece)
+      or any change in result { is_addition_of(change, piece) or is_quote_of(change, piece) }
+  }
+
+  // So is each word that's missing from a supported passage.
+  claim every from: Excerpt, offset: Int {
+    if is_expected(account, passages, from, offset) and not account.has_word(from.passage, offset) {
+      any change in result {
+        change is :left_out(gap) and gap.has_word(from.passage, offset)
+      }
+    }
+  }
+
+  // So is each piece that's out of order.
+  claim every earlier: Int, i: Int {
+    if goes_back(account, earlier, i) {
+      any change in result {
+        change is :moved(excerpt) and account.pieces[i].copy_of == excerpt
+      }
+    }
+  }
+
+  // Nothing else is listed, and each addition is placed by the words that were on either side.
+  claim every change in result { is_true_of(change, account) }
+
+  beside = gaps.of_account(account, passages)
   enclosed_by = enclosures.of_account(account)
-  var changes = List<Change>(), last_offsets = Map<Size, Size>()
+  var changes = List<Change>(), latest = Map<Size, Size>()
   for i, piece in account.pieces {
     invariant every done in 0..i {
       if account.pieces[done].copy_of is none or enclosed_by[done] is not none {
@@ -31,31 +60,65 @@ pub fn of_account(account: Account, passages: [Passage]) -> List<Change> {
       }
     }
 
+    invariant every done in 0..i {
+      is_supported(account, account.pieces[done]) or any change in changes {
+        is_addition_of(change, account.pieces[done]) or is_quote_of(change, account.pieces[done])
+      }
+    }
+
+    invariant every done in 0..i {
+      if account.pieces[done].copy_of is not none {
+        (if beside[done].before is some(gap) { changes.has(:left_out(gap)) })
+          and (if beside[done].after is some(gap) { changes.has(:left_out(gap)) })
+      }
+    }
+
+    invariant every earlier: Int, done: Int {
+      if done < i and goes_back(account, earlier, done) {
+        any change in changes {
+          change is :moved(excerpt) and account.pieces[done].copy_of == excerpt
+        }
+      }
+    }
+
+    invariant every passage, last in latest { last < i and passage_at(account, last) == passage }
+    invariant every done in 0..i {
+      if passage_at(account, done) is some(passage) {
+        latest.get(passage) is some(last) and done <= last
+      }
+    }
+
+    invariant every change in changes { is_true_of(change, account) }
+
     excerpt = piece.copy_of else {
       changes.push(:added(piece.span, excerpt_at(account, i - 1), excerpt_at(account, i + 1)))
       continue
     }
 
-    if gaps[i].before is some(gap) { changes.push(:left_out(gap)) }
-    is_supported = account.supported.has(excerpt.passage)
+    if beside[i].before is some(gap) { changes.push(:left_out(gap)) }
+    is_supporter = account.supported.has(excerpt.passage)
     if enclosed_by[i] is some(enclosure) {
       before = excerpt_at(account, enclosure.before) else panic("only shared pieces enclose")
       after = excerpt_at(account, enclosure.after) else panic("only shared pieces enclose")
       changes.push(:inserted(excerpt, before, after))
-    } else if not is_supported {
+    } else if not is_supporter {
       changes.push(:quoted(excerpt))
     }
 
-    last_offset = last_offsets.put(excerpt.passage, excerpt.span.start)
-    if is_supported and last_offset is some(last) and last > excerpt.span.start {
-      changes.push(:moved(excerpt))
+    if latest.put(excerpt.passage, i) is some(last) and is_supporter {
+      previous = excerpt_at(account, last) else panic("only shared pieces are kept")
+      if previous.span.start > excerpt.span.start { changes.push(:moved(excerpt)) }
     }
 
-    if gaps[i].after is some(gap) { changes.push(:left_out(gap)) }
+    if beside[i].after is some(gap) { changes.push(:left_out(gap)) }
   }
 
   changes
 }
+
+fn excerpt_at(account: Account, index: Int) -> Excerpt? { (try account.pieces.get(index)).copy_of }
+
+// The rest of this file defines the terms that the claims use.
 
 spec fn is_addition_of(change: Change, piece: Piece) -> Bool {
   match change {
@@ -65,37 +128,49 @@ spec fn is_addition_of(change: Change, piece: Piece) -> Bool {
   }
 }
 
-fn excerpt_at(account: Account, index: Int) -> Excerpt? { (try account.pieces.get(index)).copy_of }
-
-// The words of a passage that the response lacks, on either side of one of its pieces.
-data Gaps { before: Excerpt? = none, after: Excerpt? = none }
-
-// A quote isn't expected to have the passage's start or end, so only gaps inside it count.
-fn gaps_in_passages(account: Account, passages: [Passage]) -> List<Gaps> {
-  var shared = List<(Size, Excerpt)>()
-  for i, piece in account.pieces {
-    if piece.copy_of is some(excerpt) { shared.push((i, excerpt)) }
-  }
-
-  shared.sort_by(((_, excerpt)) => (excerpt.passage, excerpt.span.start))
-  var gaps = List.filled(account.pieces.size, Gaps {})
-  for copies in shared.chunks_by(((_, excerpt)) => excerpt.passage) {
-    (first_index, first) = copies[0]
-    (last_index, last) = copies[copies.size - 1]
-    for i in 1..copies.size {
-      (index, excerpt) = copies[i - 1]
-      gaps[index].after = gap(first.passage, excerpt.span.end, copies[i].1.span.start)
-    }
-
-    if account.supported.has(first.passage) {
-      gaps[first_index].before = gap(first.passage, 0, first.span.start)
-      gaps[last_index].after = gap(last.passage, last.span.end, passages[last.passage].sources.size)
-    }
-  }
-
-  gaps
+spec fn is_quote_of(change: Change, piece: Piece) -> Bool {
+  change is :quoted(excerpt) and piece.copy_of == excerpt
 }
 
-fn gap(passage: Size, start: Size, end: Size) -> Excerpt? {
-  if start == end { none } else { Excerpt { passage, span: Span { start, end } } }
+spec fn is_supported(account: Account, piece: Piece) -> Bool {
+  piece.copy_of is some(excerpt) and account.supported.has(excerpt.passage)
+}
+
+// A supported passage's next piece after the earlier one is from nearer the passage's start.
+spec fn goes_back(account: Account, earlier: Int, next: Int) -> Bool {
+  earlier < next
+    and copy_at(account, earlier) is some(a)
+    and copy_at(account, next) is some(b)
+    and a.passage == b.passage
+    and account.supported.has(a.passage)
+    and b.span.start < a.span.start
+    and every i in earlier + 1..next { passage_at(account, i) != a.passage }
+}
+
+spec fn is_true_of(change: Change, account: Account) -> Bool {
+  match change {
+    :added(_, before, after) => any i, piece in account.pieces {
+      is_addition_of(change, piece)
+        and before == copy_at(account, i - 1)
+        and after == copy_at(account, i + 1)
+    }
+    :inserted(_, before, after) => any i, piece in account.pieces {
+      is_addition_of(change, piece) and any enclosure: Enclosure {
+        encloses(account, enclosure, i)
+          and copy_at(account, enclosure.before) == before
+          and copy_at(account, enclosure.after) == after
+      }
+    }
+    :left_out(gap) => is_lacking(account, gap)
+    :moved(excerpt) => any i, piece in account.pieces {
+      piece.copy_of == excerpt and any earlier in 0..i { goes_back(account, earlier, i) }
+    }
+    :quoted(_) => any piece in account.pieces {
+      is_quote_of(change, piece) and not is_supported(account, piece)
+    }
+  }
+}
+
+spec fn copy_at(account: Account, index: Int) -> Excerpt? {
+  if 0 <= index < account.pieces.size { account.pieces[index].copy_of } else { none }
 }

@@ -82,7 +82,7 @@ pub spec fn breaks_into(account: Account, first: Int, middle: Int, last: Int) ->
     and passage_at(account, middle) != passage
 }
 
-spec fn encloses(account: Account, enclosure: Enclosure, index: Int) -> Bool {
+pub spec fn encloses(account: Account, enclosure: Enclosure, index: Int) -> Bool {
   is_shared(account, index)
     and breaks_into(account, enclosure.before, index, enclosure.after)
     and passage_at(account, enclosure.before) == enclosure.passage
@@ -109,6 +109,6 @@ spec fn is_stack_of_unplaced(
 
 spec fn is_shared(account: Account, index: Int) -> Bool { passage_at(account, index) is not none }
 
-spec fn passage_at(account: Account, index: Int) -> Size? {
+pub spec fn passage_at(account: Account, index: Int) -> Size? {
   (try account.pieces.get(index)).copy_of?.passage
 }
