@@ -5,6 +5,8 @@ import ./gaps { is_expected, is_lacking }
 import ./passages { Passage }
 import ./span { Span }
 
+part changes_lemmas
+
 pub type Change =
   | added(own: Span, before: Excerpt?, after: Excerpt?)  // with the shared words on either side
   | inserted(Excerpt, before: Excerpt, after: Excerpt)   // with those of the passage that it's in
@@ -15,6 +17,9 @@ pub type Change =
 // Returns the changes in the response's order.
 pub fn of_account(account: Account, passages: [Passage]) -> List<Change> {
   proved require account.fits(passages)
+
+  // "Word for word" means whole passages, one after another, and nothing else.
+  claim result.is_empty() == is_whole_passages(account, passages)
 
   // Nobody who broke into a passage is word for word, and what they put there is an addition.
   claim every first: Int, i: Int, last: Int {
@@ -48,7 +53,7 @@ pub fn of_account(account: Account, passages: [Passage]) -> List<Change> {
   }
 
   // Nothing else is listed, and each addition is placed by the words that were on either side.
-  claim every change in result { is_true_of(change, account) }
+  claim every change in result { is_true_of(change, account, passages) }
 
   beside = gaps.of_account(account, passages)
   enclosed_by = enclosures.of_account(account)
@@ -88,7 +93,7 @@ pub fn of_account(account: Account, passages: [Passage]) -> List<Change> {
       }
     }
 
-    invariant every change in changes { is_true_of(change, account) }
+    invariant every change in changes { is_true_of(change, account, passages) }
 
     excerpt = piece.copy_of else {
       changes.push(:added(piece.span, excerpt_at(account, i - 1), excerpt_at(account, i + 1)))
@@ -113,12 +118,43 @@ pub fn of_account(account: Account, passages: [Passage]) -> List<Change> {
     if beside[i].after is some(gap) { changes.push(:left_out(gap)) }
   }
 
+  prove if changes.is_empty() { is_whole_passages(account, passages) } by {
+    unchanged_is_whole(account, passages)
+  }
+
+  prove if is_whole_passages(account, passages) { changes.is_empty() } by {
+    if changes.first() is some(change) { whole_is_unchanged(account, passages, change) }
+  }
+
   changes
 }
 
 fn excerpt_at(account: Account, index: Int) -> Excerpt? { (try account.pieces.get(index)).copy_of }
 
 // The rest of this file defines the terms that the claims use.
+
+// Every piece is from a supported passage. It starts that passage or goes on from the piece before,
+// and it ends the passage or leads to the piece after.
+pub spec fn is_whole_passages(account: Account, passages: [Passage]) -> Bool {
+  every i in 0..account.pieces.size { is_in_step(account, passages, i) }
+}
+
+spec fn is_in_step(account: Account, passages: [Passage], i: Int) -> Bool {
+  copy_at(account, i) is some(excerpt)
+    and account.supported.has(excerpt.passage)
+    and (excerpt.span.start == 0
+      or (copy_at(account, i - 1) is some(previous) and leads_to(previous, excerpt)))
+    and (excerpt.span.end == size_of(passages, excerpt.passage)
+      or (copy_at(account, i + 1) is some(next) and leads_to(excerpt, next)))
+}
+
+spec fn leads_to(a: Excerpt, b: Excerpt) -> Bool {
+  a.passage == b.passage and a.span.end == b.span.start
+}
+
+spec fn size_of(passages: [Passage], number: Int) -> Int {
+  passages.get(number)?.sources.size else 0
+}
 
 spec fn is_addition_of(change: Change, piece: Piece) -> Bool {
   match change {
@@ -147,7 +183,7 @@ spec fn goes_back(account: Account, earlier: Int, next: Int) -> Bool {
     and every i in earlier + 1..next { passage_at(account, i) != a.passage }
 }
 
-spec fn is_true_of(change: Change, account: Account) -> Bool {
+spec fn is_true_of(change: Change, account: Account, passages: [Passage]) -> Bool {
   match change {
     :added(_, before, after) => any i, piece in account.pieces {
       is_addition_of(change, piece)
@@ -162,6 +198,10 @@ spec fn is_true_of(change: Change, account: Account) -> Bool {
       }
     }
     :left_out(gap) => is_lacking(account, gap)
+      and gap.span.end <= size_of(passages, gap.passage)
+      and any piece in account.pieces {
+        piece.copy_of is some(excerpt) and (leads_to(excerpt, gap) or leads_to(gap, excerpt))
+      }
     :moved(excerpt) => any i, piece in account.pieces {
       piece.copy_of == excerpt and any earlier in 0..i { goes_back(account, earlier, i) }
     }

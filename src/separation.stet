@@ -1,12 +1,14 @@
 // Runs every stage, and groups the responses by the passages that they support.
 import ./accounts { Account, is_account_of, is_divided_into, is_true_copy }
 import ./align
-import ./changes { Change }
+import ./changes { Change, is_whole_passages }
 import ./common_runs { CommonRuns, Threshold }
 import ./corpus { Corpus }
 import ./holders { Holder, are_distinct, count_with_word }
 import ./passages { Passage }
 import ./run_table { RunSize }
+
+part separation_lemmas
 
 // The passages are in the order that the group's first response has them.
 pub data Group { passages: List<Size>, responses: List<Size> }
@@ -21,6 +23,7 @@ pub data Separation {
 
 pub fn separate(corpus: Corpus, run_size: RunSize, min_supporters: Threshold) -> Separation {
   claim result.accounts.size == corpus.responses.size
+    and result.changes.size == corpus.responses.size
 
   // Every word of a response is accounted for, exactly once, as shared or individual.
   claim every response, account in result.accounts {
@@ -44,6 +47,22 @@ pub fn separate(corpus: Corpus, run_size: RunSize, min_supporters: Threshold) ->
       and passage.supporter_count() >= min_supporters
   }
 
+  // Each response gets its own changes. It's only counted word for word if it's whole passages, one
+  // after another, and those include each one that it supports.
+  claim every response, account in result.accounts {
+    account.fits(result.passages)
+      and has_pieces_of_supported(account)
+      and result.changes[response] == changes.of_account(account, result.passages)
+  }
+
+  claim every number, passage in result.passages {
+    if result.unchanged_count(passage) returns count {
+      count == count_responses(result.accounts, account => {
+        account.supports(number) and is_whole_passages(account, result.passages)
+      })
+    }
+  }
+
   // Every response is in exactly one group, with those that support the same passages.
   claim are_groups_of(result.groups, result.accounts)
 
@@ -51,6 +70,11 @@ pub fn separate(corpus: Corpus, run_size: RunSize, min_supporters: Threshold) ->
   all_accounts = accounts.of_responses(corpus, found)
   all_changes = all_accounts.map(account => changes.of_account(account, found))
   proof holders_are_responses(found, all_accounts)
+  prove every response, account in all_accounts {
+    all_changes[response].is_empty() == is_whole_passages(account, found)
+  }
+
+  proof unchanged_are_whole(found, all_accounts, all_changes)
   proof supporters_have_pieces(found, all_accounts)
   groups = group(all_accounts)
   prove every account in all_accounts {
@@ -73,6 +97,8 @@ pub fn Separation.shared_word_count(self) -> Int {
 // Returns how many of the passage's supporters added nothing and changed nothing, in it or beside
 // it.
 pub fn Separation.unchanged_count(self, passage: Passage) -> Int {
+  claim result == count_unchanged(passage.holders, @changes)
+
   passage.holders.count(holder => holder.is_supporter and @changes[holder.response].is_empty())
 }
 
@@ -135,6 +161,14 @@ spec fn count_responses(all_accounts: [Account], test: fn(Account) -> Bool) -> I
     .count(response => all_accounts.get(response) is some(account) and test(account))
 }
 
+pub spec fn count_unchanged(holders: [Holder], all_changes: [List<Change>]) -> Int {
+  holders.count(
+    holder => holder.is_supporter
+      and all_changes.get(holder.response) is some(listed)
+      and listed.is_empty()
+  )
+}
+
 pub spec fn are_groups_of(groups: [Group], all_accounts: [Account]) -> Bool {
   is_each_in_one = every response: Int {
     groups.sum(group => group.responses.count(member => member == response))
@@ -165,84 +199,5 @@ spec fn supported_by(group: Group, all_accounts: [Account]) -> List<Size>? {
 spec fn has_pieces_of_supported(account: Account) -> Bool {
   every passage in account.supported {
     any piece in account.pieces { piece.copy_of?.passage == passage }
-  }
-}
-
-proof fn supporters_have_pieces(found: [Passage], all_accounts: [Account]) {
-  require every passage in found { are_distinct(passage.holders) }
-  require every response, account in all_accounts { is_account_of(account, response, found) }
-  claim every account in all_accounts { has_pieces_of_supported(account) }
-
-  prove every response, account in all_accounts {
-    every passage in account.supported {
-      account.supports(passage) and every holder in found[passage].holders {
-        if holder.response == response { account.has_word(passage, holder.matches[0].offset) }
-      }
-    }
-  }
-}
-
-// Holders are different responses, so counting them is the same as counting responses.
-proof fn holders_are_responses(found: [Passage], all_accounts: [Account]) {
-  require every passage in found {
-    are_distinct(passage.holders)
-      and every holder in passage.holders { holder.response < all_accounts.size }
-  }
-
-  require every response, account in all_accounts { is_account_of(account, response, found) }
-
-  claim every number, passage in found {
-    passage.holders.count(holder => holder.is_supporter)
-      == count_responses(all_accounts, account => account.supports(number))
-  } by {
-    count_by_response(
-      passage.holders,
-      all_accounts.size,
-      holder => holder.is_supporter,
-      response => all_accounts.get(response) is some(account) and account.supports(number),
-    )
-  }
-
-  claim every number, passage in found {
-    every offset: Int {
-      count_with_word(passage.holders, offset)
-        == count_responses(all_accounts, account => account.has_word(number, offset))
-    }
-  } by {
-    count_by_response(
-      passage.holders,
-      all_accounts.size,
-      holder => any each_match in holder.matches { align.has_word(each_match, offset) },
-      response => all_accounts.get(response) is some(account) and account.has_word(number, offset),
-    )
-  }
-}
-
-proof fn count_by_response(
-  holders: [Holder],
-  responses: Int,
-  of_holder: fn(Holder) -> Bool,
-  of_response: fn(Int) -> Bool,
-) {
-  require every i, holder in holders {
-    holder.response < responses and every j in 0..i { holders[j].response < holder.response }
-  }
-
-  require every response in 0..responses {
-    of_response(response)
-      == any holder in holders { holder.response == response and of_holder(holder) }
-  }
-
-  claim holders.count(of_holder) == range_list(0, responses).count(of_response)
-  decreases responses
-
-  if responses > 0 {
-    is_held = holders.last() is some(last) and last.response == responses - 1
-    count_by_response(
-      if is_held { holders[..holders.size - 1] } else { holders },
-      responses - 1,
-      of_holder,
-      of_response,
-    )
   }
 }

@@ -1,0 +1,120 @@
+// Why a response has no changes just when it's whole passages, one after another.
+part of changes
+
+proof fn unchanged_is_whole(account: Account, passages: [Passage]) {
+  require account.fits(passages), is_unbroken(account)
+  require every piece in account.pieces { is_supported(account, piece) }
+  require every from: Excerpt, offset: Int {
+    if is_expected(account, passages, from, offset) { account.has_word(from.passage, offset) }
+  }
+
+  claim every i in 0..account.pieces.size { is_in_step(account, passages, i) } by {
+    if copy_at(account, i) is some(excerpt) {
+      prove if excerpt.span.start > 0 {
+        is_expected(account, passages, excerpt, excerpt.span.start - 1)
+      }
+
+      prove if excerpt.span.end < size_of(passages, excerpt.passage) {
+        is_expected(account, passages, excerpt, excerpt.span.end)
+      }
+
+      prove every first: Int, last: Int { is_in_order(account, first, last) } by {
+        unbroken_is_in_order(account, first, last)
+      }
+
+      prove is_in_order(account, i - 1, i) and is_in_order(account, i, i + 1)
+      prove every other in 0..account.pieces.size {
+        is_in_order(account, other, i)
+          and is_in_order(account, other, i - 1)
+          and is_in_order(account, i, other)
+          and is_in_order(account, i + 1, other)
+      }
+    }
+  }
+}
+
+spec fn is_unbroken(account: Account) -> Bool {
+  (every first: Int, i: Int, last: Int { not breaks_into(account, first, i, last) })
+    and every earlier: Int, i: Int { not goes_back(account, earlier, i) }
+}
+
+spec fn is_in_order(account: Account, first: Int, last: Int) -> Bool {
+  if first < last
+      and copy_at(account, first) is some(a)
+      and copy_at(account, last) is some(b)
+      and a.passage == b.passage
+      and account.supported.has(a.passage) {
+    a.span.start <= b.span.start
+      and passage_at(account, first + 1) == a.passage
+      and passage_at(account, last - 1) == a.passage
+  }
+}
+
+proof fn unbroken_is_in_order(account: Account, first: Int, last: Int) {
+  require is_unbroken(account)
+  claim is_in_order(account, first, last)
+  decreases last - first
+
+  if 0 <= first < last < account.pieces.size {
+    prove not breaks_into(account, first, first + 1, last)
+      and not breaks_into(account, first, last - 1, last)
+    prove not goes_back(account, last - 1, last)
+    unbroken_is_in_order(account, first, last - 1)
+  }
+}
+
+proof fn whole_is_unchanged(account: Account, passages: [Passage], change: Change) {
+  require account.fits(passages), is_whole_passages(account, passages)
+  claim not is_true_of(change, account, passages)
+
+  prove every first: Int, i: Int, last: Int { goes_on(account, first, i, last) } by {
+    whole_goes_on(account, passages, first, i, last)
+  }
+
+  prove every first: Int, i: Int, last: Int { not breaks_into(account, first, i, last) } by {
+    prove goes_on(account, first, i, last)
+  }
+
+  prove every earlier: Int, i: Int { not goes_back(account, earlier, i) } by {
+    whole_goes_on(account, passages, earlier, i - 1, i)
+  }
+}
+
+// Between two pieces of a passage, each piece leads to the next.
+spec fn goes_on(account: Account, first: Int, i: Int, last: Int) -> Bool {
+  if first <= i < last
+      and passage_at(account, first) is some(passage)
+      and passage_at(account, last) == passage {
+    copy_at(account, i) is some(a)
+      and copy_at(account, i + 1) is some(b)
+      and a.passage == passage
+      and leads_to(a, b)
+  }
+}
+
+proof fn whole_goes_on(account: Account, passages: [Passage], first: Int, i: Int, last: Int) {
+  require account.fits(passages), is_whole_passages(account, passages)
+  claim goes_on(account, first, i, last)
+  decreases last - i
+
+  if 0 <= first <= i < last < account.pieces.size {
+    whole_has_start(account, passages, first)
+    whole_goes_on(account, passages, first, i + 1, last)
+    prove is_in_step(account, passages, i + 1)
+  }
+}
+
+proof fn whole_has_start(account: Account, passages: [Passage], i: Int) {
+  require is_whole_passages(account, passages), 0 <= i < account.pieces.size
+  claim any start in 0..=i {
+    copy_at(account, start) is some(excerpt)
+      and excerpt.span.start == 0
+      and passage_at(account, i) == excerpt.passage
+  }
+
+  decreases i
+
+  prove is_in_step(account, passages, i)
+
+  if i > 0 { whole_has_start(account, passages, i - 1) }
+}
