@@ -9,7 +9,7 @@ import ./common_runs { Threshold }
 import ./corpus { Corpus }
 import ./input { InputError }
 import ./json_report
-import ./report
+import ./report { Block }
 import ./run_table { RunSize }
 import ./separation { separate }
 
@@ -41,17 +41,24 @@ fn main() -> u8 {
   }
 
   separation = separate(corpus, options.run_size, options.min_supporters)
-  io.with_stdout(add => {
+  {
     if options.json {
-      json_report.write(corpus, separation, text => add(text))
+      io.with_stdout(add => json_report.write(corpus, separation, text => add(text)))
     } else {
-      report.write(corpus, separation, text => add(text))
+      print_blocks(report.blocks(corpus, separation))
     }
-  }) catch e {
+  } catch e {
     return report_error(3, "the report is incomplete: {e}")
   }
 
   0
+}
+
+fn print_blocks(blocks: [Block]) fails io.Error {
+  // All of the report is printed, in order, and nothing else is.
+  claim if succeeds { io.printed() == blocks.flat_map(block => block.text.bytes) }
+
+  io.with_stdout(add => for block in blocks { add(block.text) })
 }
 
 fn read_responses(options: Options) -> Corpus {

@@ -5,43 +5,119 @@ import ./accounts { Excerpt }
 import ./changes { Change }
 import ./corpus { Corpus }
 import ./passages { Passage }
-import ./separation { Group, Separation }
+import ./separation { Group, Separation, are_groups_of }
 import ./span { Span }
 
 // This many of a passage's words are enough to find a place in it.
 const context_size = 4
 const names_per_line = 10
 
-pub fn write<E>(corpus: Corpus, separation: Separation, add: fn(Str) fails E) {
-  shared = separation.shared_word_count()
-  add("{counted(corpus.responses.size, "response")}, {counted(corpus.words.size, "word")}: ")
-  add("{shared.with_commas()} shared and {(corpus.words.size - shared).with_commas()} individual\n")
+// A stretch of the report, and the responses that it lists. A heading or a passage lists none.
+pub data Block { responses: List<Size> = [], text: Text }
 
+// Returns the report, in the order that it's printed.
+pub fn blocks(corpus: Corpus, separation: Separation) -> List<Block> {
+  proved require are_groups_of(separation.groups, separation.accounts)
+
+  // Every response is listed exactly once, above the description of its own changes.
+  claim every response: Int {
+    times_listed(result, response) == Int(0 <= response < separation.accounts.size)
+  }
+
+  claim every block in result {
+    every response in block.responses {
+      if describe_response(corpus, separation, response) returns description {
+        if list_names(corpus, block.responses) returns names { block.text == names + description }
+      }
+    }
+  }
+
+  var report: List<Block> = [Block { text: totals(corpus, separation) }]
   for index, passage in separation.passages {
-    add("\nPASSAGE {index + 1}: {support(separation, passage)}\n")
-    for line in passage.text_of(corpus, passage.whole()).lines() {
-      add(if line.is_blank() { "\n" } else { "    {one_line(line)}\n" })
-    }
+    invariant every block in report { block.responses.is_empty() }
+
+    report.push(Block { text: passage_text(corpus, separation, index, passage) })
   }
 
-  describer = Describer { corpus, passages: separation.passages }
   for index, group in separation.groups {
-    add("\nGROUP {index + 1}: {counted(group.responses.size, "response")} with {contents(group)}\n")
-
-    // Responses with the same changes are listed together, so that those are only read once.
-    var by_description = Map<Text, List<Size>>()
-    for response in group.responses {
-      description = describer.describe_all(separation.changes[response], group)
-      by_description.get_or_insert(description, []).push(response)
+    invariant every response: Int {
+      times_listed(report, response) == separation.groups[..index].sum(
+        done => done.responses.count(member => member == response)
+      )
     }
 
-    var entries = by_description.into_list()
-    entries.sort_by_int(((_, responses)) => -responses.size)
-    for (description, responses) in entries {
-      add(list_names(corpus, responses))
-      add(description)
+    invariant every block in report {
+      every response in block.responses {
+        if describe_response(corpus, separation, response) returns description {
+          if list_names(corpus, block.responses) returns names { block.text == names + description }
+        }
+      }
+    }
+
+    members = counted(group.responses.size, "response")
+    report.push(Block { text: "\nGROUP {index + 1}: {members} with {contents(group)}\n" })
+    report.append(entries(corpus, separation, group.responses))
+  }
+
+  report
+}
+
+// Responses with the same changes are listed together, so that those are only read once.
+fn entries(corpus: Corpus, separation: Separation, responses: [Size]) -> List<Block> {
+  claim every response: Int {
+    times_listed(result, response) == responses.count(member => member == response)
+  }
+
+  claim every block in result {
+    every response in block.responses {
+      if describe_response(corpus, separation, response) returns description {
+        if list_names(corpus, block.responses) returns names { block.text == names + description }
+      }
     }
   }
+
+  var by_description = Map<Text, List<Size>>()
+  for i, response in responses {
+    invariant every other: Int {
+      by_description.values().sum(members => members.count(member => member == other))
+        == responses[..i].count(member => member == other)
+    }
+
+    invariant every description, members in by_description {
+      every member in members {
+        if describe_response(corpus, separation, member) returns own { own == description }
+      }
+    }
+
+    by_description.get_or_insert(describe_response(corpus, separation, response), []).push(response)
+  }
+
+  var listed = by_description.map((description, members) => {
+    Block { responses: members, text: list_names(corpus, members) + description }
+  })
+
+  prove every response: Int {
+    times_listed(listed, response)
+      == by_description.values().sum(members => members.count(member => member == response))
+  }
+
+  listed.sort_by_int(block => -block.responses.size)
+  listed
+}
+
+fn totals(corpus: Corpus, separation: Separation) -> Text {
+  shared = separation.shared_word_count()
+  "{counted(corpus.responses.size, "response")}, {counted(corpus.words.size, "word")}: "
+    + "{shared.with_commas()} shared and {(corpus.words.size - shared).with_commas()} individual\n"
+}
+
+fn passage_text(corpus: Corpus, separation: Separation, index: Size, passage: Passage) -> Text {
+  var text = "\nPASSAGE {index + 1}: {support(separation, passage)}\n"
+  for line in passage.text_of(corpus, passage.whole()).lines() {
+    text.add(if line.is_blank() { "\n" } else { "    {one_line(line)}\n" })
+  }
+
+  text
 }
 
 fn support(separation: Separation, passage: Passage) -> Text {
@@ -63,8 +139,12 @@ fn contents(group: Group) -> Text {
 }
 
 fn list_names(corpus: Corpus, responses: [Size]) -> Text {
+  claim every response in responses { result.contains(one_line(corpus.responses[response].name)) }
+
   var text = if responses.size > 1 { "  {counted(responses.size, "response")}: " } else { "  " }
   for i, response in responses {
+    invariant every done in responses[..i] { text.contains(one_line(corpus.responses[done].name)) }
+
     if i > 0 {
       text.add(if i % names_per_line == 0 { ",\n  " } else { ", " })
     }
@@ -75,14 +155,40 @@ fn list_names(corpus: Corpus, responses: [Size]) -> Text {
   text + "\n"
 }
 
-type Describer { corpus: read Corpus, passages: [Passage] }
-
-fn Describer.describe_all(self, changes: [Change], group: Group) -> Text {
-  if changes.is_empty() {
-    return if group.passages.is_empty() { "      blank\n" } else { "      word for word\n" }
+fn describe_response(corpus: Corpus, separation: Separation, response: Size) -> Text {
+  // Each of its changes is a line, in order, and there are no others.
+  claim if separation.changes[response].size > 0 {
+    result
+      == separation.changes[response]
+        .map(change => Describer { corpus, passages: separation.passages }.line(change))
+        .join("")
   }
 
-  changes.map(change => "      {@describe(change)}\n").join("")
+  // Only a supporter who changed nothing is called word for word.
+  claim (result == "      word for word\n")
+    == (separation.changes[response].is_empty()
+      and separation.accounts[response].supported.size > 0)
+
+  changes = separation.changes[response]
+  if changes.is_empty() {
+    is_blank = separation.accounts[response].supported.is_empty()
+    return if is_blank { "      blank\n" } else { "      word for word\n" }
+  }
+
+  describer = Describer { corpus, passages: separation.passages }
+  changes.map(change => describer.line(change)).join("")
+}
+
+type Describer { corpus: read Corpus, passages: [Passage] }
+
+fn Describer.line(self, change: Change) -> Text {
+  // Whatever a writer typed, a change is just one line, and an addition's ends with their words.
+  claim result.size > 6
+    and result[result.size - 1] == '\n'
+    and is_printable(result.bytes[..result.size - 1])
+  claim if change is :added(own, _, _) { result.ends_with(": {one_line(@corpus.text_of(own))}\n") }
+
+  "      {@describe(change)}\n"
 }
 
 fn Describer.describe(self, change: Change) -> Text {
@@ -144,4 +250,14 @@ fn one_line(text: Str) -> Text { printf.replace_control_chars(unicode.words(text
 
 fn counted(count: Int, noun: Str) -> Text {
   "{count.with_commas()} {noun}{if count == 1 { "" } else { "s" }}"
+}
+
+// The rest of this file defines the terms that the claims use.
+
+pub spec fn times_listed(report: [Block], response: Int) -> Int {
+  report.sum(block => block.responses.count(member => member == response))
+}
+
+spec fn is_printable(text: [u8]) -> Bool {
+  every byte in text { byte >= ' ' and byte != 127 }
 }

@@ -5,9 +5,7 @@ const letter = "a b c d e f g h i j k l m n o p q r s t u v w x y z aa bb"
 // Runs have three words.
 fn report_on(texts: [Text]) -> Text {
   corpus = corpus_of(texts)
-  var report = ""
-  write(corpus, separation.separate(corpus, 3, 3), text => report.add(text))
-  report
+  blocks(corpus, separation.separate(corpus, 3, 3)).map(block => block.text).join("")
 }
 
 test "a word that many inserted is one addition, with all of their names" {
