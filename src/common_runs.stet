@@ -1,6 +1,6 @@
 // The runs that enough responses have, and where each of those responses has them.
 import ./corpus { Corpus }
-import ./run_table { RunSize, RunTable }
+import ./run_table { RunSize, RunTable, are_common_runs }
 import ./span { Span }
 
 // A text that one response has can't be shared, however often it's repeated there.
@@ -67,9 +67,25 @@ fn count_runs(
   min_supporters: Threshold,
   edit firsts: [u32],
 ) -> List<(u32, u32)> {
-  var runs = RunTable.new(run_size), common = List<(u32, u32)>()
-  for response in corpus.responses { runs.add(corpus.words, response.span, edit firsts) }
-  runs.each_run((first, count) => if count >= min_supporters { common.push((first, count)) })
+  // A run's count is the number of responses that have it, however often each repeats it.
+  claim are_common_runs(
+    result,
+    corpus.words,
+    run_size,
+    corpus.responses.map(response => response.span),
+    min_supporters,
+  )
+
+  var runs = RunTable.new(run_size)
+  for i, response in corpus.responses {
+    invariant runs.run_size == run_size
+      and runs.added == corpus.responses[..i].map(done => done.span)
+    invariant runs.is_exact(corpus.words, if i == 0 { 0 } else { corpus.responses[i - 1].span.end })
+
+    runs.add(corpus.words, response.span, edit firsts)
+  }
+
+  var common = runs.runs_in_at_least(min_supporters)
   common.sort_by_int(((first, _)) => first)
   common
 }

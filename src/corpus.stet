@@ -26,6 +26,12 @@ pub type Corpus {
   starts: List<u32> = [],
   vocabulary: Vocabulary = Vocabulary {},
 }
+  // The responses are end to end, so every word is in exactly one of them.
+  claim every i, response in @responses {
+    response.span.start == if i == 0 { 0 } else { @responses[i - 1].span.end }
+  }
+
+  claim @words.size == (@responses.last()?.span.end else 0)
 
 pub fn Corpus.new() -> Corpus { Corpus {} }
 

@@ -16,9 +16,7 @@ fn counted(responses: [List<Word>], run_size: RunSize) -> List<(Int, Int)> {
     start += response.size
   }
 
-  var found = List<(Int, Int)>()
-  runs.each_run((first, count) => found.push((first, count)))
-  found.sorted()
+  runs.runs_in_at_least(1).map(((first, count)) => (Int(first), Int(count))).sorted()
 }
 
 // The plain version copies each run, and keeps the set of responses that have it.
