@@ -228,3 +228,13 @@ test "a clause is an addition below half of the writers, and the letter from two
     else => "left out of passage 1, words 7-12: {clause}"
   })
 }
+
+// This is where rule 3 stops. NOTES.md asks whether the letter should stay whole.
+test "a letter is split where more than a third replace a word with the same clause" {
+  (rest, clause) = (numbered("a", 2, 20), numbered("b", 1, 6))
+  replacers = each(3..=6)
+  report = report_on(sent([(7, "a1 {rest}"), (replacers, "{clause} {rest}")]))
+  unchanged = if replacers == 3 { 7 } else { replacers }
+  expect report.contains("PASSAGE 1: {7 + replacers} supporters, {unchanged} word for word")
+  expect report.contains("added before “a2 a3 a4 a5”: a1\n") == (replacers > 3)
+}

@@ -22,6 +22,10 @@ test "a script without spaces has a word for each character" {
   expect words_of("我不同意ok") == ["我", "不", "同", "意", "ok"]
 }
 
+test "other scripts' letters and digits join into words" {
+  expect words_of("لا أوافق ٢٤") == ["لا", "أوافق", "٢٤"]
+}
+
 test "the ways to type one word have one key" {
   expect key("CAN’T") == key("can't")
   expect key("Cafe\u{301}") == key("café")

@@ -25,5 +25,13 @@ expect_text out 'wrote: Keep it open'
 expect_exit 2 "$PROGRAM" missing
 expect_text err 'no such file or folder'
 
+# A report that couldn't all be written mustn't look finished.
+if [ -w /dev/full ]; then
+  for format in '' --json; do
+    expect_exit 3 sh -c '"$PROGRAM" in $1 > /dev/full' - "$format"
+    expect_text err 'the report is incomplete'
+  done
+fi
+
 expect_exit 0 "$PROGRAM" --help
 expect_text out usage

@@ -1,0 +1,61 @@
+import ./report
+import ./separation
+import ./samples { corpus_of, sent }
+
+// With so few words, passages overlap in every way.
+type Letter = a | b | c
+type Copies = Int where 1 <= it <= 4
+
+// The proofs end before the JSON and the report's totals, so this goes by what's printed alone.
+test "what's printed gives back every response, and its numbers add up" (
+  drawn: List<(Copies, List<Letter>)>,
+) {
+  texts = sent(drawn.map(((copies, letters)) => (Int(copies), letters.map(l => l.name).join(" "))))
+  corpus = corpus_of(texts)
+  found = separation.separate(corpus, 2, 3)
+  var lines = List<Text>()
+  write(corpus, found, line => lines.push(line))
+
+  first_response = lines.count(line => line.starts_with(`{"passage"`))
+  passages = lines[..first_response].map(line => json.decode<PassageLine>(line))
+  responses = lines[first_response..].map(line => json.decode<ResponseLine>(line))
+  expect responses.size == texts.size
+
+  var shared_words = 0
+  for i, text in texts {
+    line = responses.first_where(line => line.response == "r{i}") else panic("r{i} is missing")
+    expect line.parts.map(part => part.text).join("").trim() == text
+    for part in line.parts {
+      expect part.words == words_of(part.text).size
+      number = part.passage else continue
+      start = (part.first_word else panic("a shared part has a place")) - 1
+      expect words_of(part.text) == words_of(passages[number - 1].text)[start..start + part.words]
+      shared_words += part.words
+    }
+  }
+
+  for passage in passages {
+    supporters = responses.filter(line => line.supports.has(passage.passage))
+    expect passage.supporters == supporters.size
+    expect passage.word_for_word == supporters.count(line => is_whole_passages(line, passages))
+  }
+
+  own_words = texts.sum(text => words_of(text).size) - shared_words
+  expect report.blocks(corpus, found)[0].text
+    .ends_with(": {shared_words.with_commas()} shared and {own_words.with_commas()} individual\n")
+}
+
+// Returns whether its words are those of the passages that it supports, in some order of those.
+fn is_whole_passages(line: ResponseLine, passages: [PassageLine]) -> Bool {
+  sent_words = line.parts.flat_map(part => {
+    List.filled_by(part.words, i => (part.passage, (part.first_word else 0) + i))
+  })
+
+  in_order = Set.of(line.parts.filter_map(part => part.passage)).keys()
+  in_order.sorted() == line.supports.sorted()
+    and sent_words == in_order.flat_map(number => {
+      List.filled_by(passages[number - 1].words, i => (some(number), i + 1))
+    })
+}
+
+fn words_of(text: Str) -> List<Str> { text.words().list() }
