@@ -129,8 +129,6 @@ fn Account.add(edit self, corpus: Corpus, passages: [Passage], number: Size, hol
         and excerpt.span.end == holder.matches[j].offset + holder.matches[j].size
     }
 
-    invariant every piece in @pieces { is_true_copy(corpus, passages, piece) }
-
     // The search is only tested, so its answers are checked against the words to be printed.
     if not is_copy(corpus, found.in_response(), passages[number], found.in_passage()) {
       panic("words that differ from a passage were marked as shared")
@@ -184,7 +182,6 @@ fn with_own_words(response: Span, shared: [Piece]) -> List<Piece> {
   for i, piece in shared {
     invariant done == if i == 0 { response.start } else { shared[i - 1].span.end }
     invariant if pieces.last() is some(last) { last.span.end == done }
-    invariant every j in 1..pieces.size { pieces[j - 1].span.end == pieces[j].span.start }
     invariant if are_apart(shared) { are_apart(pieces + shared[i..]) }
     invariant every position: Int {
       times_covered(pieces, position) == Int(response.start <= position < done)

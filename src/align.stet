@@ -82,20 +82,10 @@ pub fn align(
     used_in_passage: List.filled(passage.size, false),
   }
 
-  for stretch in aligner.longest_first(anchors) {
-    invariant aligner.is_sound()
-
-    aligner.place(stretch)
-  }
+  for stretch in aligner.longest_first(anchors) { aligner.place(stretch) }
 
   for anchored in copy aligner.matches {
-    invariant aligner.is_sound()
-
-    for direction in Direction.all {
-      invariant aligner.is_sound()
-
-      aligner.bridge_edits(anchored, direction)
-    }
+    for direction in Direction.all { aligner.bridge_edits(anchored, direction) }
   }
 
   aligner.matches.sort_by(found => found.position)
@@ -294,7 +284,6 @@ fn Aligner.match_size(self, from: Pair, direction: Direction) -> Size {
   while @can_match(pair) {
     invariant pair.offset
       == if direction == :forward { from.offset + size } else { from.offset - size }
-    invariant @has_room(from, direction, size)
     invariant if size == 0 { pair == from } else { @can_match(from) }
 
     pair = pair.moved(direction, 1, 1)

@@ -55,12 +55,7 @@ proof fn unbroken_is_in_order(account: Account, first: Int, last: Int) {
   claim is_in_order(account, first, last)
   decreases last - first
 
-  if 0 <= first < last < account.pieces.size {
-    prove not breaks_into(account, first, first + 1, last)
-      and not breaks_into(account, first, last - 1, last)
-    prove not goes_back(account, last - 1, last)
-    unbroken_is_in_order(account, first, last - 1)
-  }
+  if 0 <= first < last < account.pieces.size { unbroken_is_in_order(account, first, last - 1) }
 }
 
 proof fn whole_is_unchanged(account: Account, passages: [Passage], change: Change) {
@@ -71,13 +66,7 @@ proof fn whole_is_unchanged(account: Account, passages: [Passage], change: Chang
     whole_goes_on(account, passages, first, i, last)
   }
 
-  prove every first: Int, i: Int, last: Int { not breaks_into(account, first, i, last) } by {
-    prove goes_on(account, first, i, last)
-  }
-
-  prove every earlier: Int, i: Int { not goes_back(account, earlier, i) } by {
-    whole_goes_on(account, passages, earlier, i - 1, i)
-  }
+  prove every earlier: Int, i: Int { not goes_back(account, earlier, i) }
 }
 
 // Between two pieces of a passage, each piece leads to the next.
@@ -100,7 +89,6 @@ proof fn whole_goes_on(account: Account, passages: [Passage], first: Int, i: Int
   if 0 <= first <= i < last < account.pieces.size {
     whole_has_start(account, passages, first)
     whole_goes_on(account, passages, first, i + 1, last)
-    prove is_in_step(account, passages, i + 1)
   }
 }
 
@@ -113,8 +101,6 @@ proof fn whole_has_start(account: Account, passages: [Passage], i: Int) {
   }
 
   decreases i
-
-  prove is_in_step(account, passages, i)
 
   if i > 0 { whole_has_start(account, passages, i - 1) }
 }

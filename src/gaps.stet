@@ -29,7 +29,6 @@ pub fn of_account(account: Account, passages: [Passage]) -> List<Gaps> {
   shared = in_passage_order(account)
   var gaps = List.filled(account.pieces.size, Gaps {})
   for i, (index, excerpt) in shared {
-    invariant gaps.size == account.pieces.size
     invariant every done in 0..i {
       are_gaps_of(account, passages, shared[done].1, gaps[shared[done].0])
     }

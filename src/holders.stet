@@ -49,7 +49,6 @@ pub fn HolderSearch.find(
   var holders = List<Holder>()
   responses = @gather_anchors(common, taken, draft)
   for i, response in responses {
-    invariant are_distinct(holders)
     invariant every holder in holders {
       every later in i..responses.size { holder.response < responses[later] }
     }
@@ -144,8 +143,6 @@ fn HolderSearch.gather_anchors(
 
     if not seen.add(run) { continue }
     for occurrence in common.occurrences(run).first_items(limit) {
-      invariant are_listed_once(responses, @anchors)
-
       edit anchors = @anchors[occurrence.response]
       if anchors.size > 0 {
         edit last = anchors[anchors.size - 1]

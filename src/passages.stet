@@ -178,10 +178,6 @@ fn held_by_two_thirds(common: CommonRuns, free: [Tally], tallies: [Tally], of: I
   needed = two_thirds(of)
   var parts = List<Span>(), start = 0
   for end in 0..=tallies.size {
-    invariant every offset in start..end {
-      offset < free.size and free[offset].holders >= common.min_supporters
-    }
-
     is_held = end < tallies.size
       and tallies[end].holders >= needed
       and free[end].holders >= common.min_supporters
@@ -207,13 +203,7 @@ fn tally_words(size: Size, found: [Holder]) -> List<Tally> {
   }
 
   var tallies = List.filled(size, Tally {})
-  for i, holder in found {
-    invariant if are_distinct(found) {
-      every word in 0..size { tallies[word].holders == count_with_word(found[..i], word) }
-    }
-
-    tally_holder(edit tallies, holder)
-  }
+  for holder in found { tally_holder(edit tallies, holder) }
 
   tallies
 }
@@ -228,7 +218,6 @@ fn tally_holder(edit tallies: [Tally], holder: Holder) {
 
   var previous_end: Size? = none
   in_order = holder.matches.sorted_by(found => found.offset)
-  prove if are_apart(holder.matches) { are_apart(in_order) }
   for i, found in in_order {
     invariant if are_apart(in_order) {
       every word in 0..tallies.size {
@@ -238,12 +227,7 @@ fn tally_holder(edit tallies: [Tally], holder: Holder) {
     }
 
     span = found.in_passage()
-    spec before = tallies
     for offset in span.start..span.end {
-      invariant every word in 0..tallies.size {
-        tallies[word].holders == before[word].holders + Int(span.start <= word < offset)
-      }
-
       tallies[offset].holders += 1
       tallies[offset].with_previous += Int(offset > span.start or previous_end == offset)
     }

@@ -34,8 +34,6 @@ pub fn blocks(corpus: Corpus, separation: Separation) -> List<Block> {
 
   var report: List<Block> = [Block { text: totals(corpus, separation) }]
   for index, passage in separation.passages {
-    invariant every block in report { block.responses.is_empty() }
-
     report.push(Block { text: passage_text(corpus, separation, index, passage) })
   }
 
@@ -44,14 +42,6 @@ pub fn blocks(corpus: Corpus, separation: Separation) -> List<Block> {
       times_listed(report, response) == separation.groups[..index].sum(
         done => done.responses.count(member => member == response)
       )
-    }
-
-    invariant every block in report {
-      every response in block.responses {
-        if describe_response(corpus, separation, response) returns description {
-          if list_names(corpus, block.responses) returns names { block.text == names + description }
-        }
-      }
     }
 
     members = counted(group.responses.size, "response")
@@ -145,14 +135,21 @@ fn list_names(corpus: Corpus, responses: [Size]) -> Text {
   for i, response in responses {
     invariant every done in responses[..i] { text.contains(one_line(corpus.responses[done].name)) }
 
-    if i > 0 {
-      text.add(if i % names_per_line == 0 { ",\n  " } else { ", " })
-    }
-
-    text.add(one_line(corpus.responses[response].name))
+    comma = if i == 0 { "" } else if i % names_per_line == 0 { ",\n  " } else { ", " }
+    append_name(edit text, comma, one_line(corpus.responses[response].name))
   }
 
   text + "\n"
+}
+
+fn append_name(edit text: Text, comma: Str, name: Str) {
+  claim text.contains(name)
+  claim every earlier: Text {
+    if (old text).contains(earlier) { text.contains(earlier) }
+  }
+
+  text.add(comma)
+  text.add(name)
 }
 
 fn describe_response(corpus: Corpus, separation: Separation, response: Size) -> Text {

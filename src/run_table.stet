@@ -48,12 +48,11 @@ pub fn RunTable.add(edit self, words: [Word], response: Span, edit firsts: [u32]
   while 4 * (@used + @hashes.size) > 3 * @slots.size {
     invariant @is_exact(words, response.start)
 
-    spec smaller = @slots
     @slots = doubled(@slots)
-    proof moving_keeps_counts(smaller, @slots, @counted(words, response.start, response.start))
   }
 
   for i, hash in @hashes {
+    // The counts are those of the earlier responses, and of this one's runs so far.
     invariant are_exact(@slots, @counted(words, response.start, response.start + i))
 
     // A large table isn't in the cache, so start fetching a later slot while this one is handled.
@@ -64,10 +63,6 @@ pub fn RunTable.add(edit self, words: [Word], response: Span, edit firsts: [u32]
     position = response.start + i
     index = find_slot(@slots, hash, words, words[position..position + @run_size])
     spec before = @slots
-    prove hash == hash_of(run_at(words, @run_size, position)) by {
-      prove words[response.start..response.end][i..i + @run_size]
-        == words[position..position + @run_size]
-    }
 
     edit slot = @slots[index]
     if slot.count == 0 {
@@ -108,11 +103,7 @@ fn doubled(slots: [Slot]) -> List<Slot> {
   claim result.size == 2 * slots.size and are_reachable(result) and is_rearranged(slots, result)
 
   var larger = List.filled(2 * slots.size, Slot {})
-  for i, slot in slots {
-    invariant larger.size == 2 * slots.size
-      and are_reachable(larger)
-      and is_rearranged(slots[..i], larger)
-
+  for slot in slots {
     if slot.count == 0 { continue }
     var index = home_slot(larger.size, slot.hash)
     while larger[index].count > 0 {
@@ -134,7 +125,6 @@ inline fn find_slot(slots: [Slot], hash: u32, words: [Word], run: [Word]) -> Int
 
   var index = home_slot(slots.size, hash)
   loop {
-    invariant is_full_up_to(slots, hash, index)
     invariant every passed, slot in slots {
       if is_probed_before(slots.size, hash, passed, index) { not holds(slot, hash, words, run) }
     }
@@ -173,10 +163,8 @@ fn hash_runs(words: [Word], run_size: RunSize, edit hashes: List<u32>) {
 
   for i, newest in words[run_size - 1..] {
     invariant rolling == rolled(words[i..i + run_size - 1]) and hashes.size == i
-    invariant every done, hash in hashes { hash == hash_of(words[done..done + run_size]) }
 
     rolling = rolling *% hash_factor +% u64(newest)
-    prove rolling == rolled(words[i..i + run_size])
     hashes.push(mixed(rolling))
     proof drop_oldest(words[i..i + run_size])
     rolling = rolling -% u64(words[i]) *% oldest_weight

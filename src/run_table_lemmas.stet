@@ -95,11 +95,6 @@ spec fn has_no_copies(slots: [Slot]) -> Bool {
   }
 }
 
-proof fn moving_keeps_counts(before: [Slot], after: [Slot], counted: Counted) {
-  require are_exact(before, counted), is_rearranged(before, after), are_reachable(after)
-  claim are_exact(after, counted)
-}
-
 proof fn one_more_run(before: [Slot], after: [Slot], counted: Counted, index: Int) {
   require are_exact(before, counted),
     0 <= counted.start <= counted.next,
@@ -127,11 +122,6 @@ proof fn one_more_run(before: [Slot], after: [Slot], counted: Counted, index: In
     later.has_now(other) == (counted.has_now(other) or other == run)
   }
 
-  prove if before[index].count == 0 {
-    every slot in before { slot.count == 0 or counted.run_of(slot) != run }
-  }
-
-  prove if before[index].count == 0 { counted.count(run) == 0 }
   prove later.run_of(after[index]) == run and after[index].count > 0
   prove every i, slot in before { i == index or slot.count == 0 or counted.run_of(slot) != run }
   prove is_right(after[index], later)
@@ -151,10 +141,6 @@ proof fn end_of_response(slots: [Slot], counted: Counted, response: Span) {
   }
 
   claim are_exact(slots, later)
-
-  prove every run: List<Word> {
-    later.count(run) == counted.count(run) and not later.has_now(run)
-  }
 }
 
 spec fn hash_of(run: [Word]) -> u32 {
@@ -179,7 +165,6 @@ proof fn drop_oldest(run: [Word]) {
   if run.size > 1 {
     rest = run[..run.size - 1]
     drop_oldest(rest)
-    prove rest[1..] == run[1..][..run.size - 2]
     distributes(rolled(rest), u64(run[0]), weight(run.size - 2), u64(run[run.size - 1]))
   }
 }
