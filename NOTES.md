@@ -7,7 +7,8 @@ expect more of it, and giving that would change the passages or the word counts.
   thirds of them insert the same clause, where more than a third replace its words with the same
   clause, and where fewer than `--min` send it intact. The clause is then beside a passage and not
   inside one, so its writers can be word for word. Those who changed nothing may then be shown as
-  adding a word or two of the letter.
+  adding a word or two of the letter. It counts as replacing if the letter's first or last few words
+  end up in mid-sentence, as in "Frankly I" and then the clause.
 - **Should a letter's first or last few words be taken back from a more popular passage?** If a clause
   is mostly sent with the letter's "I" before it, that word is the clause's. Those who inserted it
   count as "with changes" and are shown as leaving the word out, but get no "added from" line.

@@ -29,7 +29,8 @@ passage around it.
 **With only the responses to go by, the wording of two thirds of the writers is the letter.** If that
 many insert the same words, those become part of the passage, and the others are shown as leaving
 them out. If from half to two thirds insert the same clause, the letter is split there into separate
-passages, and those writers can count as word for word. The groups show who sent the clause.
+passages, and those writers can count as word for word. So can more than a third who replace its
+words with the same clause. The groups show who sent the clause.
 
 The input is a UTF-8 CSV file with a header and a row for each response, or standard input.
 
@@ -54,26 +55,55 @@ if output was lost. [NOTES.md](NOTES.md) has the finer rules.
 | align, holders | Lines up responses with a draft, to find who supports or quotes it |
 | passages | Keeps the parts of each draft that its holders agree on |
 | accounts, enclosures | Accounts for every word, and finds the shared words inside another passage |
-| changes, separation | Lists the changes and forms the groups |
+| gaps, changes, separation | Lists the changes and forms the groups |
+| report, json_report | Puts the answer into words, or JSON |
+| *_lemmas | Holds the longer proofs |
 
 On one core, 50,000 responses (15 million words, 68 MB) take about 2.5 s and 370 MB, or 4 s and
 1.1 GB if they share nothing. 600,000 take 38 s and 4.5 GB. Positions have 32 bits, so more than
 4 GiB of text is refused.
 
 ## What's proved, and what's tested
-- **Proved:** once a response's shared words have been found, every word of it goes into exactly one
-  part, shared or individual, and that step doesn't change which words are shared. Finding them,
-  splitting text into words and printing the parts are only tested.
-- **Proved:** given those parts, whatever lies between two parts of a passage that the response
-  supports, and isn't from that passage, is in its list of changes as an addition. A shared part is
-  found to be inside another passage exactly when it is, and the one that's chosen is the nearest
-  before it. Printing that place, and counting who is word for word from the lists, are only tested.
-- **Checked on every run:** words that are called shared are the passage's own words, in its order,
-  and no word is shared twice.
-- **Tested:** a phrase that's repeated in one response isn't shared, and the table counts as a plain
-  version does, even when hashes collide. An inserted word is an addition wherever it stands, unless
-  two thirds of the letter's writers have it. Words that are left out or moved are shown. Letters
-  that are mixed in any order are each placed in the right one. A shared clause is an addition at its
-  place, except where the letter is split or within a run of its ends (see NOTES.md). A made-up
-  consultation of 50,000 gives exactly the letters, supporters and additions that were put in it.
-  It hasn't been tried on a real consultation.
+The proofs start from the numbered words, and hold for any run that finishes. They don't say that a
+letter will be found, or which of a response's words will be matched with it. A search that found
+nothing would meet them, so that part is only tested.
+
+**Proved**
+- Every word of a response is in exactly one part, shared or individual, and the parts are in order.
+- The table's count for a run is exactly the number of responses that have it, however often each
+  repeats it, and even when hashes collide. It gives every run that `--min` responses have, and no
+  other. Listing where those runs occur is only tested.
+- A word is only shared if `--min` different responses have that same word of the passage, so
+  repeating a phrase in one response can't make it shared.
+- Every response is in exactly one group, with those that support the same passages. A passage's
+  count of supporters is the number of responses that support it, and is at least `--min`. Deciding
+  who has enough of it to be a supporter is only tested.
+- Given a response's parts, its changes list all of the writer's own words, wherever they stand, and
+  any other words that aren't from a supported passage. Whatever lies inside a supported passage is
+  an addition. They also list each word that's left out of such a passage, and each of its parts
+  that comes next after a later one. Nothing is listed that didn't happen.
+- A writer's own words are placed by the shared parts just before and after them. Shared words inside
+  a passage are placed by that passage's nearest parts. A shared part is found to be inside another
+  passage exactly when it is, and the one that's chosen is the nearest before it.
+- A supporter is counted word for word exactly when their response is whole passages, one after
+  another, and nothing else.
+- The report lists every response exactly once, by name, above one line for each of its changes. It
+  says "word for word" there only for a supporter who has none. No text can break a change's line
+  in two, the line for a writer's own words ends with them, and the whole report is printed. The
+  rest of each line's wording, the headings and the tidying of white space are only tested.
+
+**Checked on every run:** words that are called shared are the passage's own words, in its order,
+and no word of a response is shared twice. The program stops if either is false.
+
+**Only tested**
+- Reading the CSV, splitting text into words, the report's totals, the JSON, and how main joins the
+  stages. Drawn responses are rebuilt from the JSON, and its numbers are counted again.
+- An inserted word is an addition wherever it stands, unless two thirds of the letter's writers have
+  it. That's also tried with several words in each of several letters, sent alone or together.
+- A shared clause that fewer than half of the writers insert is an addition at every place, and they
+  aren't word for word. [NOTES.md](NOTES.md) opens with the cases that fall short of that.
+- Letters that are mixed in any order are each placed in the right one.
+- A made-up consultation of 50,000 gives exactly the letters, supporters and additions that were put
+  in it. It hasn't been tried on a real consultation.
+
+That the table copies no text is neither proved nor tested. Its slots are four numbers each.

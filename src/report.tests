@@ -231,7 +231,8 @@ test "a clause is an addition below half of the writers, and the letter from two
 
 // This is where rule 3 stops. NOTES.md asks whether the letter should stay whole.
 test "a letter is split where more than a third replace a word with the same clause" {
-  (rest, clause) = (numbered("a", 2, 20), numbered("b", 1, 6))
+  rest = numbered("a", 2, 20)
+  clause = "{each("", "frankly a1")} {numbered("b", 1, 6)}"  // That a1 could be there by chance.
   replacers = each(3..=6)
   report = report_on(sent([(7, "a1 {rest}"), (replacers, "{clause} {rest}")]))
   unchanged = if replacers == 3 { 7 } else { replacers }
