@@ -249,3 +249,26 @@ test "whole passages, one after another, are word for word" with scenarios {
 
     """)
 }
+
+test "a clause is an addition, though it has the letter's first word near its end" with scenarios {
+  clause = "not at all sure, as a driver, that I am"
+  rest = "happy to {plan} {reasons}"
+  expect_output("", [(7, "I remain {rest}"), (3, "I remain {clause} {rest}")], """
+    10 responses, 330 words: 330 shared and 0 individual
+
+    PASSAGE 1: 10 supporters, 7 word for word and 3 with changes
+        I remain {rest}
+
+    PASSAGE 2: 3 supporters, 0 word for word and 3 with changes
+        {clause}
+
+    GROUP 1: 7 responses with passage 1
+      7 responses: 0, 1, 2, 3, 4, 5, 6
+          word for word
+
+    GROUP 2: 3 responses with passages 1, 2
+      3 responses: 7, 8, 9
+          added from passage 2, words 1-10, between “I remain” and “happy to support the”: {clause}
+
+    """)
+}
