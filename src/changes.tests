@@ -56,3 +56,19 @@ test "a supporter has no changes only if they sent the letter word for word" (ed
 
   expect changes_in(words.join(" ")).is_empty() == (words == letter)
 }
+
+test "a writer who only inserts leaves nothing out, whichever word of the letter they use" {
+  for at in 1..letter.size {
+    for size in 1..=8 {
+      for place in 0..size {
+        for echo in letter {
+          var clause: List<Text> = List.filled(size, "not")
+          clause[place] = echo
+          changes = changes_in((letter[..at] + clause + letter[at..]).join(" "))
+          expect changes.all(change => change.starts_with("added "))
+          expect changes.sum(change => change.count("not")) == size - 1
+        }
+      }
+    }
+  }
+}
