@@ -131,23 +131,27 @@ fn Aligner.place(edit self, stretch: Match) {
 
 // An edit near a passage's end, or near another edit, cuts off words that are too few to make a
 // run. This picks those up, so that only the edit itself is shown as an addition.
+//
+// An edit that only adds words is tried first, however long, so that an inserted "the" isn't taken
+// for a later one.
 fn Aligner.bridge_edits(edit self, anchored: Match, direction: Direction) {
   proved require @is_sound()
   claim @is_sound()
 
   var edge = anchored.beyond(direction)
   loop {
-    pair = @past_small_edit(edge, direction) else @past_insertion(edge, direction) else return
+    pair = @past_small_edit(edge, direction, max_removed: 0)
+      else @past_insertion(edge, direction)
+      else @past_small_edit(edge, direction, max_removed: small_edit)
+      else return
     edge = @accept(pair, direction, @match_size(pair, direction)).beyond(direction)
   }
 }
 
-// An edit that only adds words is tried first, so that an inserted "the" isn't taken for a later
-// one.
-fn Aligner.past_small_edit(self, edge: Pair, direction: Direction) -> Pair? {
+fn Aligner.past_small_edit(self, edge: Pair, direction: Direction, max_removed: Int) -> Pair? {
   claim if @run_size > 0 and result is some(found) { @can_match(found) }
 
-  for removed in 0..=small_edit {
+  for removed in 0..=max_removed {
     for added in 0..=small_edit - removed {
       pair = edge.moved(direction, added, removed)
       size = @match_size(pair, direction)
