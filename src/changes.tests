@@ -72,3 +72,7 @@ test "a writer who only inserts leaves nothing out, whichever word of the letter
     }
   }
 }
+
+test "a greeting isn't an addition when the sentence after it is left out" {
+  expect changes_in("a b, i j k l m n o p") == ["left out c d e f g h"]
+}
