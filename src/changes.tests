@@ -76,3 +76,11 @@ test "a writer who only inserts leaves nothing out, whichever word of the letter
 test "a greeting isn't an addition when the sentence after it is left out" {
   expect changes_in("a b, i j k l m n o p") == ["left out c d e f g h"]
 }
+
+// One word alone at an end of the letter could be there by chance.
+test "a stretch that's left out is all that's shown, if two words stay on either side" {
+  (start, end) = (each(2..=14), each(2..=14))
+  if not (0 < end - start <= letter.size / 2) { return }
+  expect changes_in((letter[..start] + letter[end..]).join(" "))
+    == ["left out {letter[start..end].join(" ")}"]
+}
