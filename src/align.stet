@@ -143,6 +143,7 @@ fn Aligner.bridge_edits(edit self, anchored: Match, direction: Direction) {
     pair = @past_small_edit(edge, direction, max_removed: 0)
       else @past_insertion(edge, direction)
       else @past_small_edit(edge, direction, max_removed: small_edit)
+      else @past_omission(edge, direction)
       else return
     edge = @accept(pair, direction, @match_size(pair, direction)).beyond(direction)
   }
@@ -203,6 +204,20 @@ fn Aligner.past_insertion(self, edge: Pair, direction: Direction) -> Pair? {
     }
 
     pair = pair.moved(direction, 1, 0)
+  }
+
+  none
+}
+
+// Looks for the passage's last few words just after the edge, as when the sentence before "Yours
+// faithfully" was left out. A single word is too likely to be there by chance.
+fn Aligner.past_omission(self, edge: Pair, direction: Direction) -> Pair? {
+  claim if result is some(found) { @can_match(found) }
+
+  for size in reverse 2..@run_size {
+    offset = if direction == :forward { @passage.size - size } else { size - 1 }
+    pair = Pair { position: edge.position, offset }
+    if @match_size(pair, direction) == size and @stands_apart(pair, direction, size) { return pair }
   }
 
   none
