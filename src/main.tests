@@ -272,3 +272,24 @@ test "a clause is an addition, though it has the letter's first word near its en
 
     """)
 }
+
+test "a clause that half of the writers insert is an addition" with scenarios {
+  expect_output("", [(6, mill_road), (6, "{salutation} {denial} {plan} {reasons}")], """
+    12 responses, 408 words: 408 shared and 0 individual
+
+    PASSAGE 1: 12 supporters, 6 word for word and 6 with changes
+        {mill_road}
+
+    PASSAGE 2: 6 supporters, 0 word for word and 6 with changes
+        {denial}
+
+    GROUP 1: 6 responses with passage 1
+      6 responses: 0, 1, 2, 3, 4, 5
+          word for word
+
+    GROUP 2: 6 responses with passages 1, 2
+      6 responses: 6, 7, 8, 9, 10, 11
+          added from passage 2, words 1-10, between “Dear councillors, I” and “support the plan to”: {denial}
+
+    """)
+}
