@@ -176,9 +176,9 @@ test "a part that's inside another letter is still shown as moved, and its gaps 
     """)
 }
 
-// Any number below half of the writers insert it. If others send it alone, it's chosen first.
+// Any number below two thirds of the writers insert it. If others send it alone, it's chosen first.
 test "a shared clause is an addition at its place, and its writers aren't word for word" {
-  (at, inserters, others) = (each(1..30), each(3..=6), each(0, 20))
+  (at, inserters, others) = (each(1..30), each(3..=13), each(0, 20))
   clause = numbered("b", 1, 6)
   changed = "{numbered("a", 1, at)} {clause} {numbered("a", at + 1, 30)}"
   report = report_on(sent([(7, numbered("a", 1, 30)), (inserters, changed), (others, clause)]))
@@ -190,6 +190,15 @@ test "a shared clause is an addition at its place, and its writers aren't word f
   (before, after) = (numbered("a", max(at - 3, 1), at), numbered("a", at + 1, min(at + 4, 30)))
   expect report.contains(", words 1-6, between “{before}” and “{after}”: {clause}\n")
   expect not report.contains("left out of passage")
+}
+
+test "a letter stays whole if over a third send it as it is, whatever the others insert there" {
+  (at, nots, nevers) = (each(1..8), each(0..=7), each(0..=7))
+  if nots + nevers >= 8 { return }
+  (start, end) = (numbered("a", 1, at), numbered("a", at + 1, 8))
+  texts = sent([(nots, "{start} not {end}"), (nevers, "{start} never {end}"), (4, "{start} {end}")])
+  expect report_on(texts)
+    .contains(", 4 word for word and {nots + nevers} with changes\n    {start} {end}\n")
 }
 
 // The clause is chosen first, and takes those words. NOTES.md asks whether it should give them
@@ -217,14 +226,13 @@ test "nobody is word for word who put one clause after the first word of several
   }
 }
 
-test "a clause is an addition below half of the writers, and the letter from two thirds" {
+test "a clause is an addition below two thirds of the writers, and then it's the letter" {
   (start, clause, end) = (numbered("a", 1, 6), numbered("b", 1, 6), numbered("a", 7, 12))
   inserters = each(3..=9)
   report =
     report_on(sent([(12 - inserters, "{start} {end}"), (inserters, "{start} {clause} {end}")]))
   expect report.contains(match inserters {
-    3..=5 => "added from passage 2, words 1-6, between “a3 a4 a5 a6” and “a7 a8 a9 a10”: {clause}"
-    6..=7 => "{inserters} responses with passages 1, 3, 2"  // The letter is split at the clause.
+    3..=7 => "added from passage 2, words 1-6, between “a3 a4 a5 a6” and “a7 a8 a9 a10”: {clause}"
     else => "left out of passage 1, words 7-12: {clause}"
   })
 }
