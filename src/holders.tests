@@ -7,7 +7,7 @@ fn holding(response: Str) -> Text {
   corpus = corpus_of([letter, letter, letter, "{response}"])
   common = CommonRuns.find(corpus, 3, 2)
   taken = List.filled(corpus.words.size, false)
-  draft = stitch.draft(corpus.words, common, taken, common.occurrences(0))
+  draft = stitch.draft(corpus, common, taken, common.occurrences(0))
   var search = HolderSearch.new(corpus)
   holders = search.find(corpus, common, taken, draft)
   expect search.find(corpus, common, taken, draft) == holders

@@ -6,7 +6,7 @@ import ./common_runs { CommonRuns, Run }
 import ./corpus { Corpus }
 import ./holders { Holder, HolderSearch, are_distinct, count_with_word, min_passage_size }
 import ./span { Span }
-import ./stitch { Draft }
+import ./stitch { Draft, two_thirds }
 
 // Once one way of typing a word is this far ahead, the remaining holders aren't asked.
 const decisive_lead = 16
@@ -77,7 +77,7 @@ fn Chooser.try_every_seed(edit self) {
       continue
     }
 
-    draft = stitch.draft(@corpus.words, @common, @taken, occurrences)
+    draft = stitch.draft(@corpus, @common, @taken, occurrences)
     if draft.words.size < min_passage_size(@common) { continue }
     if @settle(draft) {
       seeds.push(seed, goes_first)  // It may be in a part of the draft that was dropped.
@@ -193,8 +193,6 @@ fn held_by_two_thirds(common: CommonRuns, free: [Tally], tallies: [Tally], of: I
 fn has_same_holders(previous: Tally, next: Tally) -> Bool {
   next.with_previous >= two_thirds(max(previous.holders, next.holders))
 }
-
-fn two_thirds(count: Int) -> Int { (2 * count).ceil_div(3) }
 
 fn tally_words(size: Size, found: [Holder]) -> List<Tally> {
   claim result.size == size

@@ -1,7 +1,7 @@
 // Stitches common runs into the draft of a passage. It starts from one run, and adds a word at a
 // time on each side, for as long as most of that run's writers agree on the next word.
 import ./common_runs { CommonRuns, Occurrence, Run }
-import ./corpus { Word }
+import ./corpus { Corpus, Word }
 import ./span { Direction, Span }
 
 // runs[i] is the run that starts at words[i].
@@ -11,23 +11,26 @@ pub data Draft { words: List<Word>, runs: List<Run> }
 // they're out of step, until the draft reaches a run that they have further on.
 data Writer { response: u32, position: Size, is_in_step: Bool }
 
+// It grows a draft on one side.
+type Stitcher { corpus: read Corpus, common: read CommonRuns, taken: [Bool], direction: Direction }
+
 // Returns the occurrences of a run that don't use a word that a passage has taken.
 pub fn free_occurrences(common: CommonRuns, taken: [Bool], run: Run) -> List<Occurrence> {
   common.occurrences(run).filter(occurrence => is_free(taken, common.span_at(occurrence.position)))
 }
 
 // Drafts the passage around a run, given some of its occurrences.
-pub fn draft(words: [Word], common: CommonRuns, taken: [Bool], seeds: [Occurrence]) -> Draft {
+pub fn draft(corpus: Corpus, common: CommonRuns, taken: [Bool], seeds: [Occurrence]) -> Draft {
   require seeds.size > 0
 
-  var positions = follow(common, taken, seeds, :backward)
+  var positions = Stitcher { corpus, common, taken, direction: :backward }.follow(seeds)
   positions.reverse()
   positions.push(seeds[0].position)
-  positions.append(follow(common, taken, seeds, :forward))
+  positions.append(Stitcher { corpus, common, taken, direction: :forward }.follow(seeds))
 
   last_run = common.span_at(positions[positions.size - 1])
-  var text = positions.map(position => words[position])
-  text.extend(words[last_run.start + 1..last_run.end])
+  var text = positions.map(position => corpus.words[position])
+  text.extend(corpus.words[last_run.start + 1..last_run.end])
   runs = positions.map(position => common.at(position) else panic("only common runs are followed"))
   Draft { words: text, runs }
 }
@@ -43,34 +46,30 @@ pub fn Draft.sorted_counts(self, common: CommonRuns) -> List<Int> {
   @runs.map(run => common.occurrences(run).size).sorted()
 }
 
+pub fn two_thirds(count: Int) -> Int { (2 * count).ceil_div(3) }
+
 // Returns a position of each run that comes next. Each writer only moves one way through their own
 // response, so a phrase that a letter repeats can't make this go around in a circle.
-fn follow(
-  common: CommonRuns,
-  taken: [Bool],
-  seeds: [Occurrence],
-  direction: Direction,
-) -> List<Size> {
+fn Stitcher.follow(self, seeds: [Occurrence]) -> List<Size> {
   var writers =
     seeds.map(seed => Writer { response: seed.response, position: seed.position, is_in_step: true })
   var positions = List<Size>(), votes = List<Run?>()
   loop {
     votes.clear()
     for writer in writers {
-      if writer.is_in_step {
-        votes.push(next_run(common, taken, writer.position, direction))
-      }
+      if writer.is_in_step { votes.push(@next_run(writer.position)) }
     }
 
-    winner = majority(votes, common.min_supporters) else return positions
+    winner = @elect(writers, votes) else return positions
     var voter = 0
     for edit writer in writers {
       if writer.is_in_step {
         writer.is_in_step = votes[voter] == winner
         voter += 1
-        if writer.is_in_step { writer.position += direction.step }
-      } else {
-        writer.rejoin(common, taken, winner, direction)
+        if writer.is_in_step { writer.position += @direction.step }
+      } else if @find_further_on(writer, winner) is some(position) {
+        writer.position = position
+        writer.is_in_step = true
       }
     }
 
@@ -79,12 +78,86 @@ fn follow(
   }
 }
 
+// The wording of two thirds of the writers is the letter. If they're more divided than that, some
+// may have inserted words here, so they also count for a wording that they come back to.
+fn Stitcher.elect(self, writers: [Writer], votes: [Run?]) -> Run? {
+  clear_win = max(two_thirds(votes.size), @common.min_supporters)
+  if majority(votes, clear_win) is some(winner) { return winner }
+
+  var tally = Map<Run, Int>()
+  for vote in votes {
+    if vote is some(run) { tally.increment(run) }
+  }
+
+  tally.retain((_, count) => 3 * count > votes.size and count >= @common.min_supporters)
+  voters = writers.filter(writer => writer.is_in_step)
+  (backers, _, best) =
+    try tally.map((run, count) => (@count_backers(voters, run), count, run)).max()
+  if 2 * backers > votes.size { best } else { none }
+}
+
+// Counts those who have this run next, or have the words that it leads to further on.
+fn Stitcher.count_backers(self, voters: [Writer], run: Run) -> Int {
+  ahead = @words_ahead(voters, run)
+  voters.count(voter => @next_run(voter.position) == run or @comes_back_to(voter, ahead))
+}
+
+// Returns the words that most of this run's voters have next. They're a whole run, unless those
+// voters stop agreeing sooner.
+fn Stitcher.words_ahead(self, voters: [Writer], first: Run) -> Span {
+  var positions = voters.map(voter => voter.position), run = first, size = 0
+  while size < @common.run_size {
+    positions.retain(position => @next_run(position) == run)
+    for edit position in positions { position += @direction.step }
+    size += 1
+    votes = positions.map(position => @next_run(position))
+    run = majority(votes, @common.min_supporters) else break
+  }
+
+  start = positions[0] + if @direction == :forward { @common.run_size - size } else { 0 }
+  Span { start, end: start + size }
+}
+
+// Fewer words than a run may be there by chance, so they only count with a pause beyond them, as
+// at a letter's end.
+fn Stitcher.comes_back_to(self, writer: Writer, ahead: Span) -> Bool {
+  if ahead.size() == @common.run_size {
+    return @common.at(ahead.start) is some(run) and @find_further_on(writer, run) is not none
+  }
+
+  wanted = @corpus.words[ahead.start..ahead.end]
+  response = @corpus.responses[writer.response].span
+  (from, to) = match @direction {
+    :forward => (writer.position + @common.run_size, response.end)
+    :backward => (response.start, writer.position)
+  }
+
+  for start in from..=to - wanted.size {
+    if @corpus.words[start..start + wanted.size] != wanted { continue }
+    edge = if @direction == :forward { start + wanted.size } else { start }
+    if edge == response.start or @corpus.ends_clause(edge - 1) { return true }
+  }
+
+  false
+}
+
 // Going backward can't cross into another response, since no run starts at a response's last word.
-inline fn next_run(common: CommonRuns, taken: [Bool], from: Size, direction: Direction) -> Run? {
-  position = try Size.of(from + direction.step)
-  run = try common.at(position)
-  new_word = if direction == :forward { position + common.run_size - 1 } else { position }
-  if taken[new_word] { none } else { run }
+inline fn Stitcher.next_run(self, from: Size) -> Run? {
+  position = try Size.of(from + @direction.step)
+  run = try @common.at(position)
+  new_word = if @direction == :forward { position + @common.run_size - 1 } else { position }
+  if @taken[new_word] { none } else { run }
+}
+
+// Returns where the writer first has this run, if that's beyond their position and free.
+fn Stitcher.find_further_on(self, writer: Writer, run: Run) -> Size? {
+  occurrences = @common.occurrences(run)
+  found =
+    try occurrences.get(occurrences.partition_point(other => other.response < writer.response))
+  is_usable = found.response == writer.response
+    and (found.position - writer.position) * @direction.step > 0
+    and is_free(@taken, @common.span_at(found.position))
+  if is_usable { found.position } else { none }
 }
 
 // Returns the run with more than half of the votes, if it has enough. A none is a vote to stop.
@@ -98,19 +171,6 @@ fn majority(votes: [Run?], min_votes: Int) -> Run? {
 
   count = votes.count(vote => vote == leader)
   if 2 * count > votes.size and count >= min_votes { leader } else { none }
-}
-
-fn Writer.rejoin(edit self, common: CommonRuns, taken: [Bool], run: Run, direction: Direction) {
-  occurrences = common.occurrences(run)
-  found =
-    occurrences.get(occurrences.partition_point(other => other.response < @response)) else return
-  is_further_on = (found.position - @position) * direction.step > 0
-  if found.response == @response
-      and is_further_on
-      and is_free(taken, common.span_at(found.position)) {
-    @position = found.position
-    @is_in_step = true
-  }
 }
 
 inline fn is_free(taken: [Bool], span: Span) -> Bool { not taken[span.start..span.end].has(true) }

@@ -6,7 +6,7 @@ fn drafted(texts: [Text], position: Size, taken_positions: [Int] = []) -> Text {
   common = CommonRuns.find(corpus, 2, 2)
   taken = List.filled_by(corpus.words.size, i => taken_positions.has(i))
   run = common.at(position) else panic("the test starts from a common run")
-  draft(corpus.words, common, taken, free_occurrences(common, taken, run)).words
+  draft(corpus, common, taken, free_occurrences(common, taken, run)).words
     .map(word => "{corpus.word_text(corpus.words.find(word) else 0).trim()}")
     .join(" ")
 }
@@ -25,11 +25,16 @@ test "a draft is whole even if every writer changed it somewhere" {
   expect drafted(texts, 0) == "a b c d e f g h i j k l m"
 }
 
-test "a word that a minority inserted stays out, and a tie ends the draft" {
+test "a word stays out until two thirds insert it" {
   plain = "a b c d"
   changed = "a b not c d"
   expect drafted([changed, changed, plain, plain, plain], 0) == "a b c d"
-  expect drafted([changed, changed, plain, plain], 0) == "a b"
+  expect drafted([changed, changed, plain, plain], 0) == "a b c d"
+  expect drafted([changed, changed, changed, changed, plain, plain], 0) == changed
+}
+
+test "a tie ends the draft, if neither side comes back to the other's words" {
+  expect drafted(["a b c d", "a b c d", "a b x y", "a b x y"], 0) == "a b"
 }
 
 test "a phrase that the letter repeats is followed through" {
