@@ -201,6 +201,21 @@ test "a letter stays whole if over a third send it as it is, whatever the others
     .contains(", 4 word for word and {nots + nevers} with changes\n    {start} {end}\n")
 }
 
+test "a letter that repeats a phrase stays whole, wherever fewer than half insert a word" {
+  original = "we urge you a b c d we urge you e f g h"
+  var words = original.words().map(word => "{word}")
+  words.insert(each(1..14), "not")
+  inserters = each(3..=6)
+  expect report_on(sent([(7, original), (inserters, words.join(" "))]))
+    .contains(", 7 word for word and {inserters} with changes\n    {original}\n")
+}
+
+test "a word that most insert before a phrase's second copy doesn't split the letter" {
+  (start, end) = ("we urge you a b c d", "we urge you e f g h")
+  expect report_on(sent([(7, "{start} {end}"), (9, "{start} not {end}")]))
+    .contains(", 7 word for word and 9 with changes\n    {start} {end}\n")
+}
+
 // The clause is chosen first, and takes those words. NOTES.md asks whether it should give them
 // back.
 test "a letter keeps its first or last words, though a more popular clause has them too" {

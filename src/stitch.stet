@@ -4,6 +4,9 @@ import ./common_runs { CommonRuns, Occurrence, Run }
 import ./corpus { Corpus, Word }
 import ./span { Direction, Span }
 
+// A vote looks past at most this many words, or very long responses would take quadratic time.
+const longest_insertion = 1000
+
 // runs[i] is the run that starts at words[i].
 pub data Draft { words: List<Word>, runs: List<Run> }
 
@@ -96,10 +99,14 @@ fn Stitcher.elect(self, writers: [Writer], votes: [Run?]) -> Run? {
   if 2 * backers > votes.size { best } else { none }
 }
 
-// Counts those who have this run next, or have the words that it leads to further on.
+// Counts those who have this run next, or have the words that it leads to further on. Someone who
+// has the run itself further on inserted nothing, but is at another copy of a repeated phrase.
 fn Stitcher.count_backers(self, voters: [Writer], run: Run) -> Int {
   ahead = @words_ahead(voters, run)
-  voters.count(voter => @next_run(voter.position) == run or @comes_back_to(voter, ahead))
+  voters.count(voter => {
+    @next_run(voter.position) == run
+      or (@find_further_on(voter, run) is none and @comes_back_to(voter, ahead))
+  })
 }
 
 // Returns the words that most of this run's voters have next. They're a whole run, unless those
@@ -121,21 +128,19 @@ fn Stitcher.words_ahead(self, voters: [Writer], first: Run) -> Span {
 // Fewer words than a run may be there by chance, so they only count with a pause beyond them, as
 // at a letter's end.
 fn Stitcher.comes_back_to(self, writer: Writer, ahead: Span) -> Bool {
-  if ahead.size() == @common.run_size {
-    return @common.at(ahead.start) is some(run) and @find_further_on(writer, run) is not none
-  }
-
   wanted = @corpus.words[ahead.start..ahead.end]
   response = @corpus.responses[writer.response].span
-  (from, to) = match @direction {
-    :forward => (writer.position + @common.run_size, response.end)
-    :backward => (response.start, writer.position)
-  }
+  nearest = writer.position + if @direction == :forward { @common.run_size } else { -wanted.size }
+  for inserted in 1..=longest_insertion {
+    start = nearest + inserted * @direction.step
+    end = start + wanted.size
+    if start < response.start or end > response.end { break }
+    if @corpus.words[start..end] != wanted { continue }
 
-  for start in from..=to - wanted.size {
-    if @corpus.words[start..start + wanted.size] != wanted { continue }
-    edge = if @direction == :forward { start + wanted.size } else { start }
-    if edge == response.start or @corpus.ends_clause(edge - 1) { return true }
+    edge = if @direction == :forward { end } else { start }
+    if wanted.size == @common.run_size or edge == response.start or @corpus.ends_clause(edge - 1) {
+      return true
+    }
   }
 
   false
