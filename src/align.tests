@@ -76,6 +76,12 @@ test "a single first or last word is found beyond a long insertion" {
   expect left_over("I a b c d", "so I u v w x y z a b c d") == "so I u v w x y z"
 }
 
+test "the word that opens a response is the letter's first, though a clause repeats it" {
+  var clause: List<Text> = ["do", "not", "think", "that", "anyone", "could"]
+  clause.insert(each(0..clause.size), "I")
+  expect left_over("I a b c d", "I {clause.join(" ")} a b c d") == clause.join(" ")
+}
+
 test "a short ending is found beyond words that another passage took" {
   corpus = corpus_of(["a b c x y z end", "a b c end"])
   expect aligned(corpus, [false, false, false, true, true, true, false])
