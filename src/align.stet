@@ -140,19 +140,18 @@ fn Aligner.bridge_edits(edit self, anchored: Match, direction: Direction) {
 
   var edge = anchored.beyond(direction)
   loop {
-    pair = @past_small_edit(edge, direction, max_removed: 0)
-      else @past_insertion(edge, direction)
-      else @past_small_edit(edge, direction, max_removed: small_edit)
+    pair = @past_insertion(edge, direction)
+      else @past_small_edit(edge, direction)
       else @past_omission(edge, direction)
       else return
     edge = @accept(pair, direction, @match_size(pair, direction)).beyond(direction)
   }
 }
 
-fn Aligner.past_small_edit(self, edge: Pair, direction: Direction, max_removed: Int) -> Pair? {
+fn Aligner.past_small_edit(self, edge: Pair, direction: Direction) -> Pair? {
   claim if @run_size > 0 and result is some(found) { @can_match(found) }
 
-  for removed in 0..=max_removed {
+  for removed in 0..=small_edit {
     for added in 0..=small_edit - removed {
       pair = edge.moved(direction, added, removed)
       size = @match_size(pair, direction)
