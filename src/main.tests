@@ -293,3 +293,35 @@ test "a clause that half of the writers insert is an addition" with scenarios {
 
     """)
 }
+
+test "letters that have a phrase in common are each word for word" with scenarios {
+  topic = "the plan to close Mill Road"
+  parents = "Dear councillors, I write in support of {topic} to all through traffic."
+  shops = "Our shops will not survive the effects of {topic} and we ask you to think again."
+  riders = "Nobody who rides the bus was asked about {topic} before it was drawn up."
+  expect_output("", [(4, parents), (3, shops), (3, riders)], """
+    10 responses, 188 words: 188 shared and 0 individual
+
+    PASSAGE 1: 4 supporters, 4 word for word and 0 with changes
+        {parents}
+
+    PASSAGE 2: 3 supporters, 3 word for word and 0 with changes
+        {shops}
+
+    PASSAGE 3: 3 supporters, 3 word for word and 0 with changes
+        {riders}
+
+    GROUP 1: 4 responses with passage 1
+      4 responses: 0, 1, 2, 3
+          word for word
+
+    GROUP 2: 3 responses with passage 2
+      3 responses: 4, 5, 6
+          word for word
+
+    GROUP 3: 3 responses with passage 3
+      3 responses: 7, 8, 9
+          word for word
+
+    """)
+}
