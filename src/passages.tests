@@ -22,6 +22,16 @@ test "a stock phrase isn't a passage, and doesn't join two letters" {
   ]) == ["5: a b c as you know d e f", "4: u v w as you know x y z"]
 }
 
+// Each letter has one of two words just before the phrase, and one of two just after it.
+test "letters that have a phrase in common are found whole, however their writers divide" {
+  letters = ["a", "b", "c"].map(x => {
+    phrase = "{each("of", "to")} as you know {each("we", "it")}"
+    (each(3, 4, 7), "{x}1 {x}2 {x}3 {x}4 {x}5 {phrase} {x}6 {x}7 {x}8 {x}9")
+  })
+
+  expect found_in(letters).sorted() == letters.map(((count, text)) => "{count}: {text}").sorted()
+}
+
 test "a word that a few writers insert doesn't make another passage" {
   expect found_in([(3, "a b c d not e f g h"), (9, "a b c d e f g h")]) == ["12: a b c d e f g h"]
 }
