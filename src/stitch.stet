@@ -49,6 +49,11 @@ pub fn Draft.sorted_counts(self, common: CommonRuns) -> List<Int> {
   @runs.map(run => common.occurrences(run).size).sorted()
 }
 
+// Returns the run that's in the middle by how many responses have it.
+pub fn Draft.typical_run(self, common: CommonRuns) -> Run {
+  @runs.sorted_by(run => common.occurrences(run).size)[@runs.size / 2]
+}
+
 pub fn two_thirds(count: Int) -> Int { (2 * count).ceil_div(3) }
 
 // Returns a position of each run that comes next. Each writer only moves one way through their own
