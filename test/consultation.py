@@ -128,6 +128,14 @@ def check_stock_opening():
     assert "PASSAGE" not in run()
 
 
+def check_filled_in_blank():
+    """Everyone names their street between two stock phrases, so each street has a long draft."""
+    start = "I am writing to you as a resident of"
+    end = "and I hope that you will think again soon"
+    save_responses(f"{start} street{i // 3} {end} postcode{i // 3}" for i in range(50_000))
+    assert "PASSAGE" not in run()
+
+
 def check_nested_letters():
     """One response has ten thousand letters, each in the middle of the one before."""
     starts, ends = (
@@ -152,4 +160,5 @@ else:
     check_report(responses)
     check_small_campaigns()
     check_stock_opening()
+    check_filled_in_blank()
     check_nested_letters()
