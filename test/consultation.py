@@ -136,6 +136,17 @@ def check_filled_in_blank():
     assert "PASSAGE" not in run()
 
 
+def check_any_template():
+    """However many stock phrases and blanks a template has, it doesn't take quadratic time."""
+    for phrases, blank_size in itertools.product((1, 2, 4), (1, 3, 12)):
+        template = " ".join(
+            " ".join([f"p{p}x{j}" for j in range(9)] + [f"b{p}x{j}x#" for j in range(blank_size)])
+            for p in range(phrases)
+        )
+        save_responses(template.replace("#", str(i // 3)) for i in range(50_000))
+        assert run().startswith("50,000 responses")
+
+
 def check_nested_letters():
     """One response has ten thousand letters, each in the middle of the one before."""
     starts, ends = (
@@ -161,4 +172,5 @@ else:
     check_small_campaigns()
     check_stock_opening()
     check_filled_in_blank()
+    check_any_template()
     check_nested_letters()
