@@ -6,7 +6,7 @@ import ./span { Direction }
 import ./stitch { Draft }
 
 // A run is a stock phrase if it's this many times more common than the rest of its draft.
-const stock_phrase_factor = 32
+pub const stock_phrase_factor = 32
 
 // The matches are in the response's order.
 pub data Holder { response: Size, is_supporter: Bool, matches: List<Match> }

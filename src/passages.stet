@@ -79,7 +79,7 @@ fn Chooser.try_every_seed(edit self) {
 
     draft = stitch.draft(@corpus, @common, @taken, occurrences)
     if draft.words.size < min_passage_size(@common) { continue }
-    if (@redraft(draft, seed) is some(better) and @settle(better)) or @settle(draft) {
+    if @try_draft(draft, seed) {
       seeds.push(seed, goes_first)  // It may be in a part of the draft that was dropped.
     } else {
       // Each of these would lead to the same draft again, which would take quadratic time.
@@ -90,12 +90,22 @@ fn Chooser.try_every_seed(edit self) {
 
 fn goes_first(a: Seed, b: Seed) -> Bool { (-a.count, a.run) < (-b.count, b.run) }
 
-// If several letters have the seed, their writers outvote each other, and the draft may be half of
-// a letter. This starts again from a run that's that letter's own.
-fn Chooser.redraft(self, draft: Draft, seed: Seed) -> Draft? {
-  occurrences = stitch.free_occurrences(@common, @taken, draft.typical_run(@common))
-  if not (@common.min_supporters <= occurrences.size < two_thirds(seed.count)) { return none }
-  stitch.draft(@corpus, @common, @taken, occurrences)
+// Returns whether any passage came of it.
+fn Chooser.try_draft(edit self, draft: Draft, seed: Seed) -> Bool {
+  // A draft that's mostly stock phrases would be lined up with everyone who has those, which have
+  // already been tried as seeds themselves.
+  typical = draft.typical_run(@common)
+  if @common.occurrences(typical).size > holders.stock_phrase_factor * seed.count { return false }
+
+  // If several letters have the seed, their writers outvote each other, and the draft may be half
+  // of a letter. So start again from a run that's that letter's own.
+  own = stitch.free_occurrences(@common, @taken, typical)
+  if @common.min_supporters <= own.size < two_thirds(seed.count)
+      and @settle(stitch.draft(@corpus, @common, @taken, own)) {
+    return true
+  }
+
+  @settle(draft)
 }
 
 // Cuts the draft down to the parts that its holders agree on, and makes each of them a passage.
