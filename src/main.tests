@@ -294,6 +294,25 @@ test "a clause that half of the writers insert is an addition" with scenarios {
     """)
 }
 
+test "a one-line letter is a passage, though others open as it does" with scenarios {
+  one_line = "I am writing to object to the closure of Mill Road."
+  expect_output("", [(4, one_line), (3, "I am writing to object.")], """
+    7 responses, 59 words: 44 shared and 15 individual
+
+    PASSAGE 1: 4 supporters, 4 word for word and 0 with changes
+        {one_line}
+
+    GROUP 1: 4 responses with passage 1
+      4 responses: 0, 1, 2, 3
+          word for word
+
+    GROUP 2: 3 responses with no passage
+      3 responses: 4, 5, 6
+          wrote: I am writing to object.
+
+    """)
+}
+
 test "letters that have a phrase in common are each word for word" with scenarios {
   topic = "the plan to close Mill Road"
   parents = "Dear councillors, I write in support of {topic} to all through traffic."
