@@ -32,6 +32,19 @@ test "letters that have a phrase in common are found whole, however their writer
   expect found_in(letters).sorted() == letters.map(((count, text)) => "{count}: {text}").sorted()
 }
 
+test "a short letter is a passage, wherever it has a stock phrase, if three words are its own" {
+  (size, start, stock_size, others) = (each(6..=9), each(0..=6), each(3..=4), each(3, 40))
+  if start + stock_size > size or size - stock_size < 3 { return }
+  words = List.filled_by(size, i => "a{i}")
+  expect found_in([(4, words.join(" ")), (others, words[start..start + stock_size].join(" "))])
+    == ["4: {words.join(" ")}"]
+}
+
+test "a stock phrase doesn't become a passage when a few go on alike in mid-sentence" {
+  alike = ["x", "y", "z"].map(end => (1, "as you know it is a {end}"))
+  expect found_in(alike + [(9, "as you know")]).is_empty()
+}
+
 test "a word that a few writers insert doesn't make another passage" {
   expect found_in([(3, "a b c d not e f g h"), (9, "a b c d e f g h")]) == ["12: a b c d e f g h"]
 }
