@@ -3,10 +3,13 @@
 // either side are already taken, and it's too short to be a passage by itself.
 import ./align { are_apart, has_word }
 import ./common_runs { CommonRuns, Run }
-import ./corpus { Corpus }
+import ./corpus { Corpus, Word }
 import ./holders { Holder, HolderSearch, are_distinct, count_with_word, min_passage_size }
 import ./span { Span }
 import ./stitch { Draft, two_thirds }
+
+// A letter has at least this many words that aren't in its stock phrases.
+const min_own_words = 3
 
 // Once one way of typing a word is this far ahead, the remaining holders aren't asked.
 const decisive_lead = 16
@@ -119,9 +122,9 @@ fn Chooser.settle(edit self, take whole: Draft) -> Bool {
     parts = agreed_parts(@common, draft.words.size, found, as_sent)
     if parts == [Span { start: 0, end: draft.words.size }] {
       supporters = found.count(holder => holder.is_supporter)
-      if supporters >= @common.min_supporters and not is_minority_wording(@common, draft, found) {
-        @accept(draft.words.size, found)
-      }
+      is_genuine = not is_minority_wording(@common, draft, found)
+        or is_letter_with_stock_phrase(@corpus, @common, draft, found)
+      if supporters >= @common.min_supporters and is_genuine { @accept(draft.words.size, found) }
     } else {
       for part in reverse parts { drafts.push(draft.part(part)) }
     }
@@ -139,6 +142,32 @@ fn is_minority_wording(common: CommonRuns, draft: Draft, found: [Holder]) -> Boo
   is_barely_long_enough = draft.words.size <= min_passage_size(common) + 1
   rank = if is_barely_long_enough { counts.size - 1 } else { counts.size / 2 }
   found.size < two_thirds(counts[rank])
+}
+
+// A short letter may have popular runs just because it opens with "I am writing to object". It's
+// then sent as whole sentences, and has more words of its own than an inserted "do not" would be.
+fn is_letter_with_stock_phrase(
+  corpus: Corpus,
+  common: CommonRuns,
+  draft: Draft,
+  found: [Holder],
+) -> Bool {
+  var stock_words = Set<Word>()
+  for offset, run in draft.runs {
+    if found.size < two_thirds(common.occurrences(run).size) {
+      stock_words.extend(draft.words[offset..offset + common.run_size])
+    }
+  }
+
+  as_sentences = found.count(holder => {
+    sent = holder.matches[0].in_response()
+    sent.size() == draft.words.size
+      and (sent.start == 0 or corpus.ends_sentence(sent.start - 1))
+      and corpus.ends_sentence(sent.end - 1)
+  })
+
+  own_words = draft.words.count(word => not stock_words.has(word))
+  own_words >= min_own_words and as_sentences >= common.min_supporters
 }
 
 fn Chooser.accept(edit self, size: Size, take found: List<Holder>) {
