@@ -77,3 +77,7 @@ test "a few who quote a paragraph don't split the letter or count as its support
 test "a passage is spelled as most of its writers spelled it" {
   expect found_in([(1, "A B C D E F?"), (3, "a b, c d e f.")]) == ["4: a b, c d e f."]
 }
+
+test "those who come first don't decide how a passage is spelled" {
+  expect found_in([(16, "A B C D E F?"), (50, "a b, c d e f.")]) == ["66: a b, c d e f."]
+}
