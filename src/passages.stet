@@ -11,9 +11,6 @@ import ./stitch { Draft, two_thirds }
 // A letter has at least this many words that aren't in its stock phrases.
 const min_own_words = 3
 
-// Once one way of typing a word is this far ahead, the remaining holders aren't asked.
-const decisive_lead = 16
-
 // A passage holds no text. For each of its words, `sources` has a position in the corpus.
 pub data Passage { sources: List<Size>, holders: List<Holder> }
 
@@ -289,7 +286,6 @@ fn usual_spellings(corpus: Corpus, size: Size, found: [Holder]) -> List<Size> {
     for each_match in holder.matches {
       for i in 0..each_match.size {
         (position, offset) = (each_match.position + i, each_match.offset + i)
-        if leads[offset] == decisive_lead { continue }
         if leads[offset] == 0 { sources[offset] = position }
         agrees = corpus.word_text(position) == corpus.word_text(sources[offset])
         leads[offset] += if agrees { 1 } else { -1 }
