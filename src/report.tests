@@ -262,3 +262,8 @@ test "a letter is split where more than a third replace a word with the same cla
   expect report.contains("PASSAGE 1: {7 + replacers} supporters, {unchanged} word for word")
   expect report.contains("added before “a2 a3 a4 a5”: a1\n") == (replacers > 3)
 }
+
+test "the shape of an apostrophe isn't a change" {
+  expect report_on(sent([(3, "we don't want a new road"), (1, "we don‘t want a new road")]))
+    .contains("4 supporters, 4 word for word")
+}
