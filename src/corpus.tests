@@ -20,3 +20,9 @@ test "a response's words hold all of its text" (texts: List<Text>) {
     expect corpus.text_of(response.span).trim() == unicode.trim(texts[i])
   }
 }
+
+test "every shape of apostrophe gives the same words" {
+  mark = each("’", "‘", "ʼ", "´", "`", "′", "＇")
+  words = corpus_of(["'Don't' l'été", "{mark}Don{mark}t{mark} l{mark}été"]).words
+  expect words == [0, 1, 0, 1]
+}
