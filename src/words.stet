@@ -30,11 +30,11 @@ pub inline fn each_word<E>(text: Str, visit: fn(Int, Int) fails E) {
 // Two words are the same if they have the same key. It ignores case, invisible characters, the
 // shape of an apostrophe, and whether an accent was typed as a character of its own.
 pub fn key(word: Str) -> Text {
-  if word.bytes.is_ascii() { return word.lower_ascii() }
+  if word.bytes.is_ascii() { return word.lower_ascii().replace("`", "'") }
   var visible = ""
   for c in word.chars {
     if not unicode.is_default_ignorable(c) {
-      visible.push_char(if c == '’' { '\'' } else { c })
+      visible.push_char(if is_apostrophe(c) { '\'' } else { c })
     }
   }
 
@@ -74,12 +74,12 @@ inline fn kind_at(text: Str, at: Int) -> (Kind, Int) {
 table ascii_kind(byte: u8) -> Kind {
   'a'..='z' or 'A'..='Z' or '0'..='9' => :letter
   '$' or '%' or '&'                   => :standalone
-  '\''                                => :apostrophe
+  '\'' or '`'                         => :apostrophe
   else                                => :separator
 }
 
 fn unicode_kind(c: Char) -> Kind {
-  if c == '’' { return :apostrophe }
+  if is_apostrophe(c) { return :apostrophe }
   match unicode.category(c) {
     :uppercase_letter | :lowercase_letter | :titlecase_letter | :modifier_letter => :letter
     :decimal_number | :letter_number | :other_number => :letter
@@ -89,6 +89,8 @@ fn unicode_kind(c: Char) -> Kind {
     else => :separator
   }
 }
+
+fn is_apostrophe(c: Char) -> Bool { c is '\'' | '`' | '’' | '‘' | 'ʼ' | '´' | '′' | '＇' }
 
 fn is_written_without_spaces(c: Char) -> Bool {
   unicode.script(c) is :han | :hiragana | :katakana | :thai | :lao | :khmer | :myanmar
