@@ -29,3 +29,9 @@ test "input that can't be trusted is refused, with its line" {
   expect problem("ref,text\n ,a\n", "ref") == "line 2: the id is blank"
   expect problem("ref,text\n7,a\n7,b\n", "ref") == `line 3: an earlier response also has the id "7"`
 }
+
+test "a no-break space doesn't hide a blank or repeated id" {
+  expect problem("ref,text\n\u{a0},a\n", "ref") == "line 2: the id is blank"
+  expect problem("ref,text\n7,a\n7\u{a0},a\n", "ref")
+    == `line 3: an earlier response also has the id "7"`
+}
