@@ -1,5 +1,6 @@
 // Reads a consultation's CSV export, which has a header and then a row for each response.
 import csv
+import unicode
 import ./corpus { Corpus, TooMuchText }
 
 pub type InputError =
@@ -44,7 +45,7 @@ fn read_rows(text: Str, text_column: Str, id_column: Str?) -> Corpus {
   var corpus = Corpus.new(), ids = Set<Text>()
   while rows.next() {
     name = if id_index is some(index) {
-      id = rows.row[index].trim()
+      id = unicode.trim(rows.row[index])
       if id.is_empty() { fail InputError.blank_id(rows.line) }
 
       // Two rows from one writer would count as two supporters.
