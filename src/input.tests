@@ -35,3 +35,7 @@ test "a no-break space doesn't hide a blank or repeated id" {
   expect problem("ref,text\n7,a\n7\u{a0},a\n", "ref")
     == `line 3: an earlier response also has the id "7"`
 }
+
+test "a question with commas doesn't hide a header's semicolons" {
+  expect problem("text;Do you live, work, or study here?\nYes;No\n") == "none"
+}
