@@ -39,3 +39,13 @@ test "a no-break space doesn't hide a blank or repeated id" {
 test "a question with commas doesn't hide a header's semicolons" {
   expect problem("text;Do you live, work, or study here?\nYes;No\n") == "none"
 }
+
+test "a file is read with any separator, whatever its other column is called" {
+  separator: csv.Separator = each(',', ';', '\t', '|')
+  question = each("Why?", "a, b, c", "a; b; c", "a | b | c", "Q1\nWhy?", `Say "why"`)
+  var file = csv.Writer.for_programs(separator)
+  file.write_row(["{question}", "text"])
+  file.write_row(["", "Yes, now; please"])
+  expect names_and_texts(each("", "\u{feff}", "\n") + file.take_text()).map(row => row.1)
+    == ["Yes, now; please"]
+}
