@@ -36,9 +36,7 @@ pub fn read_corpus(bytes: [u8], text_column: Str, id_column: Str?) -> Corpus {
 }
 
 fn read_rows(text: Str, text_column: Str, id_column: Str?) -> Corpus {
-  // Prose is full of commas and semicolons, so only the header can say which is the separator.
-  (header, _) = text.cut('\n')
-  var rows = csv.named_reader(text, csv.guess_separator(header))
+  var rows = csv.named_reader(text, find_separator(text, text_column))
   text_index = column_index(rows.names, text_column)
   id_index: Int? = if id_column is some(name) { column_index(rows.names, name) } else { none }
 
@@ -59,6 +57,19 @@ fn read_rows(text: Str, text_column: Str, id_column: Str?) -> Corpus {
   }
 
   corpus
+}
+
+// Prose is full of commas and semicolons, so only the header can say which is the separator. Its
+// questions may have them too, so this prefers one that gives it the text column.
+fn find_separator(text: Str, text_column: Str) -> csv.Separator {
+  likeliest = csv.guess_separator(text.cut('\n').0)
+  separators: List<csv.Separator> = [likeliest, ',', ';', '\t', '|']
+  for separator in separators {
+    rows = csv.named_reader(text, separator) catch _ { continue }
+    if rows.names.any(name => name == text_column) { return separator }
+  }
+
+  likeliest
 }
 
 fn column_index(names: [Text], name: Str) -> Int {
