@@ -97,12 +97,14 @@ fn Chooser.try_draft(edit self, draft: Draft, seed: Seed) -> Bool {
   typical = draft.typical_run(@common)
   if @common.occurrences(typical).size > holders.stock_phrase_factor * seed.count { return false }
 
-  // If several letters have the seed, their writers outvote each other, and the draft may be half
-  // of a letter. So start again from a run that's that letter's own.
+  // If several letters have the seed, or one has it twice, the writers are at different places and
+  // outvote each other. The draft may then be half of a letter, so try again from one of its own
+  // runs.
   own = stitch.free_occurrences(@common, @taken, typical)
-  if @common.min_supporters <= own.size < two_thirds(seed.count)
-      and @settle(stitch.draft(@corpus, @common, @taken, own)) {
-    return true
+  if own.size >= @common.min_supporters {
+    second = stitch.draft(@corpus, @common, @taken, own)
+    is_better = own.size < two_thirds(seed.count) or second.runs.count(run => run == seed.run) > 1
+    if is_better and @settle(second) { return true }
   }
 
   @settle(draft)

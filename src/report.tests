@@ -201,11 +201,11 @@ test "a letter stays whole if over a third send it as it is, whatever the others
     .contains(", 4 word for word and {nots + nevers} with changes\n    {start} {end}\n")
 }
 
-test "a letter that repeats a phrase stays whole, wherever fewer than half insert a word" {
-  original = "we urge you a b c d we urge you e f g h"
+test "a letter that repeats a phrase stays whole, wherever fewer than two thirds insert a word" {
+  original = "{each("", "x y z ")}we urge you a b c d we urge you e f g h"
   var words = original.words().map(word => "{word}")
-  words.insert(each(1..14), "not")
-  inserters = each(3..=6)
+  words.insert(each(1..words.size), "not")
+  inserters = each(3..=13)
   expect report_on(sent([(7, original), (inserters, words.join(" "))]))
     .contains(", 7 word for word and {inserters} with changes\n    {original}\n")
 }

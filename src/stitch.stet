@@ -12,7 +12,14 @@ pub data Draft { words: List<Word>, runs: List<Run> }
 
 // A writer is in step while the run at their position is the one at the draft's end. After an edit
 // they're out of step, until the draft reaches a run that they have further on.
-data Writer { response: u32, position: Size, is_in_step: Bool }
+data Writer {
+  response: u32,
+  position: Size,
+  is_in_step: Bool,
+
+  // This many more runs span the edit. If the writer has one, it's another copy of that phrase.
+  broken_runs: Int = 0,
+}
 
 // It grows a draft on one side.
 type Stitcher { corpus: read Corpus, common: read CommonRuns, taken: [Bool], direction: Direction }
@@ -74,7 +81,13 @@ fn Stitcher.follow(self, seeds: [Occurrence]) -> List<Size> {
       if writer.is_in_step {
         writer.is_in_step = votes[voter] == winner
         voter += 1
-        if writer.is_in_step { writer.position += @direction.step }
+        if writer.is_in_step {
+          writer.position += @direction.step
+        } else {
+          writer.broken_runs = @common.run_size - 2
+        }
+      } else if writer.broken_runs > 0 {
+        writer.broken_runs -= 1
       } else if @find_further_on(writer, winner) is some(position) {
         writer.position = position
         writer.is_in_step = true
@@ -104,14 +117,20 @@ fn Stitcher.elect(self, writers: [Writer], votes: [Run?]) -> Run? {
   if 2 * backers > votes.size { best } else { none }
 }
 
-// Counts those who have this run next, or have the words that it leads to further on. Someone who
-// has the run itself further on inserted nothing, but is at another copy of a repeated phrase.
+// Counts those who have this run next, or have the words that it leads to further on.
 fn Stitcher.count_backers(self, voters: [Writer], run: Run) -> Int {
   ahead = @words_ahead(voters, run)
   voters.count(voter => {
     @next_run(voter.position) == run
-      or (@find_further_on(voter, run) is none and @comes_back_to(voter, ahead))
+      or (not @is_at_other_copy(voter, run) and @comes_back_to(voter, ahead))
   })
+}
+
+// Returns whether the writer repeats the phrase that they're at, and goes on to this run from
+// there. They then inserted nothing, and following the run would skip a part of the letter.
+fn Stitcher.is_at_other_copy(self, writer: Writer, run: Run) -> Bool {
+  @find_further_on(writer, run) is some(position)
+    and @common.at(position - @direction.step) == @common.at(writer.position)
 }
 
 // Returns the words that most of this run's voters have next. They're a whole run, unless those
