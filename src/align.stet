@@ -6,6 +6,9 @@ import ./span { Direction, Span }
 // An edit is small if it adds and removes at most this many words in all.
 pub const small_edit = 4
 
+// A search that's made at every edit stops after this many words, or it would take quadratic time.
+pub const long_insertion = 1000
+
 // The words from `position` in a response are the same as those from `offset` in a passage.
 pub data Match { position: Size, offset: Size, size: Size }
 
@@ -132,16 +135,16 @@ fn Aligner.place(edit self, stretch: Match) {
 // An edit near a passage's end, or near another edit, cuts off words that are too few to make a
 // run. This picks those up, so that only the edit itself is shown as an addition.
 //
-// An edit that only adds words is tried first, however long, so that an inserted "the" isn't taken
-// for a later one.
+// An edit that only adds words goes first, so that an inserted "the" isn't taken for a later one.
 fn Aligner.bridge_edits(edit self, anchored: Match, direction: Direction) {
   proved require @is_sound()
   claim @is_sound()
 
   var edge = anchored.beyond(direction)
   loop {
-    pair = @past_insertion(edge, direction)
+    pair = @past_insertion(edge, direction, max_added: long_insertion)
       else @past_small_edit(edge, direction)
+      else @past_insertion(edge, direction, max_added: @response.size())
       else @past_omission(edge, direction)
       else return
     edge = @accept(pair, direction, @match_size(pair, direction)).beyond(direction)
@@ -188,21 +191,20 @@ fn Aligner.next_word(self, pair: Pair, direction: Direction) -> Pair? {
   none
 }
 
-// Looks past an insertion of any length, such as a paragraph before "Yours faithfully". A more
+// Looks past an insertion, such as a paragraph before "Yours faithfully". A more
 // popular passage may have taken the insertion's words, so only this passage's own end the search.
-fn Aligner.past_insertion(self, edge: Pair, direction: Direction) -> Pair? {
+fn Aligner.past_insertion(self, edge: Pair, direction: Direction, max_added: Int) -> Pair? {
   claim if @run_size > 0 and result is some(found) { @can_match(found) }
 
   if not @is_free_offset(edge.offset) { return none }
-  var pair = edge
-  while @is_free_position(pair.position) or @is_taken(pair.position) {
+  for added in 0..=max_added {
+    pair = edge.moved(direction, added, 0)
+    if not (@is_free_position(pair.position) or @is_taken(pair.position)) { break }
     size = @match_size(pair, direction)
     if size >= @run_size { return pair }
     if size > 0 and @closes_gap(pair, direction, size) and @stands_apart(pair, direction, size) {
       return pair
     }
-
-    pair = pair.moved(direction, 1, 0)
   }
 
   none

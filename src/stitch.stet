@@ -1,11 +1,9 @@
 // Stitches common runs into the draft of a passage. It starts from one run, and adds a word at a
 // time on each side, for as long as most of that run's writers agree on the next word.
+import ./align { long_insertion }
 import ./common_runs { CommonRuns, Occurrence, Run }
 import ./corpus { Corpus, Word }
 import ./span { Direction, Span }
-
-// A vote looks past at most this many words, or very long responses would take quadratic time.
-const longest_insertion = 1000
 
 // runs[i] is the run that starts at words[i].
 pub data Draft { words: List<Word>, runs: List<Run> }
@@ -155,7 +153,7 @@ fn Stitcher.comes_back_to(self, writer: Writer, ahead: Span) -> Bool {
   wanted = @corpus.words[ahead.start..ahead.end]
   response = @corpus.responses[writer.response].span
   nearest = writer.position + if @direction == :forward { @common.run_size } else { -wanted.size }
-  for inserted in 1..=longest_insertion {
+  for inserted in 1..=long_insertion {
     start = nearest + inserted * @direction.step
     end = start + wanted.size
     if start < response.start or end > response.end { break }

@@ -147,6 +147,14 @@ def check_any_template():
         assert run().startswith("50,000 responses")
 
 
+def check_dense_edits():
+    """One writer replaces every third word of a huge letter, so it's lined up an edit at a time."""
+    words = [f"a{i}" for i in range(1_000_000)]
+    edited = [word if i < 9 or i % 3 else "x" for i, word in enumerate(words)]
+    save_responses([" ".join(words)] * 3 + [" ".join(edited)])
+    assert ": 4 supporters, 3 word for word" in run()
+
+
 def check_nested_letters():
     """One response has ten thousand letters, each in the middle of the one before."""
     starts, ends = (
@@ -173,4 +181,5 @@ else:
     check_stock_opening()
     check_filled_in_blank()
     check_any_template()
+    check_dense_edits()
     check_nested_letters()
