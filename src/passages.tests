@@ -92,3 +92,12 @@ test "the majority's spelling wins in any order" (drawn: List<(u8, Bool)>) {
     batches.first_where(((_, text)) => 2 * texts.count(t => t == text) > texts.size) else return
   if texts.size >= 3 { expect found_in(batches) == ["{texts.size}: {usual}"] }
 }
+
+// NOTES.md asks the owner about each of these.
+test "a short letter has no passage if over a third replace a word in its middle" {
+  expect found_in([(7, "a b c support d e f"), (5, "a b c oppose d e f")]).is_empty()
+}
+
+test "a text that's too short can become a passage when three words are inserted" {
+  expect found_in([(9, "a b c d"), (3, "a really do not b c d")]) == ["3: a really do not b c d"]
+}

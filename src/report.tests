@@ -267,3 +267,9 @@ test "the shape of an apostrophe isn't a change" {
   expect report_on(sent([(3, "we don't want a new road"), (1, "we don‘t want a new road")]))
     .contains("4 supporters, 4 word for word")
 }
+
+// The same words could be a preface. NOTES.md asks whether a preface should be a change.
+test "a clause that ends with the letter's first word is taken to come before the letter" {
+  expect report_on(sent([(7, letter), (3, "a do not agree with them that {letter}")]))
+    .contains("10 supporters, 10 word for word")
+}
