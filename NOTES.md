@@ -1,17 +1,25 @@
 # Notes
 
 ## Open questions
-Rule 3 goes by the passages and shared words that were found. In these two cases a reader would
-expect more of it, and giving that would change the passages or the word counts.
-- **Should a letter stay whole where its writers are divided?** It's split where from half to two
-  thirds of them insert the same clause, where more than a third replace its words with the same
-  clause, and where fewer than `--min` send it intact. The clause is then beside a passage and not
-  inside one, so its writers can be word for word. Those who changed nothing may then be shown as
-  adding a word or two of the letter. It counts as replacing if the letter's first or last few words
-  end up in mid-sentence, as in "Frankly I" and then the clause.
+Rule 3 goes by the passages and shared words that were found. In these cases a reader would expect
+more, and giving that would change what counts as a letter, a change or a word.
+- **What is the letter where more than a third replace the same words?** No wording has two thirds,
+  so it's split there. Those who put in a shared clause can then be word for word, and those who
+  changed nothing may be shown as adding a few words. If no piece is long enough, there's no passage.
+  The alternative is to take the commonest wording. It counts as replacing if the letter's first or
+  last few words end up in mid-sentence, as in "Frankly I" and then the clause.
+- **Should a letter stay whole where few send it intact?** It's split in the same way where no more
+  than a third do, because the others insert different things, or where fewer than `--min` do.
+- **Should a shared preface be a change?** "I do not agree with those who say that" before a letter's
+  "I support" is one whole passage after another, so its writers are word for word. It could as well
+  be read as put after the "I".
 - **Should a letter's first or last few words be taken back from a more popular passage?** If a clause
   is mostly sent with the letter's "I" before it, that word is the clause's. Those who inserted it
   count as "with changes" and are shown as leaving the word out, but get no "added from" line.
+- **Should a popular text be a passage, though it's shorter than two runs?** It isn't, and if `--min`
+  writers lengthen it with the same few words, their version can be, with no addition shown.
+- **Should `<`, `>`, `+`, `=` and a minus sign be words?** They're punctuation, which suits quoted
+  e-mails and bullet points. So changing "<20 mph" to ">20 mph" is word for word.
 
 ## Rules that must always hold
 1. Every word of a response is accounted for, exactly once, as shared or individual.
@@ -31,18 +39,22 @@ expect more of it, and giving that would change the passages or the word counts.
   script that has no spaces, and a whole response that has only punctuation.
 - A passage is printed with the case and punctuation that most of its writers used.
 - A passage is split where more than a third of its writers come or go, as at a paragraph that two
-  large campaigns both use. A word that they're that divided on is an addition for all who have it.
+  large campaigns both use.
+- Words inside a letter that fewer than two thirds have are an addition, even if that's most of its
+  writers. So if 40% delete a "not", the letter is printed without it, and 60% have added it.
 - If most of a letter's writers open or close with it, its first or last words also count for those
   who open or close with them as part of a more popular passage.
 - A passage is also split where fewer than `--min` responses have a run intact. A piece that's then
   too short to be a passage is shown as an addition.
-- A text that only just reaches a passage's length, or does by one word, isn't a passage if one of
-  its runs is much more popular than it is.
+- A text isn't a passage if half of its runs are much more popular than it is. One such run is enough
+  if it only just reaches a passage's length, or does by one word. The exception is a text that's
+  sent as whole sentences, with three words that aren't in those runs. Even that isn't a passage if
+  half of its runs are over 32 times as popular.
 - Between two edits, one word alone is the passage's only if a run's worth of the passage goes on
   from it, or all that's missing does, with at most four words inserted at each place.
 - Beyond a long insertion, a passage's last words are found even if they're fewer than a run, when
   the insertion ends a sentence, or a pause or nothing of the writer's follows them. The same goes
-  for its first words.
+  for its first words, and for two or more of either beyond a long omission.
 - To support a passage, a response needs half of its words. If those are fewer than two runs, it
   needs three quarters.
 - A response with less, but with two runs' worth in one place, quotes the passage. Those words are
@@ -56,6 +68,6 @@ expect more of it, and giving that would change the passages or the word counts.
 - A second copy of a passage in one response is shown as an addition.
 - Responses in a group that made the same changes are listed together, most numerous first. That
   includes identical responses that are too short to be a passage.
-- The header decides whether the separator is a comma, a semicolon, a tab or a bar. An empty cell is
-  a blank response, and an empty line is skipped.
+- The header decides whether the separator is a comma, a semicolon, a tab or a bar, by which gives
+  it the text column. An empty cell is a blank response, and an empty line is skipped.
 - In the report, an addition's line breaks become spaces, and control characters become U+FFFD.

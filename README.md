@@ -28,9 +28,9 @@ passage around it.
 
 **With only the responses to go by, the wording of two thirds of the writers is the letter.** If that
 many insert the same words, those become part of the passage, and the others are shown as leaving
-them out. If from half to two thirds insert the same clause, the letter is split there into separate
-passages, and those writers can count as word for word. So can more than a third who replace its
-words with the same clause. The groups show who sent the clause.
+them out. If more than a third replace the same words, the letter is split there into separate
+passages, and those who put in a shared clause can count as word for word. The groups show who sent
+the clause.
 
 The input is a UTF-8 CSV file with a header and a row for each response, or standard input.
 
@@ -90,9 +90,10 @@ nothing would meet them, so that part is only tested.
 - The report lists every response exactly once, by name, above one line for each of its changes. It
   says "word for word" there only for a supporter who has none. No text can break a change's line
   in two, the line for a writer's own words ends with them, and the whole report is printed. The
-  rest of each line's wording, the headings and the tidying of white space are only tested.
+  rest of each line's wording, the passages' text, the headings, which group's heading a response is
+  under, and the tidying of white space are only tested.
 
-**Checked on every run:** words that are called shared are the passage's own words, in its order,
+**Checked on every run:** each part that's called shared has the passage's own words, in its order,
 and no word of a response is shared twice. The program stops if either is false.
 
 **Only tested**
@@ -100,8 +101,11 @@ and no word of a response is shared twice. The program stops if either is false.
   stages. Drawn responses are rebuilt from the JSON, and its numbers are counted again.
 - An inserted word is an addition wherever it stands, unless two thirds of the letter's writers have
   it. That's also tried with several words in each of several letters, sent alone or together.
-- A shared clause that fewer than half of the writers insert is an addition at every place, and they
-  aren't word for word. [NOTES.md](NOTES.md) opens with the cases that fall short of that.
+- A shared clause that fewer than two thirds of the writers insert is an addition at every place, and
+  they aren't word for word. [NOTES.md](NOTES.md) opens with the cases that fall short of that.
+- A letter is found whole though it repeats a phrase, or has one in common with other letters. The
+  search can still split or miss a letter if much of its text is also sent apart from it, most of
+  all if many of its writers edit it too.
 - Letters that are mixed in any order are each placed in the right one.
 - A made-up consultation of 50,000 gives exactly the letters, supporters and additions that were put
   in it. It hasn't been tried on a real consultation.

@@ -1,5 +1,6 @@
 // Stitches common runs into the draft of a passage. It starts from one run, and adds a word at a
-// time on each side, for as long as most of that run's writers agree on the next word.
+// time on each side, for as long as most of that run's writers have that word next or come back to
+// it.
 import ./align { long_insertion }
 import ./common_runs { CommonRuns, Occurrence, Run }
 import ./corpus { Corpus, Word }
