@@ -35,6 +35,10 @@ spec fn is_apart(a: Match, b: Match) -> Bool {
 // A word of the response beside a word of the passage. Either may be out of range.
 data Pair { position: Int, offset: Int }
 
+// How far to look past an insertion. A more popular passage may have taken its words, so the wider
+// search is only ended by this passage's own.
+type Reach = own_words | anywhere
+
 type Aligner {
   corpus: read Corpus,
   response: Span,
@@ -142,9 +146,9 @@ fn Aligner.bridge_edits(edit self, anchored: Match, direction: Direction) {
 
   var edge = anchored.beyond(direction)
   loop {
-    pair = @past_insertion(edge, direction, max_added: long_insertion)
+    pair = @past_insertion(edge, direction, reach: :own_words)
       else @past_small_edit(edge, direction)
-      else @past_insertion(edge, direction, max_added: @response.size())
+      else @past_insertion(edge, direction, reach: :anywhere)
       else @past_omission(edge, direction)
       else return
     edge = @accept(pair, direction, @match_size(pair, direction)).beyond(direction)
@@ -191,15 +195,16 @@ fn Aligner.next_word(self, pair: Pair, direction: Direction) -> Pair? {
   none
 }
 
-// Looks past an insertion, such as a paragraph before "Yours faithfully". A more
-// popular passage may have taken the insertion's words, so only this passage's own end the search.
-fn Aligner.past_insertion(self, edge: Pair, direction: Direction, max_added: Int) -> Pair? {
+// Looks past an insertion, such as a paragraph before "Yours faithfully".
+fn Aligner.past_insertion(self, edge: Pair, direction: Direction, reach: Reach) -> Pair? {
   claim if @run_size > 0 and result is some(found) { @can_match(found) }
 
   if not @is_free_offset(edge.offset) { return none }
+  max_added = if reach == :anywhere { @response.size() } else { long_insertion }
   for added in 0..=max_added {
     pair = edge.moved(direction, added, 0)
-    if not (@is_free_position(pair.position) or @is_taken(pair.position)) { break }
+    can_pass = @is_free_position(pair.position) or (reach == :anywhere and @is_taken(pair.position))
+    if not can_pass { break }
     size = @match_size(pair, direction)
     if size >= @run_size { return pair }
     if size > 0 and @closes_gap(pair, direction, size) and @stands_apart(pair, direction, size) {

@@ -88,6 +88,12 @@ test "a short ending is found beyond words that another passage took" {
     == [Match { position: 0, offset: 0, size: 3 }, Match { position: 6, offset: 3, size: 1 }]
 }
 
+test "a first word that's close by is preferred to one beyond another passage" {
+  corpus = corpus_of(["the x never the not a b c", "the a b c"])
+  expect aligned(corpus, List.filled_by(8, i => i == 1))
+    == [Match { position: 3, offset: 0, size: 1 }, Match { position: 5, offset: 1, size: 3 }]
+}
+
 test "a short ending isn't found in the middle of a writer's sentence" {
   expect left_over("a b c d of it", "a b c d u v w x y of it z") == "u v w x y of it z"
 }
