@@ -344,3 +344,136 @@ test "letters that have a phrase in common are each word for word" with scenario
 
     """)
 }
+
+test "a clause that five of twelve put in place of a word is an addition" with scenarios {
+  start = "{salutation} {plan} It will make the walk to school"
+  clause = "no better, and in the winter months probably a good deal worse,"
+  end = "for our children. Please approve it this year. Thank you for taking the time to read this."
+  expect_output("", [(7, "{start} safer {end}"), (5, "{start} {clause} {end}")], """
+    12 responses, 511 words: 504 shared and 7 individual
+
+    PASSAGE 1: 12 supporters, 0 word for word and 12 with changes
+        {start}
+
+    PASSAGE 2: 12 supporters, 0 word for word and 12 with changes
+        {end}
+
+    PASSAGE 3: 5 supporters, 0 word for word and 5 with changes
+        {clause}
+
+    GROUP 1: 7 responses with passages 1, 2
+      7 responses: 0, 1, 2, 3, 4, 5, 6
+          added between “the walk to school” and “for our children. Please”: safer
+
+    GROUP 2: 5 responses with passages 1, 3, 2
+      5 responses: 7, 8, 9, 10, 11
+          added from passage 3, words 1-12, between “the walk to school” and “for our children. Please”: {clause}
+
+    """)
+}
+
+test "a clause that leads into a letter's first sentence is an addition" with scenarios {
+  expect_output("", [(7, "I {plan} {reasons}"), (5, "Frankly I {denial} {plan} {reasons}")], """
+    12 responses, 379 words: 372 shared and 7 individual
+
+    PASSAGE 1: 12 supporters, 0 word for word and 12 with changes
+        {plan} {reasons}
+
+    PASSAGE 2: 5 supporters, 0 word for word and 5 with changes
+        Frankly I {denial}
+
+    GROUP 1: 7 responses with passage 1
+      7 responses: 0, 1, 2, 3, 4, 5, 6
+          added before “support the plan to”: I
+
+    GROUP 2: 5 responses with passages 2, 1
+      5 responses: 7, 8, 9, 10, 11
+          added from passage 2, words 1-12, before “support the plan to”: Frankly I {denial}
+
+    """)
+}
+
+test "a clause that runs on from a letter's last sentence is an addition" with scenarios {
+  condition = "if the bus route is put back first, and not otherwise."
+  run_on = "{mill_road.trim_suffix(".")} only {condition}"
+  expect_output("", [(7, mill_road), (3, run_on), (1, "{mill_road} Only {condition}")], """
+    11 responses, 367 words: 367 shared and 0 individual
+
+    PASSAGE 1: 11 supporters, 8 word for word and 3 with changes
+        {mill_road}
+
+    PASSAGE 2: 4 supporters, 1 word for word and 3 with changes
+        only {condition}
+
+    GROUP 1: 7 responses with passage 1
+      7 responses: 0, 1, 2, 3, 4, 5, 6
+          word for word
+
+    GROUP 2: 4 responses with passages 1, 2
+      3 responses: 7, 8, 9
+          added from passage 2, words 1-12, after “approve it this year.”: only {condition}
+      10
+          word for word
+
+    """)
+}
+
+test "--json says which passage a part is joined to" with scenarios {
+  shops = "shops cannot survive without passing trade, and the closure should not go ahead."
+  preface = "I do not agree with the people who keep saying that"
+  alone = `"group":1,"supports":[1],"parts":[{"passage":1,"first_word":1,"words":14,`
+    + "\"text\":\"Our {shops}\\n\"}]}"
+  joined = `"group":2,"supports":[2,1],"parts":[{"passage":2,"first_word":1,"joined":1,"words":11,`
+    + "\"text\":\"{preface} \"},"
+    + `{"passage":1,"first_word":1,"words":14,`
+    + "\"text\":\"our {shops}\\n\"}]}"
+  expect_output("--json", [(4, "Our {shops}"), (3, "{preface} our {shops}")], """
+    \{"passage":1,"supporters":7,"word_for_word":4,"words":14,"text":"Our {shops}"}
+    \{"passage":2,"supporters":3,"word_for_word":0,"words":11,"text":"{preface}"}
+    \{"response":"0",{alone}
+    \{"response":"1",{alone}
+    \{"response":"2",{alone}
+    \{"response":"3",{alone}
+    \{"response":"4",{joined}
+    \{"response":"5",{joined}
+    \{"response":"6",{joined}
+
+    """)
+}
+
+test "a long title that two campaigns share isn't a change" with scenarios {
+  title =
+    "the proposed Mill Road Low Traffic Neighbourhood Experimental Traffic Regulation Order 2027"
+  parents = "Dear councillors, as a parent at the primary school I am writing in support of"
+  school = "because it will make the walk to school safer for our children."
+  traders = "To the highways committee, on behalf of the traders of this street we object to"
+  shops =
+    "since our shops cannot survive without passing trade, and the closure should not go ahead."
+  expect_output("", [(7, "{parents} {title} {school}"), (5, "{traders} {title} {shops}")], """
+    12 responses, 483 words: 483 shared and 0 individual
+
+    PASSAGE 1: 12 supporters, 12 word for word and 0 with changes
+        {title}
+
+    PASSAGE 2: 7 supporters, 7 word for word and 0 with changes
+        {parents}
+
+    PASSAGE 3: 7 supporters, 7 word for word and 0 with changes
+        {school}
+
+    PASSAGE 4: 5 supporters, 5 word for word and 0 with changes
+        {traders}
+
+    PASSAGE 5: 5 supporters, 5 word for word and 0 with changes
+        {shops}
+
+    GROUP 1: 7 responses with passages 2, 1, 3
+      7 responses: 0, 1, 2, 3, 4, 5, 6
+          word for word
+
+    GROUP 2: 5 responses with passages 4, 1, 5
+      5 responses: 7, 8, 9, 10, 11
+          word for word
+
+    """)
+}
