@@ -18,6 +18,9 @@ pub type Corpus {
   pub readonly responses: List<Response> = [],
   pub readonly words: List<Word> = [],
 
+  // For each word, whether it follows another with no sentence ending between the two.
+  pub readonly is_mid_sentence: List<Bool> = [],
+
   // Each response ends with a line feed here, so that any word can be printed before another.
   text: Text = "",
 
@@ -45,6 +48,7 @@ pub fn Corpus.add(edit self, take name: Text, response: Str) {
     text_start = if previous_end == 0 { 0 } else { with_opening_marks(text, previous_end, start) }
     @starts.push(u32(@text.size + text_start))
     @words.push(@vocabulary.number(text[start..end]))
+    @is_mid_sentence.push(previous_end > 0 and not has_sentence_end(text[previous_end..start]))
     previous_end = end
   })
 
@@ -53,6 +57,7 @@ pub fn Corpus.add(edit self, take name: Text, response: Str) {
     if @words.size == first {
       @starts.push(u32(@text.size))
       @words.push(@vocabulary.number(text))
+      @is_mid_sentence.push(false)
     }
 
     @text.add(text)
@@ -69,9 +74,10 @@ pub fn Corpus.word_text(self, position: Size) -> Str {
   @text_of(Span { start: position, end: position + 1 })
 }
 
-// Returns whether a sentence or a line ends after this word. It's a guess, which "Dr." fools.
+// Returns whether a sentence or a line ends after this word. It's a guess, which "Dr." fools. It
+// goes by the word's own text, so unlike `is_mid_sentence` it takes the dots in "...so" to follow.
 pub fn Corpus.ends_sentence(self, position: Size) -> Bool {
-  @word_text(position).chars.any(c => c is '.' | '!' | '?' | '\n' | '。' | '！' | '？')
+  @word_text(position).chars.any(c => is_stop(c) or c == '\n')
 }
 
 pub fn Corpus.ends_clause(self, position: Size) -> Bool {
@@ -82,6 +88,12 @@ pub fn Corpus.ends_clause(self, position: Size) -> Bool {
 fn Corpus.offset(self, position: Size) -> Int {
   if position == @starts.size { @text.size } else { @starts[position] }
 }
+
+inline fn has_sentence_end(between_words: Str) -> Bool {
+  between_words != " " and between_words.chars.any(c => is_stop(c) or words.is_line_break(c))
+}
+
+fn is_stop(c: Char) -> Bool { c is '.' | '!' | '?' | '。' | '！' | '？' }
 
 // Punctuation between a space and a word, such as an opening quote, goes with that word.
 inline fn with_opening_marks(text: Str, previous_end: Int, start: Int) -> Int {

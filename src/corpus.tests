@@ -26,3 +26,14 @@ test "every shape of apostrophe gives the same words" {
   words = corpus_of(["'Don't' l'été", "{mark}Don{mark}t{mark} l{mark}été"]).words
   expect words == [0, 1, 0, 1]
 }
+
+test "a sentence ends between two words, wherever the mark stands between them" {
+  mark = each(".", "!", "?", "。", "！", "？", "\n", "\r\n", "\r", "\u{b}", "\u{2028}")
+  between = "{each("", " ", "” ")}{mark}{each("", " ", " (")}"
+  expect corpus_of(["a b{between}c d"]).is_mid_sentence == [false, true, false, true]
+}
+
+test "no other mark ends a sentence, and none goes on into the next response" {
+  between = each(" ", ", ", "; ", ": ", " - ", "…", "\t", ") “")
+  expect corpus_of(["...a{between}b", "???", "c"]).is_mid_sentence == [false, true, false, false]
+}

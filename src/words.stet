@@ -41,6 +41,10 @@ pub fn key(word: Str) -> Text {
   unicode.name_key(visible)
 }
 
+pub fn is_line_break(c: Char) -> Bool {
+  c is '\n' | '\r' | '\u{b}' | '\u{c}' | '\u{85}' | '\u{2028}' | '\u{2029}'
+}
+
 inline fn end_of_letters(text: Str, from: Int) -> Int {
   var at = from
   loop {
