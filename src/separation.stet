@@ -5,6 +5,7 @@ import ./changes { Change, is_whole_passages }
 import ./common_runs { CommonRuns, Threshold }
 import ./corpus { Corpus }
 import ./holders { Holder, are_distinct, count_with_word }
+import ./joins { runs_into }
 import ./passages { Passage }
 import ./run_table { RunSize }
 
@@ -60,6 +61,16 @@ pub fn separate(corpus: Corpus, run_size: RunSize, min_supporters: Threshold) ->
       count == count_responses(result.accounts, account => {
         account.supports(number) and is_whole_passages(account, result.passages)
       })
+    }
+  }
+
+  // Nobody who runs a shared clause into a sentence of a longer, more popular passage is word for
+  // word.
+  claim every response, account in result.accounts {
+    every clause: Int, letter: Int {
+      if runs_into(corpus, account, result.passages, clause, letter) {
+        not result.changes[response].is_empty()
+      }
     }
   }
 
