@@ -110,7 +110,7 @@ fn own_count(marked_text: Str, word: Str) -> Int {
 
 test "the check refuses words that aren't the passage's" {
   corpus = corpus_of(["a b c", "a x c"])
-  passage = Passage { sources: [0, 1, 2], holders: [] }
+  passage = Passage { sources: [0, 1, 2], holders: [], supporter_count: 0 }
   expect is_copy(corpus, Span { start: 5, end: 6 }, passage, Span { start: 2, end: 3 })
   expect not is_copy(corpus, Span { start: 3, end: 6 }, passage, Span { start: 0, end: 3 })
 }

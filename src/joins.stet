@@ -20,6 +20,6 @@ pub spec fn runs_into(
     and passage_at(account, letter) is some(major)
     and minor < passages.size
     and major < passages.size
-    and passages[major].supporter_count() > passages[minor].supporter_count()
+    and passages[major].supporter_count > passages[minor].supporter_count
     and passages[major].sources.size > passages[minor].sources.size
 }

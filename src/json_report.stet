@@ -24,7 +24,7 @@ pub fn write<E>(corpus: Corpus, separation: Separation, add: fn(Str) fails E) {
   for index, passage in separation.passages {
     line = PassageLine {
       passage: index + 1,
-      supporters: passage.supporter_count(),
+      supporters: passage.supporter_count,
       word_for_word: separation.unchanged_count(passage),
       words: passage.sources.size,
       text: passage.text_of(corpus, passage.whole()),

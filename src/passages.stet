@@ -12,14 +12,13 @@ import ./stitch { Draft, two_thirds }
 const min_own_words = 3
 
 // A passage holds no text. For each of its words, `sources` has a position in the corpus.
-pub data Passage { sources: List<Size>, holders: List<Holder> }
-
-pub fn Passage.supporter_count(self) -> Int { @holders.count(holder => holder.is_supporter) }
+pub data Passage { sources: List<Size>, holders: List<Holder>, supporter_count: Int }
 
 // This many different responses support the passage, and as many have each one of its words.
 pub spec fn Passage.is_shared_by(self, responses: Int) -> Bool {
   are_distinct(@holders)
-    and @holders.count(holder => holder.is_supporter) >= responses
+    and @supporter_count == @holders.count(holder => holder.is_supporter)
+    and @supporter_count >= responses
     and every offset in 0..@sources.size { count_with_word(@holders, offset) >= responses }
 }
 
@@ -58,7 +57,7 @@ pub fn find(corpus: Corpus, common: CommonRuns) -> List<Passage> {
 
   chooser.try_every_seed()
   var passages = take chooser.passages
-  passages.sort_by_int(passage => -passage.supporter_count())
+  passages.sort_by_int(passage => -passage.supporter_count)
   passages
 }
 
@@ -182,7 +181,9 @@ fn Chooser.accept(edit self, size: Size, take found: List<Holder>) {
     }
   }
 
-  @passages.push(Passage { sources: usual_spellings(@corpus, size, found), holders: found })
+  sources = usual_spellings(@corpus, size, found)
+  supporter_count = found.count(holder => holder.is_supporter)
+  @passages.push(Passage { sources, holders: found, supporter_count })
 }
 
 // How many holders have a word, and how many of those have the word before it too.

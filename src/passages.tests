@@ -5,7 +5,7 @@ fn found_in(batches: [(Int, Text)]) -> List<Text> {
   corpus = corpus_of(sent(batches))
   find(corpus, CommonRuns.find(corpus, 3, 3)).map(passage => {
     words = passage.sources.map(position => "{corpus.word_text(position).trim()}")
-    "{passage.supporter_count()}: {words.join(" ")}"
+    "{passage.supporter_count}: {words.join(" ")}"
   })
 }
 

@@ -111,7 +111,7 @@ fn passage_text(corpus: Corpus, separation: Separation, index: Size, passage: Pa
 }
 
 fn support(separation: Separation, passage: Passage) -> Text {
-  supporters = passage.supporter_count()
+  supporters = passage.supporter_count
   unchanged = separation.unchanged_count(passage)
   quoters = passage.holders.size - supporters
   text = "{counted(supporters, "supporter")}, {unchanged.with_commas()} word for word and "

@@ -43,9 +43,8 @@ pub fn separate(corpus: Corpus, run_size: RunSize, min_supporters: Threshold) ->
 
   // A response counts once among the supporters of each passage that it supports, and no other.
   claim every number, passage in result.passages {
-    passage.supporter_count()
-        == count_responses(result.accounts, account => account.supports(number))
-      and passage.supporter_count() >= min_supporters
+    passage.supporter_count == count_responses(result.accounts, account => account.supports(number))
+      and passage.supporter_count >= min_supporters
   }
 
   // Each response gets its own changes. It's only counted word for word if it's whole passages, one

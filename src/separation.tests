@@ -89,7 +89,7 @@ test "words that are inserted in several letters at once are all additions" (ver
     }) else panic("each letter should be a passage")
 
     writers = changed.filter(version => version.letters.any(letter => letter.0 == campaign))
-    expect passage.supporter_count() == campaign.senders + writers.size
+    expect passage.supporter_count == campaign.senders + writers.size
     expect separation.unchanged_count(passage)
       == campaign.senders + writers.count(version => version.inserted().is_empty())
   }
