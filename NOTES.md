@@ -4,15 +4,12 @@
 Rule 3 goes by the passages and shared words that were found. In these cases a reader would expect
 more, and giving that would change what counts as a letter, a change or a word.
 - **What is the letter where more than a third replace the same words?** No wording has two thirds,
-  so it's split there. Those who put in a shared clause can then be word for word, and those who
+  so it's split there. Those who
   changed nothing may be shown as adding a few words. If no piece is long enough, there's no passage.
   The alternative is to take the commonest wording. It counts as replacing if the letter's first or
   last few words end up in mid-sentence, as in "Frankly I" and then the clause.
 - **Should a letter stay whole where few send it intact?** It's split in the same way where no more
   than a third do, because the others insert different things, or where fewer than `--min` do.
-- **Should a shared preface be a change?** "I do not agree with those who say that" before a letter's
-  "I support" is one whole passage after another, so its writers are word for word. It could as well
-  be read as put after the "I".
 - **Should a letter's first or last few words be taken back from a more popular passage?** If a clause
   is mostly sent with the letter's "I" before it, that word is the clause's. Those who inserted it
   count as "with changes" and are shown as leaving the word out, but get no "added from" line.
@@ -30,6 +27,8 @@ more, and giving that would change what counts as a letter, a change or a word.
    passage word for word unless they did.
 5. Every response is in exactly one group, and counts at most once among a passage's supporters.
 6. The table of runs holds locations and counts, and copies no text.
+7. Nobody who runs a shared clause into a sentence of a longer, more popular passage is counted word
+   for word.
 
 ## Other rules
 - The wording of two thirds of a letter's writers is the letter, even if they inserted some of it.
@@ -59,12 +58,20 @@ more, and giving that would change what counts as a letter, a change or a word.
   needs three quarters.
 - A response with less, but with two runs' worth in one place, quotes the passage. Those words are
   shared, but they don't make it a supporter or affect its group.
-- A supporter is "word for word" only if their whole response is whole passages, one after another.
+- A supporter is "word for word" only if their whole response is whole passages, one after another,
+  and none is joined to the next.
 - Shared words are inside another passage if the response supports that passage, and has shared words
   of it both before and after them. If several fit, it's the one whose words come nearest before.
 - Each such part gets an "added from" line, between the enclosing passage's nearest words, and no
   "quoted from" line. If it was also moved, its "moved within" line comes next. It stays shared, and
   still counts toward supporting or quoting its own passage.
+- A shared part is joined to the one just before or after it if no sentence ends between them, the
+  response supports both passages, neither part is inside another passage, and the other's passage
+  has both more supporters and more words. A sentence ends at `.`, `!`, `?`, `。`, `！`, `？` or a line
+  break, which is any of Unicode's, including a lone carriage return.
+- A joined part gets an "added from" line too, in the same order, placed by just the parts that it's
+  joined to. It stays shared, and the response is "with changes" for every passage that it supports.
+  In JSON, `joined` is the earlier part's passage if it's joined at both ends.
 - A second copy of a passage in one response is shown as an addition.
 - Responses in a group that made the same changes are listed together, most numerous first. That
   includes identical responses that are too short to be a passage.

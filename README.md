@@ -26,11 +26,16 @@ passage around it.
 
     added from passage 2, words 1-10, between “Dear councillors, I” and “support the plan to”: do not think …
 
+So is a shared clause that's *joined* to a passage with more supporters and more words, which means
+that it's beside that passage and no sentence ends between them. In JSON, such a part has `joined`,
+the number of that passage.
+
+    added from passage 2, words 1-12, after “approve it this year.”: only if the bus route is put back first, …
+
 **With only the responses to go by, the wording of two thirds of the writers is the letter.** If that
 many insert the same words, those become part of the passage, and the others are shown as leaving
 them out. If more than a third replace the same words, the letter is split there into separate
-passages, and those who put in a shared clause can count as word for word. The groups show who sent
-the clause.
+passages.
 
 The input is a UTF-8 CSV file with a header and a row for each response, or standard input.
 
@@ -54,7 +59,8 @@ if output was lost. [NOTES.md](NOTES.md) has the finer rules.
 | stitch | Joins common runs into a draft, by a majority of their writers |
 | align, holders | Lines up responses with a draft, to find who supports or quotes it |
 | passages | Keeps the parts of each draft that its holders agree on |
-| accounts, enclosures | Accounts for every word, and finds the shared words inside another passage |
+| accounts | Accounts for every word |
+| enclosures, joins | Finds the shared words that are inside another passage, or joined to one |
 | gaps, changes, separation | Lists the changes and forms the groups |
 | report, json_report | Puts the answer into words, or JSON |
 | *_lemmas | Holds the longer proofs |
@@ -85,8 +91,10 @@ nothing would meet them, so that part is only tested.
 - A writer's own words are placed by the shared parts just before and after them. Shared words inside
   a passage are placed by that passage's nearest parts. A shared part is found to be inside another
   passage exactly when it is, and the one that's chosen is the nearest before it.
+- A shared part is listed as joined exactly when it is, and is placed by the parts that it's joined
+  to. Finding where sentences end is only tested.
 - A supporter is counted word for word exactly when their response is whole passages, one after
-  another, and nothing else.
+  another, and nothing else, and none of them runs into a sentence of a longer, more popular one.
 - The report lists every response exactly once, by name, above one line for each of its changes. It
   says "word for word" there only for a supporter who has none. No text can break a change's line
   in two, the line for a writer's own words ends with them, and the whole report is printed. The
@@ -106,7 +114,7 @@ and no word of a response is shared twice. The program stops if either is false.
 - A letter is found whole though it repeats a phrase, or has one in common with other letters. The
   search can still split or miss a letter if much of its text is also sent apart from it, most of
   all if many of its writers edit it too.
-- Letters that are mixed in any order are each placed in the right one.
+- Letters that are mixed in any order are each placed in the right one, or beside it.
 - A made-up consultation of 50,000 gives exactly the letters, supporters and additions that were put
   in it. It hasn't been tried on a real consultation.
 

@@ -1,7 +1,9 @@
 // Works out how a response differs from the passages that it supports.
 import ./accounts { Account, Excerpt, Piece }
+import ./corpus { Corpus }
 import ./enclosures { Enclosure, breaks_into, encloses, passage_at }
 import ./gaps { is_expected, is_lacking }
+import ./joins { Join, joined_to, runs_into }
 import ./passages { Passage }
 import ./span { Span }
 
@@ -10,21 +12,28 @@ part changes_lemmas
 pub type Change =
   | added(own: Span, before: Excerpt?, after: Excerpt?)  // with the shared words on either side
   | inserted(Excerpt, before: Excerpt, after: Excerpt)   // with those of the passage that it's in
+  | joined(Excerpt, Join)
   | left_out(Excerpt)
   | moved(Excerpt)   // It comes after words that follow it in the passage.
   | quoted(Excerpt)  // It's from a passage that the response doesn't support, and isn't inside one.
 
 // Returns the changes in the response's order.
-pub fn of_account(account: Account, passages: [Passage]) -> List<Change> {
+pub fn of_account(corpus: Corpus, account: Account, passages: [Passage]) -> List<Change> {
   proved require account.fits(passages)
 
-  // "Word for word" means whole passages, one after another, and nothing else.
-  claim result.is_empty() == is_whole_passages(account, passages)
+  claim result.is_empty() == is_word_for_word(corpus, account, passages)
 
   // Nobody who broke into a passage is word for word, and what they put there is an addition.
   claim every first: Int, i: Int, last: Int {
     if breaks_into(account, first, i, last) {
       any change in result { is_addition_of(change, account.pieces[i]) }
+    }
+  }
+
+  // So is a piece that's joined to one beside it.
+  claim every i, piece in account.pieces {
+    if is_joined(corpus, account, passages, i) {
+      any change in result { is_addition_of(change, piece) }
     }
   }
 
@@ -53,14 +62,17 @@ pub fn of_account(account: Account, passages: [Passage]) -> List<Change> {
   }
 
   // Nothing else is listed, and each addition is placed by the words that were on either side.
-  claim every change in result { is_true_of(change, account, passages) }
+  claim every change in result { is_true_of(change, corpus, account, passages) }
 
   beside = gaps.of_account(account, passages)
   enclosed_by = enclosures.of_account(account)
+  joined = joins.of_account(corpus, account, passages, enclosed_by)
   var changes = List<Change>(), latest = Map<Size, Size>()
   for i, piece in account.pieces {
     invariant every done in 0..i {
-      if account.pieces[done].copy_of is none or enclosed_by[done] is not none {
+      if account.pieces[done].copy_of is none
+          or enclosed_by[done] is not none
+          or joined[done] is not none {
         any change in changes { is_addition_of(change, account.pieces[done]) }
       }
     }
@@ -93,7 +105,7 @@ pub fn of_account(account: Account, passages: [Passage]) -> List<Change> {
       }
     }
 
-    invariant every change in changes { is_true_of(change, account, passages) }
+    invariant every change in changes { is_true_of(change, corpus, account, passages) }
 
     excerpt = piece.copy_of else {
       changes.push(:added(piece.span, excerpt_at(account, i - 1), excerpt_at(account, i + 1)))
@@ -106,6 +118,8 @@ pub fn of_account(account: Account, passages: [Passage]) -> List<Change> {
       before = excerpt_at(account, enclosure.before) else panic("only shared pieces enclose")
       after = excerpt_at(account, enclosure.after) else panic("only shared pieces enclose")
       changes.push(:inserted(excerpt, before, after))
+    } else if joined[i] is some(join) {
+      changes.push(:joined(excerpt, join))
     } else if not is_supporter {
       changes.push(:quoted(excerpt))
     }
@@ -122,8 +136,8 @@ pub fn of_account(account: Account, passages: [Passage]) -> List<Change> {
     unchanged_is_whole(account, passages)
   }
 
-  prove if is_whole_passages(account, passages) { changes.is_empty() } by {
-    if changes.first() is some(change) { whole_is_unchanged(account, passages, change) }
+  prove if is_word_for_word(corpus, account, passages) { changes.is_empty() } by {
+    if changes.first() is some(change) { whole_is_unchanged(corpus, account, passages, change) }
   }
 
   changes
@@ -133,9 +147,16 @@ fn excerpt_at(account: Account, index: Int) -> Excerpt? { (try account.pieces.ge
 
 // The rest of this file defines the terms that the claims use.
 
+// "Word for word" means whole passages, one after another, and nothing else. None of them runs into
+// a sentence of a longer, more popular one.
+pub spec fn is_word_for_word(corpus: Corpus, account: Account, passages: [Passage]) -> Bool {
+  is_whole_passages(account, passages)
+    and every clause: Int, letter: Int { not runs_into(corpus, account, passages, clause, letter) }
+}
+
 // Every piece is from a supported passage. It starts that passage or goes on from the piece before,
 // and it ends the passage or leads to the piece after.
-pub spec fn is_whole_passages(account: Account, passages: [Passage]) -> Bool {
+spec fn is_whole_passages(account: Account, passages: [Passage]) -> Bool {
   every i in 0..account.pieces.size { is_in_step(account, passages, i) }
 }
 
@@ -159,9 +180,14 @@ spec fn size_of(passages: [Passage], number: Int) -> Int {
 spec fn is_addition_of(change: Change, piece: Piece) -> Bool {
   match change {
     :added(own, _, _) => piece.copy_of is none and piece.span == own
-    :inserted(excerpt, _, _) => piece.copy_of == excerpt
+    :inserted(excerpt, _, _) | :joined(excerpt, _) => piece.copy_of == excerpt
     :left_out(_) | :moved(_) | :quoted(_) => false
   }
+}
+
+spec fn is_joined(corpus: Corpus, account: Account, passages: [Passage], i: Int) -> Bool {
+  joined_to(corpus, account, passages, i, i - 1) is not none
+    or joined_to(corpus, account, passages, i, i + 1) is not none
 }
 
 spec fn is_quote_of(change: Change, piece: Piece) -> Bool {
@@ -183,7 +209,7 @@ spec fn goes_back(account: Account, earlier: Int, next: Int) -> Bool {
     and every i in earlier + 1..next { passage_at(account, i) != a.passage }
 }
 
-spec fn is_true_of(change: Change, account: Account, passages: [Passage]) -> Bool {
+spec fn is_true_of(change: Change, corpus: Corpus, account: Account, passages: [Passage]) -> Bool {
   match change {
     :added(_, before, after) => any i, piece in account.pieces {
       is_addition_of(change, piece)
@@ -196,6 +222,12 @@ spec fn is_true_of(change: Change, account: Account, passages: [Passage]) -> Boo
           and copy_at(account, enclosure.before) == before
           and copy_at(account, enclosure.after) == after
       }
+    }
+    :joined(_, join) => any i, piece in account.pieces {
+      is_addition_of(change, piece)
+        and is_joined(corpus, account, passages, i)
+        and join.before == joined_to(corpus, account, passages, i, i - 1)
+        and join.after == joined_to(corpus, account, passages, i, i + 1)
     }
     :left_out(gap) => is_lacking(account, gap)
       and gap.span.end <= size_of(passages, gap.passage)

@@ -10,9 +10,10 @@ const letter: List<Text> = [
 fn changes_in(response: Str) -> List<Text> {
   corpus = corpus_of(sent([(1, "{response}"), (9, letter.join(" "))]))
   found = passages.find(corpus, CommonRuns.find(corpus, 3, 3))
-  of_account(accounts.of_responses(corpus, found)[0], found).map(change => match change {
+  of_account(corpus, accounts.of_responses(corpus, found)[0], found).map(change => match change {
     :added(own, _, _) => "added {corpus.text_of(own).trim()}"
     :inserted(excerpt, _, _) => "inserted {words_of(excerpt)}"
+    :joined(excerpt, _) => "joined {words_of(excerpt)}"
     :left_out(excerpt) => "left out {words_of(excerpt)}"
     :moved(excerpt) => "moved {words_of(excerpt)}"
     :quoted(excerpt) => "quoted {words_of(excerpt)}"

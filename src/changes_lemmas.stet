@@ -1,4 +1,4 @@
-// Why a response has no changes just when it's whole passages, one after another.
+// Why a response has no changes just when it's word for word.
 part of changes
 
 proof fn unchanged_is_whole(account: Account, passages: [Passage]) {
@@ -58,9 +58,9 @@ proof fn unbroken_is_in_order(account: Account, first: Int, last: Int) {
   if 0 <= first < last < account.pieces.size { unbroken_is_in_order(account, first, last - 1) }
 }
 
-proof fn whole_is_unchanged(account: Account, passages: [Passage], change: Change) {
-  require account.fits(passages), is_whole_passages(account, passages)
-  claim not is_true_of(change, account, passages)
+proof fn whole_is_unchanged(corpus: Corpus, account: Account, passages: [Passage], change: Change) {
+  require account.fits(passages), is_word_for_word(corpus, account, passages)
+  claim not is_true_of(change, corpus, account, passages)
 
   prove every first: Int, i: Int, last: Int { goes_on(account, first, i, last) } by {
     whole_goes_on(account, passages, first, i, last)

@@ -21,6 +21,8 @@ pub fn of_account(account: Account) -> List<Enclosure?> {
     }
   }
 
+  claim every i in 0..result.size { (result[i] is not none) == is_inside(account, i) }
+
   // Going backward, the first passage that fits a piece is the one that comes nearest before it.
   // `unplaced` has the shared pieces that none has fitted yet, with the earliest on top.
   var enclosures = List<Enclosure?>.filled(account.pieces.size, none)
@@ -80,6 +82,11 @@ pub spec fn breaks_into(account: Account, first: Int, middle: Int, last: Int) ->
     and account.supported.has(passage)
     and passage_at(account, last) == passage
     and passage_at(account, middle) != passage
+}
+
+pub spec fn is_inside(account: Account, index: Int) -> Bool {
+  is_shared(account, index)
+    and any first: Int, last: Int { breaks_into(account, first, index, last) }
 }
 
 pub spec fn encloses(account: Account, enclosure: Enclosure, index: Int) -> Bool {

@@ -4,6 +4,8 @@ import json { Json }
 import ./accounts { Account }
 import ./corpus { Corpus }
 import ./enclosures
+import ./joins
+import ./passages { Passage }
 import ./separation { Separation }
 
 data PassageLine is Json {
@@ -17,8 +19,16 @@ data PassageLine is Json {
 data ResponseLine is Json { response: Text, group: Int, supports: List<Int>, parts: List<Part> }
 
 // The text is as this writer typed it. An individual part has no passage. Only a shared part
-// can be `inside` another passage.
-data Part is Json { passage: Int?, first_word: Int?, inside: Int?, words: Int, text: Text }
+// can be `inside` another passage, or else `joined` to one. If it's joined at both ends, that's the
+// earlier one.
+data Part is Json {
+  passage: Int?,
+  first_word: Int?,
+  inside: Int?,
+  joined: Int?,
+  words: Int,
+  text: Text,
+}
 
 pub fn write<E>(corpus: Corpus, separation: Separation, add: fn(Str) fails E) {
   for index, passage in separation.passages {
@@ -39,7 +49,7 @@ pub fn write<E>(corpus: Corpus, separation: Separation, add: fn(Str) fails E) {
         response: corpus.responses[response].name,
         group: index + 1,
         supports: group.passages.map(passage => passage + 1),
-        parts: parts(corpus, separation.accounts[response]),
+        parts: parts(corpus, separation.accounts[response], separation.passages),
       }
 
       add(json.encode(line) + "\n")
@@ -47,14 +57,16 @@ pub fn write<E>(corpus: Corpus, separation: Separation, add: fn(Str) fails E) {
   }
 }
 
-fn parts(corpus: Corpus, account: Account) -> List<Part> {
+fn parts(corpus: Corpus, account: Account, passages: [Passage]) -> List<Part> {
   enclosed_by = enclosures.of_account(account)
+  joined = joins.of_account(corpus, account, passages, enclosed_by)
   List.filled_by(account.pieces.size, i => {
     piece = account.pieces[i]
     Part {
       passage: piece.copy_of.map(excerpt => excerpt.passage + 1),
       first_word: piece.copy_of.map(excerpt => excerpt.span.start + 1),
       inside: enclosed_by[i].map(enclosure => enclosure.passage + 1),
+      joined: (joined[i]?.before else joined[i]?.after).map(other => other.passage + 1),
       words: piece.span.size(),
       text: corpus.text_of(piece.span),
     }

@@ -25,7 +25,9 @@ test "what's printed gives back every response, and its numbers add up" (
   for i, text in texts {
     line = responses.first_where(line => line.response == "r{i}") else panic("r{i} is missing")
     expect line.parts.map(part => part.text).join("").trim() == text
-    for part in line.parts {
+    for at, part in line.parts {
+      expect part.joined
+        == (joined_to(line, passages, at, at - 1) else joined_to(line, passages, at, at + 1))
       expect part.words == words_of(part.text).size
       number = part.passage else continue
       start = (part.first_word else panic("a shared part has a place")) - 1
@@ -37,7 +39,9 @@ test "what's printed gives back every response, and its numbers add up" (
   for passage in passages {
     supporters = responses.filter(line => line.supports.has(passage.passage))
     expect passage.supporters == supporters.size
-    expect passage.word_for_word == supporters.count(line => is_whole_passages(line, passages))
+    expect passage.word_for_word == supporters.count(line => {
+      is_whole_passages(line, passages) and line.parts.all(part => part.joined is none)
+    })
   }
 
   own_words = texts.sum(text => words_of(text).size) - shared_words
@@ -56,6 +60,27 @@ fn is_whole_passages(line: ResponseLine, passages: [PassageLine]) -> Bool {
     and sent_words == in_order.flat_map(number => {
       List.filled_by(passages[number - 1].words, i => (some(number), i + 1))
     })
+}
+
+// Returns the other part's passage, if this part is joined to it. No drawn sentence ends.
+fn joined_to(line: ResponseLine, passages: [PassageLine], at: Int, beside: Int) -> Int? {
+  parts = [line.parts[at], try line.parts.get(beside)]
+  (own, other) = (passages[(try parts[0].passage) - 1], passages[(try parts[1].passage) - 1])
+  is_joined = line.supports.has(own.passage)
+    and line.supports.has(other.passage)
+    and parts.all(part => part.inside is none)
+    and other.supporters > own.supporters
+    and other.words > own.words
+  if is_joined { other.passage } else { none }
+}
+
+test "a part that's joined at both ends gives the earlier passage" {
+  (a, b, clause) = ("a1 a2 a3 a4 a5", "b1 b2 b3 b4 b5", "c1 c2 c3 c4")
+  (text, joined) = each(("{a} {clause} {b}", 1), ("{b} {clause} {a}", 2), ("{a}. {clause} {b}", 2))
+  corpus = corpus_of(sent([(1, text), (7, "{a}"), (6, "{b}"), (3, "{clause}")]))
+  found = separation.separate(corpus, 2, 3)
+  expect parts(corpus, found.accounts[0], found.passages).map(part => part.joined)
+    == [none, joined, none]
 }
 
 fn words_of(text: Str) -> List<Str> { text.words().list() }

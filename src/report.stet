@@ -190,26 +190,31 @@ fn Describer.line(self, change: Change) -> Text {
 
 fn Describer.describe(self, change: Change) -> Text {
   match change {
-    :added(own, before, after) => "{@place(before, after)}: {one_line(@corpus.text_of(own))}"
-    :inserted(excerpt, before, after) =>
-      "added from {reference(excerpt)}, {@between(before, after)}: {@abridged(excerpt)}"
+    :added(own, before, after) =>
+      "{@introduce_own(before, after)}: {one_line(@corpus.text_of(own))}"
+    :inserted(excerpt, before, after) => @added_from(excerpt, before, after)
+    :joined(excerpt, join) => @added_from(excerpt, join.before, join.after)
     :left_out(excerpt) => "left out of {@cite(excerpt)}"
     :moved(excerpt) => "moved within {@cite(excerpt)}"
     :quoted(excerpt) => "quoted from {@cite(excerpt)}"
   }
 }
 
-fn Describer.place(self, before: Excerpt?, after: Excerpt?) -> Text {
-  match (before, after) {
-    (none, none) => "wrote"
-    (none, some(next)) => "added before “{@first_words(next)}”"
-    (some(previous), none) => "added after “{@last_words(previous)}”"
-    (some(previous), some(next)) => "added {@between(previous, next)}"
-  }
+fn Describer.introduce_own(self, before: Excerpt?, after: Excerpt?) -> Text {
+  if before is none and after is none { "wrote" } else { "added {@place(before, after)}" }
 }
 
-fn Describer.between(self, before: Excerpt, after: Excerpt) -> Text {
-  "between “{@last_words(before)}” and “{@first_words(after)}”"
+fn Describer.added_from(self, excerpt: Excerpt, before: Excerpt?, after: Excerpt?) -> Text {
+  "added from {reference(excerpt)}, {@place(before, after)}: {@abridged(excerpt)}"
+}
+
+fn Describer.place(self, before: Excerpt?, after: Excerpt?) -> Text {
+  match (before, after) {
+    (none, none) => panic("an addition has shared words beside it")
+    (none, some(next)) => "before “{@first_words(next)}”"
+    (some(previous), none) => "after “{@last_words(previous)}”"
+    (some(previous), some(next)) => "between “{@last_words(previous)}” and “{@first_words(next)}”"
+  }
 }
 
 fn Describer.cite(self, excerpt: Excerpt) -> Text { "{reference(excerpt)}: {@abridged(excerpt)}" }

@@ -260,8 +260,7 @@ test "a word that most insert before a phrase's second copy doesn't split the le
     .contains(", 7 word for word and 9 with changes\n    {start} {end}\n")
 }
 
-// The clause is chosen first, and takes those words. NOTES.md asks whether it should give them
-// back.
+// The clause is chosen first, and takes those words.
 test "a letter keeps its first or last words, though a more popular clause has them too" {
   (at, inserters) = (each(1, 2, 28, 29), each(3..=6))
   (start, clause, end) = (numbered("a", 1, at), numbered("b", 1, 6), numbered("a", at + 1, 30))
@@ -296,13 +295,12 @@ test "a clause is an addition below two thirds of the writers, and then it's the
   })
 }
 
-// This is where rule 3 stops. NOTES.md asks whether the letter should stay whole.
 test "a letter is split where more than a third replace a word with the same clause" {
   rest = numbered("a", 2, 20)
   clause = "{each("", "frankly a1")} {numbered("b", 1, 6)}"  // That a1 could be there by chance.
   replacers = each(3..=6)
   report = report_on(sent([(7, "a1 {rest}"), (replacers, "{clause} {rest}")]))
-  unchanged = if replacers == 3 { 7 } else { replacers }
+  unchanged = if replacers == 3 { 7 } else { 0 }
   expect report.contains("PASSAGE 1: {7 + replacers} supporters, {unchanged} word for word")
   expect report.contains("added before “a2 a3 a4 a5”: a1\n") == (replacers > 3)
 }
@@ -312,8 +310,8 @@ test "the shape of an apostrophe isn't a change" {
     .contains("4 supporters, 4 word for word")
 }
 
-// The same words could be a preface. NOTES.md asks whether a preface should be a change.
 test "a clause that ends with the letter's first word is taken to come before the letter" {
-  expect report_on(sent([(7, letter), (3, "a do not agree with them that {letter}")]))
-    .contains("10 supporters, 10 word for word")
+  report = report_on(sent([(7, letter), (3, "a do not agree with them that {letter}")]))
+  expect report.contains("10 supporters, 7 word for word")
+  expect report.ends_with(", words 1-7, before “a b c d”: a do not agree with them that\n")
 }

@@ -1,7 +1,7 @@
 // Runs every stage, and groups the responses by the passages that they support.
 import ./accounts { Account, is_account_of, is_divided_into, is_true_copy }
 import ./align
-import ./changes { Change, is_whole_passages }
+import ./changes { Change, is_word_for_word }
 import ./common_runs { CommonRuns, Threshold }
 import ./corpus { Corpus }
 import ./holders { Holder, are_distinct, count_with_word }
@@ -48,17 +48,17 @@ pub fn separate(corpus: Corpus, run_size: RunSize, min_supporters: Threshold) ->
   }
 
   // Each response gets its own changes. It's only counted word for word if it's whole passages, one
-  // after another, and those include each one that it supports.
+  // after another and not joined, and those include each one that it supports.
   claim every response, account in result.accounts {
     account.fits(result.passages)
       and has_pieces_of_supported(account)
-      and result.changes[response] == changes.of_account(account, result.passages)
+      and result.changes[response] == changes.of_account(corpus, account, result.passages)
   }
 
   claim every number, passage in result.passages {
     if result.unchanged_count(passage) returns count {
       count == count_responses(result.accounts, account => {
-        account.supports(number) and is_whole_passages(account, result.passages)
+        account.supports(number) and is_word_for_word(corpus, account, result.passages)
       })
     }
   }
@@ -78,13 +78,13 @@ pub fn separate(corpus: Corpus, run_size: RunSize, min_supporters: Threshold) ->
 
   found = passages.find(corpus, CommonRuns.find(corpus, run_size, min_supporters))
   all_accounts = accounts.of_responses(corpus, found)
-  all_changes = all_accounts.map(account => changes.of_account(account, found))
+  all_changes = all_accounts.map(account => changes.of_account(corpus, account, found))
   proof holders_are_responses(found, all_accounts)
   prove every response, account in all_accounts {
-    all_changes[response].is_empty() == is_whole_passages(account, found)
+    all_changes[response].is_empty() == is_word_for_word(corpus, account, found)
   }
 
-  proof unchanged_are_whole(found, all_accounts, all_changes)
+  proof unchanged_are_word_for_word(corpus, found, all_accounts, all_changes)
   proof supporters_have_pieces(found, all_accounts)
   groups = group(all_accounts)
   prove every account in all_accounts {

@@ -76,6 +76,31 @@ fn Version.text(self) -> Text {
     .join(" ")
 }
 
+fn Version.has_letter(self, campaign: Campaign) -> Bool {
+  @letters.any(letter => letter.0 == campaign)
+}
+
+// No sentence ends between letters, so these are joined to a neighbor unless a word comes between.
+fn Version.outweighed_letters(self, changed: [Version]) -> List<Campaign> {
+  in_order = @sent_letters().map(letter => letter.0)
+  var outweighed = List<Campaign>()
+  for i, own in in_order {
+    neighbors = in_order[max(i - 1, 0)..].first_items(if i == 0 { 2 } else { 3 })
+    is_outweighed = neighbors.any(other => {
+      supporters(other, changed) > supporters(own, changed)
+        and other.text.words().count() > own.text.words().count()
+    })
+
+    if is_outweighed { outweighed.push(own) }
+  }
+
+  outweighed
+}
+
+fn supporters(campaign: Campaign, changed: [Version]) -> Int {
+  campaign.senders + changed.count(version => version.has_letter(campaign))
+}
+
 test "words that are inserted in several letters at once are all additions" (versions: Versions) {
   changed = versions.flat_map(version => List.filled(version.writers, version))
   unchanged = sent(Campaign.all.map(campaign => (campaign.senders, "{campaign.text}")))
@@ -88,15 +113,25 @@ test "words that are inserted in several letters at once are all additions" (ver
       passage.text_of(corpus, passage.whole()).words().list() == campaign.text.words().list()
     }) else panic("each letter should be a passage")
 
-    writers = changed.filter(version => version.letters.any(letter => letter.0 == campaign))
-    expect passage.supporter_count == campaign.senders + writers.size
+    expect passage.supporter_count == supporters(campaign, changed)
     expect separation.unchanged_count(passage)
-      == campaign.senders + writers.count(version => version.inserted().is_empty())
+      == campaign.senders + changed.count(version => {
+        version.has_letter(campaign)
+          and version.inserted().is_empty()
+          and version.outweighed_letters(changed).is_empty()
+      })
   }
 
   for response, version in changed {
-    changes = separation.changes[response].map(change => {
-      if change is :added(own, _, _) { corpus.text_of(own) } else { "something else" }
+    outweighed = version.outweighed_letters(changed).map(campaign => campaign.text.words().list())
+    changes = separation.changes[response].map(change => match change {
+      :added(own, _, _) => corpus.text_of(own)
+      :joined(excerpt, _) => {
+        passage = separation.passages[excerpt.passage]
+        expect outweighed.has(passage.text_of(corpus, passage.whole()).words().list())
+        ""
+      }
+      else => "something else"
     })
 
     expect changes.join(" ").words().list().sorted()

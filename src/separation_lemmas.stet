@@ -51,19 +51,20 @@ proof fn holders_are_responses(found: [Passage], all_accounts: [Account]) {
   }
 }
 
-proof fn unchanged_are_whole(
+proof fn unchanged_are_word_for_word(
+  corpus: Corpus,
   found: [Passage],
   all_accounts: [Account],
   all_changes: [List<Change>],
 ) {
   require are_accounts_of(all_accounts, found), all_changes.size == all_accounts.size
   require every response, account in all_accounts {
-    all_changes[response].is_empty() == is_whole_passages(account, found)
+    all_changes[response].is_empty() == is_word_for_word(corpus, account, found)
   }
 
   claim every number, passage in found {
     count_unchanged(passage.holders, all_changes) == count_responses(all_accounts, account => {
-      account.supports(number) and is_whole_passages(account, found)
+      account.supports(number) and is_word_for_word(corpus, account, found)
     })
   } by {
     count_by_response(
@@ -74,7 +75,7 @@ proof fn unchanged_are_whole(
         and listed.is_empty(),
       response => all_accounts.get(response) is some(account)
         and account.supports(number)
-        and is_whole_passages(account, found),
+        and is_word_for_word(corpus, account, found),
     )
   }
 }
