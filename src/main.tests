@@ -477,3 +477,36 @@ test "a long title that two campaigns share isn't a change" with scenarios {
 
     """)
 }
+
+test "a number's sign is a word, but a quoted e-mail's marks and a bullet aren't" with scenarios {
+  (start, charge) =
+    ("Please keep every through-road near a school at", "change the parking charge by")
+  letter = "{start} <20 mph, and {charge} 5% a year."
+  edits: List<Text> = [
+    letter.replace("<", ">"),
+    letter.replace("5%", "-5%"),
+    letter.replace("<", "<="),
+    letter.replace("<", "< "),
+    "> " + letter.replace(", ", ",\n> > "),
+    "+ " + letter.replace("-", " ").replace(",", " -"),
+  ]
+
+  expect_output("", [(5, letter)] + edits.map(text => (1, text)), """
+    11 responses, 244 words: 241 shared and 3 individual
+
+    PASSAGE 1: 11 supporters, 8 word for word and 3 with changes
+        {letter}
+
+    GROUP 1: 11 responses with passage 1
+      8 responses: 0, 1, 2, 3, 4, 8, 9, 10
+          word for word
+      5
+          left out of passage 1, word 10: <
+          added between “near a school at” and “20 mph, and change”: >
+      6
+          added between “the parking charge by” and “5% a year.”: -
+      7
+          added between “a school at <” and “20 mph, and change”: =
+
+    """)
+}
