@@ -315,3 +315,33 @@ test "a clause that ends with the letter's first word is taken to come before th
   expect report.contains("10 supporters, 7 word for word")
   expect report.ends_with(", words 1-7, before “a b c d”: a do not agree with them that\n")
 }
+
+const signs: List<Text> = ["", "<", ">", "+", "=", "-", "<=", ">=", "=-", "+/-"]
+
+// The number goes after this many of a line's words.
+fn with_number(number: Str, at: Int) -> Text {
+  "{numbered("a", 1, 4)}\n{numbered("b", 1, at)} {number} {numbered("b", at + 1, 4)}"
+}
+
+test "nobody is word for word who adds, drops or changes a number's sign" {
+  (number, at) = (each("5", "0.5%", ".5", "£5", "٥", "½"), each(1..=4))
+  for original in signs {
+    for changed in signs {
+      (text, edited) = (with_number(original + number, at), with_number(changed + number, at))
+      expect report_on(sent([(4, text), (1, edited)]))
+        .contains("5 supporters, {if changed == original { 5 } else { 4 }} word for word")
+    }
+  }
+}
+
+test "a minus sign is a change however it's typed, but the way that it's typed isn't" {
+  typed = with_number(each("‐5", "‑5", "–5", "﹣5", "－5", "-\u{200e}5", "(-5)"), 2)
+  expect report_on(sent([(4, with_number("5", 2)), (1, typed)])).contains(", 4 word for word")
+  expect report_on(sent([(4, with_number("-5", 2)), (1, typed)])).contains(", 5 word for word")
+}
+
+test "signs before a line's first word aren't a change" {
+  (marks, line_break) = (each(signs) + each("", " ", " > "), each("\n", "\r\n", "\r", "\u{2028}"))
+  expect report_on(sent([(4, "1 a b 2 c d"), (1, "{marks}1 a b{line_break}{marks}2 c d")]))
+    .contains("5 supporters, 5 word for word")
+}
