@@ -15,8 +15,9 @@ more, and giving that would change what counts as a letter, a change or a word.
   count as "with changes" and are shown as leaving the word out, but get no "added from" line.
 - **Should a popular text be a passage, though it's shorter than two runs?** It isn't, and if `--min`
   writers lengthen it with the same few words, their version can be, with no addition shown.
-- **Should `<`, `>`, `+`, `=` and a minus sign be words?** They're punctuation, which suits quoted
-  e-mails and bullet points. So changing "<20 mph" to ">20 mph" is word for word.
+- **Is it right that "-£5", "-.5" and "–5", with an en dash, have a sign?** The ticket only names a
+  hyphen that's straight before a digit, but these would then break rule 8, so they count. In
+  "by - 5%" and "by-5%" the hyphen is punctuation, so adding it there is still word for word.
 
 ## Rules that must always hold
 1. Every word of a response is accounted for, exactly once, as shared or individual.
@@ -29,13 +30,19 @@ more, and giving that would change what counts as a letter, a change or a word.
 6. The table of runs holds locations and counts, and copies no text.
 7. Nobody who runs a shared clause into a sentence of a longer, more popular passage is counted word
    for word.
+8. Nobody who adds, drops or changes the sign of a number, after a line's first word, is counted word
+   for word.
 
 ## Other rules
 - The wording of two thirds of a letter's writers is the letter, even if they inserted some of it.
 - Someone who changes a letter remains its supporter, with changes.
-- Case, punctuation, spacing, invisible characters and the shape of an apostrophe aren't changes.
+- Case, punctuation, spacing, invisible characters and the shape of an apostrophe or a hyphen
+  aren't changes.
 - An emoji, `%`, `&`, a currency sign or a non-ASCII symbol is a word. So is each character of a
   script that has no spaces, and a whole response that has only punctuation.
+- `<`, `>`, `+` and `=` are each a word. So is a hyphen or an en dash that's straight before a number,
+  and not straight after a word of letters or digits. A number may open with a currency sign or a
+  decimal point. Before a line's first word, all of these signs are punctuation.
 - A passage is printed with the case and punctuation that most of its writers used.
 - A passage is split where more than a third of its writers come or go, as at a paragraph that two
   large campaigns both use.

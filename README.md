@@ -32,6 +32,9 @@ the number of that passage.
 
     added from passage 2, words 1-12, after “approve it this year.”: only if the bus route is put back first, …
 
+Case and punctuation aren't changes, but `<`, `>`, `+`, `=` and a number's minus are words. Before a
+line's first word they're punctuation, so that quoted e-mails and bullet points aren't changes.
+
 **With only the responses to go by, the wording of two thirds of the writers is the letter.** If that
 many insert the same words, those become part of the passage, and the others are shown as leaving
 them out. If more than a third replace the same words, the letter is split there into separate
@@ -111,6 +114,8 @@ and no word of a response is shared twice. The program stops if either is false.
   it. That's also tried with several words in each of several letters, sent alone or together.
 - A shared clause that fewer than two thirds of the writers insert is an addition at every place, and
   they aren't word for word. [NOTES.md](NOTES.md) opens with the cases that fall short of that.
+- One writer who adds, drops or changes a number's sign, after a line's first word, isn't word for
+  word.
 - A letter is found whole though it repeats a phrase, or has one in common with other letters. The
   search can still split or miss a letter if much of its text is also sent apart from it, most of
   all if many of its writers edit it too.

@@ -8,8 +8,8 @@ test "the same word has the same number in every response" {
 
 test "punctuation goes with the word that it touches" {
   corpus = corpus_of([`"No" (never), at -5 - ever.`])
-  expect List.filled_by(5, i => corpus.word_text(i))
-    == [`"No" `, "(never), ", "at ", "-5 - ", "ever.\n"]
+  expect List.filled_by(6, i => corpus.word_text(i))
+    == [`"No" `, "(never), ", "at ", "-", "5 - ", "ever.\n"]
 }
 
 test "a response with only punctuation is one word" { expect corpus_of(["? ?!"]).words.size == 1 }

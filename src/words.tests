@@ -18,6 +18,17 @@ test "a symbol that can change the meaning is a word" {
   expect words_of("£5 is 10%👎") == ["£", "5", "is", "10", "%", "👎"]
 }
 
+test "a sign is a word, except before a line's first" {
+  expect words_of("> a<=b+\n> + -5 >") == ["a", "<", "=", "b", "+", "5", ">"]
+  expect words_of("£-5") == ["£", "-", "5"]
+}
+
+test "a hyphen is a word only just before a number, and not just after a letter or a digit" {
+  expect words_of("by -5 (-£6) --7") == ["by", "-", "5", "-", "£", "6", "-", "7"]
+  expect words_of("A-1 2-3 4–5 e\u{301}-6") == ["A", "1", "2", "3", "4", "5", "e\u{301}", "6"]
+  expect words_of("so - 5 -six -£ -...7 —8 -") == ["so", "5", "six", "£", "7", "8"]
+}
+
 test "a script without spaces has a word for each character" {
   expect words_of("我不同意ok") == ["我", "不", "同", "意", "ok"]
 }
