@@ -510,3 +510,34 @@ test "a number's sign is a word, but a quoted e-mail's marks and a bullet aren't
 
     """)
 }
+
+test "a letter's last words aren't left out for a sentence that opens as they do" with scenarios {
+  start = "{salutation} {plan} It will make the walk to school safer for our children."
+  own = "{each("We", "I")} cycle there with my two sons every day of the week."
+  streets = ["Oak Lane", "Elm Street", "Ash Grove", "Park Row", "King Square", "Queen Terrace"]
+  letters = streets.map(street => (1, "{start} I have lived on {street}."))
+  expect_output("", letters + [(1, "{start} {own} I have lived on Birch Close.")], """
+    7 responses, 222 words: 196 shared and 26 individual
+
+    PASSAGE 1: 7 supporters, 0 word for word and 7 with changes
+        {start} I have lived on
+
+    GROUP 1: 7 responses with passage 1
+      0
+          added after “I have lived on”: Oak Lane.
+      1
+          added after “I have lived on”: Elm Street.
+      2
+          added after “I have lived on”: Ash Grove.
+      3
+          added after “I have lived on”: Park Row.
+      4
+          added after “I have lived on”: King Square.
+      5
+          added after “I have lived on”: Queen Terrace.
+      6
+          added between “safer for our children.” and “I have lived on”: {own}
+          added after “I have lived on”: Birch Close.
+
+    """)
+}
