@@ -1,5 +1,6 @@
 import ./common_runs { CommonRuns }
 import ./samples { corpus_of, sent }
+import ./span { Direction }
 
 const letter: List<Text> = [
   "a", "b", "c", "d", "e", "f", "g", "h", "i", "j", "k", "l", "m", "n", "o", "p",
@@ -84,4 +85,71 @@ test "a stretch that's left out is all that's shown, if two words stay on either
   if not (0 < end - start <= letter.size / 2) { return }
   expect changes_in((letter[..start] + letter[end..]).join(" "))
     == ["left out {letter[start..end].join(" ")}"]
+}
+
+// Returns a response's changes to a letter, with runs of five words. The letter has a blank at each
+// end, so every writer has their own words there.
+fn changes_to(original: [Text], response: [Text]) -> List<Text> {
+  versions = [response.join(" ")] + List.filled(9, original.join(" "))
+  corpus = corpus_of(List.filled_by(10, i => "name{i} {versions[i]} street{i}"))
+  found = passages.find(corpus, CommonRuns.find(corpus, 5, 3))
+  of_account(corpus, accounts.of_responses(corpus, found)[0], found).map(change => match change {
+    :added(own, _, _) => "added {corpus.text_of(own).trim()}"
+    :left_out(gap) => "left out {found[gap.passage].text_of(corpus, gap.span)}"
+    else => "something else"
+  })
+}
+
+fn words_named(prefix: Str, size: Int) -> List<Text> { List.filled_by(size, i => "{prefix}{i}") }
+
+fn sentence(words: [Text]) -> List<Text> { words[..words.size - 1] + ["{words[words.size - 1]}."] }
+
+// Returns a letter's sentences before and after a place that's this many words from one of its
+// ends, and a sentence to go there. That opens as the words after it do, or ends as those before.
+fn with_echo(
+  side: Direction,
+  from_end: Int,
+  echo: Int,
+  own: [Text],
+) -> (List<Text>, List<Text>, List<Text>) {
+  (body, end) = (words_named("body", 20), words_named("end", from_end))
+  match side {
+    :forward => (sentence(body), sentence(end[..echo] + own), end)
+    :backward => (sentence(end), sentence(own + end[from_end - echo..]), body)
+  }
+}
+
+test "an inserted sentence is one addition, however it echoes a letter's first or last words" {
+  (side, from_end, own_size) = (each(Direction.all), each(1..=8), each(1, 4, 12))
+  for echo in 0..from_end {
+    (before, middle, after) = with_echo(side, from_end, echo, words_named("own", own_size))
+    expect changes_to(before + after, before + middle + after)
+      == ["added name0", "added {middle.join(" ")}", "added street0"]
+  }
+}
+
+test "a deleted sentence is all that's left out, however it echoes a letter's first or last words" {
+  (side, from_end, own_size) = (each(Direction.all), each(2..=8), each(1, 4, 12))
+  for echo in 0..from_end {
+    (before, middle, after) = with_echo(side, from_end, echo, words_named("middle", own_size))
+    expect changes_to(before + middle + after, before + after)
+      == ["added name0", "left out {middle.join(" ")}", "added street0"]
+  }
+}
+
+test "an echo never adds to what's left out, in mid-sentence or in a letter that's cut short" {
+  (from_end, kept, own_size) = (each(2..=8), each(2..=8), each(1, 2, 12))
+  if kept > from_end { return }
+  (body, end, mark) = (words_named("body", 20), words_named("end", from_end), each("", "."))
+  start = body[..19] + ["{body[19]}{mark}"]
+  for echo in 1..kept {
+    left_out = [end[..echo], words_named("other", echo)].map(opening => {
+      own = opening + words_named("own", own_size - 1) + ["last{mark}"]
+      changes_to(start + end, start + own + end[..kept])
+        .filter(change => change.starts_with("left out"))
+        .sum(change => change.words().count() - 2)
+    })
+
+    expect left_out[0] <= left_out[1]
+  }
 }
