@@ -114,6 +114,8 @@ and no word of a response is shared twice. The program stops if either is false.
   it. That's also tried with several words in each of several letters, sent alone or together.
 - A shared clause that fewer than two thirds of the writers insert is an addition at every place, and
   they aren't word for word. [NOTES.md](NOTES.md) opens with the cases that fall short of that.
+- A sentence that's inserted or deleted beside a letter's first or last few words is the only change
+  that's shown, even if it repeats some of them.
 - One writer who adds, drops or changes a number's sign, after a line's first word, isn't word for
   word.
 - A letter is found whole though it repeats a phrase, or has one in common with other letters. The

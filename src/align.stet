@@ -165,7 +165,8 @@ fn Aligner.past_small_edit(self, edge: Pair, direction: Direction) -> Pair? {
 
       // A single word is likely to match by chance, so it only counts if the passage goes on from
       // it.
-      is_enough = size >= 2 or (size == 1 and @leads_on(pair, direction))
+      is_enough =
+        size > 0 and (size + @echo_size(pair, direction) >= 2 or @leads_on(pair, direction))
       if is_enough and @can_skip(edge, direction, added, removed) { return pair }
     }
   }
@@ -206,10 +207,13 @@ fn Aligner.past_insertion(self, edge: Pair, direction: Direction, reach: Reach) 
     can_pass = @is_free_position(pair.position) or (reach == :anywhere and @is_taken(pair.position))
     if not can_pass { break }
     size = @match_size(pair, direction)
+    if size == 0 { continue }
     if size >= @run_size { return pair }
-    if size > 0 and @closes_gap(pair, direction, size) and @stands_apart(pair, direction, size) {
-      return pair
-    }
+    if @closes_gap(pair, direction, size) and @stands_apart(pair, direction, size) { return pair }
+
+    // This waits for the wider search, since it may just be a phrase that the writer used again
+    // after a small edit to it.
+    if reach == :anywhere and size + @echo_size(pair, direction) >= @run_size { return pair }
   }
 
   none
@@ -220,13 +224,27 @@ fn Aligner.past_insertion(self, edge: Pair, direction: Direction, reach: Reach) 
 fn Aligner.past_omission(self, edge: Pair, direction: Direction) -> Pair? {
   claim if result is some(found) { @can_match(found) }
 
-  for size in reverse 2..@run_size {
+  for size in reverse 1..@run_size {
     offset = if direction == :forward { @passage.size - size } else { size - 1 }
     pair = Pair { position: edge.position, offset }
-    if @match_size(pair, direction) == size and @stands_apart(pair, direction, size) { return pair }
+    if @match_size(pair, direction) != size { continue }
+    sent = size + @echo_size(pair, direction)
+    if sent >= @run_size or (sent >= 2 and @stands_apart(pair, direction, size)) { return pair }
   }
 
   none
+}
+
+// If "I cycle." is inserted before "I have", the match before the edit takes the wrong "I", which
+// leaves only "have" beyond it. Returns how many such words lead up to this pair, short of a run.
+fn Aligner.echo_size(self, pair: Pair, direction: Direction) -> Int {
+  for distance in 1..@run_size {
+    behind = pair.moved(direction.opposite(), distance, distance)
+    agrees = @passage.get(behind.offset) == @corpus.words[behind.position]
+    if not agrees or @is_taken(behind.position) { return distance - 1 }
+  }
+
+  @run_size - 1
 }
 
 fn Aligner.closes_gap(self, pair: Pair, direction: Direction, size: Int) -> Bool {
@@ -234,14 +252,16 @@ fn Aligner.closes_gap(self, pair: Pair, direction: Direction, size: Int) -> Bool
 }
 
 // A few words in the middle of a writer's sentence, such as "of the", are there by chance. They
-// stand apart if the insertion ends a sentence before them, or if a pause or nothing of the
-// writer's follows.
+// stand apart if the insertion ends a sentence before them or their echo, or if a pause or nothing
+// of the writer's follows.
 fn Aligner.stands_apart(self, pair: Pair, direction: Direction, size: Int) -> Bool {
   beyond = pair.moved(direction, size, size).position
   to_seam = if direction == :forward { -1 } else { 0 }
-  @corpus.ends_sentence(pair.position + to_seam)
-    or not @is_free_position(beyond)
-    or @corpus.ends_clause(beyond + to_seam)
+  for echo in 0..=@echo_size(pair, direction) {
+    if @corpus.ends_sentence(pair.position - echo * direction.step + to_seam) { return true }
+  }
+
+  not @is_free_position(beyond) or @corpus.ends_clause(beyond + to_seam)
 }
 
 fn Aligner.can_skip(self, edge: Pair, direction: Direction, added: Int, removed: Int) -> Bool {
