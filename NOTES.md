@@ -61,9 +61,9 @@ more, and giving that would change what counts as a letter, a change or a word.
 - Beyond a long insertion, a passage's last words are found even if they're fewer than a run, when
   the insertion ends a sentence, or a pause or nothing of the writer's follows them. The same goes
   for its first words, and for two or more of either beyond a long omission.
-- Where an edit opens as the words after it do, or ends as those before it do, the repeated words
-  count toward finding the passage on both sides. So "I cycle." before "I have lived on" is treated
-  as "We cycle." is.
+- Where an insertion or an omission opens as the words after it do, or ends as those before it do,
+  the repeated words count toward a run, or those first or last words, on its far side too. So
+  "I cycle." before "I have lived on" is treated as "We cycle." is.
 - To support a passage, a response needs half of its words. If those are fewer than two runs, it
   needs three quarters.
 - A response with less, but with two runs' worth in one place, quotes the passage. Those words are

@@ -165,8 +165,7 @@ fn Aligner.past_small_edit(self, edge: Pair, direction: Direction) -> Pair? {
 
       // A single word is likely to match by chance, so it only counts if the passage goes on from
       // it.
-      is_enough =
-        size > 0 and (size + @echo_size(pair, direction) >= 2 or @leads_on(pair, direction))
+      is_enough = size >= 2 or (size == 1 and @leads_on(pair, direction))
       if is_enough and @can_skip(edge, direction, added, removed) { return pair }
     }
   }

@@ -102,6 +102,10 @@ test "a rewritten sentence isn't broken up by a word that it has by chance" {
   expect left_over("a b c d the e f g h i", "a b c x the y g h i") == "x the y"
 }
 
+test "a stock phrase doesn't reach into a writer's sentence by a word and its echo" {
+  expect left_over("a b c of the d e", "x y of the z the d e") == "x y of the z"
+}
+
 test "an inserted sentence is left over whole, though it starts or ends as its neighbor does" {
   expect left_over("a b c d e. I object now.", "a b c d e. I live here. I object now.")
     == "I live here."

@@ -137,7 +137,7 @@ test "a deleted sentence is all that's left out, however it echoes a letter's fi
   }
 }
 
-test "an echo never adds to what's left out, in mid-sentence or in a letter that's cut short" {
+test "an echo doesn't hide the letter's words in mid-sentence, or in a letter that's cut short" {
   (from_end, kept, own_size) = (each(2..=8), each(2..=8), each(1, 2, 12))
   if kept > from_end { return }
   (body, end, mark) = (words_named("body", 20), words_named("end", from_end), each("", "."))
@@ -150,6 +150,11 @@ test "an echo never adds to what's left out, in mid-sentence or in a letter that
         .sum(change => change.words().count() - 2)
     })
 
-    expect left_out[0] <= left_out[1]
+    // One word alone beyond a small edit could be there by chance, so it isn't matched.
+    if kept == echo + 1 and kept < from_end and echo + own_size <= 4 {
+      expect left_out[0] == left_out[1] + 1
+    } else {
+      expect left_out[0] <= left_out[1]
+    }
   }
 }
