@@ -170,6 +170,15 @@ def check_nested_letters():
     assert [part.get("inside") for part in parts] == [None, *outer, *outer[-2::-1], None]
 
 
+def check_joined_clause():
+    """Each of these responses compares two passages' supporters, so that mustn't count them."""
+    letter = " ".join(f"a{i}" for i in range(30))
+    clause = " ".join(f"b{i}" for i in range(12))
+    save_responses([letter] * 300_000 + [f"{letter} {clause}"] * 100_000)
+    assert ": 400,000 supporters, 300,000 word for word" in run()
+    assert run("--json").count('"joined":1') == 100_000
+
+
 if len(sys.argv) > 1:
     write_csv(sys.stdout, (respond()[0] for _ in range(int(sys.argv[1]))))
 else:
@@ -183,3 +192,4 @@ else:
     check_any_template()
     check_dense_edits()
     check_nested_letters()
+    check_joined_clause()
