@@ -1,25 +1,14 @@
 # Notes
 
 ## Open questions
-Rule 3 goes by the passages and shared words that were found. In these cases a reader would expect
-more, and giving that would change what counts as a letter, a change or a word.
-- **What is the letter where more than a third replace the same words?** No wording has two thirds,
-  so it's split there. Those who
-  changed nothing may be shown as adding a few words. If no piece is long enough, there's no passage.
-  The alternative is to take the commonest wording. It counts as replacing if the letter's first or
-  last few words end up in mid-sentence, as in "Frankly I" and then the clause.
-- **Should a letter stay whole where few send it intact?** It's split in the same way where no more
-  than a third do, because the others insert different things, or where fewer than `--min` do.
-- **Should a letter's first or last few words be taken back from a more popular passage?** If a clause
-  is mostly sent with the letter's "I" before it, that word is the clause's. Those who inserted it
-  count as "with changes" and are shown as leaving the word out, but get no "added from" line.
-- **Should a popular text be a passage, though it's shorter than two runs?** It isn't, and if `--min`
-  writers lengthen it with the same few words, their version can be, with no addition shown.
 - **Is it right that "-£5", "-.5" and "–5", with an en dash, have a sign?** The ticket only names a
   hyphen that's straight before a digit, but these would then break rule 8, so they count. In
   "by - 5%" and "by-5%" the hyphen is punctuation, so adding it there is still word for word.
+- **Does rule 8 give way where over a third drop a sign?** It does today, as for a deleted "not". The
+  letter is printed without the sign, and those who dropped it are word for word.
 
 ## Rules that must always hold
+These go by the passages and shared words that were found. README.md gives the limits of that.
 1. Every word of a response is accounted for, exactly once, as shared or individual.
 2. Repeating a phrase within one response never makes it count as shared.
 3. Whatever a writer puts inside a passage, such as "not", is shown as an addition at its place,
@@ -46,8 +35,10 @@ more, and giving that would change what counts as a letter, a change or a word.
 - A passage is printed with the case and punctuation that most of its writers used.
 - A passage is split where more than a third of its writers come or go, as at a paragraph that two
   large campaigns both use.
+- Writers count as replacing a letter's first or last few words if those end up in mid-sentence, as
+  in "Frankly I" and then a clause.
 - Words inside a letter that fewer than two thirds have are an addition, even if that's most of its
-  writers. So if 40% delete a "not", the letter is printed without it, and 60% have added it.
+  writers.
 - If most of a letter's writers open or close with it, its first or last words also count for those
   who open or close with them as part of a more popular passage.
 - A passage is also split where fewer than `--min` responses have a run intact. A piece that's then
@@ -69,7 +60,7 @@ more, and giving that would change what counts as a letter, a change or a word.
 - A response with less, but with two runs' worth in one place, quotes the passage. Those words are
   shared, but they don't make it a supporter or affect its group.
 - A supporter is "word for word" only if their whole response is whole passages, one after another,
-  and none is joined to the next.
+  and none is joined to another.
 - Shared words are inside another passage if the response supports that passage, and has shared words
   of it both before and after them. If several fit, it's the one whose words come nearest before.
 - Each such part gets an "added from" line, between the enclosing passage's nearest words, and no

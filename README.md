@@ -35,11 +35,6 @@ the number of that passage.
 Case and punctuation aren't changes, but `<`, `>`, `+`, `=` and a number's minus are words. Before a
 line's first word they're punctuation, so that quoted e-mails and bullet points aren't changes.
 
-**With only the responses to go by, the wording of two thirds of the writers is the letter.** If that
-many insert the same words, those become part of the passage, and the others are shown as leaving
-them out. If more than a third replace the same words, the letter is split there into separate
-passages.
-
 The input is a UTF-8 CSV file with a header and a row for each response, or standard input.
 
 | Option | Meaning | Default |
@@ -52,6 +47,26 @@ The input is a UTF-8 CSV file with a header and a row for each response, or stan
 
 It exits with 1 for a mistake in the CSV, 2 for a wrong option or a file that can't be read, and 3
 if output was lost. [NOTES.md](NOTES.md) has the finer rules.
+
+## Limits
+Read these before you skip whoever is word for word.
+- **A shared text that's sent as sentences of its own, beside a letter, is still word for word,** even
+  if it says "But do not close it until the new bypass has opened." So is a clause in the same
+  sentence, if neither passage is both longer and more popular. Read every passage in a group's
+  heading.
+- **If over a third delete a word such as "not", the letter is printed without it.** They're then word
+  for word, and those who kept it are shown as adding it. With only the responses to go by, the
+  wording of two thirds of the writers is the letter. So if that many insert the same words, those
+  become part of the passage, and the others are shown as leaving them out. Both go for a sign too.
+- A letter is split into separate passages where over a third replace the same words. So is one that
+  few send intact: no more than a third, or fewer than `--min`. Those who changed nothing may then be
+  shown as adding a few words, and if no piece is long enough, there's no passage.
+- A more popular clause keeps the letter's first or last words, if it's mostly sent with them. Those
+  who inserted it are "with changes" and are shown as leaving those words out, but may get no
+  "added from" line.
+- A text that's shorter than two runs, which is ten words by default, is no passage, however many
+  send it. If `--min` writers lengthen it with the same few words, their version can be one, with no
+  addition shown. A lower `--run` finds shorter letters.
 
 ## How it works
 | In src/ | What it does |
@@ -68,8 +83,8 @@ if output was lost. [NOTES.md](NOTES.md) has the finer rules.
 | report, json_report | Puts the answer into words, or JSON |
 | *_lemmas | Holds the longer proofs |
 
-On one core, 50,000 responses (15 million words, 68 MB) take about 2.5 s and 370 MB, or 4 s and
-1.1 GB if they share nothing. 600,000 take 38 s and 4.5 GB. Positions have 32 bits, so more than
+On one core, 50,000 responses (15 million words, 68 MB) take about 2.5 s and 390 MB, or 4 s and
+1.1 GB if they share nothing. 600,000 take 38 s and 4.7 GB. Positions have 32 bits, so more than
 4 GiB of text is refused.
 
 ## What's proved, and what's tested
@@ -113,9 +128,9 @@ and no word of a response is shared twice. The program stops if either is false.
 - An inserted word is an addition wherever it stands, unless two thirds of the letter's writers have
   it. That's also tried with several words in each of several letters, sent alone or together.
 - A shared clause that fewer than two thirds of the writers insert is an addition at every place, and
-  they aren't word for word. [NOTES.md](NOTES.md) opens with the cases that fall short of that.
-- A sentence that's inserted or deleted beside a letter's first or last few words is the only change
-  that's shown, even if it repeats some of them.
+  they aren't word for word. The limits above give the cases that fall short of that.
+- A sentence that's inserted beside a letter's first or last few words is the only change that's
+  shown, even if it repeats some of them. So is one that's deleted beside two or more of them.
 - One writer who adds, drops or changes a number's sign, after a line's first word, isn't word for
   word.
 - A letter is found whole though it repeats a phrase, or has one in common with other letters. The
