@@ -1,18 +1,18 @@
 # Notes
 
 ## Open questions
-- **Is it right that "-£5", "-.5" and "–5", with an en dash, have a sign?** The ticket only names a
-  hyphen that's straight before a digit, but these would then break rule 8, so they count. In
-  "by - 5%" and "by-5%" the hyphen is punctuation, so adding it there is still word for word.
-- **Does rule 8 give way where over a third drop a sign?** It does today, as for a deleted "not". The
-  letter is printed without the sign, and those who dropped it are word for word.
+- **Is it right that a word that touches a blank is part of it?** A letter's "[name]'s" or
+  "[number]th" is sent as one word, such as "Ann's" or "5th". If "s" and "th" were the letter's words
+  they'd be left out, which would break rule 10. So the blank is filled in with "Ann's", and a letter
+  that's mistyped as "lived on[street]" has its blank filled in with "on Oak Lane".
 
 ## Rules that must always hold
 These go by the passages and shared words that were found. README.md gives the limits of that.
 1. Every word of a response is accounted for, exactly once, as shared or individual.
 2. Repeating a phrase within one response never makes it count as shared.
 3. Whatever a writer puts inside a passage, such as "not", is shown as an addition at its place,
-   even if others sent those words too. Nobody who broke into a passage is counted word for word.
+   even if others sent those words too, or as filled in if it fills a blank. Nobody who broke into a
+   passage is counted word for word.
 4. A word that a writer leaves out of a passage is shown too, so nobody is counted as sending a
    passage word for word unless they did.
 5. Every response is in exactly one group, and counts at most once among a passage's supporters.
@@ -20,9 +20,16 @@ These go by the passages and shared words that were found. README.md gives the l
 7. Nobody who runs a shared clause into a sentence of a longer, more popular passage is counted word
    for word.
 8. Nobody who adds, drops or changes the sign of a number, after a line's first word, is counted word
-   for word.
+   for word. A found passage loses a sign that over a third drop, but a supplied letter never does.
+9. Who supports a supplied letter, and which of them are word for word or only filled in, never
+   depends on the other responses.
+10. A response that is a supplied letter with just its blanks filled, within the limit, is never "with
+    changes", and all of its writer's own words are shown.
+11. Without `--letters`, none of the rules for supplied letters changes any answer.
 
 ## Other rules
+A passage is either a letter that's *supplied* by `--letters`, or is *found* among the responses. The
+rules on how a passage is worded, split or chosen are only for found ones.
 - The wording of two thirds of a letter's writers is the letter, even if they inserted some of it.
 - Someone who changes a letter remains its supporter, with changes.
 - Case, punctuation, spacing, invisible characters and the shape of an apostrophe or a hyphen
@@ -31,7 +38,8 @@ These go by the passages and shared words that were found. README.md gives the l
   script that has no spaces, and a whole response that has only punctuation.
 - `<`, `>`, `+` and `=` are each a word. So is a hyphen or an en dash that's straight before a number,
   and not straight after a word of letters or digits. A number may open with a currency sign or a
-  decimal point. Before a line's first word, all of these signs are punctuation.
+  decimal point. Before a line's first word, all of these signs are punctuation. So "-£5", "-.5" and
+  "–5" have a sign, and "by - 5%" and "by-5%" don't.
 - A passage is printed with the case and punctuation that most of its writers used.
 - A passage is split where more than a third of its writers come or go, as at a paragraph that two
   large campaigns both use.
@@ -70,6 +78,9 @@ These go by the passages and shared words that were found. README.md gives the l
   response supports both passages, neither part is inside another passage, and the other's passage
   has both more supporters and more words. A sentence ends at `.`, `!`, `?`, `。`, `！`, `？` or a line
   break, which is any of Unicode's, including a lone carriage return.
+- Between a supplied letter and a found passage, sizes, supporters and sentence ends don't matter, and
+  it's always the found one that's joined. Of two supplied letters in one sentence, the shorter is
+  joined, whatever their supporters. If they're the same length, neither is.
 - A joined part gets an "added from" line too, in the same order, placed by just the parts that it's
   joined to. It stays shared, and the response is "with changes" for every passage that it supports.
   In JSON, `joined` is the earlier part's passage if it's joined at both ends.
@@ -79,3 +90,23 @@ These go by the passages and shared words that were found. README.md gives the l
 - The header decides whether the separator is a comma, a semicolon, a tab or a bar, by which gives
   it the text column. An empty cell is a blank response, and an empty line is skipped.
 - In the report, an addition's line breaks become spaces, and control characters become U+FFFD.
+
+### Supplied letters
+- Letters take their words first, by the same rules for supporting, quoting and changes. Other passages
+  are then found among the remaining words.
+- Where two letters could take the same words, one that the whole response copies, blanks aside, goes
+  first. Then it's the one that takes more words, then the shorter, then the earlier. Words that fill
+  a blank don't count toward that, but no later letter or passage can have them.
+- Unless the whole response copies a letter, it needs one of the letter's runs intact. A blank that's
+  filled within its limit doesn't break a run, or count toward the size of an edit beside it.
+- A blank is text in square brackets within one line. Brackets inside brackets are one pair, and one
+  that has no partner is punctuation. Blanks with no word between them are one.
+- A letter's words are those that read the same whether its blanks are empty or hold a number. The
+  rest belong to the blank, as in "[name]'s", "-£[amount]" or a line that's "[name] <[e-mail]>".
+- A supporter fills a blank with all of the words between the letter's words on each side of it, or
+  the response's edge for a blank at the letter's start or end. They're an addition if there are over
+  ten for each pair of brackets, if the letter's word on either side is missing, or if they're in a
+  quote. An empty blank is no change. Given a choice, earlier blanks take fewer words.
+- A citation shows any blank between its words, and none before or after them.
+- The letters' columns are always `name` and `text`, whatever `--text` and `--id` say. Names are
+  compared as ids are. Letters have the same words if only case, punctuation or blanks differ.
