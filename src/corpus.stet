@@ -1,6 +1,8 @@
-// All of the responses, laid end to end. This is the only copy of their text. Other modules refer
-// to a word by its position here, and compare words by their numbers.
+// All of the responses, laid end to end, and then any letters that were supplied. This is the only
+// copy of their text. Other modules refer to a word by its position here, and compare words by
+// their numbers.
 import unicode
+import ./blanks { Blank }
 import ./span { Span }
 import ./words
 
@@ -11,6 +13,13 @@ pub type Word = u32
 
 pub data Response { name: Text, span: Span }
 
+pub data Letter {
+  name: Text,
+  span: Span,
+  blanks: Map<Size, Blank>,  // by the number of the letter's words before each
+  extents: List<Span>,       // the bytes of each word and its punctuation, without any blank
+}
+
 // Positions are stored in 32 bits, which limits the text to 4 GiB.
 pub data TooMuchText {}
 
@@ -18,7 +27,8 @@ pub type Corpus {
   pub readonly responses: List<Response> = [],
   pub readonly words: List<Word> = [],
 
-  // For each word, whether it follows another with no sentence ending between the two.
+  // For each word of a response, whether it follows another with no sentence ending between the
+  // two.
   pub readonly is_mid_sentence: List<Bool> = [],
 
   // Each response ends with a line feed here, so that any word can be printed before another.
@@ -28,17 +38,20 @@ pub type Corpus {
   // character of a response falls between two words.
   starts: List<u32> = [],
   vocabulary: Vocabulary = Vocabulary {},
+  pub readonly letter_word_count: Size = 0,
 }
-  // The responses are end to end, so every word is in exactly one of them.
+  // The responses are end to end, so every word but the letters' is in exactly one of them.
   claim every i, response in @responses {
     response.span.start == if i == 0 { 0 } else { @responses[i - 1].span.end }
   }
 
-  claim @words.size == (@responses.last()?.span.end else 0)
+  claim @words.size == (@responses.last()?.span.end else 0) + @letter_word_count
 
 pub fn Corpus.new() -> Corpus { Corpus {} }
 
 pub fn Corpus.add(edit self, take name: Text, response: Str) {
+  require @letter_word_count == 0
+
   text = unicode.trim(response)
   if @text.size + text.size >= u32.max_value() { fail TooMuchText {} }
 
@@ -65,6 +78,42 @@ pub fn Corpus.add(edit self, take name: Text, response: Str) {
   }
 
   @responses.push(Response { name, span: Span { start: first, end: @words.size } })
+}
+
+// A letter's blanks have no words, so their text goes with a word's, as punctuation does.
+pub fn Corpus.add_letter(edit self, take name: Text, letter: Str) -> Letter {
+  text = unicode.trim(letter)
+  if @text.size + text.size >= u32.max_value() { fail TooMuchText {} }
+
+  (first, layout) = (@words.size, blanks.lay_out(text))
+  var extents = List<Span>()
+  for offset, word in layout.words {
+    previous = layout.blanks.get(offset)?.typed else layout.words.get(offset - 1)
+    next = layout.blanks.get(offset + 1)?.typed else layout.words.get(offset + 1)
+    start = previous.map(before => with_opening_marks(text, before.end, word.start)) else 0
+    end = next.map(after => with_opening_marks(text, word.end, after.start)) else text.size
+    extents.push(Span { start, end })
+
+    @starts.push(u32(@text.size + if offset == 0 { 0 } else { start }))
+    @words.push(@vocabulary.number(text[word.start..word.end]))
+    @letter_word_count += 1
+  }
+
+  if @words.size > first {
+    @text.add(text)
+    @text.push('\n')
+  }
+
+  Letter { name, span: Span { start: first, end: @words.size }, blanks: layout.blanks, extents }
+}
+
+pub fn Corpus.response_word_count(self) -> Size { @words.size - @letter_word_count }
+
+pub fn Corpus.words_of(self, span: Span) -> [Word] { @words[span.start..span.end] }
+
+// Returns some of a letter's words as they were typed, with only the blanks that are between them.
+pub fn Corpus.citation(self, letter: Letter, cited: Span) -> Str {
+  @text_of(letter.span)[letter.extents[cited.start].start..letter.extents[cited.end - 1].end]
 }
 
 // Returns these words as they were typed, with their punctuation and the space after them.

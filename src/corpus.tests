@@ -37,3 +37,23 @@ test "no other mark ends a sentence, and none goes on into the next response" {
   between = each(" ", ", ", "; ", ": ", " - ", "…", "\t", ") “")
   expect corpus_of(["...a{between}b", "???", "c"]).is_mid_sentence == [false, true, false, false]
 }
+
+test "a letter has the responses' words, and is kept as it was typed, but isn't a response" {
+  var corpus = corpus_of(["Keep it open"])
+  _ = corpus.add_letter("Empty", "[nothing]")
+  letter = corpus.add_letter("Pool", " [name]: OPEN the [place]!\n")
+  expect corpus.words_of(letter.span) == [2, 3]
+  expect corpus.text_of(letter.span) == "[name]: OPEN the [place]!\n"
+  expect corpus.text_of(corpus.responses[0].span) == "Keep it open\n"
+  expect (corpus.responses.size, corpus.response_word_count()) == (1, 3)
+}
+
+test "a citation shows just the blanks between its words" {
+  var corpus = Corpus.new()
+  letter = corpus.add_letter("Pool", `[name], of "([street])" says: £[sum]. No. [a]'s [b]`)
+  cited = [(0, 1), (0, 2), (1, 3), (2, 4), (3, 4)].map(((start, end)) => {
+    corpus.citation(letter, Span { start, end }).trim()
+  })
+
+  expect cited == ["of", `of "([street])" says:`, "says: £", "£[sum]. No.", "No."]
+}

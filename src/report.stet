@@ -96,9 +96,9 @@ fn entries(corpus: Corpus, separation: Separation, responses: [Size]) -> List<Bl
 }
 
 fn totals(corpus: Corpus, separation: Separation) -> Text {
-  shared = separation.shared_word_count()
-  "{counted(corpus.responses.size, "response")}, {counted(corpus.words.size, "word")}: "
-    + "{shared.with_commas()} shared and {(corpus.words.size - shared).with_commas()} individual\n"
+  (words, shared) = (corpus.response_word_count(), separation.shared_word_count())
+  "{counted(corpus.responses.size, "response")}, {counted(words, "word")}: "
+    + "{shared.with_commas()} shared and {(words - shared).with_commas()} individual\n"
 }
 
 fn passage_text(corpus: Corpus, separation: Separation, index: Size, passage: Passage) -> Text {
