@@ -1,7 +1,8 @@
-// Reads a consultation's CSV export, which has a header and then a row for each response.
+// Reads a consultation's CSV export, which has a header and then a row for each response, and the
+// file of supplied letters.
 import csv
 import unicode
-import ./corpus { Corpus, TooMuchText }
+import ./corpus { Corpus, Letter, TooMuchText, Word }
 
 pub type InputError =
   | not_utf8(line: Int)
@@ -10,6 +11,11 @@ pub type InputError =
   | blank_id(line: Int)
   | repeated_id(line: Int, id: Text)
   | too_much_text
+  | no_letter_column(line: Int, name: Text)
+  | blank_name(line: Int)
+  | repeated_name(line: Int, name: Text)
+  | short_letter(line: Int, run_size: Int)
+  | repeated_letter(line: Int, earlier: Text)
 
 pub fn InputError.message(self) -> Text {
   match self {
@@ -20,13 +26,31 @@ pub fn InputError.message(self) -> Text {
     :blank_id(line) => "line {line}: the id is blank"
     :repeated_id(line, id) => "line {line}: an earlier response also has the id \"{id}\""
     :too_much_text => "the responses come to more than 4 GiB"
+    :no_letter_column(line, name) => "line {line}: the header has no column \"{name}\""
+    :blank_name(line) => "line {line}: the name is blank"
+    :repeated_name(line, name) => "line {line}: an earlier letter also has the name \"{name}\""
+    :short_letter(line, run_size) =>
+      "line {line}: the letter has fewer than {run_size} words, not counting its blanks"
+    :repeated_letter(line, earlier) => "line {line}: the letter has the same words as \"{earlier}\""
   }
 }
 
 // Without an id column, a response is named for the row that a spreadsheet shows it in.
 pub fn read_corpus(bytes: [u8], text_column: Str, id_column: Str?) -> Corpus {
+  read_csv(bytes, text => read_rows(text, text_column, id_column))
+}
+
+// Adds the letters' words to the corpus, and returns the letters in the file's order.
+pub fn read_letters(bytes: [u8], run_size: Int, edit corpus: Corpus) -> List<Letter> {
+  read_csv(bytes, text => read_letter_rows(text, run_size, edit corpus))
+}
+
+fn read_csv<T>(
+  bytes: [u8],
+  read: fn(Str) -> T fails csv.ParseError | TooMuchText | InputError,
+) -> T {
   text = bytes.utf8() else fail InputError.not_utf8(first_invalid_line(bytes))
-  read_rows(text, text_column, id_column) catch e {
+  read(text) catch e {
     fail match e {
       csv.ParseError(error) => InputError.bad_csv(error)
       TooMuchText(_) => InputError.too_much_text
@@ -57,6 +81,32 @@ fn read_rows(text: Str, text_column: Str, id_column: Str?) -> Corpus {
   }
 
   corpus
+}
+
+fn read_letter_rows(text: Str, run_size: Int, edit corpus: Corpus) -> List<Letter> {
+  var rows = csv.named_reader(text, find_separator(text, "text"))
+  (name_index, text_index) = (letter_column(rows, "name"), letter_column(rows, "text"))
+
+  var letters = List<Letter>(), names = Set<Text>(), names_by_words = Map<List<Word>, Text>()
+  while rows.next() {
+    name = unicode.trim(rows.row[name_index])
+    if name.is_empty() { fail InputError.blank_name(rows.line) }
+    if not names.add(name) { fail InputError.repeated_name(rows.line, name) }
+
+    letter = corpus.add_letter(name, rows.row[text_index])
+    if letter.span.size() < run_size { fail InputError.short_letter(rows.line, run_size) }
+    if names_by_words.put(corpus.words_of(letter.span), name) is some(earlier) {
+      fail InputError.repeated_letter(rows.line, earlier)
+    }
+
+    letters.push(letter)
+  }
+
+  letters
+}
+
+fn letter_column(rows: csv.Reader, name: Str) -> Int {
+  column_index(rows.names, name) catch _ { fail InputError.no_letter_column(rows.line, name) }
 }
 
 // Prose is full of commas and semicolons, so only the header can say which is the separator. Its

@@ -49,3 +49,35 @@ test "a file is read with any separator, whatever its other column is called" {
   expect names_and_texts(each("", "\u{feff}", "\n") + file.take_text()).map(row => row.1)
     == ["Yes, now; please"]
 }
+
+// Returns the letters' names, or what's wrong with the file. Runs have three words.
+fn letters_in(file: [u8]) -> Text {
+  var corpus = Corpus.new()
+  letters = read_letters(file, 3, edit corpus) catch e { return e.message() }
+  letters.map(letter => letter.name).join(", ")
+}
+
+test "letters are read as the responses are, and a header alone has none" {
+  expect letters_in("\u{feff}text;from;name\r\n\"a, b\nc\";x; Pool \r\n\r\nd e f;y;Park\r\n")
+    == "Pool, Park"
+  expect letters_in("name,text\n") == ""
+}
+
+test "a mistake among the letters is refused, with its line" {
+  (row, expected) = each(
+    ("B,\"open", "line 4: a quote isn't closed"),
+    ("\u{a0},d e f", "line 4: the name is blank"),
+    (" A,d e f", `line 4: an earlier letter also has the name "A"`),
+    ("B,d e [f g]", "line 4: the letter has fewer than 3 words, not counting its blanks"),
+    ("B,", "line 4: the letter has fewer than 3 words, not counting its blanks"),
+    ("B,A [x] b. C!", `line 4: the letter has the same words as "A"`),
+  )
+
+  expect letters_in("name,text\nA,\"a b\nc\"\n{row}\n") == expected
+}
+
+test "so is a file of letters that has the wrong header, or isn't UTF-8" {
+  expect letters_in("") == `line 1: the header has no column "name"`
+  expect letters_in("\nname,body\n") == `line 2: the header has no column "text"`
+  expect letters_in(concat(["name,text\ncaf", [0xe9]])).starts_with("line 2 isn't UTF-8")
+}
