@@ -146,7 +146,7 @@ inline fn next_slot(slot_count: Size, index: Int) -> Int {
 }
 
 // Replaces the hashes with one for each run. They roll, so a run's size doesn't affect the time.
-fn hash_runs(words: [Word], run_size: RunSize, edit hashes: List<u32>) {
+pub fn hash_runs(words: [Word], run_size: RunSize, edit hashes: List<u32>) {
   claim hashes.size == max(words.size - run_size + 1, 0)
   claim every i, hash in hashes { hash == hash_of(words[i..i + run_size]) }
 

@@ -1,0 +1,72 @@
+// Finds where a response has the runs of the supplied letters, however few others have them.
+import ./align { Match }
+import ./corpus { Corpus, Letter, Word }
+import ./run_table { RunSize, hash_runs }
+import ./span { Span }
+
+// `limits` has the most words that may be filled in before each word, and then after the last.
+pub data Template { words: List<Word>, limits: List<Size> }
+
+pub fn Template.of(corpus: Corpus, letter: Letter) -> Template {
+  limits = List.filled_by(letter.span.size() + 1, at => letter.blanks.get(at)?.max_words else 0)
+  Template { words: corpus.words_of(letter.span), limits }
+}
+
+// Where a run starts in a letter.
+data Place { letter: Size, offset: Size }
+
+pub type LetterRuns {
+  pub readonly templates: List<Template>,
+  pub readonly run_size: RunSize,
+  by_hash: Map<u32, List<Place>>,  // the runs that have no blank in them
+}
+
+pub fn LetterRuns.new(take templates: List<Template>, run_size: RunSize) -> LetterRuns {
+  var by_hash = Map<u32, List<Place>>(), hashes = List<u32>()
+  for letter, template in templates {
+    hash_runs(template.words, run_size, edit hashes)
+    for offset, hash in hashes {
+      if template.limits[offset + 1..offset + run_size].all(limit => limit == 0) {
+        by_hash.get_or_insert(hash, []).push(Place { letter, offset })
+      }
+    }
+  }
+
+  LetterRuns { templates, run_size, by_hash }
+}
+
+// Returns each letter's anchors: the stretches of at least a run that the response has too. They
+// stop at a blank, since the words that fill it may open as the words after it do.
+pub fn LetterRuns.anchors_in(self, corpus: Corpus, response: Span) -> Map<Size, List<Match>> {
+  sent = corpus.words_of(response)
+  var anchors = Map<Size, List<Match>>(), hashes = List<u32>()
+  hash_runs(sent, @run_size, edit hashes)
+  for at, hash in hashes {
+    for place in @by_hash.get(hash) else continue {
+      template = @templates[place.letter]
+      if template.goes_on_at(place.offset, sent[..at]) { continue }
+      size = template.stretch_size(place.offset, sent[at..])
+      if size >= @run_size {
+        stretch = Match { position: response.start + at, offset: place.offset, size }
+        anchors.get_or_insert(place.letter, []).push(stretch)
+      }
+    }
+  }
+
+  anchors
+}
+
+// Returns whether the word at this offset would only go on with a stretch that was sent before it.
+inline fn Template.goes_on_at(self, offset: Size, sent_before: [Word]) -> Bool {
+  offset > 0 and @limits[offset] == 0 and sent_before.last() == @words[offset - 1]
+}
+
+// Returns how many words agree, from this offset up to the next blank.
+fn Template.stretch_size(self, offset: Size, sent: [Word]) -> Size {
+  wanted = @words[offset..].first_items(sent.size)
+  for i, word in wanted {
+    if sent[i] != word or (i > 0 and @limits[offset + i] > 0) { return i }
+  }
+
+  wanted.size
+}
