@@ -1,7 +1,10 @@
 // Lines up one response with the words of a passage. It never uses a word on either side twice, so
 // an inserted word is left over even if the passage has that word somewhere else.
 import ./corpus { Corpus, Word }
+import ./letter_runs { Template }
 import ./span { Direction, Span }
+
+part align_letters
 
 // An edit is small if it adds and removes at most this many words in all.
 pub const small_edit = 4
@@ -79,7 +82,21 @@ pub fn align(
   // However often the response repeats a phrase, it's matched with each word of the passage once.
   claim are_apart(result)
 
-  var aligner = Aligner {
+  var aligner = Aligner.new(corpus, taken, response, passage, run_size)
+  for stretch in aligner.longest_first(anchors) { aligner.place(stretch) }
+  aligner.bridge_all_edits()
+  aligner.settle_seams()
+  aligner.matches
+}
+
+fn Aligner.new(
+  corpus: Corpus,
+  taken: [Bool],
+  response: Span,
+  passage: [Word],
+  run_size: Int,
+) -> Aligner {
+  Aligner {
     corpus,
     response,
     passage,
@@ -88,21 +105,28 @@ pub fn align(
     used_in_response: copy taken[response.start..response.end],
     used_in_passage: List.filled(passage.size, false),
   }
+}
 
-  for stretch in aligner.longest_first(anchors) { aligner.place(stretch) }
+fn Aligner.bridge_all_edits(edit self) {
+  proved require @is_sound()
+  claim @is_sound()
 
-  for anchored in copy aligner.matches {
-    for direction in Direction.all { aligner.bridge_edits(anchored, direction) }
+  for anchored in copy @matches {
+    for direction in Direction.all { @bridge_edits(anchored, direction) }
   }
+}
 
-  aligner.matches.sort_by(found => found.position)
-  for seam in 1..aligner.matches.size {
-    invariant aligner.is_sound()
+// Puts the matches in the response's order, and the seams between them at the ends of sentences.
+fn Aligner.settle_seams(edit self) {
+  proved require @is_sound()
+  claim @is_sound()
 
-    aligner.slide_to_sentence_end(seam)
+  @matches.sort_by(found => found.position)
+  for seam in 1..@matches.size {
+    invariant @is_sound()
+
+    @slide_to_sentence_end(seam)
   }
-
-  aligner.matches
 }
 
 // Grows each anchor as far as the words agree. The longest go first, or a phrase that the passage
@@ -130,7 +154,7 @@ fn Aligner.place(edit self, stretch: Match) {
   var done = 0
   while done < stretch.size {
     pair = Pair { position: stretch.position + done, offset: stretch.offset + done }
-    size = @match_size(pair, :forward)
+    size = min(@match_size(pair, :forward), stretch.size - done)
     if size >= @run_size { _ = @accept(pair, :forward, size) }
     done += max(size, 1)
   }

@@ -2,6 +2,7 @@
 import ./align { Match, are_apart, has_word }
 import ./common_runs { CommonRuns, Run }
 import ./corpus { Corpus }
+import ./run_table { RunSize }
 import ./span { Direction }
 import ./stitch { Draft }
 
@@ -10,6 +11,25 @@ pub const stock_phrase_factor = 32
 
 // The matches are in the response's order.
 pub data Holder { response: Size, is_supporter: Bool, matches: List<Match> }
+
+// Returns how a response holds a passage of this size, given all of the words that they have in
+// common.
+pub fn Holder.of(
+  response: Size,
+  take all_matches: List<Match>,
+  size: Size,
+  run_size: RunSize,
+) -> Holder? {
+  proved require are_apart(all_matches)
+  claim if result is some(holder) {
+    holder.response == response and holder.matches.size > 0 and are_apart(holder.matches)
+  }
+
+  min_size = min_passage_size(run_size)
+  is_supporter = supports(all_matches.sum(found => found.size), size, min_size)
+  matches = if is_supporter { all_matches } else { long_quotes(all_matches, min_size) }
+  if matches.is_empty() { none } else { Holder { response, is_supporter, matches } }
+}
 
 // Each holder is a different response, and has no word of the passage twice.
 pub spec fn are_distinct(holders: [Holder]) -> Bool {
@@ -25,7 +45,7 @@ pub spec fn count_with_word(holders: [Holder], offset: Int) -> Int {
 }
 
 // Anything shorter than two runs is more likely a stock phrase than part of a letter.
-pub fn min_passage_size(common: CommonRuns) -> Int { 2 * common.run_size }
+pub fn min_passage_size(run_size: RunSize) -> Int { 2 * run_size }
 
 // It keeps a list for each response between searches, so that a search costs nothing for the
 // responses that it doesn't find.
@@ -45,7 +65,6 @@ pub fn HolderSearch.find(
 ) -> List<Holder> {
   claim are_distinct(result)
 
-  min_size = min_passage_size(common)
   var holders = List<Holder>()
   responses = @gather_anchors(common, taken, draft)
   for i, response in responses {
@@ -58,9 +77,9 @@ pub fn HolderSearch.find(
     all_matches = align.align(corpus, taken, span, draft.words, anchors, common.run_size)
     anchors.clear()
 
-    is_supporter = supports(all_matches.sum(found => found.size), draft.words.size, min_size)
-    matches = if is_supporter { all_matches } else { long_quotes(all_matches, min_size) }
-    if not matches.is_empty() { holders.push(Holder { response, is_supporter, matches }) }
+    if Holder.of(response, all_matches, draft.words.size, common.run_size) is some(holder) {
+      holders.push(holder)
+    }
   }
 
   holders
@@ -177,7 +196,7 @@ spec fn are_listed_once(responses: [Size], anchors: [List<Match>]) -> Bool {
 // phrase may be most of a short draft, so that goes by its rarest run and not its median.
 fn occurrence_limit(common: CommonRuns, draft: Draft) -> Size {
   counts = draft.sorted_counts(common)
-  is_short = draft.words.size < 2 * min_passage_size(common)
+  is_short = draft.words.size < 2 * min_passage_size(common.run_size)
   stock_phrase_factor * counts[if is_short { 0 } else { counts.size / 2 }]
 }
 

@@ -3,7 +3,7 @@
 // either side are already taken, and it's too short to be a passage by itself.
 import ./align { are_apart, has_word }
 import ./common_runs { CommonRuns, Run }
-import ./corpus { Corpus, Word }
+import ./corpus { Corpus, Letter, Word }
 import ./holders { Holder, HolderSearch, are_distinct, count_with_word, min_passage_size }
 import ./span { Span }
 import ./stitch { Draft, two_thirds }
@@ -11,8 +11,27 @@ import ./stitch { Draft, two_thirds }
 // A letter has at least this many words that aren't in its stock phrases.
 const min_own_words = 3
 
-// A passage holds no text. For each of its words, `sources` has a position in the corpus.
-pub data Passage { sources: List<Size>, holders: List<Holder>, supporter_count: Int }
+// A passage holds no text. For each of its words, `sources` has a position in the corpus. It only
+// has a `letter` if it was supplied.
+pub data Passage {
+  sources: List<Size>,
+  holders: List<Holder>,
+  supporter_count: Int,
+  letter: Letter? = none,
+}
+
+pub fn Passage.of_letter(take letter: Letter, take found: List<Holder>) -> Passage {
+  sources: List<Size> = List.filled_by(letter.span.size(), offset => letter.span.start + offset)
+  supporter_count = found.count(holder => holder.is_supporter)
+  Passage { sources, holders: found, supporter_count, letter }
+}
+
+// It has just the letter's own words, whatever its holders sent.
+pub spec fn Passage.is_letter(self, letter: Letter) -> Bool {
+  @letter == letter
+    and @sources.size == letter.span.end - letter.span.start
+    and every offset, source in @sources { source == letter.span.start + offset }
+}
 
 // This many different responses support the passage, and as many have each one of its words.
 pub spec fn Passage.is_shared_by(self, responses: Int) -> Bool {
@@ -77,7 +96,7 @@ fn Chooser.try_every_seed(edit self) {
     }
 
     draft = stitch.draft(@corpus, @common, @taken, occurrences)
-    if draft.words.size < min_passage_size(@common) { continue }
+    if draft.words.size < min_passage_size(@common.run_size) { continue }
     if @try_draft(draft, seed) {
       seeds.push(seed, goes_first)  // It may be in a part of the draft that was dropped.
     } else {
@@ -137,7 +156,7 @@ fn Chooser.settle(edit self, take whole: Draft) -> Bool {
 // sign.
 fn is_minority_wording(common: CommonRuns, draft: Draft, found: [Holder]) -> Bool {
   counts = draft.sorted_counts(common)
-  is_barely_long_enough = draft.words.size <= min_passage_size(common) + 1
+  is_barely_long_enough = draft.words.size <= min_passage_size(common.run_size) + 1
   rank = if is_barely_long_enough { counts.size - 1 } else { counts.size / 2 }
   found.size < two_thirds(counts[rank])
 }
@@ -229,7 +248,7 @@ fn held_by_two_thirds(common: CommonRuns, free: [Tally], tallies: [Tally], of: I
       and tallies[end].holders >= needed
       and free[end].holders >= common.min_supporters
     if is_held and (end == start or has_same_holders(tallies[end - 1], tallies[end])) { continue }
-    if end - start >= min_passage_size(common) { parts.push(Span { start, end }) }
+    if end - start >= min_passage_size(common.run_size) { parts.push(Span { start, end }) }
     start = if is_held { end } else { end + 1 }
   }
 

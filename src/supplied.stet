@@ -1,0 +1,111 @@
+// Finds who holds each supplied letter. It looks at one response at a time, and at nothing that the
+// others have, so they can't change the answer.
+import ./align { Match, are_apart }
+import ./copies
+import ./corpus { Corpus, Letter }
+import ./holders { Holder, are_distinct }
+import ./letter_runs { LetterRuns, Template }
+import ./passages { Passage }
+import ./run_table { RunSize }
+import ./span { Span }
+
+// Returns a passage for each letter, and marks the words that they take.
+pub fn find(
+  corpus: Corpus,
+  letters: [Letter],
+  run_size: RunSize,
+  edit taken: [Bool],
+) -> List<Passage> {
+  claim result.size == letters.size
+  claim every number, passage in result {
+    passage.is_shared_by(0) and passage.is_letter(letters[number])
+  }
+
+  if letters.is_empty() { return [] }
+  runs = LetterRuns.new(letters.map(letter => Template.of(corpus, letter)), run_size)
+  var all_holders = List.filled(letters.size, List<Holder>())
+  for response in 0..corpus.responses.size {
+    invariant all_holders.size == letters.size and every found in all_holders {
+      are_distinct(found) and every holder in found { holder.response < response }
+    }
+
+    search = Search { corpus, runs, response, span: corpus.responses[response].span }
+    for letter, holder in search.take_words(edit taken) { all_holders[letter].push(holder) }
+  }
+
+  List.filled_by(letters.size, number => Passage.of_letter(letters[number], all_holders[number]))
+}
+
+type Search { corpus: read Corpus, runs: read LetterRuns, response: Size, span: Span }
+
+// How the response would hold a letter, as things stood when this many others had been chosen.
+data Offer { letter: Size, letter_size: Size, holder: Holder, words: Int, chosen_before: Size }
+
+fn goes_first(a: Offer, b: Offer) -> Bool {
+  (-a.words, a.letter_size, a.letter) < (-b.words, b.letter_size, b.letter)
+}
+
+// Returns how the response holds each letter that it does.
+fn Search.take_words(self, edit taken: [Bool]) -> Map<Size, Holder> {
+  claim every _, holder in result {
+    holder.response == @response and holder.matches.size > 0 and are_apart(holder.matches)
+  }
+
+  var chosen = Map<Size, Holder>()
+  if @whole_copy() is some((letter, matches)) {
+    taken[@span.start..@span.end].fill(true)
+    chosen[letter] = Holder { response: @response, is_supporter: true, matches }
+    return chosen
+  }
+
+  anchors = @runs.anchors_in(@corpus, @span)
+  var offers =
+    Heap.of(anchors.filter_map((letter, found) => @offer(letter, found, taken, 0)), goes_first)
+  while offers.pop(goes_first) is some(best) {
+    if best.chosen_before == chosen.size {
+      for found in best.holder.matches {
+        taken[found.position..found.position + found.size].fill(true)
+      }
+
+      chosen[best.letter] = best.holder
+    } else {
+      found = anchors.get(best.letter) else panic("only a letter with anchors makes an offer")
+      if @offer(best.letter, found, taken, chosen.size) is some(offer) {
+        offers.push(offer, goes_first)
+      }
+    }
+  }
+
+  chosen
+}
+
+// Returns the longest letter that the whole response copies, blanks aside, or the earliest of
+// those.
+fn Search.whole_copy(self) -> (Size, List<Match>)? {
+  claim if result is some((_, matches)) { are_apart(matches) }
+
+  sent = @corpus.words_of(@span)
+  var best: (Size, List<Match>)? = none, best_size = 0
+  for letter, template in @runs.templates {
+    if template.words.size <= best_size { continue }
+    shifts = copies.find(sent, template.words, template.limits) else continue
+    best = (letter, copies.matches(shifts, @span.start, 0))
+    best_size = template.words.size
+  }
+
+  best
+}
+
+fn Search.offer(
+  self,
+  letter: Size,
+  anchors: [Match],
+  taken: [Bool],
+  chosen_before: Size,
+) -> Offer? {
+  template = @runs.templates[letter]
+  matches = align.align_letter(@corpus, taken, @span, template, anchors, @runs.run_size)
+  holder = try Holder.of(@response, matches, template.words.size, @runs.run_size)
+  words = holder.matches.sum(found => found.size)
+  Offer { letter, letter_size: template.words.size, holder, words, chosen_before }
+}
