@@ -10,6 +10,7 @@ import ./separation { Separation }
 
 data PassageLine is Json {
   passage: Int,
+  letter: Text?,
   supporters: Int,
   word_for_word: Int,
   words: Int,
@@ -34,6 +35,7 @@ pub fn write<E>(corpus: Corpus, separation: Separation, add: fn(Str) fails E) {
   for index, passage in separation.passages {
     line = PassageLine {
       passage: index + 1,
+      letter: passage.letter?.name,
       supporters: passage.supporter_count,
       word_for_word: separation.unchanged_count(passage),
       words: passage.sources.size,

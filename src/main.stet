@@ -6,7 +6,7 @@ import cli
 import io
 import system
 import ./common_runs { Threshold }
-import ./corpus { Corpus }
+import ./corpus { Corpus, Letter }
 import ./input { InputError }
 import ./json_report
 import ./report { Block }
@@ -15,32 +15,48 @@ import ./separation { separate }
 
 // Groups the campaign letters in a CSV file of responses, and shows what each writer added.
 data Options {
-  file: cli.File?,                // the responses, or standard input if it's left out
-  text_column: Text = "text",     // the column that holds each response
-  id_column: Text?,               // the column that names each response, in place of its row number
-  run_size: RunSize = 5,          // the words in a run. A passage has at least twice as many
+  file: cli.File?,  // the responses, or standard input if it's left out
+  text_column: Text = "text",  // the column that holds each response
+  id_column: Text?,  // the column that names each response, in place of its row number
+  letters: cli.File?,  // a CSV file of the circulated letters, with the columns name and text
+  run_size: RunSize = 5,  // the words in a run. A found passage has at least twice as many
   min_supporters: Threshold = 3,  // how many responses must have a text for it to be shared
-  json: Bool,                     // print JSON Lines, with every part of every response
+  json: Bool,  // print JSON Lines, with every part of every response
 }
 
 Options is cli.Cli {
   file as "FILE"
   text_column as "--text COLUMN"
   id_column as "--id COLUMN"
+  letters as "--letters FILE"
   run_size as "--run WORDS"
   min_supporters as "--min RESPONSES"
 }
 
 fn main() -> u8 {
   options = cli.read<Options>("formletters") catch e { return cli.report(e) }
-  corpus = read_responses(options) catch e {
+  var corpus = read_responses(options) catch e {
     return match e {
       InputError(problem) => report_error(1, problem.message())
       io.Error(reason) => report_error(2, "{reason}")
     }
   }
 
-  separation = separate(corpus, options.run_size, options.min_supporters)
+  var letters = List<Letter>()
+  if options.letters is some(file) {
+    letters = input.read_letters(
+      io.reader(file.path()).read_all(),
+      options.run_size,
+      edit corpus,
+    ) catch e {
+      return match e {
+        InputError(problem) => report_error(1, "{file.path()}: {problem.message()}")
+        io.Error(reason) => report_error(2, "{reason}")
+      }
+    }
+  }
+
+  separation = separate(corpus, options.run_size, options.min_supporters, letters)
   {
     if options.json {
       io.with_stdout(add => json_report.write(corpus, separation, text => add(text)))

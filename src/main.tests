@@ -1,5 +1,5 @@
 // These tests run the real main on a simulated machine.
-import server/scenarios { CommandResult, run_command, start_command }
+import server/scenarios { CommandResult, run_command, start_command, write_file }
 import ./samples { sent }
 
 const example: Str = embed "../example/responses.csv"
@@ -76,11 +76,16 @@ const bypass = "But do not close it until the new bypass has opened."
 
 // Runs the tool on these responses, which are named from 0, and expects exactly this output.
 fn expect_output(options: Str, batches: [(Int, Text)], expected: Str) {
+  with_tool(() => {
+    expect run_command("--id ref {options}", input: csv_of(batches))
+      == CommandResult { stdout: expected }
+  })
+}
+
+fn csv_of(batches: [(Int, Text)]) -> Text {
   var input = "ref,text\n"
   for i, text in sent(batches) { input.add("{i},\"{text}\"\n") }
-  with_tool(() => {
-    expect run_command("--id ref {options}", input: input) == CommandResult { stdout: expected }
-  })
+  input
 }
 
 test "a clause that three writers insert is an addition" with scenarios {
@@ -540,4 +545,178 @@ test "a letter's last words aren't left out for a sentence that opens as they do
           added after “I have lived on”: Birch Close.
 
     """)
+}
+
+const trade = "Our shops cannot survive without passing trade, and the closure should not go ahead."
+
+// The same as expect_output, with these names and letters supplied.
+fn expect_with_letters(
+  options: Str,
+  letters: [(Str, Text)],
+  batches: [(Int, Text)],
+  expected: Str,
+) {
+  with_tool(() => {
+    rows = letters.map(((name, text)) => "\"{name}\",\"{text}\"\n")
+    write_file("letters.csv", "name,text\n" + rows.join(""))
+    expect run_command("--id ref --letters letters.csv {options}", input: csv_of(batches))
+      == CommandResult { stdout: expected }
+  })
+}
+
+test "a supplied letter is printed as typed, however few send it and whatever they change"
+    with scenarios {
+  letters: List<(Str, Text)> = [
+    ("Parents", mill_road),
+    ("Traders", trade),
+    ("Postcard", "Give us back the number 9 bus."),
+  ]
+  expect_with_letters(
+    "",
+    letters,
+    [
+      (1, trade),
+      (3, trade.replace(" not", "")),
+      (1, "GIVE US BACK THE NUMBER 9 BUS."),
+      (1, "Fix the potholes first."),
+    ],
+    """
+      6 responses, 64 words: 60 shared and 4 individual
+
+      PASSAGE 1 (Parents): 0 supporters, 0 word for word and 0 with changes
+          {mill_road}
+
+      PASSAGE 2 (Traders): 4 supporters, 1 word for word and 3 with changes
+          {trade}
+
+      PASSAGE 3 (Postcard): 1 supporter, 1 word for word and 0 with changes
+          Give us back the number 9 bus.
+
+      GROUP 1: 4 responses with passage 2
+        3 responses: 1, 2, 3
+            left out of passage 2, word 12: not
+        0
+            word for word
+
+      GROUP 2: 1 response with passage 3
+        4
+            word for word
+
+      GROUP 3: 1 response with no passage
+        5
+            wrote: Fix the potholes first.
+
+      """,
+  )
+}
+
+test "letters that differ by a word each get their own supporters" with scenarios {
+  letter = "Dear councillors, I support the plan to close Mill Road to through traffic this year."
+  against = letter.replace("support", "oppose")
+  expect_with_letters(
+    "",
+    [("For", letter), ("Against", against)],
+    [
+      (1, letter),
+      (2, against),
+      (1, letter.replace("support", "strongly oppose")),
+      (1, letter.replace("support", "question")),
+    ],
+    """
+      5 responses, 76 words: 74 shared and 2 individual
+
+      PASSAGE 1 (For): 2 supporters, 1 word for word and 1 with changes
+          {letter}
+
+      PASSAGE 2 (Against): 3 supporters, 2 word for word and 1 with changes
+          {against}
+
+      GROUP 1: 3 responses with passage 2
+        2 responses: 1, 2
+            word for word
+        3
+            added between “Dear councillors, I” and “oppose the plan to”: strongly
+
+      GROUP 2: 2 responses with passage 1
+        0
+            word for word
+        4
+            left out of passage 1, word 4: support
+            added between “Dear councillors, I” and “the plan to close”: question
+
+      """,
+  )
+}
+
+test "a letter's paragraphs are left out or quoted, as any passage's are" with scenarios {
+  opening = "I object to the closure of Mill Road, for the reasons that follow."
+  deliveries = "Deliveries would take twice as long, and small firms cannot bear the cost."
+  ambulances = "Ambulances would have to go round by the ring road at rush hour."
+  residents = "Nobody asked the residents before these drawings were published last spring."
+  letter = [opening, deliveries, ambulances, residents].join("\n\n")
+  expect_with_letters(
+    "",
+    [("Pick your reasons", letter)],
+    [
+      (1, [opening, deliveries, residents].join("\n\n")),
+      (1, [opening, ambulances, residents].join("\n\n")),
+      (1, [opening, deliveries, residents].join("\n\n")),
+      (1, "My father is ill. {ambulances}"),
+    ],
+    """
+      4 responses, 128 words: 124 shared and 4 individual
+
+      PASSAGE 1 (Pick your reasons): 3 supporters, 0 word for word and 3 with changes; quoted in part by 1 more
+          {opening}
+
+          {deliveries}
+
+          {ambulances}
+
+          {residents}
+
+      GROUP 1: 3 responses with passage 1
+        2 responses: 0, 2
+            left out of passage 1, words 27-39: Ambulances would have to […] road at rush hour.
+        1
+            left out of passage 1, words 14-26: Deliveries would take twice […] cannot bear the cost.
+
+      GROUP 2: 1 response with no passage
+        3
+            added before “Ambulances would have to”: My father is ill.
+            quoted from passage 1, words 27-39: Ambulances would have to […] road at rush hour.
+
+      """,
+  )
+}
+
+test "a mistake among the letters exits with 1, and a missing file of them with 2" with scenarios {
+  with_tool(() => {
+    write_file(
+      "twice.csv",
+      "name,text\nTraders,\"{trade}\"\nShops,\"{trade.upper_ascii()} [name]\"\n",
+    )
+    expect run_command("in.csv --letters twice.csv") == CommandResult {
+      exit_code: 1,
+      stderr: "formletters: twice.csv: line 3: the letter has the same words as \"Traders\"\n",
+    }
+
+    write_file("short.csv", "name,text\nSlogan,Save our shops now! [your name and address]\n")
+    expect run_command("in.csv --letters short.csv") == CommandResult {
+      exit_code: 1,
+      stderr: "formletters: short.csv: line 2: the letter has fewer than 5 words, not counting its blanks\n",
+    }
+
+    expect run_command("in.csv --letters short.csv --run 4").exit_code == 0
+    expect run_command("in.csv --letters x")
+      == CommandResult { exit_code: 2, stderr: "formletters: \"x\": no such file or folder\n" }
+  })
+}
+
+test "a header alone supplies no letters" with scenarios {
+  with_tool(() => {
+    write_file("letters.csv", "name,text\n")
+    expect run_command("in.csv --id ref --letters letters.csv")
+      == CommandResult { stdout: example_report }
+  })
 }

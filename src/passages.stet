@@ -50,6 +50,11 @@ pub fn Passage.text_of(self, corpus: Corpus, span: Span) -> Text {
   text
 }
 
+// Unlike `text_of`, this leaves out a blank that's before or after the words.
+pub fn Passage.citation(self, corpus: Corpus, span: Span) -> Text {
+  if @letter is some(letter) { corpus.citation(letter, span) } else { @text_of(corpus, span) }
+}
+
 // A run to start a draft from, and how many responses had it free when that was last counted.
 data Seed { run: Run, count: Int }
 
@@ -60,19 +65,20 @@ type Chooser {
   taken: List<Bool>,
   passages: List<Passage> = [],
 }
-  claim every passage in @passages { passage.is_shared_by(@common.min_supporters) }
-
-// Returns the passages, starting with the one that has the most supporters.
-pub fn find(corpus: Corpus, common: CommonRuns) -> List<Passage> {
-  // Nothing is shared for being repeated within one response, since that's still one holder.
-  claim every passage in result { passage.is_shared_by(common.min_supporters) }
-
-  var chooser = Chooser {
-    corpus,
-    common,
-    search: HolderSearch.new(corpus),
-    taken: List.filled(corpus.words.size, false),
+  claim every passage in @passages {
+    passage.is_shared_by(@common.min_supporters) and passage.letter is none
   }
+
+// Returns the passages among the words that aren't taken yet, starting with the one that has the
+// most supporters. With no list, none are.
+pub fn find(corpus: Corpus, common: CommonRuns, take taken: List<Bool> = []) -> List<Passage> {
+  // Nothing is shared for being repeated within one response, since that's still one holder.
+  claim every passage in result {
+    passage.is_shared_by(common.min_supporters) and passage.letter is none
+  }
+
+  taken.grow_to(corpus.words.size, false)
+  var chooser = Chooser { corpus, common, search: HolderSearch.new(corpus), taken }
 
   chooser.try_every_seed()
   var passages = take chooser.passages

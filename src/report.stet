@@ -102,7 +102,8 @@ fn totals(corpus: Corpus, separation: Separation) -> Text {
 }
 
 fn passage_text(corpus: Corpus, separation: Separation, index: Size, passage: Passage) -> Text {
-  var text = "\nPASSAGE {index + 1}: {support(separation, passage)}\n"
+  name = if passage.letter is some(letter) { " ({one_line(letter.name)})" } else { "" }
+  var text = "\nPASSAGE {index + 1}{name}: {support(separation, passage)}\n"
   for line in passage.text_of(corpus, passage.whole()).lines() {
     text.add(if line.is_blank() { "\n" } else { "    {one_line(line)}\n" })
   }
@@ -243,7 +244,7 @@ fn Describer.last_words(self, excerpt: Excerpt) -> Text {
 }
 
 fn Describer.words(self, excerpt: Excerpt, start: Size, end: Size) -> Text {
-  one_line(@passages[excerpt.passage].text_of(@corpus, Span { start, end }))
+  one_line(@passages[excerpt.passage].citation(@corpus, Span { start, end }))
 }
 
 // The public writes this text, so it mustn't be able to add lines to the report or control a

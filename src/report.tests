@@ -1,11 +1,12 @@
-import ./samples { corpus_of, sent }
+import ./samples { corpus_of, letters_of, sent }
 
 const letter = "a b c d e f g h i j k l m n o p q r s t u v w x y z aa bb"
 
 // Runs have three words.
-fn report_on(texts: [Text]) -> Text {
-  corpus = corpus_of(texts)
-  blocks(corpus, separation.separate(corpus, 3, 3)).map(block => block.text).join("")
+fn report_on(texts: [Text], supplied: [Text] = []) -> Text {
+  var corpus = corpus_of(texts)
+  letters = letters_of(supplied, edit corpus)
+  blocks(corpus, separation.separate(corpus, 3, 3, letters)).map(block => block.text).join("")
 }
 
 test "a word that many inserted is one addition, with all of their names" {
@@ -344,4 +345,27 @@ test "signs before a line's first word aren't a change" {
   (marks, line_break) = (each(signs) + each("", " ", " > "), each("\n", "\r\n", "\r", "\u{2028}"))
   expect report_on(sent([(4, "1 a b 2 c d"), (1, "{marks}1 a b{line_break}{marks}2 c d")]))
     .contains("5 supporters, 5 word for word")
+}
+
+test "a supplied letter keeps a sign that most drop" {
+  report = report_on(sent([(9, with_number("5", 2))]), [with_number("-5", 2)])
+  expect report.contains("PASSAGE 1 (L1): 9 supporters, 0 word for word")
+  expect report.ends_with("left out of passage 1, word 7: -\n")
+}
+
+test "a citation shows the blanks between its words" {
+  expect report_on(["a b c d e f g h"], ["a b c d e f g h [x] i [y], j [z]"])
+    .ends_with("left out of passage 1, words 9-10: i [y], j\n")
+}
+
+test "a second copy of a supplied letter is an addition, however many send two" {
+  expect report_on(sent([(4, "a b c d e f a b c d e f")]), ["a b c d e f"])
+    .ends_with("r3\n      added after “c d e f”: a b c d e f\n")
+}
+
+test "a letter's name can't forge a line" {
+  var corpus = corpus_of([])
+  forged = corpus.add_letter("A\nGROUP 1\u{1b}", "a b c")
+  expect blocks(corpus, separation.separate(corpus, 3, 3, [forged]))[1].text
+    .starts_with("\nPASSAGE 1 (A GROUP 1\u{fffd}): 0 supporters")
 }

@@ -3,11 +3,12 @@ import ./accounts { Account, is_account_of, is_divided_into, is_true_copy }
 import ./align
 import ./changes { Change, is_word_for_word }
 import ./common_runs { CommonRuns, Threshold }
-import ./corpus { Corpus }
+import ./corpus { Corpus, Letter }
 import ./holders { Holder, are_distinct, count_with_word }
 import ./joins { runs_into }
 import ./passages { Passage }
 import ./run_table { RunSize }
+import ./supplied
 
 part separation_lemmas
 
@@ -22,9 +23,19 @@ pub data Separation {
   groups: List<Group>,
 }
 
-pub fn separate(corpus: Corpus, run_size: RunSize, min_supporters: Threshold) -> Separation {
+pub fn separate(
+  corpus: Corpus,
+  run_size: RunSize,
+  min_supporters: Threshold,
+  letters: [Letter] = [],
+) -> Separation {
   claim result.accounts.size == corpus.responses.size
     and result.changes.size == corpus.responses.size
+
+  // The supplied letters are the first passages, in order, with their own words, whatever was sent.
+  claim result.passages.size >= letters.size and every number, passage in result.passages {
+    if number < letters.size { passage.is_letter(letters[number]) } else { passage.letter is none }
+  }
 
   // Every word of a response is accounted for, exactly once, as shared or individual.
   claim every response, account in result.accounts {
@@ -32,10 +43,11 @@ pub fn separate(corpus: Corpus, run_size: RunSize, min_supporters: Threshold) ->
       and every piece in account.pieces { is_true_copy(corpus, result.passages, piece) }
   }
 
-  // A word is only shared if enough different responses have it, however often each repeats it.
+  // Unless it's a supplied letter's, a word is only shared if enough different responses have it,
+  // however often each repeats it.
   claim every account in result.accounts {
     every passage: Int, offset: Int {
-      if account.has_word(passage, offset) {
+      if passage >= letters.size and account.has_word(passage, offset) {
         count_responses(result.accounts, other => other.has_word(passage, offset)) >= min_supporters
       }
     }
@@ -44,7 +56,7 @@ pub fn separate(corpus: Corpus, run_size: RunSize, min_supporters: Threshold) ->
   // A response counts once among the supporters of each passage that it supports, and no other.
   claim every number, passage in result.passages {
     passage.supporter_count == count_responses(result.accounts, account => account.supports(number))
-      and passage.supporter_count >= min_supporters
+      and (number < letters.size or passage.supporter_count >= min_supporters)
   }
 
   // Each response gets its own changes. It's only counted word for word if it's whole passages, one
@@ -76,7 +88,7 @@ pub fn separate(corpus: Corpus, run_size: RunSize, min_supporters: Threshold) ->
   // Every response is in exactly one group, with those that support the same passages.
   claim are_groups_of(result.groups, result.accounts)
 
-  found = passages.find(corpus, CommonRuns.find(corpus, run_size, min_supporters))
+  found = all_passages(corpus, CommonRuns.find(corpus, run_size, min_supporters), letters)
   all_accounts = accounts.of_responses(corpus, found)
   all_changes = all_accounts.map(account => changes.of_account(corpus, account, found))
   proof holders_are_responses(found, all_accounts)
@@ -89,7 +101,7 @@ pub fn separate(corpus: Corpus, run_size: RunSize, min_supporters: Threshold) ->
   groups = group(all_accounts)
   prove every account in all_accounts {
     every passage: Int, offset: Int {
-      if account.has_word(passage, offset) {
+      if passage >= letters.size and account.has_word(passage, offset) {
         0 <= passage < found.size
           and 0 <= offset < found[passage].sources.size
           and count_with_word(found[passage].holders, offset) >= min_supporters
@@ -98,6 +110,22 @@ pub fn separate(corpus: Corpus, run_size: RunSize, min_supporters: Threshold) ->
   }
 
   Separation { passages: found, accounts: all_accounts, changes: all_changes, groups }
+}
+
+// The supplied letters take their words first.
+fn all_passages(corpus: Corpus, common: CommonRuns, letters: [Letter]) -> List<Passage> {
+  claim result.size >= letters.size and every number, passage in result {
+    if number < letters.size {
+      passage.is_shared_by(0) and passage.is_letter(letters[number])
+    } else {
+      passage.is_shared_by(common.min_supporters) and passage.letter is none
+    }
+  }
+
+  var taken = List.filled(corpus.words.size, false)
+  var found = supplied.find(corpus, letters, common.run_size, edit taken)
+  found.append(passages.find(corpus, common, taken))
+  found
 }
 
 pub fn Separation.shared_word_count(self) -> Int {
