@@ -148,7 +148,7 @@ fn excerpt_at(account: Account, index: Int) -> Excerpt? { (try account.pieces.ge
 // The rest of this file defines the terms that the claims use.
 
 // "Word for word" means whole passages, one after another, and nothing else. None of them runs into
-// a sentence of a longer, more popular one.
+// another, as a clause does into a sentence of a longer, more popular one.
 pub spec fn is_word_for_word(corpus: Corpus, account: Account, passages: [Passage]) -> Bool {
   is_whole_passages(account, passages)
     and every clause: Int, letter: Int { not runs_into(corpus, account, passages, clause, letter) }

@@ -1,4 +1,5 @@
-// Finds the shared words that a writer ran into a sentence of a longer, more popular passage.
+// Finds the shared words that a writer ran into a sentence of a longer, more popular passage, or
+// put beside a supplied letter.
 import ./accounts { Account, Excerpt }
 import ./corpus { Corpus }
 import ./enclosures { Enclosure, is_inside, passage_at }
@@ -38,16 +39,16 @@ pub fn of_account(
 
     earlier = account.pieces[seam - 1].copy_of else continue
     later = account.pieces[seam].copy_of else continue
-    can_join = corpus.is_mid_sentence[account.pieces[seam].span.start]
-      and enclosed_by[seam - 1] is none
+    can_join = enclosed_by[seam - 1] is none
       and enclosed_by[seam] is none
       and account.supported.has(earlier.passage)
       and account.supported.has(later.passage)
     if not can_join { continue }
 
-    if outweighs(passages[earlier.passage], passages[later.passage]) {
+    is_mid_sentence = corpus.is_mid_sentence[account.pieces[seam].span.start]
+    if outweighs(passages[earlier.passage], passages[later.passage], is_mid_sentence) {
       joins[seam] = Join { before: earlier, after: none }
-    } else if outweighs(passages[later.passage], passages[earlier.passage]) {
+    } else if outweighs(passages[later.passage], passages[earlier.passage], is_mid_sentence) {
       joins[seam - 1] = Join { before: joins[seam - 1]?.before, after: later }
     }
   }
@@ -55,9 +56,20 @@ pub fn of_account(
   joins
 }
 
-// Popularity alone won't do, since a title that two campaigns share is more popular than either.
-fn outweighs(letter: Passage, clause: Passage) -> Bool {
-  letter.supporter_count > clause.supporter_count and letter.sources.size > clause.sources.size
+// Whether a passage is found depends on the other responses, and so do its supporters. Neither may
+// decide whether a supplied letter's supporter has changes.
+fn outweighs(letter: Passage, clause: Passage, is_mid_sentence: Bool) -> Bool {
+  is_longer = letter.sources.size > clause.sources.size
+  match (letter.letter is not none, clause.letter is not none) {
+    (true, false) => true
+    (false, true) => false
+    (true, true) => is_mid_sentence and is_longer
+
+    // Popularity alone won't do, since a title that two campaigns share is more popular than
+    // either.
+    (false, false) =>
+      is_mid_sentence and is_longer and letter.supporter_count > clause.supporter_count
+  }
 }
 
 // The rest of this file defines the terms that the claims use.
@@ -82,8 +94,9 @@ spec fn is_supported_and_outermost(account: Account, index: Int) -> Bool {
     and not is_inside(account, index)
 }
 
-// The two pieces are side by side in one sentence, and the letter's passage has both more
-// supporters and more words than the clause's.
+// The two pieces are side by side, and only the letter's passage was supplied. Or else they're in
+// one sentence, the letter's passage has more words, and both were supplied, or neither was and it
+// has more supporters too.
 pub spec fn runs_into(
   corpus: Corpus,
   account: Account,
@@ -93,11 +106,16 @@ pub spec fn runs_into(
 ) -> Bool {
   (letter == clause - 1 or letter == clause + 1)
     and account.pieces.get(max(clause, letter)) is some(later)
-    and corpus.is_mid_sentence.get(later.span.start) == true
     and passage_at(account, clause) is some(minor)
     and passage_at(account, letter) is some(major)
     and minor < passages.size
     and major < passages.size
-    and passages[major].supporter_count > passages[minor].supporter_count
-    and passages[major].sources.size > passages[minor].sources.size
+    and ((is_supplied(passages[major]) and not is_supplied(passages[minor]))
+      or (corpus.is_mid_sentence.get(later.span.start) == true
+        and passages[major].sources.size > passages[minor].sources.size
+        and is_supplied(passages[major]) == is_supplied(passages[minor])
+        and (is_supplied(passages[major])
+          or passages[major].supporter_count > passages[minor].supporter_count)))
 }
+
+pub spec fn is_supplied(passage: Passage) -> Bool { passage.letter is not none }

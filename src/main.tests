@@ -720,3 +720,32 @@ test "a header alone supplies no letters" with scenarios {
       == CommandResult { stdout: example_report }
   })
 }
+
+test "a found passage beside a supplied letter is an addition" with scenarios {
+  batches: List<(Int, Text)> = [(1, mill_road), (3, "{mill_road} {bypass}"), (4, trade)]
+  expect_with_letters("", [("Parents", mill_road)], batches, """
+    8 responses, 205 words: 205 shared and 0 individual
+
+    PASSAGE 1 (Parents): 4 supporters, 1 word for word and 3 with changes
+        {mill_road}
+
+    PASSAGE 2: 4 supporters, 4 word for word and 0 with changes
+        {trade}
+
+    PASSAGE 3: 3 supporters, 0 word for word and 3 with changes
+        {bypass}
+
+    GROUP 1: 4 responses with passage 2
+      4 responses: 4, 5, 6, 7
+          word for word
+
+    GROUP 2: 3 responses with passages 1, 3
+      3 responses: 1, 2, 3
+          added from passage 3, words 1-11, after “approve it this year.”: {bypass}
+
+    GROUP 3: 1 response with passage 1
+      0
+          word for word
+
+    """)
+}

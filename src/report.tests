@@ -369,3 +369,23 @@ test "a letter's name can't forge a line" {
   expect blocks(corpus, separation.separate(corpus, 3, 3, [forged]))[1].text
     .starts_with("\nPASSAGE 1 (A GROUP 1\u{fffd}): 0 supporters")
 }
+
+test "a found passage is joined to a supplied letter, whatever their sizes, senders and sentences" {
+  (size, alone, mark) = (each(6, 8, 20), each(0, 3, 20), each("", ".", "\n"))
+  (text, clause, is_preface) = (numbered("a", 1, 8), numbered("b", 1, size), each(true, false))
+  both = if is_preface { "{clause}{mark} {text}" } else { "{text}{mark} {clause}" }
+  report = report_on(sent([(3, both), (alone, clause)]), [text])
+
+  place = if is_preface { "before “a1 a2 a3 a4”" } else { "after “a5 a6 a7 a8”" }
+  expect report.contains("added from passage 2, words 1-{size}, {place}: b1")
+  expect report.contains("(L1): 3 supporters, 0 word for word")
+  expect not report.contains("added from passage 1")
+}
+
+test "of two supplied letters in one sentence, the shorter is joined, whatever their supporters" {
+  (size, alone, mark) = (each(7..=9), each(0, 1), each("", ",", "."))
+  texts = [numbered("a", 1, 8), numbered("b", 1, size)]
+  report = report_on(sent([(1, "{texts[0]}{mark} {texts[1]}"), (9, texts[alone])]), texts)
+  expect report.contains("added from passage 1") == (mark != "." and size > 8)
+  expect report.contains("added from passage 2") == (mark != "." and size < 8)
+}
