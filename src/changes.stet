@@ -2,6 +2,7 @@
 import ./accounts { Account, Excerpt, Piece }
 import ./corpus { Corpus }
 import ./enclosures { Enclosure, breaks_into, encloses, passage_at }
+import ./fills { Fill }
 import ./gaps { is_expected, is_lacking }
 import ./joins { Join, joined_to, runs_into }
 import ./passages { Passage }
@@ -11,7 +12,8 @@ part changes_lemmas
 
 pub type Change =
   | added(own: Span, before: Excerpt?, after: Excerpt?)  // with the shared words on either side
-  | inserted(Excerpt, before: Excerpt, after: Excerpt)   // with those of the passage that it's in
+  | filled(own: Span, Fill)
+  | inserted(Excerpt, before: Excerpt, after: Excerpt)  // with those of the passage that it's in
   | joined(Excerpt, Join)
   | left_out(Excerpt)
   | moved(Excerpt)   // It comes after words that follow it in the passage.
@@ -23,7 +25,8 @@ pub fn of_account(corpus: Corpus, account: Account, passages: [Passage]) -> List
 
   claim result.is_empty() == is_word_for_word(corpus, account, passages)
 
-  // Nobody who broke into a passage is word for word, and what they put there is an addition.
+  // Nobody who broke into a passage is word for word, and what they put there is an addition or
+  // fills a blank.
   claim every first: Int, i: Int, last: Int {
     if breaks_into(account, first, i, last) {
       any change in result { is_addition_of(change, account.pieces[i]) }
@@ -108,7 +111,11 @@ pub fn of_account(corpus: Corpus, account: Account, passages: [Passage]) -> List
     invariant every change in changes { is_true_of(change, corpus, account, passages) }
 
     excerpt = piece.copy_of else {
-      changes.push(:added(piece.span, excerpt_at(account, i - 1), excerpt_at(account, i + 1)))
+      changes.push(match fills.of_piece(account, passages, i) {
+        some(fill) => :filled(piece.span, fill)
+        none => :added(piece.span, excerpt_at(account, i - 1), excerpt_at(account, i + 1))
+      })
+
       continue
     }
 
@@ -141,6 +148,11 @@ pub fn of_account(corpus: Corpus, account: Account, passages: [Passage]) -> List
   }
 
   changes
+}
+
+// Someone who only filled in blanks is neither word for word nor with changes.
+pub fn are_only_fills(changes: [Change]) -> Bool {
+  changes.size > 0 and changes.all(change => change is :filled(_, _))
 }
 
 fn excerpt_at(account: Account, index: Int) -> Excerpt? { (try account.pieces.get(index)).copy_of }
@@ -179,7 +191,7 @@ spec fn size_of(passages: [Passage], number: Int) -> Int {
 
 spec fn is_addition_of(change: Change, piece: Piece) -> Bool {
   match change {
-    :added(own, _, _) => piece.copy_of is none and piece.span == own
+    :added(own, _, _) | :filled(own, _) => piece.copy_of is none and piece.span == own
     :inserted(excerpt, _, _) | :joined(excerpt, _) => piece.copy_of == excerpt
     :left_out(_) | :moved(_) | :quoted(_) => false
   }
@@ -215,6 +227,10 @@ spec fn is_true_of(change: Change, corpus: Corpus, account: Account, passages: [
       is_addition_of(change, piece)
         and before == copy_at(account, i - 1)
         and after == copy_at(account, i + 1)
+        and every fill: Fill { not fills.fills(account, passages, i, fill) }
+    }
+    :filled(_, fill) => any i, piece in account.pieces {
+      is_addition_of(change, piece) and fills.fills(account, passages, i, fill)
     }
     :inserted(_, before, after) => any i, piece in account.pieces {
       is_addition_of(change, piece) and any enclosure: Enclosure {

@@ -13,6 +13,7 @@ fn changes_in(response: Str) -> List<Text> {
   found = passages.find(corpus, CommonRuns.find(corpus, 3, 3))
   of_account(corpus, accounts.of_responses(corpus, found)[0], found).map(change => match change {
     :added(own, _, _) => "added {corpus.text_of(own).trim()}"
+    :filled(own, _) => "filled {corpus.text_of(own).trim()}"
     :inserted(excerpt, _, _) => "inserted {words_of(excerpt)}"
     :joined(excerpt, _) => "joined {words_of(excerpt)}"
     :left_out(excerpt) => "left out {words_of(excerpt)}"

@@ -4,6 +4,7 @@ import json { Json }
 import ./accounts { Account }
 import ./corpus { Corpus }
 import ./enclosures
+import ./fills
 import ./joins
 import ./passages { Passage }
 import ./separation { Separation }
@@ -13,16 +14,19 @@ data PassageLine is Json {
   letter: Text?,
   supporters: Int,
   word_for_word: Int,
+  filled_in: Int?,
   words: Int,
   text: Text,
 }
 
 data ResponseLine is Json { response: Text, group: Int, supports: List<Int>, parts: List<Part> }
 
-// The text is as this writer typed it. An individual part has no passage. Only a shared part
+// The text is as this writer typed it. An individual part has no passage, but may fill a
+// `blank`. Only a shared part
 // can be `inside` another passage, or else `joined` to one. If it's joined at both ends, that's the
 // earlier one.
 data Part is Json {
+  blank: Text?,
   passage: Int?,
   first_word: Int?,
   inside: Int?,
@@ -38,6 +42,7 @@ pub fn write<E>(corpus: Corpus, separation: Separation, add: fn(Str) fails E) {
       letter: passage.letter?.name,
       supporters: passage.supporter_count,
       word_for_word: separation.unchanged_count(passage),
+      filled_in: passage.letter.map(_ => separation.filled_in_count(passage)),
       words: passage.sources.size,
       text: passage.text_of(corpus, passage.whole()),
     }
@@ -65,6 +70,7 @@ fn parts(corpus: Corpus, account: Account, passages: [Passage]) -> List<Part> {
   List.filled_by(account.pieces.size, i => {
     piece = account.pieces[i]
     Part {
+      blank: fills.of_piece(account, passages, i).map(fill => fill.label(passages)),
       passage: piece.copy_of.map(excerpt => excerpt.passage + 1),
       first_word: piece.copy_of.map(excerpt => excerpt.span.start + 1),
       inside: enclosed_by[i].map(enclosure => enclosure.passage + 1),

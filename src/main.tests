@@ -749,3 +749,24 @@ test "a found passage beside a supplied letter is an addition" with scenarios {
 
     """)
 }
+
+test "--json names a letter, and the blank that a part fills" with scenarios {
+  (start, end) = (
+    "Please put a zebra crossing outside",
+    "before the winter term begins, as the council promised.",
+  )
+  long_ending = "Tom Hill. But do mend the lights on Park Road first."
+  opening = `"group":1,"supports":[1],"parts":[{"passage":1,"first_word":1,"words":6,`
+    + "\"text\":\"{start} \"}"
+  middle = "\{\"passage\":1,\"first_word\":7,\"words\":9,\"text\":\"{end} \"}"
+  batches: List<(Int, Text)> = [
+    (1, "{start} St Luke's {end} Eve Ross"),
+    (1, "{start} Hillside Infants {end} {long_ending}"),
+  ]
+  expect_with_letters("--json", [("Crossing", "{start} [school] {end} [name]")], batches, """
+    \{"passage":1,"letter":"Crossing","supporters":2,"word_for_word":0,"filled_in":1,"words":15,"text":"{start} [school] {end} [name]"}
+    \{"response":"0",{opening},\{"blank":"[school]","words":2,"text":"St Luke's "},{middle},\{"blank":"[name]","words":2,"text":"Eve Ross\\n"}]}
+    \{"response":"1",{opening},\{"blank":"[school]","words":2,"text":"Hillside Infants "},{middle},\{"words":11,"text":"{long_ending}\\n"}]}
+
+    """)
+}

@@ -2,7 +2,7 @@
 import printf
 import unicode
 import ./accounts { Excerpt }
-import ./changes { Change }
+import ./changes { Change, are_only_fills }
 import ./corpus { Corpus }
 import ./passages { Passage }
 import ./separation { Group, Separation, are_groups_of }
@@ -46,10 +46,42 @@ pub fn blocks(corpus: Corpus, separation: Separation) -> List<Block> {
 
     members = counted(group.responses.size, "response")
     report.push(Block { text: "\nGROUP {index + 1}: {members} with {contents(group)}\n" })
-    report.append(entries(corpus, separation, group.responses))
+    report.append(group_entries(corpus, separation, group.responses))
   }
 
   report
+}
+
+// Those who only filled in blanks come last, so that they don't bury the real changes.
+fn group_entries(corpus: Corpus, separation: Separation, responses: [Size]) -> List<Block> {
+  claim every response: Int {
+    times_listed(result, response) == responses.count(member => member == response)
+  }
+
+  claim every block in result {
+    every response in block.responses {
+      if describe_response(corpus, separation, response) returns description {
+        if list_names(corpus, block.responses) returns names { block.text == names + description }
+      }
+    }
+  }
+
+  var others = List<Size>(), filled_in = List<Size>()
+  for response in responses {
+    if are_only_fills(separation.changes[response]) {
+      filled_in.push(response)
+    } else {
+      others.push(response)
+    }
+  }
+
+  var listed = entries(corpus, separation, others)
+  if not filled_in.is_empty() {
+    listed.push(Block { text: "  ONLY FILLED IN: {counted(filled_in.size, "response")}\n" })
+    listed.append(entries(corpus, separation, filled_in))
+  }
+
+  listed
 }
 
 // Responses with the same changes are listed together, so that those are only read once.
@@ -113,10 +145,12 @@ fn passage_text(corpus: Corpus, separation: Separation, index: Size, passage: Pa
 
 fn support(separation: Separation, passage: Passage) -> Text {
   supporters = passage.supporter_count
-  unchanged = separation.unchanged_count(passage)
+  (unchanged, filled_in) =
+    (separation.unchanged_count(passage), separation.filled_in_count(passage))
   quoters = passage.holders.size - supporters
-  text = "{counted(supporters, "supporter")}, {unchanged.with_commas()} word for word and "
-    + "{(supporters - unchanged).with_commas()} with changes"
+  text = "{counted(supporters, "supporter")}, {unchanged.with_commas()} word for word"
+    + (if filled_in == 0 { "" } else { ", {filled_in.with_commas()} only filled in" })
+    + " and {(supporters - unchanged - filled_in).with_commas()} with changes"
   if quoters == 0 { text } else { "{text}; quoted in part by {quoters.with_commas()} more" }
 }
 
@@ -184,7 +218,9 @@ fn Describer.line(self, change: Change) -> Text {
   claim result.size > 6
     and result[result.size - 1] == '\n'
     and is_printable(result.bytes[..result.size - 1])
-  claim if change is :added(own, _, _) { result.ends_with(": {one_line(@corpus.text_of(own))}\n") }
+  claim if change is :added(own, _, _) | :filled(own, _) {
+    result.ends_with(": {one_line(@corpus.text_of(own))}\n")
+  }
 
   "      {@describe(change)}\n"
 }
@@ -193,6 +229,8 @@ fn Describer.describe(self, change: Change) -> Text {
   match change {
     :added(own, before, after) =>
       "{@introduce_own(before, after)}: {one_line(@corpus.text_of(own))}"
+    :filled(own, fill) =>
+      "filled in {one_line(fill.label(@passages))}: {one_line(@corpus.text_of(own))}"
     :inserted(excerpt, before, after) => @added_from(excerpt, before, after)
     :joined(excerpt, join) => @added_from(excerpt, join.before, join.after)
     :left_out(excerpt) => "left out of {@cite(excerpt)}"

@@ -389,3 +389,57 @@ test "of two supplied letters in one sentence, the shorter is joined, whatever t
   expect report.contains("added from passage 1") == (mark != "." and size > 8)
   expect report.contains("added from passage 2") == (mark != "." and size < 8)
 }
+
+test "those who only filled in blanks come last in their group, listed as others are" {
+  texts = sent([(1, "a b c Ann"), (2, "a b c Raj"), (1, "a b c"), (1, "not a b c Eve")])
+  expect report_on(texts, ["a b c [your\tname]"]) == """
+    5 responses, 20 words: 15 shared and 5 individual
+
+    PASSAGE 1 (L1): 5 supporters, 1 word for word, 3 only filled in and 1 with changes
+        a b c [your name]
+
+    GROUP 1: 5 responses with passage 1
+      r3
+          word for word
+      r4
+          added before “a b c”: not
+          filled in [your name]: Eve
+      ONLY FILLED IN: 3 responses
+      2 responses: r1, r2
+          filled in [your name]: Raj
+      r0
+          filled in [your name]: Ann
+
+    """
+}
+
+test "a blank holds ten words for each pair of brackets, at the start, in the middle or at the end" {
+  (pairs, extra, at) = (each(1, 2), each(0, 1), each(0, 3, 6))
+  (start, end, own) =
+    (numbered("a", 1, at), numbered("a", at + 1, 6), numbered("own", 1, 10 * pairs + extra))
+  label = ["[x]", "[y]"][..pairs].join(" ")
+  report = report_on(["{start} {own} {end}"], ["{start} {label} {end}"])
+  expect report.ends_with(": {own}\n")
+  expect report.contains("ONLY FILLED IN: 1 response\n  r0\n      filled in {label}: ")
+    == (extra == 0)
+}
+
+test "words that fill a blank are individual, though many send them or they're another letter" {
+  (own, added) = (numbered("b", 1, 8), each("", "not"))
+  supplied: List<Text> = [letter.replace(" n ", " [x] n "), each(own, "other text here")]
+  report = report_on(sent([(4, "{added} {letter.replace(" n ", " {own} n ")}")]), supplied)
+  expect report.ends_with("      filled in [x]: {own}\n")
+  expect report.contains("(L2): 0 supporters") and not report.contains("PASSAGE 3")
+}
+
+test "words aren't filled in if they're in a quote, or the letter's word beside them is missing" {
+  supplied = [letter.replace(" d ", " [x] d ")]
+  for response in [
+    "a b c own d e f",
+    letter.replace(" c ", " own "),
+    letter.replace(" d ", " own "),
+  ] {
+    report = report_on([response], supplied)
+    expect report.contains("”: own\n") and not report.contains("filled in")
+  }
+}

@@ -1,7 +1,7 @@
 // Runs every stage, and groups the responses by the passages that they support.
 import ./accounts { Account, is_account_of, is_divided_into, is_true_copy }
 import ./align
-import ./changes { Change, is_word_for_word }
+import ./changes { Change, are_only_fills, is_word_for_word }
 import ./common_runs { CommonRuns, Threshold }
 import ./corpus { Corpus, Letter }
 import ./holders { Holder, are_distinct, count_with_word }
@@ -138,6 +138,11 @@ pub fn Separation.unchanged_count(self, passage: Passage) -> Int {
   claim result == count_unchanged(passage.holders, @changes)
 
   passage.holders.count(holder => holder.is_supporter and @changes[holder.response].is_empty())
+}
+
+// Returns how many of the passage's supporters filled in blanks, and did nothing else.
+pub fn Separation.filled_in_count(self, passage: Passage) -> Int {
+  passage.holders.count(holder => holder.is_supporter and are_only_fills(@changes[holder.response]))
 }
 
 // The largest group comes first, and the responses that support no passage come last.

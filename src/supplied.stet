@@ -9,7 +9,7 @@ import ./passages { Passage }
 import ./run_table { RunSize }
 import ./span { Span }
 
-// Returns a passage for each letter, and marks the words that they take.
+// Returns a passage for each letter, and marks the words that they take or that fill their blanks.
 pub fn find(
   corpus: Corpus,
   letters: [Letter],
@@ -67,6 +67,7 @@ fn Search.take_words(self, edit taken: [Bool]) -> Map<Size, Holder> {
         taken[found.position..found.position + found.size].fill(true)
       }
 
+      if best.holder.is_supporter { @take_fills(best.letter, best.holder.matches, edit taken) }
       chosen[best.letter] = best.holder
     } else {
       found = anchors.get(best.letter) else panic("only a letter with anchors makes an offer")
@@ -77,6 +78,21 @@ fn Search.take_words(self, edit taken: [Bool]) -> Map<Size, Holder> {
   }
 
   chosen
+}
+
+// Words that fill a blank are the writer's own, so no later letter or passage may have them.
+fn Search.take_fills(self, letter: Size, matches: [Match], edit taken: [Bool]) {
+  template = @runs.templates[letter]
+  response_end = Match { position: @span.end, offset: template.words.size, size: 0 }
+  var position = @span.start, offset = 0
+  for next in matches + [response_end] {
+    edit between = taken[position..next.position]
+    if next.offset == offset and between.size <= template.limits[offset] and not between.has(true) {
+      between.fill(true)
+    }
+
+    (position, offset) = (next.in_response().end, next.in_passage().end)
+  }
 }
 
 // Returns the longest letter that the whole response copies, blanks aside, or the earliest of
