@@ -1,5 +1,6 @@
 // Lines up one response with the words of a passage. It never uses a word on either side twice, so
 // an inserted word is left over even if the passage has that word somewhere else.
+import ./copies
 import ./corpus { Corpus, Word }
 import ./letter_runs { Template }
 import ./span { Direction, Span }
@@ -46,6 +47,7 @@ type Aligner {
   corpus: read Corpus,
   response: Span,
   passage: [Word],
+  limits: [Size],  // the words that blanks may hold, by offset. It's empty for a found passage
   run_size: Int,
   taken: [Bool],  // the response's words that are in other passages
   used_in_response: List<Bool>,
@@ -82,7 +84,7 @@ pub fn align(
   // However often the response repeats a phrase, it's matched with each word of the passage once.
   claim are_apart(result)
 
-  var aligner = Aligner.new(corpus, taken, response, passage, run_size)
+  var aligner = Aligner.new(corpus, taken, response, passage, [], run_size)
   for stretch in aligner.longest_first(anchors) { aligner.place(stretch) }
   aligner.bridge_all_edits()
   aligner.settle_seams()
@@ -94,12 +96,14 @@ fn Aligner.new(
   taken: [Bool],
   response: Span,
   passage: [Word],
+  limits: [Size],
   run_size: Int,
 ) -> Aligner {
   Aligner {
     corpus,
     response,
     passage,
+    limits,
     run_size,
     taken: taken[response.start..response.end],
     used_in_response: copy taken[response.start..response.end],
@@ -116,7 +120,8 @@ fn Aligner.bridge_all_edits(edit self) {
   }
 }
 
-// Puts the matches in the response's order, and the seams between them at the ends of sentences.
+// Puts the matches in the response's order, and the seams between them at the ends of sentences,
+// unless they're at blanks.
 fn Aligner.settle_seams(edit self) {
   proved require @is_sound()
   claim @is_sound()
@@ -125,7 +130,8 @@ fn Aligner.settle_seams(edit self) {
   for seam in 1..@matches.size {
     invariant @is_sound()
 
-    @slide_to_sentence_end(seam)
+    is_at_blank = @limit_before(@matches[seam - 1].beyond(:forward), :forward) > 0
+    if not is_at_blank { @slide_to_sentence_end(seam) }
   }
 }
 
@@ -170,10 +176,12 @@ fn Aligner.bridge_edits(edit self, anchored: Match, direction: Direction) {
 
   var edge = anchored.beyond(direction)
   loop {
+    if @copy_across_blanks(edge, direction) { return }
     pair = @past_insertion(edge, direction, reach: :own_words)
       else @past_small_edit(edge, direction)
       else @past_insertion(edge, direction, reach: :anywhere)
       else @past_omission(edge, direction)
+      else @past_blank(edge, direction)
       else return
     edge = @accept(pair, direction, @match_size(pair, direction)).beyond(direction)
   }
@@ -182,10 +190,12 @@ fn Aligner.bridge_edits(edit self, anchored: Match, direction: Direction) {
 fn Aligner.past_small_edit(self, edge: Pair, direction: Direction) -> Pair? {
   claim if @run_size > 0 and result is some(found) { @can_match(found) }
 
+  var fillable = 0
   for removed in 0..=small_edit {
-    for added in 0..=small_edit - removed {
+    fillable += @limit_before(edge.moved(direction, 0, removed), direction)
+    for added in 0..=small_edit - removed + fillable {
       pair = edge.moved(direction, added, removed)
-      size = @match_size(pair, direction)
+      (size, _) = @reach(pair, direction)
 
       // A single word is likely to match by chance, so it only counts if the passage goes on from
       // it.
@@ -211,7 +221,14 @@ fn Aligner.leads_on(self, from: Pair, direction: Direction) -> Bool {
 
 fn Aligner.next_word(self, pair: Pair, direction: Direction) -> Pair? {
   edge = pair.moved(direction, 1, 1)
-  for added in 0..=small_edit {
+  @match_within(edge, direction, small_edit + @limit_before(edge, direction))
+}
+
+// Finds the passage's word at the edge, past at most this many unused words of the response.
+fn Aligner.match_within(self, edge: Pair, direction: Direction, max_added: Int) -> Pair? {
+  claim if result is some(found) { @can_match(found) }
+
+  for added in 0..=max_added {
     next = edge.moved(direction, added, 0)
     if @can_match(next) and @can_skip(edge, direction, added, 0) { return next }
   }
@@ -229,10 +246,10 @@ fn Aligner.past_insertion(self, edge: Pair, direction: Direction, reach: Reach) 
     pair = edge.moved(direction, added, 0)
     can_pass = @is_free_position(pair.position) or (reach == :anywhere and @is_taken(pair.position))
     if not can_pass { break }
-    size = @match_size(pair, direction)
+    (size, beyond) = @reach(pair, direction)
     if size == 0 { continue }
     if size >= @run_size { return pair }
-    if @closes_gap(pair, direction, size) and @stands_apart(pair, direction, size) { return pair }
+    if @closes_gap(pair, direction, size) and @stands_apart(pair, beyond, direction) { return pair }
 
     // This waits for the wider search, since it may just be a phrase that the writer used again
     // after a small edit to it.
@@ -247,12 +264,16 @@ fn Aligner.past_insertion(self, edge: Pair, direction: Direction, reach: Reach) 
 fn Aligner.past_omission(self, edge: Pair, direction: Direction) -> Pair? {
   claim if result is some(found) { @can_match(found) }
 
-  for size in reverse 1..@run_size {
-    offset = if direction == :forward { @passage.size - size } else { size - 1 }
-    pair = Pair { position: edge.position, offset }
-    if @match_size(pair, direction) != size { continue }
-    sent = size + @echo_size(pair, direction)
-    if sent >= @run_size or (sent >= 2 and @stands_apart(pair, direction, size)) { return pair }
+  for added in 0..=@limit_before(edge, direction) {
+    if not @can_skip(edge, direction, added, 0) { break }
+    for size in reverse 1..@run_size {
+      offset = if direction == :forward { @passage.size - size } else { size - 1 }
+      pair = Pair { position: edge.moved(direction, added, 0).position, offset }
+      (reached, beyond) = @reach(pair, direction)
+      if reached != size { continue }
+      sent = size + @echo_size(pair, direction)
+      if sent >= @run_size or (sent >= 2 and @stands_apart(pair, beyond, direction)) { return pair }
+    }
   }
 
   none
@@ -263,7 +284,8 @@ fn Aligner.past_omission(self, edge: Pair, direction: Direction) -> Pair? {
 fn Aligner.echo_size(self, pair: Pair, direction: Direction) -> Int {
   for distance in 1..@run_size {
     behind = pair.moved(direction.opposite(), distance, distance)
-    agrees = @passage.get(behind.offset) == @corpus.words[behind.position]
+    agrees = @response.start <= behind.position < @response.end
+      and @passage.get(behind.offset) == @corpus.words[behind.position]
     if not agrees or @is_taken(behind.position) { return distance - 1 }
   }
 
@@ -276,15 +298,16 @@ fn Aligner.closes_gap(self, pair: Pair, direction: Direction, size: Int) -> Bool
 
 // A few words in the middle of a writer's sentence, such as "of the", are there by chance. They
 // stand apart if the insertion ends a sentence before them or their echo, or if a pause or nothing
-// of the writer's follows.
-fn Aligner.stands_apart(self, pair: Pair, direction: Direction, size: Int) -> Bool {
-  beyond = pair.moved(direction, size, size).position
+// of the writer's follows, beyond what a blank can hold.
+fn Aligner.stands_apart(self, pair: Pair, beyond: Pair, direction: Direction) -> Bool {
   to_seam = if direction == :forward { -1 } else { 0 }
   for echo in 0..=@echo_size(pair, direction) {
-    if @corpus.ends_sentence(pair.position - echo * direction.step + to_seam) { return true }
+    before_seam = pair.position - echo * direction.step + to_seam
+    if before_seam < @response.start or @corpus.ends_sentence(before_seam) { return true }
   }
 
-  not @is_free_position(beyond) or @corpus.ends_clause(beyond + to_seam)
+  not @can_skip(beyond, direction, @limit_before(beyond, direction) + 1, 0)
+    or @corpus.ends_clause(beyond.position + to_seam)
 }
 
 fn Aligner.can_skip(self, edge: Pair, direction: Direction, added: Int, removed: Int) -> Bool {
@@ -341,6 +364,24 @@ fn Aligner.slide(edit self, seam: Int, direction: Direction) -> Bool {
   after.offset += direction.step
   after.size -= direction.step
   true
+}
+
+// Like `match_size`, but it goes on past filled blanks, and also returns the first pair beyond.
+inline fn Aligner.reach(self, from: Pair, direction: Direction) -> (Size, Pair) {
+  claim (result.0 > 0) == @can_match(from)
+
+  var size = @match_size(from, direction)
+  var beyond = from.moved(direction, size, size)
+  while size > 0 and @limit_before(beyond, direction) > 0 {
+    invariant (size > 0) == @can_match(from)
+
+    next = @match_within(beyond, direction, @limit_before(beyond, direction)) else break
+    more = @match_size(next, direction)
+    size += more
+    beyond = next.moved(direction, more, more)
+  }
+
+  (size, beyond)
 }
 
 // Returns how many unused words agree, starting with this pair.

@@ -13,9 +13,12 @@ pub fn align_letter(
   require run_size > 0
   claim are_apart(result)
 
-  var aligner = Aligner.new(corpus, taken, response, letter.words, run_size)
+  var aligner = Aligner.new(corpus, taken, response, letter.words, letter.limits, run_size)
   for stretch in likeliest_first(anchors) { aligner.place(stretch) }
   aligner.bridge_all_edits()
+
+  // A word between a blank and an edit may only be reached from a match beyond the edit.
+  if letter.limits.any(limit => limit > 0) { aligner.bridge_all_edits() }
   aligner.settle_seams()
   merged(aligner.matches)
 }
@@ -28,6 +31,60 @@ fn likeliest_first(anchors: [Match]) -> List<Match> {
     (in_response, in_letter) = (found.position - longest.position, found.offset - longest.offset)
     (-found.size, in_response.sign() != in_letter.sign(), in_response.abs(), in_letter.abs())
   })
+}
+
+// At a blank, matches all of the unused words up to the next match or the response's edge, if
+// they're the letter's with just its blanks filled. So an edit elsewhere doesn't change how those
+// are read.
+// Returns whether nothing is missing there now.
+fn Aligner.copy_across_blanks(edit self, edge: Pair, direction: Direction) -> Bool {
+  proved require @is_sound()
+  claim @is_sound()
+
+  if @limit_before(edge, direction) == 0 { return false }
+  if not @is_free_offset(edge.offset) { return true }
+
+  var far = edge
+  while @is_free_position(far.position) { far.position += direction.step }
+  while @is_free_offset(far.offset) { far.offset += direction.step }
+  (first, end) = match direction {
+    :forward => (edge, far)
+    :backward => (far.moved(:forward, 1, 1), edge.moved(:forward, 1, 1))
+  }
+
+  shifts = copies.find(
+    @corpus.words[first.position..end.position],
+    @passage[first.offset..end.offset],
+    @limits[first.offset..end.offset + 1],
+  ) else return false
+
+  for stretch in copies.matches(shifts, first.position, first.offset) {
+    pair = Pair { position: stretch.position, offset: stretch.offset }
+    if @match_size(pair, :forward) < stretch.size { panic("a copy only has unused words") }
+    _ = @accept(pair, :forward, stretch.size)
+  }
+
+  true
+}
+
+// One word alone beyond a blank may just be among those that were put there. So it only counts if
+// the blank is empty, or if it's half of what's missing up to the next blank, as when "Dear
+// councillor [name]" has lost its "Dear".
+fn Aligner.past_blank(self, edge: Pair, direction: Direction) -> Pair? {
+  claim if result is some(found) { @can_match(found) }
+
+  is_half = [1, 2].any(size => {
+    @closes_gap(edge, direction, size)
+      or @limit_before(edge.moved(direction, 0, size), direction) > 0
+  })
+
+  max_added = if is_half { @limit_before(edge, direction) } else { 0 }
+  @match_within(edge, direction, max_added)
+}
+
+// Returns how many words may be filled in just before the pair is reached, going this way.
+inline fn Aligner.limit_before(self, pair: Pair, direction: Direction) -> Size {
+  @limits.get(if direction == :forward { pair.offset } else { pair.offset + 1 }) else 0
 }
 
 // Makes one match of those that only an empty blank came between.

@@ -1,5 +1,6 @@
 import ./common_runs { CommonRuns }
-import ./samples { corpus_of, sent }
+import ./separation
+import ./samples { corpus_of, letters_of, sent }
 import ./span { Direction }
 
 const letter: List<Text> = [
@@ -158,4 +159,100 @@ test "an echo doesn't hide the letter's words in mid-sentence, or in a letter th
       expect left_out[0] <= left_out[1]
     }
   }
+}
+
+// Returns a response's changes to a supplied letter, with runs of five words.
+fn changes_to_supplied(original: Str, response: Str) -> List<Text> {
+  var corpus = corpus_of(["{response}"])
+  letters = letters_of(["{original}"], edit corpus)
+  found = separation.separate(corpus, 5, 3, letters)
+  found.changes[0].map(change => match change {
+    :added(own, _, _) => "added {corpus.text_of(own).trim()}"
+    :filled(own, fill) => "{fill.label(found.passages)} {corpus.text_of(own).trim()}"
+    :left_out(gap) => "left out {corpus.citation(letters[0], gap.span).trim()}"
+    else => "something else"
+  })
+}
+
+// Each of these has stretches between its blanks that are too short to be a run.
+const forms: List<Text> = [
+  "a [x] b c d e f g h i j k l m [y] n [z] o p q r s t u v w [y] aa bb [z]",
+  "[x] a b [y] c [z] d e f g h i j k l m n o p [x] q r s [y] t",
+]
+
+// Splits a form into its words and blanks, and gives what's sent for each and what that's shown as.
+fn filled_out(form: Str, size: Int) -> (List<Text>, List<Text>, List<Text?>) {
+  parts = form.words().map(part => "{part}")
+  own = List.filled_by(parts.size, i => words_named("own{i}x", size).join(" "))
+  sent_parts =
+    List.filled_by(parts.size, i => if parts[i].starts_with("[") { own[i] } else { parts[i] })
+  lines = List.filled_by(parts.size, i => {
+    if parts[i].starts_with("[") and size > 0 { some("{parts[i]} {own[i]}") } else { none }
+  })
+
+  (parts, sent_parts, lines)
+}
+
+test "one word that's inserted, left out or replaced is all that's shown beside the blanks" {
+  (form, size) = (each(forms), each(0, 1, 4, 10))
+  (parts, unedited, lines) = filled_out(form, size)
+  for at in 1..parts.size - 1 {
+    if parts[at - 1..at + 1].any(part => part.starts_with("[")) { continue }
+    (before, after) = (lines[..at].filter_map(line => line), lines[at..].filter_map(line => line))
+    (start, end) = (unedited[..at].join(" "), unedited[at + 1..].join(" "))
+    expect changes_to_supplied(form, "{start} not {parts[at]} {end}")
+      == before + ["added not"] + after
+
+    if parts[at + 1].starts_with("[") { continue }
+    left_out = before + ["left out {parts[at]}"]
+    expect changes_to_supplied(form, "{start} {end}") == left_out + after
+    expect changes_to_supplied(form, "{start} not {end}") == left_out + ["added not"] + after
+  }
+}
+
+test "a blank that's overfilled, or has lost the word beside it, doesn't affect the others" {
+  (form, size) = (each(forms), each(1, 4, 10))
+  (parts, unedited, lines) = filled_out(form, size)
+  for at, part in parts {
+    var edited = copy unedited
+    if part.starts_with("[") {
+      edited[at] = words_named("long", each(11, 30)).join(" ")
+      expect changes_to_supplied(form, edited.join(" "))
+        == (lines[..at] + [some("added {edited[at]}")] + lines[at + 1..]).filter_map(line => line)
+    } else {
+      edited[at] = "not"
+      changes = changes_to_supplied(form, edited.join(" "))
+      expect changes.filter(change => change.starts_with("left out")) == ["left out {part}"]
+      expect changes.filter(change => change.starts_with("["))
+        == (lines[..max(at - 1, 0)] + lines[min(at + 2, lines.size)..]).filter_map(line => line)
+    }
+  }
+}
+
+test "an edit elsewhere doesn't change how blanks are filled, whatever words they repeat" {
+  form = "a b c d e f g h i j k l [x] m [y] n o p q r. s"
+  (x, y, shown) = each(
+    ("u m v", "w", "[x] u | [y] v m w"),
+    ("m 1 2 3 4 5 6", "7 8 9 10", "[x] m 1 2 3 4 5 6 | [y] 7 8 9 10"),
+    ("k l", "n o.", "[x] k l | [y] n o."),
+  )
+
+  response = form.replace("[x]", x).replace("[y]", y)
+  expect changes_to_supplied(form, response).join(" | ") == shown
+  expect changes_to_supplied(form, response.replace("f", "not f")).join(" | ")
+    == "added not | {shown}"
+}
+
+test "a writer's sentence isn't broken up by a word that's missing from after its blank" {
+  start = "a b c d e f g h i j k l."
+  expect changes_to_supplied("{start} [x] I urge you.", "{start} Every day I cycle.")
+    == ["left out I urge you.", "added Every day I cycle."]
+}
+
+test "a letter's last words are found beyond a blank and a sentence that's left out" {
+  (start, middle) = ("a b c d e f g h i j k l", "m n o p q r.")
+  expect changes_to_supplied(
+    "{start} [x]. {middle} Yours truly [y]",
+    "{start} own. Yours truly Ann",
+  ) == ["left out {middle}", "added own.", "[y] Ann"]
 }

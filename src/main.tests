@@ -770,3 +770,58 @@ test "--json names a letter, and the blank that a part fills" with scenarios {
 
     """)
 }
+
+test "those who only fill in a letter's blanks aren't with changes" with scenarios {
+  letter = "{salutation} {plan} I have lived on [street] for [number] years, "
+    + "and it has never been so busy.\n\nYours sincerely,\n[name]\n[address]"
+  answers = [
+    ("Oak Lane", "12", "Ann Webb", "4 Oak Lane"),
+    ("Elm Street", "3", "Raj Patel", ""),
+    ("", "", "", ""),
+    (
+      "the corner of Station Approach by the old town library",
+      "nearly forty",
+      "Mrs Joan Mary Clark",
+      "Flat 2, The Old Library, 17 Station Approach",
+    ),
+  ]
+
+  var texts = answers.map(((street, years, name, address)) => {
+    letter
+      .replace("[street]", street)
+      .replace("[number]", years)
+      .replace("[name]", name)
+      .replace("[address]", address)
+  })
+
+  texts[1] = texts[1].replace("I support", "I do not support")
+  expect_with_letters("", [("Safer Streets", letter)], texts.map(text => (1, text)), """
+    4 responses, 151 words: 112 shared and 39 individual
+
+    PASSAGE 1 (Safer Streets): 4 supporters, 1 word for word, 2 only filled in and 1 with changes
+        {salutation} {plan} I have lived on [street] for [number] years, and it has never been so busy.
+
+        Yours sincerely,
+        [name]
+        [address]
+
+    GROUP 1: 4 responses with passage 1
+      1
+          added between “Dear councillors, I” and “support the plan to”: do not
+          filled in [street]: Elm Street
+          filled in [number]: 3
+          filled in [name] [address]: Raj Patel
+      2
+          word for word
+      ONLY FILLED IN: 2 responses
+      0
+          filled in [street]: Oak Lane
+          filled in [number]: 12
+          filled in [name] [address]: Ann Webb 4 Oak Lane
+      3
+          filled in [street]: the corner of Station Approach by the old town library
+          filled in [number]: nearly forty
+          filled in [name] [address]: Mrs Joan Mary Clark Flat 2, The Old Library, 17 Station Approach
+
+    """)
+}
