@@ -1,7 +1,8 @@
 // Lines up a response with a supplied letter, which may have blanks.
 part of align
 
-// Returns the matches in the response's order. Each anchor is a whole stretch of words that agree.
+// Returns the matches in the response's order. Each anchor is a whole stretch of words that agree,
+// or the first word of a run that goes across blanks.
 pub fn align_letter(
   corpus: Corpus,
   taken: [Bool],
@@ -16,6 +17,7 @@ pub fn align_letter(
   var aligner = Aligner.new(corpus, taken, response, letter.words, letter.limits, run_size)
   for stretch in likeliest_first(anchors) { aligner.place(stretch) }
   aligner.bridge_all_edits()
+  for anchor in anchors { aligner.place_across_blanks(anchor) }
 
   // A word between a blank and an edit may only be reached from a match beyond the edit.
   if letter.limits.any(limit => limit > 0) { aligner.bridge_all_edits() }
@@ -31,6 +33,17 @@ fn likeliest_first(anchors: [Match]) -> List<Match> {
     (in_response, in_letter) = (found.position - longest.position, found.offset - longest.offset)
     (-found.size, in_response.sign() != in_letter.sign(), in_response.abs(), in_letter.abs())
   })
+}
+
+// A letter such as "I am [name] of [street] and I object" has no run without a blank in it.
+fn Aligner.place_across_blanks(edit self, anchor: Match) {
+  proved require @is_sound()
+  claim @is_sound()
+
+  pair = Pair { position: anchor.position, offset: anchor.offset }
+  if @reach(pair, :forward).0 < @run_size { return }
+  anchored = @accept(pair, :forward, @match_size(pair, :forward))
+  for direction in Direction.all { @bridge_edits(anchored, direction) }
 }
 
 // At a blank, matches all of the unused words up to the next match or the response's edge, if

@@ -174,10 +174,12 @@ fn changes_to_supplied(original: Str, response: Str) -> List<Text> {
   })
 }
 
-// Each of these has stretches between its blanks that are too short to be a run.
+// Each of these has stretches between its blanks that are too short to be a run, and the last has
+// no others.
 const forms: List<Text> = [
   "a [x] b c d e f g h i j k l m [y] n [z] o p q r s t u v w [y] aa bb [z]",
   "[x] a b [y] c [z] d e f g h i j k l m n o p [x] q r s [y] t",
+  "a b [x] c [y] d e f g [z] h i j [x] k l m n [y] o p",
 ]
 
 // Splits a form into its words and blanks, and gives what's sent for each and what that's shown as.

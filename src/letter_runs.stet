@@ -18,30 +18,45 @@ data Place { letter: Size, offset: Size }
 pub type LetterRuns {
   pub readonly templates: List<Template>,
   pub readonly run_size: RunSize,
-  by_hash: Map<u32, List<Place>>,  // the runs that have no blank in them
+  by_hash: Map<u32, List<Place>>,         // the runs that have no blank in them
+  by_first_word: Map<Word, List<Place>>,  // the others
 }
 
 pub fn LetterRuns.new(take templates: List<Template>, run_size: RunSize) -> LetterRuns {
-  var by_hash = Map<u32, List<Place>>(), hashes = List<u32>()
+  var by_hash = Map<u32, List<Place>>()
+  var by_first_word = Map<Word, List<Place>>()
+  var hashes = List<u32>()
   for letter, template in templates {
     hash_runs(template.words, run_size, edit hashes)
     for offset, hash in hashes {
       if template.limits[offset + 1..offset + run_size].all(limit => limit == 0) {
         by_hash.get_or_insert(hash, []).push(Place { letter, offset })
+      } else {
+        by_first_word.get_or_insert(template.words[offset], []).push(Place { letter, offset })
       }
     }
   }
 
-  LetterRuns { templates, run_size, by_hash }
+  LetterRuns { templates, run_size, by_hash, by_first_word }
 }
 
 // Returns each letter's anchors: the stretches of at least a run that the response has too. They
-// stop at a blank, since the words that fill it may open as the words after it do.
+// stop at a blank, since the words that fill it may open as the words after it do. So a run that
+// goes across blanks is given by just its first word.
 pub fn LetterRuns.anchors_in(self, corpus: Corpus, response: Span) -> Map<Size, List<Match>> {
   sent = corpus.words_of(response)
   var anchors = Map<Size, List<Match>>(), hashes = List<u32>()
   hash_runs(sent, @run_size, edit hashes)
   for at, hash in hashes {
+    if @by_first_word.get(sent[at]) is some(places) {
+      for place in places {
+        if @templates[place.letter].has_run(place.offset, @run_size, sent[at..]) {
+          first_word = Match { position: response.start + at, offset: place.offset, size: 1 }
+          anchors.get_or_insert(place.letter, []).push(first_word)
+        }
+      }
+    }
+
     for place in @by_hash.get(hash) else continue {
       template = @templates[place.letter]
       if template.goes_on_at(place.offset, sent[..at]) { continue }
@@ -59,6 +74,17 @@ pub fn LetterRuns.anchors_in(self, corpus: Corpus, response: Span) -> Map<Size, 
 // Returns whether the word at this offset would only go on with a stretch that was sent before it.
 inline fn Template.goes_on_at(self, offset: Size, sent_before: [Word]) -> Bool {
   offset > 0 and @limits[offset] == 0 and sent_before.last() == @words[offset - 1]
+}
+
+// Returns whether the run at this offset goes on from the first word sent, with its blanks filled.
+inline fn Template.has_run(self, offset: Size, run_size: RunSize, sent: [Word]) -> Bool {
+  var at = 1
+  for next in offset + 1..offset + run_size {
+    filled = sent[at..].first_items(@limits[next] + 1).find(@words[next]) else return false
+    at += filled + 1
+  }
+
+  true
 }
 
 // Returns how many words agree, from this offset up to the next blank.

@@ -22,6 +22,16 @@ test "each stretch of at least a run is one anchor, in every letter that has it"
 }
 
 test "an anchor stops at a blank" {
-  expect anchors(["a b c [x] d e f"], "a b c d d e f") == [(0, 0, 0, 3), (0, 4, 3, 3)]
-  expect anchors(["a b c [x] d e f"], "a b c d e f") == [(0, 0, 0, 3), (0, 3, 3, 3)]
+  stretches = ["a b c d d e f", "a b c d e f"].map(response => {
+    anchors(["a b c [x] d e f"], response).filter(anchor => anchor.3 > 1)
+  })
+
+  expect stretches[0] == [(0, 0, 0, 3), (0, 4, 3, 3)]
+  expect stretches[1] == [(0, 0, 0, 3), (0, 3, 3, 3)]
+}
+
+test "a run that goes across blanks is given by its first word, if they're within their limits" {
+  own = each(0, 1, 10, 11)
+  found = anchors(["a [x] b [y] c"], "so a b {"own ".repeat(own)} c")
+  expect found == if own <= 10 { [(0, 1, 0, 1)] } else { [] }
 }
