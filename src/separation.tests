@@ -1,4 +1,4 @@
-import ./samples { corpus_of, sent }
+import ./samples { corpus_of, letters_of, sent }
 
 table Paragraph | text: Str {
   library       | "keep our library open every evening"
@@ -136,5 +136,117 @@ test "words that are inserted in several letters at once are all additions" (ver
 
     expect changes.join(" ").words().list().sorted()
       == version.inserted().map(extra => extra.text).sorted()
+  }
+}
+
+// With so few words, letters, fills and found passages overlap in every way.
+table Token | text: Str {
+  a         | "a"
+  b         | "b"
+  c         | "c"
+  c_stop    | "c."
+  blank     | "[x]"
+}
+
+type Tokens = List<Token> where it.size <= 12
+type Drawn = List<Tokens> where it.size <= 3
+
+// A stretch of a response: some words, or one of the letters with each blank filled with them.
+data Scrap { letter: u8?, words: Tokens }
+
+fn text_of(tokens: [Token]) -> Text { tokens.map(token => token.text).join(" ") }
+
+fn own_text(tokens: [Token]) -> Text { text_of(tokens).replace("[x]", "own") }
+
+// Each has at least a run of two words.
+fn letter_texts(drawn: [Tokens]) -> List<Text> {
+  drawn.filter(tokens => tokens.count(token => token != :blank) >= 2).map(tokens => text_of(tokens))
+}
+
+fn Scrap.text(self, supplied: [Text]) -> Text {
+  if @letter is some(number) and supplied.size > 0 {
+    supplied[number % supplied.size].replace("[x]", own_text(@words))
+  } else {
+    own_text(@words)
+  }
+}
+
+type Verdict = word_for_word | only_filled_in | with_changes
+
+// Returns each response's verdict for each supplied letter that it supports.
+fn verdicts(texts: [Text], supplied: [Text]) -> List<List<(Size, Verdict)>> {
+  var corpus = corpus_of(texts)
+  letters = letters_of(supplied, edit corpus)
+  separation = separate(corpus, 2, 2, letters)
+  List.filled_by(texts.size, response => {
+    listed = separation.changes[response]
+    verdict: Verdict = if listed.is_empty() {
+      :word_for_word
+    } else if are_only_fills(listed) {
+      :only_filled_in
+    } else {
+      :with_changes
+    }
+
+    supported = separation.accounts[response].supported.filter(passage => passage < letters.size)
+    supported.map(letter => (letter, verdict))
+  })
+}
+
+test "how a response counts for a supplied letter never depends on the others" (
+  drawn: Drawn,
+  responses: List<(Copies, List<Scrap>)>,
+) {
+  supplied = letter_texts(drawn)
+  texts = sent(responses.map(((copies, scraps)) => {
+    (Int(copies), scraps.first_items(4).map(scrap => scrap.text(supplied)).join(" "))
+  }))
+
+  expect verdicts(texts, supplied) == texts.map(text => verdicts([text], supplied)[0])
+}
+
+test "a letter with just its blanks filled has no other change, and its own words are shown" (
+  letter: Tokens,
+  fills: List<Tokens>,
+  others: Drawn,
+  copies: Copies,
+) {
+  supplied = letter_texts(others + [letter])
+  if letter_texts([letter]).is_empty() { return }
+  text = List
+    .filled_by(letter.size, i => {
+      if letter[i] == :blank {
+        own_text((fills.get(i) else []).first_items(10))
+      } else {
+        letter[i].text
+      }
+    })
+    .join(" ")
+
+  var corpus = corpus_of(sent([(Int(copies), text)]))
+  letters = letters_of(supplied, edit corpus)
+  separation = separate(corpus, 2, 2, letters)
+  [supported] = separation.accounts[0].supported else panic("it should support one letter")
+  shown = separation.changes[0].map(change => {
+    :filled(own, _) = change else panic("it should only be filled in")
+    own
+  })
+
+  unshown = List
+    .filled_by(corpus.responses[0].span.size(), position => position)
+    .filter(position => not shown.any(own => own.start <= position < own.end))
+  expect unshown.map(position => corpus.words[position]) == corpus.words_of(letters[supported].span)
+  expect unshown.size >= letters[letters.size - 1].span.size()
+}
+
+test "that holds whatever marks or words touch a blank" {
+  marks = ["", " ", "\n", "-", " -", " -£", "£", "<", " + ", "'s", "x", "5", ".", "%", "-5", " -5"]
+  (before, line_start) = (each(marks), each(" ", "\n"))
+  for after in marks {
+    letter = "a b{line_start}{before}[blank]{after} c d"
+    texts = ["", "Ann", "5", "-5", "Oak Lane", "£5"].map(fill => letter.replace("[blank]", fill))
+    for found in verdicts(texts, [letter]) {
+      expect found.size == 1 and found[0].1 != :with_changes
+    }
   }
 }
