@@ -179,9 +179,9 @@ def check_joined_clause():
     assert run("--json").count('"joined":1') == 100_000
 
 
-if len(sys.argv) > 1:
+if __name__ == "__main__" and len(sys.argv) > 1:
     write_csv(sys.stdout, (respond()[0] for _ in range(int(sys.argv[1]))))
-else:
+elif __name__ == "__main__":
     responses = [respond() for _ in range(50_000)]
     save_responses(text for text, _, _ in responses)
     check_json(responses)
