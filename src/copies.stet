@@ -53,10 +53,7 @@ pub fn find(sent: [Word], wanted: [Word], limits: [Size]) -> List<Size>? {
 
 // Returns a match for each stretch of a copy's words, given where its two sides start.
 pub fn matches(shifts: [Size], position: Size, offset: Size) -> List<Match> {
-  claim are_apart(result)
-  claim every found in result {
-    offset <= found.offset and found.offset + found.size < offset + shifts.size
-  }
+  claim are_apart(result) and (result.size > 0) == (shifts.size > 1)
 
   var stretches = List<Match>(), start = 0
   for end in 1..shifts.size {

@@ -47,9 +47,7 @@ fn goes_first(a: Offer, b: Offer) -> Bool {
 
 // Returns how the response holds each letter that it does.
 fn Search.take_words(self, edit taken: [Bool]) -> Map<Size, Holder> {
-  claim every _, holder in result {
-    holder.response == @response and holder.matches.size > 0 and are_apart(holder.matches)
-  }
+  claim every _, holder in result { @is_holder(holder) }
 
   var chosen = Map<Size, Holder>()
   if @whole_copy() is some((letter, matches)) {
@@ -62,6 +60,9 @@ fn Search.take_words(self, edit taken: [Bool]) -> Map<Size, Holder> {
   var offers =
     Heap.of(anchors.filter_map((letter, found) => @offer(letter, found, taken, 0)), goes_first)
   while offers.pop(goes_first) is some(best) {
+    invariant every _, holder in chosen { @is_holder(holder) }
+    invariant every offer in offers.unordered() { @is_holder(offer.holder) }
+
     if best.chosen_before == chosen.size {
       for found in best.holder.matches {
         taken[found.position..found.position + found.size].fill(true)
@@ -98,7 +99,7 @@ fn Search.take_fills(self, letter: Size, matches: [Match], edit taken: [Bool]) {
 // Returns the longest letter that the whole response copies, blanks aside, or the earliest of
 // those.
 fn Search.whole_copy(self) -> (Size, List<Match>)? {
-  claim if result is some((_, matches)) { are_apart(matches) }
+  claim if result is some((_, matches)) { matches.size > 0 and are_apart(matches) }
 
   sent = @corpus.words_of(@span)
   var best: (Size, List<Match>)? = none, best_size = 0
@@ -119,9 +120,15 @@ fn Search.offer(
   taken: [Bool],
   chosen_before: Size,
 ) -> Offer? {
+  claim if result is some(offer) { @is_holder(offer.holder) }
+
   template = @runs.templates[letter]
   matches = align.align_letter(@corpus, taken, @span, template, anchors, @runs.run_size)
   holder = try Holder.of(@response, matches, template.words.size, @runs.run_size)
   words = holder.matches.sum(found => found.size)
   Offer { letter, letter_size: template.words.size, holder, words, chosen_before }
+}
+
+spec fn Search.is_holder(self, holder: Holder) -> Bool {
+  holder.response == @response and holder.matches.size > 0 and are_apart(holder.matches)
 }
