@@ -40,6 +40,15 @@ pub fn of_account(corpus: Corpus, account: Account, passages: [Passage]) -> List
     }
   }
 
+  // Whether or not a passage is found among the other words of a letter's supporter, they're a
+  // change.
+  claim every letter: Int, found: Int {
+    if is_from(account, passages, letter, supplied: true)
+        and is_from(account, passages, found, supplied: false) {
+      any change in result { change is not :filled(_, _) }
+    }
+  }
+
   // Whatever isn't from a supported passage is listed, wherever it stands.
   claim every piece in account.pieces {
     is_supported(account, piece)
@@ -101,6 +110,12 @@ pub fn of_account(corpus: Corpus, account: Account, passages: [Passage]) -> List
       }
     }
 
+    invariant every done in 0..i {
+      if is_set_off(corpus, account, passages, done) {
+        any change in changes { change is not :filled(_, _) }
+      }
+    }
+
     invariant every passage, last in latest { last < i and passage_at(account, last) == passage }
     invariant every done in 0..i {
       if passage_at(account, done) is some(passage) {
@@ -141,6 +156,15 @@ pub fn of_account(corpus: Corpus, account: Account, passages: [Passage]) -> List
 
   prove if changes.is_empty() { is_whole_passages(account, passages) } by {
     unchanged_is_whole(account, passages)
+  }
+
+  prove every letter: Int, found: Int {
+    if is_from(account, passages, letter, supplied: true)
+        and is_from(account, passages, found, supplied: false) {
+      any change in changes { change is not :filled(_, _) }
+    }
+  } by {
+    found_is_a_change(corpus, account, passages, letter, found)
   }
 
   prove if is_word_for_word(corpus, account, passages) { changes.is_empty() } by {
@@ -200,6 +224,13 @@ spec fn is_addition_of(change: Change, piece: Piece) -> Bool {
 spec fn is_joined(corpus: Corpus, account: Account, passages: [Passage], i: Int) -> Bool {
   joined_to(corpus, account, passages, i, i - 1) is not none
     or joined_to(corpus, account, passages, i, i + 1) is not none
+}
+
+// The piece is from a passage that was supplied, or else from one that was found.
+spec fn is_from(account: Account, passages: [Passage], i: Int, supplied: Bool) -> Bool {
+  passage_at(account, i) is some(number)
+    and passages.get(number) is some(passage)
+    and joins.is_supplied(passage) == supplied
 }
 
 spec fn is_quote_of(change: Change, piece: Piece) -> Bool {

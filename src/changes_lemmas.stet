@@ -1,4 +1,5 @@
-// Why a response has no changes just when it's word for word.
+// Why a response has no changes just when it's word for word, and why a found passage beside a
+// letter always is one.
 part of changes
 
 proof fn unchanged_is_whole(account: Account, passages: [Passage]) {
@@ -103,4 +104,44 @@ proof fn whole_has_start(account: Account, passages: [Passage], i: Int) {
   decreases i
 
   if i > 0 { whole_has_start(account, passages, i - 1) }
+}
+
+// Going from the letter toward the found passage, a fill only leads to more of the letter. So the
+// two kinds meet, and there one is joined, quoted or inside a passage.
+proof fn found_is_a_change(
+  corpus: Corpus,
+  account: Account,
+  passages: [Passage],
+  letter: Int,
+  found: Int,
+) {
+  require account.fits(passages)
+  require is_from(account, passages, letter, supplied: true),
+    is_from(account, passages, found, supplied: false)
+  claim any i in 0..account.pieces.size { is_set_off(corpus, account, passages, i) }
+  decreases (found - letter).abs()
+
+  step = if found > letter { 1 } else { -1 }
+  next = letter + step
+  if is_from(account, passages, next, supplied: true) {
+    found_is_a_change(corpus, account, passages, next, found)
+  } else if copy_at(account, next) is not none {
+    prove runs_into(corpus, account, passages, next, letter)
+    prove is_set_off(corpus, account, passages, next)
+      or is_set_off(corpus, account, passages, letter)
+  } else if any fill: Fill { fills.fills(account, passages, next, fill) } {
+    prove is_from(account, passages, next + step, supplied: true)
+    found_is_a_change(corpus, account, passages, next + step, found)
+  } else {
+    prove is_set_off(corpus, account, passages, next)
+  }
+}
+
+// The piece gets a line of its own, which doesn't say that it was filled in.
+spec fn is_set_off(corpus: Corpus, account: Account, passages: [Passage], i: Int) -> Bool {
+  account.pieces.get(i) is some(piece)
+    and (not is_supported(account, piece)
+      or enclosures.is_inside(account, i)
+      or is_joined(corpus, account, passages, i))
+    and every fill: Fill { not fills.fills(account, passages, i, fill) }
 }

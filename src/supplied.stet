@@ -49,6 +49,16 @@ fn goes_first(a: Offer, b: Offer) -> Bool {
 fn Search.take_words(self, edit taken: [Bool]) -> Map<Size, Holder> {
   claim every _, holder in result { @is_holder(holder) }
 
+  // Whoever sent a letter with just its blanks filled supports one letter that they copied. No
+  // other letter or passage can have any of their words.
+  claim every copied: Int {
+    if @is_copy_of(copied) {
+      result.size == 1
+        and (every letter, holder in result { holder.is_supporter and @is_copy_of(letter) })
+        and every position in @span.start..@span.end { taken[position] }
+    }
+  }
+
   var chosen = Map<Size, Holder>()
   if @whole_copy() is some((letter, matches)) {
     taken[@span.start..@span.end].fill(true)
@@ -100,10 +110,24 @@ fn Search.take_fills(self, letter: Size, matches: [Match], edit taken: [Bool]) {
 // those.
 fn Search.whole_copy(self) -> (Size, List<Match>)? {
   claim if result is some((_, matches)) { matches.size > 0 and are_apart(matches) }
+  claim if result is some((letter, _)) { @is_copy_of(letter) }
+  claim every letter: Int {
+    if @is_copy_of(letter) { result is not none }
+  }
 
   sent = @corpus.words_of(@span)
   var best: (Size, List<Match>)? = none, best_size = 0
   for letter, template in @runs.templates {
+    invariant if best is some((found, matches)) {
+      @is_copy_of(found) and matches.size > 0 and are_apart(matches)
+    } else {
+      best_size == 0
+    }
+
+    invariant every earlier in 0..letter {
+      if @is_copy_of(earlier) { best is not none }
+    }
+
     if template.words.size <= best_size { continue }
     shifts = copies.find(sent, template.words, template.limits) else continue
     best = (letter, copies.matches(shifts, @span.start, 0))
@@ -127,6 +151,17 @@ fn Search.offer(
   holder = try Holder.of(@response, matches, template.words.size, @runs.run_size)
   words = holder.matches.sum(found => found.size)
   Offer { letter, letter_size: template.words.size, holder, words, chosen_before }
+}
+
+// The rest of this file defines the terms that the claims use.
+
+spec fn Search.is_copy_of(self, letter: Int) -> Bool {
+  @span.end <= @corpus.words.size
+    and @runs.templates.get(letter) is some(template)
+    and template.words.size > 0
+    and any shifts: List<Size> {
+      copies.is_copy(@corpus.words[@span.start..@span.end], template.words, template.limits, shifts)
+    }
 }
 
 spec fn Search.is_holder(self, holder: Holder) -> Bool {
