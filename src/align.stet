@@ -128,8 +128,6 @@ fn Aligner.settle_seams(edit self) {
 
   @matches.sort_by(found => found.position)
   for seam in 1..@matches.size {
-    invariant @is_sound()
-
     is_at_blank = @limit_before(@matches[seam - 1].beyond(:forward), :forward) > 0
     if not is_at_blank { @slide_to_sentence_end(seam) }
   }

@@ -48,8 +48,7 @@ fn Aligner.place_across_blanks(edit self, anchor: Match) {
 
 // At a blank, matches all of the unused words up to the next match or the response's edge, if
 // they're the letter's with just its blanks filled. So an edit elsewhere doesn't change how those
-// are read.
-// Returns whether nothing is missing there now.
+// are read. Returns whether nothing is missing there now.
 fn Aligner.copy_across_blanks(edit self, edge: Pair, direction: Direction) -> Bool {
   proved require @is_sound()
   claim @is_sound()

@@ -126,13 +126,16 @@ proof fn found_is_a_change(
   if is_from(account, passages, next, supplied: true) {
     found_is_a_change(corpus, account, passages, next, found)
   } else if copy_at(account, next) is not none {
+    // A found passage is straight beside the letter.
     prove runs_into(corpus, account, passages, next, letter)
     prove is_set_off(corpus, account, passages, next)
       or is_set_off(corpus, account, passages, letter)
   } else if any fill: Fill { fills.fills(account, passages, next, fill) } {
+    // A fill isn't at the response's edge here, so the letter goes on.
     prove is_from(account, passages, next + step, supplied: true)
     found_is_a_change(corpus, account, passages, next + step, found)
   } else {
+    // These are the writer's own words, and they're an addition.
     prove is_set_off(corpus, account, passages, next)
   }
 }

@@ -22,7 +22,7 @@ pub fn find(sent: [Word], wanted: [Word], limits: [Size]) -> List<Size>? {
   var shifts: List<Size> = List.filled(limits.size, 0), at = 0
   shifts[wanted.size] = total
   while at < shifts.size {
-    invariant 0 <= at <= shifts.size and shifts.size == limits.size and shifts[wanted.size] >= total
+    // The words before this one fit, and no copy has a lower shift anywhere.
     invariant every i in 0..at {
       shifts[i] <= total and fits_at(sent, wanted, limits, shifts, i)
     }

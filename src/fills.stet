@@ -40,11 +40,13 @@ pub fn Fill.label(self, passages: [Passage]) -> Text {
 
 // The rest of this file defines the terms that the claims use.
 
-// The piece is a supporter's own words, within the blank's limit. On each side of it is the
-// letter's word on that side of the blank, or the response's edge if the letter has none.
+// The piece is a supporter's own words, but not the whole response, and within the blank's limit.
+// On each side of it is the letter's word on that side of the blank, or the response's edge if the
+// letter has none.
 pub spec fn fills(account: Account, passages: [Passage], index: Int, fill: Fill) -> Bool {
   account.pieces.get(index) is some(piece)
     and piece.copy_of is none
+    and account.pieces.size > 1
     and account.supported.has(fill.passage)
     and passages.get(fill.passage) is some(passage)
     and passage.letter is some(letter)
@@ -64,5 +66,4 @@ pub spec fn fills(account: Account, passages: [Passage], index: Int, fill: Fill)
         and after.passage == fill.passage
         and after.span.start == fill.offset
     })
-    and account.pieces.size > 1
 }

@@ -21,10 +21,9 @@ data PassageLine is Json {
 
 data ResponseLine is Json { response: Text, group: Int, supports: List<Int>, parts: List<Part> }
 
-// The text is as this writer typed it. An individual part has no passage, but may fill a
-// `blank`. Only a shared part
-// can be `inside` another passage, or else `joined` to one. If it's joined at both ends, that's the
-// earlier one.
+// The text is as this writer typed it. An individual part has no passage, but may fill a `blank`.
+// Only a shared part can be `inside` another passage, or else `joined` to one. If it's joined at
+// both ends, that's the earlier one.
 data Part is Json {
   blank: Text?,
   passage: Int?,

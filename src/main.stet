@@ -15,13 +15,13 @@ import ./separation { separate }
 
 // Groups the campaign letters in a CSV file of responses, and shows what each writer added.
 data Options {
-  file: cli.File?,  // the responses, or standard input if it's left out
-  text_column: Text = "text",  // the column that holds each response
-  id_column: Text?,  // the column that names each response, in place of its row number
-  letters: cli.File?,  // a CSV file of the circulated letters, with the columns name and text
-  run_size: RunSize = 5,  // the words in a run. A found passage has at least twice as many
+  file: cli.File?,                // the responses, or standard input if it's left out
+  text_column: Text = "text",     // the column that holds each response
+  id_column: Text?,               // the column that names each response, in place of its row number
+  letters: cli.File?,             // the circulated letters, as CSV with the columns name and text
+  run_size: RunSize = 5,          // the words in a run. A found passage has at least twice as many
   min_supporters: Threshold = 3,  // how many responses must have a text for it to be shared
-  json: Bool,  // print JSON Lines, with every part of every response
+  json: Bool,                     // print JSON Lines, with every part of every response
 }
 
 Options is cli.Cli {
@@ -44,11 +44,7 @@ fn main() -> u8 {
 
   var letters = List<Letter>()
   if options.letters is some(file) {
-    letters = input.read_letters(
-      io.reader(file.path()).read_all(),
-      options.run_size,
-      edit corpus,
-    ) catch e {
+    letters = read_letters(file, options.run_size, edit corpus) catch e {
       return match e {
         InputError(problem) => report_error(1, "{file.path()}: {problem.message()}")
         io.Error(reason) => report_error(2, "{reason}")
@@ -80,6 +76,10 @@ fn print_blocks(blocks: [Block]) fails io.Error {
 fn read_responses(options: Options) -> Corpus {
   bytes = io.reader_or_stdin(options.file?.path()).read_all()
   input.read_corpus(bytes, options.text_column, options.id_column)
+}
+
+fn read_letters(file: cli.File, run_size: RunSize, edit corpus: Corpus) -> List<Letter> {
+  input.read_letters(io.reader(file.path()).read_all(), run_size, edit corpus)
 }
 
 fn report_error(exit_code: u8, message: Str) -> u8 {

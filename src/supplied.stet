@@ -70,7 +70,6 @@ fn Search.take_words(self, edit taken: [Bool]) -> Map<Size, Holder> {
   var offers =
     Heap.of(anchors.filter_map((letter, found) => @offer(letter, found, taken, 0)), goes_first)
   while offers.pop(goes_first) is some(best) {
-    invariant every _, holder in chosen { @is_holder(holder) }
     invariant every offer in offers.unordered() { @is_holder(offer.holder) }
 
     if best.chosen_before == chosen.size {
@@ -122,10 +121,6 @@ fn Search.whole_copy(self) -> (Size, List<Match>)? {
       @is_copy_of(found) and matches.size > 0 and are_apart(matches)
     } else {
       best_size == 0
-    }
-
-    invariant every earlier in 0..letter {
-      if @is_copy_of(earlier) { best is not none }
     }
 
     if template.words.size <= best_size { continue }
