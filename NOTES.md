@@ -98,15 +98,19 @@ rules on how a passage is worded, split or chosen are only for found ones.
   first. Then it's the one that takes more words, then the shorter, then the earlier. Words that fill
   a blank don't count toward that, but no later letter or passage can have them.
 - Unless the whole response copies a letter, it needs one of the letter's runs intact. A blank that's
-  filled within its limit doesn't break a run, or count toward the size of an edit beside it.
+  filled within its limit doesn't break a run, or count toward the size of an edit beside it. But it
+  breaks a quote as any insertion does, if it's over four words.
+- One word alone beside a filled blank is also the letter's if it's at least half of what's missing
+  there, up to the next blank. So "Councillor Smith" fills the blank in "Dear councillor [name]".
 - A blank is text in square brackets within one line. Brackets inside brackets are one pair, and one
   that has no partner is punctuation. Blanks with no word between them are one.
 - A letter's words are those that read the same whether its blanks are empty or hold a number. The
   rest belong to the blank, as in "[name]'s", "-£[amount]" or a line that's "[name] <[e-mail]>".
 - A supporter fills a blank with all of the words between the letter's words on each side of it, or
   the response's edge for a blank at the letter's start or end. They're an addition if there are over
-  ten for each pair of brackets, if the letter's word on either side is missing, or if they're in a
-  quote. An empty blank is no change. Given a choice, earlier blanks take fewer words.
+  ten for each pair of brackets, if the letter's word on either side is missing, if a letter that went
+  first has some of them, or if they're in a quote. An empty blank is no change. Given a choice,
+  earlier blanks take fewer words.
 - A citation shows any blank between its words, and none before or after them.
 - The letters' columns are always `name` and `text`, whatever `--text` and `--id` say. Names are
   compared as ids are. Letters have the same words if only case, punctuation or blanks differ.

@@ -41,15 +41,59 @@ The input is a UTF-8 CSV file with a header and a row for each response, or stan
 |-|-|-|
 | `--text COLUMN` | The column that holds the response | `text` |
 | `--id COLUMN` | The column that names it. A blank or repeated id is refused | the row number |
-| `--min RESPONSES` | How many responses must have a text for it to be shared | 3 |
-| `--run WORDS` | The words in a run. A passage has at least twice as many | 5 |
+| `--letters FILE` | The circulated letters, as a CSV file with the columns `name` and `text` | |
+| `--min RESPONSES` | How many responses must have a text for it to be found | 3 |
+| `--run WORDS` | The words in a run. A found passage has at least twice as many | 5 |
 | `--json` | Print a line of JSON for each passage, and for each response with all of its parts | |
 
 It exits with 1 for a mistake in the CSV, 2 for a wrong option or a file that can't be read, and 3
 if output was lost. [NOTES.md](NOTES.md) has the finer rules.
 
+## Supplying the letters
+If you have the campaigns' letters, put them in a CSV file. Text in square brackets is a *blank*.
+
+    name,text
+    Safer Streets,"I support the plan to close Mill Road. I have lived on [street] for years. [name]"
+
+    tmp/formletters responses.csv --id ref --letters letters.csv
+
+Each letter is then one passage, printed as typed, however few send it and whatever they change.
+Letters are numbered first and take their words first. Other passages are *found* among the rest.
+
+    PASSAGE 1 (Safer Streets): 3 supporters, 0 word for word, 2 only filled in and 1 with changes
+        I support the plan to close Mill Road. I have lived on [street] for years. [name]
+
+    GROUP 1: 3 responses with passage 1
+      A03
+          added between “I” and “support the plan to”: do not
+          filled in [street]: Elm Street
+      ONLY FILLED IN: 2 responses
+      A01
+          filled in [street]: Oak Lane
+          filled in [name]: Ann Webb
+      A02
+          filled in [street]: Park Row
+
+A blank holds up to ten words for each pair of brackets. More are an addition, and an empty blank is
+no change. Someone who filled in blanks and did nothing else is *only filled in*, and is listed last
+in their group.
+
+**A blank can hold a short opinion.** Someone who ends that letter with "Ann Webb. Actually, I am
+against this." is only filled in. Their words are all printed, so read those lines too.
+
+A found passage that's beside a letter is always joined to it, even as sentences of its own. Of two
+letters in one sentence, the shorter is joined.
+
+In JSON, a letter's line has `letter`, its name, and `filled_in`, the number who are only filled in.
+A part that fills a blank has `blank`, its label.
+
+It exits with 1, and names the file and the line, for a mistake in the CSV, a blank or repeated name,
+a letter with fewer than `--run` words, or two letters with the same words.
+
 ## Limits
-Read these before you skip whoever is word for word.
+Read these before you skip whoever is word for word. **Supplying a letter lifts the first five for
+that letter,** except that two supplied letters are still word for word as separate sentences, or if
+they're the same length.
 - **A shared text that's sent as sentences of its own, beside a letter, is still word for word,** even
   if it says "But do not close it until the new bypass has opened." So is a clause in the same
   sentence, if neither passage is both longer and more popular. Read every passage in a group's
@@ -67,25 +111,30 @@ Read these before you skip whoever is word for word.
 - A text that's shorter than two runs, which is ten words by default, is no passage, however many
   send it. If `--min` writers lengthen it with the same few words, their version can be one, with no
   addition shown. A lower `--run` finds shorter letters.
+- A response has to keep a run of a letter intact, apart from its blanks, even if the letter is
+  supplied. So one edit in the middle of a very short letter can make it all the writer's own words.
 
 ## How it works
 | In src/ | What it does |
 |-|-|
 | words, corpus | Numbers the words, and keeps the one copy of the text |
+| blanks | Splits a supplied letter into words and blanks |
+| letter_runs, copies, supplied | Finds who holds each supplied letter, one response at a time |
 | run_table | Hashes every run into a flat table of first locations and counts of responses |
 | common_runs | Lists where each response has the runs that are common |
 | stitch | Joins common runs into a draft, by a majority of their writers |
-| align, holders | Lines up responses with a draft, to find who supports or quotes it |
+| align, align_letters, holders | Lines up responses with a draft or a letter, to find who supports or quotes it |
 | passages | Keeps the parts of each draft that its holders agree on |
 | accounts | Accounts for every word |
 | enclosures, joins | Finds the shared words that are inside another passage, or joined to one |
-| gaps, changes, separation | Lists the changes and forms the groups |
+| gaps, fills, changes, separation | Lists the changes and forms the groups |
 | report, json_report | Puts the answer into words, or JSON |
 | *_lemmas | Holds the longer proofs |
 
 On one core, 50,000 responses (15 million words, 68 MB) take about 2.5 s and 390 MB, or 4 s and
 1.1 GB if they share nothing. 600,000 take 38 s and 4.7 GB. Positions have 32 bits, so more than
-4 GiB of text is refused.
+4 GiB of text is refused. With 50 supplied letters, 50,000 take about 6 s, or 13 s if the letters are
+nearly the same and every writer changes theirs.
 
 ## What's proved, and what's tested
 The proofs start from the numbered words, and hold for any run that finishes. They don't say that a
@@ -97,27 +146,36 @@ nothing would meet them, so that part is only tested.
 - The table's count for a run is exactly the number of responses that have it, however often each
   repeats it, and even when hashes collide. It gives every run that `--min` responses have, and no
   other. Listing where those runs occur is only tested.
-- A word is only shared if `--min` different responses have that same word of the passage, so
-  repeating a phrase in one response can't make it shared.
+- Unless it's a supplied letter's, a word is only shared if `--min` different responses have that
+  same word of the passage, so repeating a phrase in one response can't make it shared.
+- The supplied letters are the first passages, in order, and have just their own words, whatever was
+  sent.
+- Given the letters' words and their blanks' limits, a response that's a letter with just its blanks
+  filled is always matched with one letter that it copies, and no other. That it's then reported with
+  no other changes is only tested.
 - Every response is in exactly one group, with those that support the same passages. A passage's
-  count of supporters is the number of responses that support it, and is at least `--min`. Deciding
-  who has enough of it to be a supporter is only tested.
+  count of supporters is the number of responses that support it, and is at least `--min` if it was
+  found. Deciding who has enough of it to be a supporter is only tested.
 - Given a response's parts, its changes list all of the writer's own words, wherever they stand, and
   any other words that aren't from a supported passage. Whatever lies inside a supported passage is
-  an addition. They also list each word that's left out of such a passage, and each of its parts
-  that comes next after a later one. Nothing is listed that didn't happen.
+  an addition, or fills a blank. They also list each word that's left out of such a passage, and each
+  of its parts that comes next after a later one. Nothing is listed that didn't happen.
+- A part fills a blank exactly when it's a supporter's own words, within the limit, between the
+  letter's words on each side of the blank or the response's edge.
+- Nobody who has words of both a supplied letter and a found passage is word for word or only filled
+  in.
 - A writer's own words are placed by the shared parts just before and after them. Shared words inside
   a passage are placed by that passage's nearest parts. A shared part is found to be inside another
   passage exactly when it is, and the one that's chosen is the nearest before it.
 - A shared part is listed as joined exactly when it is, and is placed by the parts that it's joined
   to. Finding where sentences end is only tested.
 - A supporter is counted word for word exactly when their response is whole passages, one after
-  another, and nothing else, and none of them runs into a sentence of a longer, more popular one.
+  another, and nothing else, and none of them is joined to another.
 - The report lists every response exactly once, by name, above one line for each of its changes. It
   says "word for word" there only for a supporter who has none. No text can break a change's line
   in two, the line for a writer's own words ends with them, and the whole report is printed. The
-  rest of each line's wording, the passages' text, the headings, which group's heading a response is
-  under, and the tidying of white space are only tested.
+  rest of each line's wording, the passages' text, the headings, which heading a response is
+  under, the count of those only filled in, and the tidying of white space are only tested.
 
 **Checked on every run:** each part that's called shared has the passage's own words, in its order,
 and no word of a response is shared twice. The program stops if either is false.
@@ -137,7 +195,13 @@ and no word of a response is shared twice. The program stops if either is false.
   search can still split or miss a letter if much of its text is also sent apart from it, most of
   all if many of its writers edit it too.
 - Letters that are mixed in any order are each placed in the right one, or beside it.
+- Finding a supplied letter's blanks, choosing between letters, and lining up an edited response
+  across its blanks. If an edit is within a few words of a blank that's filled with the letter's own
+  words, one of those may be shown as left out.
+- Who supports a supplied letter, and whether they're word for word or only filled in, is the same
+  for a response alone as among others.
 - A made-up consultation of 50,000 gives exactly the letters, supporters and additions that were put
-  in it. It hasn't been tried on a real consultation.
+  in it. With 50 letters supplied, it gives exactly what was filled in too. It hasn't been tried on a
+  real consultation.
 
 That the table copies no text is neither proved nor tested. Its slots are four numbers each.
