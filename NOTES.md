@@ -5,6 +5,10 @@
   "[number]th" is sent as one word, such as "Ann's" or "5th". If "s" and "th" were the letter's words
   they'd be left out, which would break rule 10. So the blank is filled in with "Ann's", and a letter
   that's mistyped as "lived on[street]" has its blank filled in with "on Oak Lane".
+- **May an answer without `--letters` change, to mend an older misreading?** If "the" is inserted before
+  one found letter, and the next letter in that response opens "the road road is", that first "the" is
+  taken for the second letter's. The first letter is then shown as inside the second. The writer is
+  still "with changes". `stet test src/separation.tests --for 2m` can find this. Rule 11 keeps it as is.
 
 ## Rules that must always hold
 These go by the passages and shared words that were found. README.md gives the limits of that.
