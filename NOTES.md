@@ -7,8 +7,8 @@
   that's mistyped as "lived on[street]" has its blank filled in with "on Oak Lane".
 - **May an answer without `--letters` change, to mend an older misreading?** If "the" is inserted before
   one found letter, and the next letter in that response opens "the road road is", that first "the" is
-  taken for the second letter's. The first letter is then shown as inside the second. The writer is
-  still "with changes". `stet test src/separation.tests --for 2m` can find this. Rule 11 keeps it as is.
+  taken for the second letter's. The first letter is then shown as inside the second. The inserted
+  words are still additions, and the writer is "with changes". Rule 11 keeps it as it is.
 
 ## Rules that must always hold
 These go by the passages and shared words that were found. README.md gives the limits of that.
