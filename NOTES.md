@@ -1,22 +1,18 @@
 # Notes
 
 ## Open questions
-- **Is it right that a word that touches a blank is part of it?** A letter's "[name]'s" or
-  "[number]th" is sent as one word, such as "Ann's" or "5th". If "s" and "th" were the letter's words
-  they'd be left out, which would break rule 10. So the blank is filled in with "Ann's", and a letter
-  that's mistyped as "lived on[street]" has its blank filled in with "on Oak Lane".
-- **May an answer without `--letters` change, to mend an older misreading?** If "the" is inserted before
-  one found letter, and the next letter in that response opens "the road road is", that first "the" is
-  taken for the second letter's. The first letter is then shown as inside the second. The inserted
-  words are still additions, and the writer is "with changes". Rule 11 keeps it as it is.
+- **Should `--brief` hide a short addition that's inserted in a letter, such as "not"?** Its ticket
+  hides every short addition, but SPEC.md and rule 3 say that an inserted word is always shown, and the
+  ticket doesn't lift that. So those lines stay. That includes words in mid-sentence between two
+  passages, since a letter may have been split there.
 
 ## Rules that must always hold
 These go by the passages and shared words that were found. README.md gives the limits of that.
 1. Every word of a response is accounted for, exactly once, as shared or individual.
 2. Repeating a phrase within one response never makes it count as shared.
 3. Whatever a writer puts inside a passage, such as "not", is shown as an addition at its place,
-   even if others sent those words too, or as filled in if it fills a blank. Nobody who broke into a
-   passage is counted word for word.
+   even if others sent those words too, or as filled in if it fills a blank. That holds with `--brief`
+   too. Nobody who broke into a passage is counted word for word.
 4. A word that a writer leaves out of a passage is shown too, so nobody is counted as sending a
    passage word for word unless they did.
 5. Every response is in exactly one group, and counts at most once among a passage's supporters.
@@ -30,6 +26,8 @@ These go by the passages and shared words that were found. README.md gives the l
 10. A response that is a supplied letter with just its blanks filled, within the limit, is never "with
     changes", and all of its writer's own words are shown.
 11. Without `--letters`, none of the rules for supplied letters changes any answer.
+12. The report lists every response exactly once, with or without `--brief`.
+13. `--brief` never changes who is word for word, only filled in or with changes.
 
 ## Other rules
 A passage is either a letter that's *supplied* by `--letters`, or is *found* among the responses. The
@@ -67,6 +65,10 @@ rules on how a passage is worded, split or chosen are only for found ones.
 - Where an insertion or an omission opens as the words after it do, or ends as those before it do,
   the repeated words count toward a run, or those first or last words, on its far side too. So
   "I cycle." before "I have lived on" is treated as "We cycle." is.
+- A letter isn't read as opening before another letter, or closing after one, if the writer also has
+  all of those words on its own side of that letter. The far ones are then an addition, or the other
+  letter's if it lacks them. A found text that everyone sends inside the letter is a clause, and not
+  another letter, so it stays inside.
 - To support a passage, a response needs half of its words. If those are fewer than two runs, it
   needs three quarters.
 - A response with less, but with two runs' worth in one place, quotes the passage. Those words are
@@ -95,6 +97,13 @@ rules on how a passage is worded, split or chosen are only for found ones.
   it the text column. An empty cell is a blank response, and an empty line is skipped.
 - In the report, an addition's line breaks become spaces, and control characters become U+FFFD.
 
+### The brief report
+- `--brief` counts words as the totals do, so an emoji or a sign is one.
+- An addition is inserted, and so is always shown, if any one passage has words both before and after
+  it, even as a quote. So is one between two passages, if no sentence ends just before or after it.
+- Words before or after all of the shared ones are never inserted, even if they run into the letter's
+  sentence or replace its first or last words. The "left out" line stays.
+
 ### Supplied letters
 - Letters take their words first, by the same rules for supporting, quoting and changes. Other passages
   are then found among the remaining words.
@@ -109,7 +118,8 @@ rules on how a passage is worded, split or chosen are only for found ones.
 - A blank is text in square brackets within one line. Brackets inside brackets are one pair, and one
   that has no partner is punctuation. Blanks with no word between them are one.
 - A letter's words are those that read the same whether its blanks are empty or hold a number. The
-  rest belong to the blank, as in "[name]'s", "-£[amount]" or a line that's "[name] <[e-mail]>".
+  rest belong to the blank, as in "[name]'s", "-£[amount]" or a line that's "[name] <[e-mail]>". So
+  "[name]'s" is filled in with "Ann's", and a mistyped "on[street]" with "on Oak Lane".
 - A supporter fills a blank with all of the words between the letter's words on each side of it, or
   the response's edge for a blank at the letter's start or end. They're an addition if there are over
   ten for each pair of brackets, if the letter's word on either side is missing, if a letter that went
