@@ -4,7 +4,7 @@
 - **Should `--brief` hide a short addition that's inserted in a letter, such as "not"?** Its ticket
   hides every short addition, but SPEC.md and rule 3 say that an inserted word is always shown, and the
   ticket doesn't lift that. So those lines stay. That includes words in mid-sentence between two
-  passages, since a letter may have been split there.
+  passages, since a letter may have been split there, or in place of a letter's first or last words.
 
 ## Rules that must always hold
 These go by the passages and shared words that were found. README.md gives the limits of that.
@@ -101,8 +101,8 @@ rules on how a passage is worded, split or chosen are only for found ones.
 - `--brief` counts words as the totals do, so an emoji or a sign is one.
 - An addition is inserted, and so is always shown, if any one passage has words both before and after
   it, even as a quote. So is one between two passages, if no sentence ends just before or after it.
-- Words before or after all of the shared ones are never inserted, even if they run into the letter's
-  sentence or replace its first or last words. The "left out" line stays.
+- So is one that's in mid-sentence with a supported passage, in place of its first or last words, as in
+  "We do not support" for "I support". One that's before or after the whole passage isn't inserted.
 
 ### Supplied letters
 - Letters take their words first, by the same rules for supporting, quoting and changes. Other passages
