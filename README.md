@@ -44,10 +44,35 @@ The input is a UTF-8 CSV file with a header and a row for each response, or stan
 | `--letters FILE` | The circulated letters, as a CSV file with the columns `name` and `text` | |
 | `--min RESPONSES` | How many responses must have a text for it to be found | 3 |
 | `--run WORDS` | The words in a run. A found passage has at least twice as many | 5 |
+| `--brief WORDS` | Leave out additions of at most this many words, unless they were inserted | |
 | `--json` | Print a line of JSON for each passage, and for each response with all of its parts | |
 
 It exits with 1 for a mistake in the CSV, 2 for a wrong option or a file that can't be read, and 3
 if output was lost. [NOTES.md](NOTES.md) has the finer rules.
+
+## A brief report
+Most people add only a greeting, a name or "Thanks". This leaves out each addition of a writer's own
+that has at most three words, so that those who added nothing more are listed together.
+
+    tmp/formletters responses.csv --id ref --brief 3
+
+    GROUP 1: 7 responses with passage 1
+      3 responses: A02, A03, A05
+          short additions not shown
+      2 responses: A01, A04
+          word for word
+      A06
+          added after “approve it this year.”: It took me ten minutes to cross on Monday.
+      A07
+          added between “I” and “support the plan to”: do not
+          short additions not shown
+
+Words that were inserted in a letter, like A07's "do not", are shown however few they are. So are the
+other kinds of line. The totals, passages and groups don't change, and `--json` ignores the option.
+
+**A short sign-off can hold an opinion.** Someone who ends a letter with "Actually, I disagree." is
+listed with those who only signed it, and so is someone who puts "Never" before it. They're still
+counted as "with changes", but only the full report has their words.
 
 ## Supplying the letters
 If you have the campaigns' letters, put them in a CSV file. Text in square brackets is a *blank*.

@@ -5,6 +5,7 @@
 import cli
 import io
 import system
+import ./brief { ShortSize }
 import ./common_runs { Threshold }
 import ./corpus { Corpus, Letter }
 import ./input { InputError }
@@ -21,6 +22,7 @@ data Options {
   letters: cli.File?,             // the circulated letters, as CSV with the columns name and text
   run_size: RunSize = 5,          // the words in a run. A found passage has at least twice as many
   min_supporters: Threshold = 3,  // how many responses must have a text for it to be shared
+  short_size: ShortSize?,         // leave out additions of at most this many words, unless inserted
   json: Bool,                     // print JSON Lines, with every part of every response
 }
 
@@ -31,6 +33,7 @@ Options is cli.Cli {
   letters as "--letters FILE"
   run_size as "--run WORDS"
   min_supporters as "--min RESPONSES"
+  short_size as "--brief WORDS"
 }
 
 fn main() -> u8 {
@@ -57,7 +60,7 @@ fn main() -> u8 {
     if options.json {
       io.with_stdout(add => json_report.write(corpus, separation, text => add(text)))
     } else {
-      print_blocks(report.blocks(corpus, separation))
+      print_blocks(report.blocks(corpus, separation, options.short_size))
     }
   } catch e {
     return report_error(3, "the report is incomplete: {e}")

@@ -825,3 +825,194 @@ test "those who only fill in a letter's blanks aren't with changes" with scenari
 
     """)
 }
+
+const approval: Text = "I {plan} {reasons}"
+
+test "--brief lists together those whose additions were all short" with scenarios {
+  texts: List<Text> = [
+    approval,
+    "{approval}\nAnn Webb",
+    "Hello!\n{approval}",
+    approval,
+    "Good morning.\n{approval}\nThanks, Bob Hill",
+    "{approval} It took me ten minutes to cross on Monday.",
+  ]
+
+  expect_output("--brief 3", texts.map(text => (1, text)), """
+    6 responses, 179 words: 162 shared and 17 individual
+
+    PASSAGE 1: 6 supporters, 2 word for word and 4 with changes
+        {approval}
+
+    GROUP 1: 6 responses with passage 1
+      3 responses: 1, 2, 4
+          short additions not shown
+      2 responses: 0, 3
+          word for word
+      5
+          added after “approve it this year.”: It took me ten minutes to cross on Monday.
+
+    """)
+}
+
+test "--brief keeps a longer addition, and says after it that others were left out" with scenarios {
+  baker = "I run the bakery at number 12."
+  batches: List<(Int, Text)> = [
+    (3, trade),
+    (1, "{trade}\nCy Park, The Bakery"),
+    (1, "{trade}\nDi Shaw, 12 Mill Road"),
+    (1, "{baker} {trade}\nEd Cole"),
+    (1, "{baker} {trade}"),
+    (1, "{baker} {trade}\nFlo Cole"),
+  ]
+
+  expect_output("--brief 4", batches, """
+    8 responses, 146 words: 112 shared and 34 individual
+
+    PASSAGE 1: 8 supporters, 3 word for word and 5 with changes
+        {trade}
+
+    GROUP 1: 8 responses with passage 1
+      3 responses: 0, 1, 2
+          word for word
+      2 responses: 5, 7
+          added before “Our shops cannot survive”: {baker}
+          short additions not shown
+      3
+          short additions not shown
+      4
+          added after “should not go ahead.”: Di Shaw, 12 Mill Road
+      6
+          added before “Our shops cannot survive”: {baker}
+
+    """)
+}
+
+test "--brief keeps what was left out, and a short response of the writer's own" with scenarios {
+  cut = "I {plan} Please approve it this year."
+  batches: List<(Int, Text)> = [
+    (5, approval),
+    (1, "{cut}\nAnn Webb"),
+    (1, cut),
+    (1, "No thanks."),
+    (1, ""),
+  ]
+  expect_output("--brief 5", batches, """
+    9 responses, 171 words: 167 shared and 4 individual
+
+    PASSAGE 1: 7 supporters, 5 word for word and 2 with changes
+        {approval}
+
+    GROUP 1: 7 responses with passage 1
+      5 responses: 0, 1, 2, 3, 4
+          word for word
+      5
+          left out of passage 1, words 12-22: It will make the walk to school safer for our children.
+          short additions not shown
+      6
+          left out of passage 1, words 12-22: It will make the walk to school safer for our children.
+
+    GROUP 2: 2 responses with no passage
+      7
+          wrote: No thanks.
+      8
+          blank
+
+    """)
+}
+
+test "--brief keeps what was filled in, and a signer isn't only filled in" with scenarios {
+  letter = "I support the plan to close Mill Road. I have lived on [street] for years. Please approve it this year."
+  (oak, elm) = (letter.replace("[street]", "Oak Lane"), letter.replace("[street]", "Elm Street"))
+  batches: List<(Int, Text)> = [
+    (1, oak),
+    (1, "{oak}\nAnn Webb"),
+    (1, "{elm}\nThanks!"),
+    (1, "Hello!\n{oak}"),
+  ]
+  expect_with_letters("--brief 2", [("Safer Streets", letter)], batches, """
+    4 responses, 88 words: 76 shared and 12 individual
+
+    PASSAGE 1 (Safer Streets): 4 supporters, 0 word for word, 1 only filled in and 3 with changes
+        {letter}
+
+    GROUP 1: 4 responses with passage 1
+      2 responses: 1, 3
+          filled in [street]: Oak Lane
+          short additions not shown
+      2
+          filled in [street]: Elm Street
+          short additions not shown
+      ONLY FILLED IN: 1 response
+      0
+          filled in [street]: Oak Lane
+
+    """)
+}
+
+test "--brief keeps words that were added from a passage" with scenarios {
+  condition = "only if the bus route is put back first, as was promised."
+  run_on = "{approval.trim_suffix(".")}, {condition}"
+  expect_output("--brief 20", [(7, approval), (2, run_on), (1, "{run_on}\nAnn Webb")], """
+    10 responses, 308 words: 306 shared and 2 individual
+
+    PASSAGE 1: 10 supporters, 7 word for word and 3 with changes
+        {approval}
+
+    PASSAGE 2: 3 supporters, 0 word for word and 3 with changes
+        {condition}
+
+    GROUP 1: 7 responses with passage 1
+      7 responses: 0, 1, 2, 3, 4, 5, 6
+          word for word
+
+    GROUP 2: 3 responses with passages 1, 2
+      2 responses: 7, 8
+          added from passage 2, words 1-12, after “approve it this year.”: {condition}
+      9
+          added from passage 2, words 1-12, after “approve it this year.”: {condition}
+          short additions not shown
+
+    """)
+}
+
+test "--brief keeps an inserted \"not\"" with scenarios {
+  against = approval.replace("I support", "I do not support")
+  expect_output("--brief 3", [(4, approval), (1, "{against}\nAnn Webb")], """
+    5 responses, 139 words: 135 shared and 4 individual
+
+    PASSAGE 1: 5 supporters, 4 word for word and 1 with changes
+        {approval}
+
+    GROUP 1: 5 responses with passage 1
+      4 responses: 0, 1, 2, 3
+          word for word
+      4
+          added between “I” and “support the plan to”: do not
+          short additions not shown
+
+    """)
+}
+
+test "--json ignores --brief" with scenarios {
+  whole = `"group":1,"supports":[1],"parts":[{"passage":1,"first_word":1,"words":14,`
+    + "\"text\":\"{trade}\\n\"}"
+  expect_output("--brief 2 --json", [(2, trade), (1, "{trade}\nAnn Webb")], """
+    \{"passage":1,"supporters":3,"word_for_word":2,"words":14,"text":"{trade}"}
+    \{"response":"0",{whole}]}
+    \{"response":"1",{whole}]}
+    \{"response":"2",{whole},\{"words":2,"text":"Ann Webb\\n"}]}
+
+    """)
+}
+
+test "--brief takes only a whole number from 1 up" with scenarios {
+  with_tool(() => {
+    for value in ["0", "-1", "2.5", "few", "", "0 --json"] {
+      refused = run_command("in.csv --brief {value}")
+      expect refused.exit_code == 2 and refused.stdout == "" and refused.stderr.contains("brief")
+    }
+
+    expect run_command("in.csv --brief 1").exit_code == 0
+  })
+}

@@ -2,6 +2,7 @@
 import printf
 import unicode
 import ./accounts { Excerpt }
+import ./brief { ShortSize }
 import ./changes { Change, are_only_fills }
 import ./corpus { Corpus }
 import ./passages { Passage }
@@ -11,12 +12,17 @@ import ./span { Span }
 // This many of a passage's words are enough to find a place in it.
 const context_size = 4
 const names_per_line = 10
+const shortened_line = "      short additions not shown\n"
 
 // A stretch of the report, and the responses that it lists. A heading or a passage lists none.
 pub data Block { responses: List<Size> = [], text: Text }
 
-// Returns the report, in the order that it's printed.
-pub fn blocks(corpus: Corpus, separation: Separation) -> List<Block> {
+// Returns the report, in the order that it's printed. It's a brief one if it's given a short size.
+pub fn blocks(
+  corpus: Corpus,
+  separation: Separation,
+  short_size: ShortSize? = none,
+) -> List<Block> {
   proved require are_groups_of(separation.groups, separation.accounts)
 
   // Every response is listed exactly once, above the description of its own changes.
@@ -26,7 +32,7 @@ pub fn blocks(corpus: Corpus, separation: Separation) -> List<Block> {
 
   claim every block in result {
     every response in block.responses {
-      if describe_response(corpus, separation, response) returns description {
+      if describe_response(corpus, separation, short_size, response) returns description {
         if list_names(corpus, block.responses) returns names { block.text == names + description }
       }
     }
@@ -46,21 +52,26 @@ pub fn blocks(corpus: Corpus, separation: Separation) -> List<Block> {
 
     members = counted(group.responses.size, "response")
     report.push(Block { text: "\nGROUP {index + 1}: {members} with {contents(group)}\n" })
-    report.append(group_entries(corpus, separation, group.responses))
+    report.append(group_entries(corpus, separation, short_size, group.responses))
   }
 
   report
 }
 
 // Those who only filled in blanks come last, so that they don't bury the real changes.
-fn group_entries(corpus: Corpus, separation: Separation, responses: [Size]) -> List<Block> {
+fn group_entries(
+  corpus: Corpus,
+  separation: Separation,
+  short_size: ShortSize?,
+  responses: [Size],
+) -> List<Block> {
   claim every response: Int {
     times_listed(result, response) == responses.count(member => member == response)
   }
 
   claim every block in result {
     every response in block.responses {
-      if describe_response(corpus, separation, response) returns description {
+      if describe_response(corpus, separation, short_size, response) returns description {
         if list_names(corpus, block.responses) returns names { block.text == names + description }
       }
     }
@@ -75,24 +86,29 @@ fn group_entries(corpus: Corpus, separation: Separation, responses: [Size]) -> L
     }
   }
 
-  var listed = entries(corpus, separation, others)
+  var listed = entries(corpus, separation, short_size, others)
   if not filled_in.is_empty() {
     listed.push(Block { text: "  ONLY FILLED IN: {counted(filled_in.size, "response")}\n" })
-    listed.append(entries(corpus, separation, filled_in))
+    listed.append(entries(corpus, separation, short_size, filled_in))
   }
 
   listed
 }
 
 // Responses with the same changes are listed together, so that those are only read once.
-fn entries(corpus: Corpus, separation: Separation, responses: [Size]) -> List<Block> {
+fn entries(
+  corpus: Corpus,
+  separation: Separation,
+  short_size: ShortSize?,
+  responses: [Size],
+) -> List<Block> {
   claim every response: Int {
     times_listed(result, response) == responses.count(member => member == response)
   }
 
   claim every block in result {
     every response in block.responses {
-      if describe_response(corpus, separation, response) returns description {
+      if describe_response(corpus, separation, short_size, response) returns description {
         if list_names(corpus, block.responses) returns names { block.text == names + description }
       }
     }
@@ -107,11 +123,14 @@ fn entries(corpus: Corpus, separation: Separation, responses: [Size]) -> List<Bl
 
     invariant every description, members in by_description {
       every member in members {
-        if describe_response(corpus, separation, member) returns own { own == description }
+        if describe_response(corpus, separation, short_size, member) returns own {
+          own == description
+        }
       }
     }
 
-    by_description.get_or_insert(describe_response(corpus, separation, response), []).push(response)
+    by_description.get_or_insert(describe_response(corpus, separation, short_size, response), [])
+      .push(response)
   }
 
   var listed = by_description.map((description, members) => {
@@ -187,13 +206,34 @@ fn append_name(edit text: Text, comma: Str, name: Str) {
   text.add(name)
 }
 
-fn describe_response(corpus: Corpus, separation: Separation, response: Size) -> Text {
+fn describe_response(
+  corpus: Corpus,
+  separation: Separation,
+  short_size: ShortSize?,
+  response: Size,
+) -> Text {
   // Each of its changes is a line, in order, and there are no others.
-  claim if separation.changes[response].size > 0 {
+  claim if short_size is none and separation.changes[response].size > 0 {
     result
       == separation.changes[response]
         .map(change => Describer { corpus, passages: separation.passages }.line(change))
         .join("")
+  }
+
+  // A brief report has a line for each change that it shows, and then one more if it left any out.
+  claim if short_size is some(size) and separation.changes[response].size > 0 {
+    shown = brief.shown(
+      corpus,
+      separation.accounts[response],
+      separation.passages,
+      separation.changes[response],
+      size,
+    )
+    result
+      == shown
+          .map(change => Describer { corpus, passages: separation.passages }.line(change))
+          .join("")
+        + if shown.size < separation.changes[response].size { shortened_line } else { "" }
   }
 
   // Only a supporter who changed nothing is called word for word.
@@ -208,7 +248,10 @@ fn describe_response(corpus: Corpus, separation: Separation, response: Size) -> 
   }
 
   describer = Describer { corpus, passages: separation.passages }
-  changes.map(change => describer.line(change)).join("")
+  size = short_size else return changes.map(change => describer.line(change)).join("")
+  shown = brief.shown(corpus, separation.accounts[response], separation.passages, changes, size)
+  shown.map(change => describer.line(change)).join("")
+    + if shown.size < changes.size { shortened_line } else { "" }
 }
 
 type Describer { corpus: read Corpus, passages: [Passage] }
