@@ -150,9 +150,11 @@ they're the same length.
 | stitch | Joins common runs into a draft, by a majority of their writers |
 | align, align_letters, holders | Lines up responses with a draft or a letter, to find who supports or quotes it |
 | passages | Keeps the parts of each draft that its holders agree on |
+| ends | Mends a letter that was read as opening or closing beyond another |
 | accounts | Accounts for every word |
 | enclosures, joins | Finds the shared words that are inside another passage, or joined to one |
 | gaps, fills, changes, separation | Lists the changes and forms the groups |
+| brief | Chooses the changes that a brief report shows |
 | report, json_report | Puts the answer into words, or JSON |
 | *_lemmas | Holds the longer proofs |
 
@@ -210,7 +212,6 @@ and no word of a response is shared twice. The program stops if either is false.
   stages. Drawn responses are rebuilt from the JSON, and its numbers are counted again.
 - An inserted word is an addition wherever it stands, unless two thirds of the letter's writers have
   it. That's also tried with several words in each of several letters, sent alone or together.
-  There, one that's the next letter's first word can rarely be taken for it. NOTES.md has the case.
 - A shared clause that fewer than two thirds of the writers insert is an addition at every place, and
   they aren't word for word. The limits above give the cases that fall short of that.
 - A sentence that's inserted beside a letter's first or last few words is the only change that's

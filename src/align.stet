@@ -91,6 +91,33 @@ pub fn align(
   aligner.matches
 }
 
+// Returns the kept matches, and those beyond the edits beside them, in the response's order.
+pub fn extend(
+  corpus: Corpus,
+  taken: [Bool],
+  response: Span,
+  letter: Template,
+  kept: [Match],
+  run_size: Int,
+) -> List<Match> {
+  require run_size > 0
+  claim are_apart(result)
+
+  var aligner = Aligner.new(corpus, taken, response, letter.words, letter.limits, run_size)
+  for found in kept {
+    pair = Pair { position: found.position, offset: found.offset }
+    if not (0 < found.size <= aligner.match_size(pair, :forward)) {
+      panic("a kept match only has unused words")
+    }
+
+    _ = aligner.accept(pair, :forward, found.size)
+  }
+
+  aligner.bridge_all_edits()
+  aligner.settle_seams()
+  merged(aligner.matches)
+}
+
 fn Aligner.new(
   corpus: Corpus,
   taken: [Bool],

@@ -1016,3 +1016,32 @@ test "--brief takes only a whole number from 1 up" with scenarios {
     expect run_command("in.csv --brief 1").exit_code == 0
   })
 }
+
+test "a word before one letter isn't taken for the first of the next" with scenarios {
+  pool = "please do not close the pool where all of our children learn to swim"
+  road = "the road is not wide enough for a bus lane as well as parking"
+  both = "the {pool} {road.replace("the road", "the main road")}"
+  expect_output("", [(1, both), (3, "{pool}"), (4, "{road}")], """
+    8 responses, 128 words: 126 shared and 2 individual
+
+    PASSAGE 1: 5 supporters, 4 word for word and 1 with changes
+        {road}
+
+    PASSAGE 2: 4 supporters, 3 word for word and 1 with changes
+        {pool}
+
+    GROUP 1: 4 responses with passage 1
+      4 responses: 4, 5, 6, 7
+          word for word
+
+    GROUP 2: 3 responses with passage 2
+      3 responses: 1, 2, 3
+          word for word
+
+    GROUP 3: 1 response with passages 2, 1
+      0
+          added before “please do not close”: the
+          added between “the” and “road is not wide”: main
+
+    """)
+}

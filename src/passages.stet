@@ -1,7 +1,7 @@
 // Chooses the shared passages, most popular first. Each takes the words that it matches, so a later
 // one can't use them. That's why a word that many writers inserted stays an addition: the words on
 // either side are already taken, and it's too short to be a passage by itself.
-import ./align { are_apart, has_word }
+import ./align { Match, are_apart, has_word }
 import ./common_runs { CommonRuns, Run }
 import ./corpus { Corpus, Letter, Word }
 import ./holders { Holder, HolderSearch, are_distinct, count_with_word, min_passage_size }
@@ -39,6 +39,23 @@ pub spec fn Passage.is_shared_by(self, responses: Int) -> Bool {
     and @supporter_count == @holders.count(holder => holder.is_supporter)
     and @supporter_count >= responses
     and every offset in 0..@sources.size { count_with_word(@holders, offset) >= responses }
+}
+
+// Gives a holder other matches, if those have all of the passage's words that it had. Returns
+// whether they do.
+pub fn Passage.rematch(edit self, holder: Size, take matches: List<Match>) -> Bool {
+  loses_nothing = offsets_in(matches).has_all(offsets_in(@holders[holder].matches))
+  if loses_nothing { @holders[holder].matches = matches }
+  loses_nothing
+}
+
+fn offsets_in(matches: [Match]) -> Set<Int> {
+  var offsets = Set<Int>()
+  for found in matches {
+    for offset in found.offset..found.offset + found.size { offsets.add(offset) }
+  }
+
+  offsets
 }
 
 pub fn Passage.whole(self) -> Span { Span { start: 0, end: @sources.size } }

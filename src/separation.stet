@@ -4,6 +4,7 @@ import ./align
 import ./changes { Change, are_only_fills, is_word_for_word }
 import ./common_runs { CommonRuns, Threshold }
 import ./corpus { Corpus, Letter }
+import ./ends
 import ./holders { Holder, are_distinct, count_with_word }
 import ./joins { runs_into }
 import ./passages { Passage }
@@ -125,6 +126,7 @@ fn all_passages(corpus: Corpus, common: CommonRuns, letters: [Letter]) -> List<P
   var taken = List.filled(corpus.words.size, false)
   var found = supplied.find(corpus, letters, common.run_size, edit taken)
   found.append(passages.find(corpus, common, taken))
+  ends.mend(corpus, common.run_size, taken, edit found)
   found
 }
 

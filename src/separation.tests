@@ -97,19 +97,6 @@ fn Version.outweighed_letters(self, changed: [Version]) -> List<Campaign> {
   outweighed
 }
 
-// Returns whether the writer also inserted each of a letter's words up to this excerpt's end. The
-// letter can then be read as opening with those, around an earlier one.
-fn Version.has_inserted(
-  self,
-  corpus: Corpus,
-  separation: Separation,
-  opening: accounts.Excerpt,
-) -> Bool {
-  separation.passages[opening.passage].sources[..opening.span.end].all(source => {
-    @inserted().any(extra => extra.text == corpus.word_text(source).trim())
-  })
-}
-
 fn supporters(campaign: Campaign, changed: [Version]) -> Int {
   campaign.senders + changed.count(version => version.has_letter(campaign))
 }
@@ -139,9 +126,6 @@ test "words that are inserted in several letters at once are all additions" (ver
     outweighed = version.outweighed_letters(changed).map(campaign => campaign.text.words().list())
     changes = separation.changes[response].map(change => match change {
       :added(own, _, _) => corpus.text_of(own)
-      :inserted(_, opening, _) if version.has_inserted(corpus, separation, opening) => ""
-      :inserted(opening, _, _) | :joined(opening, _)
-        if version.has_inserted(corpus, separation, opening) => ""
       :joined(excerpt, _) => {
         passage = separation.passages[excerpt.passage]
         expect outweighed.has(passage.text_of(corpus, passage.whole()).words().list())
@@ -155,12 +139,12 @@ test "words that are inserted in several letters at once are all additions" (ver
   }
 }
 
-test "inserted words are all additions, though one is taken for a later letter's first word" {
+test "an inserted word isn't taken for a later letter's first word" {
   both = "the {Campaign.pool.text} {Campaign.road.text.replace("the road", "the road road")}"
   corpus = corpus_of([both] + sent([(14, "{Campaign.pool.text}"), (15, "{Campaign.road.text}")]))
-  [:inserted(_, _, _), :added(own, _, _)] =
-    separate(corpus, 4, 3).changes[0] else panic("the first letter should be inside the second")
-  expect corpus.text_of(own) == "the road "
+  [:added(first, _, _), :added(second, _, _)] =
+    separate(corpus, 4, 3).changes[0] else panic("there should be two additions")
+  expect (corpus.text_of(first), corpus.text_of(second)) == ("the ", "road ")
 }
 
 // With so few words, letters, fills and found passages overlap in every way.
