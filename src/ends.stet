@@ -21,19 +21,19 @@ type Mender {
   response: Span = Span { start: 0, end: 0 },
   owners: List<Size?> = [],                  // the passage that has each word of that response
   clauses: Map<(Size, Size), Bool> = Map(),  // whether one passage is a clause of another
+  rematched: Set<Size> = Set(),
 }
 
-// Only the holders' matches change. `taken` has to have the words that fill blanks.
+// No holder loses a word of its passage. `taken` has to have the words that fill blanks.
 pub fn mend(corpus: Corpus, run_size: RunSize, take taken: List<Bool>, edit passages: [Passage]) {
   var mender = Mender { corpus, run_size, taken }
   for response, holdings in by_response(corpus, passages) {
-    if holdings.size < 2 { continue }
-    mender.start(corpus.responses[response].span, passages, holdings)
-    for holding in holdings {
-      if not holding.of(passages).is_supporter { continue }
-      for side in Direction.all { _ = mender.move_end(edit passages, holding, side) }
+    if holdings.size > 1 {
+      mender.mend(edit passages, corpus.responses[response].span, holdings)
     }
   }
+
+  for number in mender.rematched { passages[number].respell(corpus) }
 }
 
 fn by_response(corpus: Corpus, passages: [Passage]) -> List<List<Holding>> {
@@ -49,10 +49,24 @@ fn by_response(corpus: Corpus, passages: [Passage]) -> List<List<Holding>> {
 
 fn Holding.of(self, passages: [Passage]) -> read Holder { passages[@passage].holders[@holder] }
 
-fn Mender.start(edit self, response: Span, passages: [Passage], holdings: [Holding]) {
+fn Mender.mend(edit self, edit passages: [Passage], response: Span, holdings: [Holding]) {
   @response = response
   @owners = List.filled(response.size(), none)
   for holding in holdings { @mark(holding.of(passages).matches, holding.passage) }
+
+  supporters = holdings.filter(holding => holding.of(passages).is_supporter)
+  var has_moved = false
+  for holding in supporters {
+    for side in Direction.all {
+      if @move_end(edit passages, holding, side) { has_moved = true }
+    }
+  }
+
+  // The words that were given up may be another letter's, as when both open with "I".
+  if not has_moved { return }
+  for holding in supporters {
+    _ = @realign(edit passages, holding, copy holding.of(passages).matches, response)
+  }
 }
 
 fn Mender.mark(edit self, matches: [Match], owner: Size?) {
@@ -126,6 +140,7 @@ fn Mender.realign(
   matches = align.extend(@corpus, @taken, within, template, kept, @run_size)
   is_realigned = passages[holding.passage].rematch(holding.holder, matches)
   @mark(holding.of(passages).matches, holding.passage)
+  if is_realigned { @rematched.add(holding.passage) }
   is_realigned
 }
 

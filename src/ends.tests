@@ -67,3 +67,23 @@ test "a letter's blanks are still filled once its opening has moved" {
   response = "the {pool} {letter.replace("the", "the main").replace("[street]", "Oak Lane")}"
   expect changes_in([response], [pool, letter]) == ["the", "(joined)", "main", "[Oak Lane]"]
 }
+
+test "a word that was taken from the other letter is given back" {
+  first = each(
+    "the pool is where all of our children learn to swim in summer",
+    "please keep it open, the pool is where all of our children learn to swim",
+  )
+
+  expect changes_in_any_order("{first} and {road.replace("the", "the main")}", first)
+    == ["and", "main"]
+}
+
+test "a letter isn't printed with the spelling of the words that it gave up" {
+  mistaken = ["main", "old", "new", "ring"].map(word => {
+    "THE, {pool} {word} {road.replace("the", "the {word}")}"
+  })
+
+  corpus = corpus_of(mistaken + sent([(3, road), (2, pool)]))
+  passage = separate(corpus, 5, 3).passages[0]
+  expect passage.text_of(corpus, passage.whole()) == road
+}

@@ -49,6 +49,11 @@ pub fn Passage.rematch(edit self, holder: Size, take matches: List<Match>) -> Bo
   loses_nothing
 }
 
+// A supplied letter stays as it was typed.
+pub fn Passage.respell(edit self, corpus: Corpus) {
+  if @letter is none { @sources = usual_spellings(corpus, @sources.size, @holders) }
+}
+
 fn offsets_in(matches: [Match]) -> Set<Int> {
   var offsets = Set<Int>()
   for found in matches {
