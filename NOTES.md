@@ -5,6 +5,11 @@
   hides every short addition, but SPEC.md and rule 3 say that an inserted word is always shown, and the
   ticket doesn't lift that. So those lines stay. That includes words in mid-sentence between two
   passages, since a letter may have been split there, or in place of a letter's first or last words.
+- **May answers change again, to mend another older fault?** With `--run 4`, 13 send "the road is not
+  wide …", 4 send "road the road is the not wide …" and 4 send "the road is never the not wide …". The
+  letter is printed as "the not wide …", and the 13 are shown as adding "road is". It takes over a third
+  of the writers inserting the letter's first word at one place. The ticket for `--brief` lets only one
+  kind of answer change, so this stays. `stet test src/separation.tests --for 2m` can find it.
 
 ## Rules that must always hold
 These go by the passages and shared words that were found. README.md gives the limits of that.

@@ -212,6 +212,7 @@ and no word of a response is shared twice. The program stops if either is false.
   stages. Drawn responses are rebuilt from the JSON, and its numbers are counted again.
 - An inserted word is an addition wherever it stands, unless two thirds of the letter's writers have
   it. That's also tried with several words in each of several letters, sent alone or together.
+  It can rarely fail if over a third insert the letter's own first word. NOTES.md has the case.
 - A shared clause that fewer than two thirds of the writers insert is an addition at every place, and
   they aren't word for word. The limits above give the cases that fall short of that.
 - A sentence that's inserted beside a letter's first or last few words is the only change that's

@@ -147,6 +147,22 @@ test "an inserted word isn't taken for a later letter's first word" {
   expect (corpus.text_of(first), corpus.text_of(second)) == ("the ", "road ")
 }
 
+// This is a fault, which NOTES.md asks about. The test above can find it in a long search.
+test "a letter's opening is lost where over a third insert its first word further on" {
+  road = Campaign.road.text
+  texts = sent([
+    (4, "road {road.replace("is not", "is the not")}"),
+    (4, road.replace("is not", "is never the not")),
+    (13, "{road}"),
+  ])
+
+  corpus = corpus_of(texts)
+  separation = separate(corpus, 4, 3)
+  [passage] = separation.passages else panic("there should be one passage")
+  expect passage.text_of(corpus, passage.whole()) == road.replace("road is ", "")
+  expect passage.supporter_count == 21 and separation.unchanged_count(passage) == 0
+}
+
 // With so few words, letters, fills and found passages overlap in every way.
 table Token | text: Str {
   a         | "a"
