@@ -213,7 +213,7 @@ spec fn size_of(passages: [Passage], number: Int) -> Int {
   passages.get(number)?.sources.size else 0
 }
 
-spec fn is_addition_of(change: Change, piece: Piece) -> Bool {
+pub spec fn is_addition_of(change: Change, piece: Piece) -> Bool {
   match change {
     :added(own, _, _) | :filled(own, _) => piece.copy_of is none and piece.span == own
     :inserted(excerpt, _, _) | :joined(excerpt, _) => piece.copy_of == excerpt

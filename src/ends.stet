@@ -26,6 +26,8 @@ type Mender {
 
 // No holder loses a word of its passage. `taken` has to have the words that fill blanks.
 pub fn mend(corpus: Corpus, run_size: RunSize, take taken: List<Bool>, edit passages: [Passage]) {
+  claim are_rematched(passages, old passages)
+
   var mender = Mender { corpus, run_size, taken }
   for response, holdings in by_response(corpus, passages) {
     if holdings.size > 1 {
@@ -50,6 +52,8 @@ fn by_response(corpus: Corpus, passages: [Passage]) -> List<List<Holding>> {
 fn Holding.of(self, passages: [Passage]) -> read Holder { passages[@passage].holders[@holder] }
 
 fn Mender.mend(edit self, edit passages: [Passage], response: Span, holdings: [Holding]) {
+  claim are_rematched(passages, old passages)
+
   @response = response
   @owners = List.filled(response.size(), none)
   for holding in holdings { @mark(holding.of(passages).matches, holding.passage) }
@@ -79,6 +83,8 @@ fn Mender.mark(edit self, matches: [Match], owner: Size?) {
 // Looks for another letter at each seam, and then for the words beyond it on this side of it.
 // Returns whether they were all there.
 fn Mender.move_end(edit self, edit passages: [Passage], holding: Holding, side: Direction) -> Bool {
+  claim are_rematched(passages, old passages)
+
   matches = copy holding.of(passages).matches
   var far_words = matches.sum(found => found.size)
   for kept_count in 1..matches.size {
@@ -135,6 +141,8 @@ fn Mender.realign(
   kept: [Match],
   within: Span,
 ) -> Bool {
+  claim are_rematched(passages, old passages)
+
   @mark(holding.of(passages).matches, none)
   template = template_of(@corpus, passages[holding.passage])
   matches = align.extend(@corpus, @taken, within, template, kept, @run_size)
@@ -147,4 +155,11 @@ fn Mender.realign(
 fn template_of(corpus: Corpus, passage: Passage) -> Template {
   if passage.letter is some(letter) { return Template.of(corpus, letter) }
   Template { words: passage.sources.map(source => corpus.words[source]), limits: [] }
+}
+
+// The rest of this file defines the terms that the claims use.
+
+spec fn are_rematched(passages: [Passage], earlier: [Passage]) -> Bool {
+  passages.size == earlier.size
+    and every i, passage in passages { passage.is_rematched(earlier[i]) }
 }

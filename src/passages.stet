@@ -44,23 +44,50 @@ pub spec fn Passage.is_shared_by(self, responses: Int) -> Bool {
 // Gives a holder other matches, if those have all of the passage's words that it had. Returns
 // whether they do.
 pub fn Passage.rematch(edit self, holder: Size, take matches: List<Match>) -> Bool {
+  proved require are_apart(matches)
+  claim @is_rematched(old self)
+
   loses_nothing = offsets_in(matches).has_all(offsets_in(@holders[holder].matches))
+  prove if loses_nothing and are_distinct(@holders) {
+    any found in matches { has_word(found, @holders[holder].matches[0].offset) }
+  }
+
   if loses_nothing { @holders[holder].matches = matches }
   loses_nothing
 }
 
 // A supplied letter stays as it was typed.
 pub fn Passage.respell(edit self, corpus: Corpus) {
+  claim @is_rematched(old self)
+
   if @letter is none { @sources = usual_spellings(corpus, @sources.size, @holders) }
 }
 
 fn offsets_in(matches: [Match]) -> Set<Int> {
+  claim every offset: Int {
+    result.has(offset) == any found in matches { has_word(found, offset) }
+  }
+
   var offsets = Set<Int>()
   for found in matches {
     for offset in found.offset..found.offset + found.size { offsets.add(offset) }
   }
 
   offsets
+}
+
+// It's the earlier passage, with as many supporters, and none of its words has fewer holders.
+pub spec fn Passage.is_rematched(self, earlier: Passage) -> Bool {
+  @letter == earlier.letter
+    and @sources.size == earlier.sources.size
+    and (@letter is none or @sources == earlier.sources)
+    and @supporter_count == earlier.supporter_count
+    and @holders.count(holder => holder.is_supporter)
+      == earlier.holders.count(holder => holder.is_supporter)
+    and (if are_distinct(earlier.holders) { are_distinct(@holders) })
+    and every offset: Int {
+      count_with_word(@holders, offset) >= count_with_word(earlier.holders, offset)
+    }
 }
 
 pub fn Passage.whole(self) -> Span { Span { start: 0, end: @sources.size } }

@@ -248,10 +248,14 @@ fn describe_response(
   }
 
   describer = Describer { corpus, passages: separation.passages }
-  size = short_size else return changes.map(change => describer.line(change)).join("")
-  shown = brief.shown(corpus, separation.accounts[response], separation.passages, changes, size)
-  shown.map(change => describer.line(change)).join("")
-    + if shown.size < changes.size { shortened_line } else { "" }
+  if short_size is some(size) {
+    shown = brief.shown(corpus, separation.accounts[response], separation.passages, changes, size)
+    if shown.size < changes.size {
+      return shown.map(change => describer.line(change)).join("") + shortened_line
+    }
+  }
+
+  changes.map(change => describer.line(change)).join("")
 }
 
 type Describer { corpus: read Corpus, passages: [Passage] }
