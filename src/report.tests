@@ -443,3 +443,69 @@ test "words aren't filled in if they're in a quote, or the letter's word beside 
     expect report.contains("”: own\n") and not report.contains("filled in")
   }
 }
+
+// A response's place in a report: the headings that it's under, and its lines.
+data Listing { headings: Text, lines: List<Text> }
+
+fn is_heading(line: Str) -> Bool { line.starts_with("GROUP") or line.starts_with("  ONLY") }
+
+// Reads back a report, and checks that nobody is in it twice.
+fn listings(report: Str) -> Map<Text, Listing> {
+  var by_name = Map<Text, Listing>(), headings = "", names = List<Text>(), has_lines = false
+  for line in report.lines() {
+    if is_heading(line) {
+      headings = (if line.starts_with("GROUP") { "" } else { headings }) + line
+    } else if line.starts_with("      ") {
+      for name in names {
+        (by_name.get(name) else panic("it was added")).lines.push(line.trim())
+      }
+
+      has_lines = true
+    } else if line.starts_with("  ") and headings != "" {
+      if replace(edit has_lines, false) { names.clear() }
+      for name in (line.cut(':').1 else line).replace(",", "").words() {
+        expect not by_name.has(name)
+        by_name[name] = Listing { headings, lines: [] }
+        names.push(name)
+      }
+    }
+  }
+
+  by_name
+}
+
+// A writer may add this many words before a letter, in it, in its blank and after it.
+type Few = Int where 0 <= it <= 3
+data Signed { before: Few, inside: Few, fill: Few, after: Few, is_supplied: Bool }
+
+fn Signed.text(self) -> Text {
+  name = if @is_supplied { "s" } else { "f" }
+  "{numbered("hello", 1, @before)} {numbered(name, 1, 4)} {numbered("not", 1, @inside)} "
+    + "{numbered(name, 5, 8)} {numbered("oak", 1, @fill)} {numbered(name, 9, 12)} "
+    + numbered("ann", 1, @after)
+}
+
+test "a brief report is the full one, without the short greetings and signatures" (
+  writers: List<Signed>,
+  size: Writers,
+) {
+  plain = sent([(2 * writers.size + 3, numbered("f", 1, 12)), (1, "no thanks"), (1, "")])
+  var corpus = corpus_of(writers.map(writer => writer.text()) + plain)
+  letters = letters_of(["{numbered("s", 1, 8)} [x] {numbered("s", 9, 12)}"], edit corpus)
+  found = separation.separate(corpus, 3, 3, letters)
+  full = blocks(corpus, found).map(block => block.text).join("")
+  shortened = blocks(corpus, found, Int(size)).map(block => block.text).join("")
+
+  var expected = listings(full)
+  for _, edit listing in expected {
+    kept = listing.lines.filter(line => {
+      is_at_edge = line.starts_with("added before") or line.starts_with("added after")
+      not (is_at_edge and (line.cut(':').1 else "").words().count() <= size)
+    })
+
+    if kept != listing.lines { listing.lines = kept + ["short additions not shown"] }
+  }
+
+  expect expected.size == corpus.responses.size and listings(shortened) == expected
+  expect shortened.cut_text("\nGROUP").0 == full.cut_text("\nGROUP").0
+}

@@ -101,8 +101,8 @@ def check_json(responses):
             assert own == additions, (ref, own, additions)
 
 
-def check_report(responses):
-    report = run()
+def check_report(responses, *options):
+    report = run(*options)
     names = re.findall(r"^  (?:[\d,]+ responses: )?(\d[\d, ]*)$", report, re.MULTILINE)
     assert sorted(map(int, re.findall(r"\d+", " ".join(names)))) == list(range(len(responses)))
     for letter in letters:
@@ -110,6 +110,26 @@ def check_report(responses):
 
     shown = set(re.findall(r"^      added .*”: (.*)$", report, re.MULTILINE))
     assert all(addition in shown for _, _, additions in responses for addition in additions)
+    return report
+
+
+def check_brief(responses):
+    """These writers all sign. That's all that's left out, so each "not" is still shown."""
+    signers = [
+        (text, letter, additions)
+        for text, letter, additions in responses
+        if letter is not None and text.endswith(letters[letter][-1]) and not text.startswith("not")
+    ]
+    save_responses(f"{text}\nAnn{i} Webb" for i, (text, _, _) in enumerate(signers))
+    full, brief = check_report(signers), check_report(signers, "--brief", "2")
+    assert full.count("Webb") == len(signers) and "Webb" not in brief
+
+    def others(report):
+        """Returns the lines that aren't names, signatures or what stands for those."""
+        lines = report.splitlines()
+        return {line for line in lines if not re.search(r"^  \d|Webb|short additions", line)}
+
+    assert others(brief) == others(full)
 
 
 def check_small_campaigns():
@@ -170,6 +190,15 @@ def check_nested_letters():
     assert [part.get("inside") for part in parts] == [None, *outer, *outer[-2::-1], None]
 
 
+def check_far_openings():
+    """Each writer opens with the second letter's first word, and edits that letter just after it."""
+    first, second = (" ".join(f"{name}{i}" for i in range(150)) for name in "ab")
+    mixed = [f"the {first} and{i} the main{i} {second}" for i in range(10_000)]
+    save_responses(mixed + [first] * 15_000 + [f"the {second}"] * 25_000)
+    report = run()
+    assert "added from" not in report and report.count("”: the\n") == len(mixed)
+
+
 def check_joined_clause():
     """Each of these responses compares two passages' supporters, so that mustn't count them."""
     letter = " ".join(f"a{i}" for i in range(30))
@@ -186,10 +215,12 @@ elif __name__ == "__main__":
     save_responses(text for text, _, _ in responses)
     check_json(responses)
     check_report(responses)
+    check_brief(responses)
     check_small_campaigns()
     check_stock_opening()
     check_filled_in_blank()
     check_any_template()
     check_dense_edits()
     check_nested_letters()
+    check_far_openings()
     check_joined_clause()
