@@ -2,7 +2,7 @@
 //
 // Letters are lined up one at a time, so the first can't tell a later one from a writer's own
 // words. In "the <another letter> the main road is", it may then open at the wrong "the". That can
-// only be told from a long insertion once every passage has been chosen.
+// only be told from a long insertion once the later one has been chosen.
 import ./align { Match }
 import ./corpus { Corpus }
 import ./holders { Holder }
@@ -10,6 +10,7 @@ import ./letter_runs { Template }
 import ./passages { Passage }
 import ./run_table { RunSize }
 import ./span { Direction, Span }
+import ./supplied
 
 // One of a passage's holders, by their indexes.
 data Holding { passage: Size, holder: Size }
@@ -24,18 +25,26 @@ type Mender {
   rematched: Set<Size> = Set(),
 }
 
-// No holder loses a word of its passage. `taken` has to have the words that fill blanks.
-pub fn mend(corpus: Corpus, run_size: RunSize, take taken: List<Bool>, edit passages: [Passage]) {
+// Mends the responses that hold a passage from `first_new` on. No holder loses a word of its
+// passage. `taken` has to have the words that fill blanks, and is kept up to date for the letters.
+pub fn mend(
+  corpus: Corpus,
+  run_size: RunSize,
+  first_new: Size,
+  edit taken: List<Bool>,
+  edit passages: [Passage],
+) {
   claim are_rematched(passages, old passages)
 
-  var mender = Mender { corpus, run_size, taken }
+  var mender = Mender { corpus, run_size, taken: replace(edit taken, []) }
   for response, holdings in by_response(corpus, passages) {
-    if holdings.size > 1 {
+    if holdings.size > 1 and holdings.any(holding => holding.passage >= first_new) {
       mender.mend(edit passages, corpus.responses[response].span, holdings)
     }
   }
 
   for number in mender.rematched { passages[number].respell(corpus) }
+  taken = take mender.taken
 }
 
 fn by_response(corpus: Corpus, passages: [Passage]) -> List<List<Holding>> {
@@ -70,6 +79,16 @@ fn Mender.mend(edit self, edit passages: [Passage], response: Span, holdings: [H
   if not has_moved { return }
   for holding in supporters {
     _ = @realign(edit passages, holding, copy holding.of(passages).matches, response)
+  }
+
+  for holding in supporters {
+    letter = passages[holding.passage].letter else continue
+    supplied.take_fills(
+      response,
+      Template.of(@corpus, letter),
+      holding.of(passages).matches,
+      edit @taken,
+    )
   }
 }
 

@@ -113,7 +113,8 @@ pub fn separate(
   Separation { passages: found, accounts: all_accounts, changes: all_changes, groups }
 }
 
-// The supplied letters take their words first.
+// The supplied letters take their words first. They're mended before any passage is found, so that
+// what fills their blanks can't depend on the other responses.
 fn all_passages(corpus: Corpus, common: CommonRuns, letters: [Letter]) -> List<Passage> {
   claim result.size >= letters.size and every number, passage in result {
     if number < letters.size {
@@ -125,8 +126,9 @@ fn all_passages(corpus: Corpus, common: CommonRuns, letters: [Letter]) -> List<P
 
   var taken = List.filled(corpus.words.size, false)
   var found = supplied.find(corpus, letters, common.run_size, edit taken)
+  ends.mend(corpus, common.run_size, 0, edit taken, edit found)
   found.append(passages.find(corpus, common, taken))
-  ends.mend(corpus, common.run_size, taken, edit found)
+  ends.mend(corpus, common.run_size, letters.size, edit taken, edit found)
   found
 }
 

@@ -229,6 +229,12 @@ test "how a response counts for a supplied letter never depends on the others" (
   expect verdicts(texts, supplied) == texts.map(text => verdicts([text], supplied)[0])
 }
 
+test "that holds if a blank is only filled once a letter's opening has been mended" {
+  supplied: List<Text> = ["a [x] b c d e f g h", "a i j k l m n o"]
+  texts = sent([(1, "a i j k l m n o a p q r s b c d e f g h"), (each(0, 3), "p q r s")])
+  expect verdicts(texts, supplied)[0] == [(0, :only_filled_in), (1, :only_filled_in)]
+}
+
 test "a letter with just its blanks filled has no other change, and its own words are shown" (
   letter: Tokens,
   fills: List<Tokens>,

@@ -77,7 +77,10 @@ fn Search.take_words(self, edit taken: [Bool]) -> Map<Size, Holder> {
         taken[found.position..found.position + found.size].fill(true)
       }
 
-      if best.holder.is_supporter { @take_fills(best.letter, best.holder.matches, edit taken) }
+      if best.holder.is_supporter {
+        take_fills(@span, @runs.templates[best.letter], best.holder.matches, edit taken)
+      }
+
       chosen[best.letter] = best.holder
     } else {
       found = anchors.get(best.letter) else panic("only a letter with anchors makes an offer")
@@ -91,10 +94,9 @@ fn Search.take_words(self, edit taken: [Bool]) -> Map<Size, Holder> {
 }
 
 // Words that fill a blank are the writer's own, so no later letter or passage may have them.
-fn Search.take_fills(self, letter: Size, matches: [Match], edit taken: [Bool]) {
-  template = @runs.templates[letter]
-  response_end = Match { position: @span.end, offset: template.words.size, size: 0 }
-  var position = @span.start, offset = 0
+pub fn take_fills(response: Span, template: Template, matches: [Match], edit taken: [Bool]) {
+  response_end = Match { position: response.end, offset: template.words.size, size: 0 }
+  var position = response.start, offset = 0
   for next in matches + [response_end] {
     edit between = taken[position..next.position]
     if next.offset == offset and between.size <= template.limits[offset] and not between.has(true) {
