@@ -67,8 +67,8 @@ that has at most three words, so that those who added nothing more are listed to
           added between “I” and “support the plan to”: do not
           short additions not shown
 
-Words that were inserted in a letter, like A07's "do not", are shown however few they are. So are the
-other kinds of line. The totals, passages and groups don't change, and `--json` ignores the option.
+Words that were inserted in a letter, like A07's "do not", are shown however few they are. The other
+kinds of line all stay too. The totals, passages and groups don't change, and `--json` ignores it.
 
 **A short sign-off can hold an opinion.** Someone who ends a letter with "Actually, I disagree." is
 listed with those who only signed it, and so is someone who puts "Never" before it. They're still
@@ -203,6 +203,10 @@ nothing would meet them, so that part is only tested.
   in two, the line for a writer's own words ends with them, and the whole report is printed. The
   rest of each line's wording, the passages' text, the headings, which heading a response is
   under, the count of those only filled in, and the tidying of white space are only tested.
+- A brief report also lists every response exactly once, and says "word for word" for the same ones.
+  It leaves out just the lines for short additions that weren't inserted, as NOTES.md defines those,
+  and says so once for each response that lost any. It never leaves out what was put inside a passage
+  that the writer supports. That its totals and headings are the full report's is only tested.
 
 **Checked on every run:** each part that's called shared has the passage's own words, in its order,
 and no word of a response is shared twice. The program stops if either is false.
@@ -222,6 +226,7 @@ and no word of a response is shared twice. The program stops if either is false.
 - A letter is found whole though it repeats a phrase, or has one in common with other letters. The
   search can still split or miss a letter if much of its text is also sent apart from it, most of
   all if many of its writers edit it too.
+- A letter isn't read as opening or closing beyond another letter, if the writer has those words nearer.
 - Letters that are mixed in any order are each placed in the right one, or beside it.
 - Finding a supplied letter's blanks, choosing between letters, and lining up an edited response
   across its blanks. If an edit is within a few words of a blank that's filled with the letter's own
