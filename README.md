@@ -164,52 +164,64 @@ On one core, 50,000 responses (15 million words, 68 MB) take about 2.5 s and 390
 nearly the same and every writer changes theirs.
 
 ## What's proved, and what's tested
-The proofs start from the numbered words, and hold for any run that finishes. They don't say that a
-letter will be found, or which of a response's words will be matched with it. A search that found
-nothing would meet them, so that part is only tested.
+The proofs start once the text has been split into words, and hold whenever the program finishes.
+They don't say that a letter will be found, which of a response's words will be matched with it, or
+who has enough of it to be a supporter. A search that found nothing would meet them, so all of that
+is only tested. So are finding where sentences end, and turning words back into the text as typed.
 
-**Proved**
-- Every word of a response is in exactly one part, shared or individual, and the parts are in order.
-- The table's count for a run is exactly the number of responses that have it, however often each
-  repeats it, and even when hashes collide. It gives every run that `--min` responses have, and no
-  other. Listing where those runs occur is only tested.
-- Unless it's a supplied letter's, a word is only shared if `--min` different responses have that
-  same word of the passage, so repeating a phrase in one response can't make it shared.
+A *part* is a stretch of a response that's either from one passage or the writer's own. It's *inside*
+a passage if the writer supports that passage, and has words of it both before and after the part.
+
+**Proved about the words and the counts**
+- Every word of a response is in exactly one part, and the parts are in order.
+- A run's count is exactly the number of responses that have it, however often each repeats it. The
+  table gives every run that `--min` responses have, and no other. Listing where those runs occur is
+  only tested.
+- A word of a found passage is only shared if `--min` different responses have it, so repeating a
+  phrase in one response can't make it shared.
 - The supplied letters are the first passages, in order, and have just their own words, whatever was
   sent.
-- Given the letters' words and their blanks' limits, a response that's a letter with just its blanks
-  filled is always matched with one letter that it copies, and no other. That it's then reported with
-  no other changes is only tested.
-- Every response is in exactly one group, with those that support the same passages. A passage's
-  count of supporters is the number of responses that support it, and is at least `--min` if it was
-  found. Deciding who has enough of it to be a supporter is only tested.
-- Given a response's parts, its changes list all of the writer's own words, wherever they stand, and
-  any other words that aren't from a supported passage. Whatever lies inside a supported passage is
-  an addition, or fills a blank. They also list each word that's left out of such a passage, and each
-  of its parts that comes next after a later one. Nothing is listed that didn't happen.
-- A part fills a blank exactly when it's a supporter's own words, within the limit, between the
-  letter's words on each side of the blank or the response's edge.
-- Nobody who has words of both a supplied letter and a found passage is word for word or only filled
-  in.
-- A writer's own words are placed by the shared parts just before and after them. Shared words inside
-  a passage are placed by that passage's nearest parts. A shared part is found to be inside another
-  passage exactly when it is, and the one that's chosen is the nearest before it.
-- A shared part is listed as joined exactly when it is, and is placed by the parts that it's joined
-  to. Finding where sentences end is only tested.
+- If a response is a supplied letter with just its blanks filled, within their limits, the search
+  matches it with one letter that it copies, and no other. That it's then reported as that letter's
+  supporter, with no other changes, is only tested.
+- Every response is in exactly one group, with those that support the same passages.
+- A passage's count of supporters is the number of responses that support it. For a found passage,
+  that's at least `--min`.
+
+**Proved about the changes,** given a response's parts
+- They include all of the writer's own words, and any words from a passage that the writer doesn't
+  support. Whatever is inside a passage is an addition, or fills a blank.
+- They include each word that's left out of a supported passage, and each jump back to an earlier
+  place in it. Every change agrees with the parts.
+- A supporter's own words fill a blank exactly when they're in its place and within its limit.
+- Anyone who has words of both a supplied letter and a found passage has a change other than a filled
+  blank.
+- A shared part is marked as inside a passage, or as joined to one, exactly when NOTES.md's rules say.
+- The writer's own words are placed by the shared parts beside them. A shared part is placed by the
+  nearest parts of the passage that it's inside, or by those that it's joined to.
 - A supporter is counted word for word exactly when their response is whole passages, one after
   another, and nothing else, and none of them is joined to another.
-- The report lists every response exactly once, by name, above one line for each of its changes. It
-  says "word for word" there only for a supporter who has none. No text can break a change's line
-  in two, the line for a writer's own words ends with them, and the whole report is printed. The
-  rest of each line's wording, the passages' text, the headings, which heading a response is
-  under, the count of those only filled in, and the tidying of white space are only tested.
-- A brief report also lists every response exactly once, and says "word for word" for the same ones.
-  It leaves out just the lines for short additions that weren't inserted, as NOTES.md defines those,
-  and says so once for each response that lost any. It never leaves out what was put inside a passage
-  that the writer supports. That its totals and headings are the full report's is only tested.
+
+**Proved about the report**
+- Every response is in exactly one entry, which has a line for each of its changes. The entry says
+  "word for word" only for a supporter who has none. The whole report is printed.
+- A line for a writer's own words ends with them, and no line feed or other ASCII control character
+  can break a change's line.
+- A brief report also has every response in exactly one entry, and says "word for word" for the same
+  ones. It leaves out just the short additions that NOTES.md doesn't count as inserted, and says so
+  once for each response that lost any.
+- `--brief` always shows what's inside a passage. **That doesn't cover every inserted "not".** If many
+  write "We support" for "I support", the found passage starts at "support". "I do not" is then before
+  the passage, and can be hidden.
+
+The rest of the report is only tested. That includes the totals, the headings and who is under each,
+the count of those only filled in, the lists of names, the passages' text and the wording of each
+line. Responses share an entry if their lines read the same, which isn't proved to mean that they
+made the same changes. [REVIEWS.md](REVIEWS.md) has a case where they didn't.
 
 **Checked on every run:** each part that's called shared has the passage's own words, in its order,
-and no word of a response is shared twice. The program stops if either is false.
+and no word of a response is shared twice. The program stops if either is false. The proof that every
+word is in exactly one part relies on that check.
 
 **Only tested**
 - Reading the CSV, splitting text into words, the report's totals, the JSON, and how main joins the
