@@ -82,3 +82,84 @@ Each of these follows README.md or NOTES.md, but could mislead an official. All 
 - **If 4 of 10 delete "not",** the letter is printed without it, and those 4 are word for word.
 - **A blank can hold a reversal.** "Not! Ann" for a closing "[name]" is only filled in.
 - NOTES.md's open question about a letter that loses its opening still stands.
+
+## 2027-01-09, a second review, of 81d8aa2
+**Tried,** where the first review didn't: stock openings and closings among campaigns and individual
+writers; supplied letters that are nearly the same, sent twice or together; "not" in letters with
+parallel sentences, or with blanks; other languages' capitals; emoji; and links, pipes, a full disk and
+a file cut short. At 50,000 responses: English-like prose, households, repeated slogans, forms, letters
+cut off at random, and quotes from a document of 30,000 words. Those took 2 to 37 s, apart from bug 8.
+Nothing panicked in thousands of small consultations with known answers.
+
+The numbers go on from the first review, whose bugs are still open. LETTER is as above, and OPENING is
+"I am writing to object to the proposed closure".
+
+### Bugs, worst first
+**6. A whole campaign is missed if individual writers open as its letter does.**
+- Input: 10 send OPENING and "of our library. It is the only warm place where pensioners can meet, and
+  children do their homework there. The nearest other branch is two buses away. Please think again and
+  keep it open for all of us." 6 send OPENING, "of", and 12 words that nobody else has. 10 send OPENING,
+  a full stop, and 12 such words.
+- Right: the letter is a passage with 10 supporters, as it is with 5 in place of the 6. SPEC.md gives
+  each shared text and its number of supporters. README.md allows a miss if "much of its text is also
+  sent apart from it", but only its first ten words are.
+- Got: no passage, "0 shared and 812 individual", and the 10 under "no passage", in each row order
+  that was tried. The same happens to a letter of 300 words that 1,000 send, beside 600 and 1,000 such
+  writers. Supplying the letter finds it.
+
+**7. Someone who sends a letter twice is also counted as a supporter of the opposing letter.**
+- Input: supply LETTER, and LETTER with "oppose" for "support" and "reject" for "approve". One writer
+  sends LETTER, an empty line, and LETTER again. The second copy may be quoted with ">", as in an e-mail.
+- Right: the opposing letter has no supporter. NOTES.md says that a second copy is shown as an
+  addition, and it is if only LETTER is supplied.
+- Got: each letter has 1 supporter, and the writer is in a group "with passages 1, 2". They're shown as
+  leaving out "oppose" and "reject".
+
+**8. 50,000 responses take nearly four minutes if many small groups open alike.**
+- Input: 10,000 households each send five copies of a text of their own. This makes it (29 MB):
+
+      import random
+      r = random.Random(1)
+      print("text")
+      for i in range(10_000):
+          text = "I am writing to object to the proposed closure " + r.choice(["of", "at", "in", "as"])
+          text += "".join(f" w{i}x{j}" for j in range(60))
+          print("\n".join([text] * 5))
+
+- Right: seconds. Without OPENING, it takes under 2 s and finds all 10,000 passages.
+- Got: 233 s, and no passage, as in bug 6. With just 1,000 households of three, and 47,000 individuals
+  who open alike, it takes 30 s.
+
+**9. A Turkish or Greek letter in capitals isn't recognised.**
+- Input: 5 send "Bu planı destekliyorum ve yolun trafiğe kapatılmasını istiyorum, çünkü çocuklar için
+  daha güvenli olacak." One sends "BU PLANI DESTEKLİYORUM VE YOLUN TRAFİĞE KAPATILMASINI İSTİYORUM, ÇÜNKÜ
+  ÇOCUKLAR İÇİN DAHA GÜVENLİ OLACAK."
+- Right: 6 supporters, all word for word. README.md and NOTES.md say that case isn't a change.
+- Got: 5 supporters, and the sixth "wrote" it all, even if the letter is supplied. If 3 use capitals,
+  it's printed again as passage 2. Greek in capitals, which drop their accents, is missed too.
+
+**10. One emoji can count as several words, and be cut in half.**
+- Input: 5 send LETTER, and one adds a line with 🇬🇧 or 🤷‍♀️. Use `--brief 1`.
+- Right: one individual word, which is left out. NOTES.md says that "an emoji or a sign is one".
+- Got: "2 individual", and the line is shown. Someone who changes a letter's 🇬🇧 to 🇬🇷 is shown as
+  leaving out "🇧" and adding "🇷".
+
+### For the owner to decide
+All were seen. Each follows a rule in NOTES.md, or is a choice that an owner could fairly make.
+- **The order of the letters' file can decide a writer's side.** Supply LETTER, and then LETTER with
+  "oppose". Someone who sends the second with "We oppose your" for "I oppose the" supports the first.
+  With the file's rows swapped, they support the second.
+- **An inserted "do not" needn't be shown, if the letter has those words in a parallel sentence.** The
+  letter is "Dear councillors, I support the closure of Mill Road. I do not support the closure of Oak
+  Lane. Please decide this year." A writer puts "do not" in the first sentence and deletes the second.
+  They're shown as leaving out the first, and putting "Mill Road" for "Oak Lane". That gives the same
+  text, but no line has a "not".
+- **A stock closing can give unchanged copies "changes".** 8 send a letter that ends "walk to school in
+  safety", and 3 send an opposing one that ends "must drive to school". Both then have "Thank you for
+  taking the time to read this." The second is printed only as far as "must drive". Its 3 writers are
+  shown as quoting the first, and leaving out "in safety."
+- **Two supplied letters that are sent together, unchanged, can count for neither,** but for a third
+  that has sentences of both.
+- **A minus can be dropped word for word** from "-US$5", "-€ 5" or "—5". So can the full-width "％" of
+  "5％". Additions of "< 20 mph" and "> 20 mph", each on a new line, are one entry with neither sign.
+- **A file is refused if two columns have one name,** such as a survey's "Why?", even if neither is read.
