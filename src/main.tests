@@ -1045,3 +1045,85 @@ test "a word before one letter isn't taken for the first of the next" with scena
 
     """)
 }
+
+const objection = "I am writing to object to the proposed closure"
+
+test "a letter is found whole, though individuals open as it does" with scenarios {
+  letter = "{objection} of our library. It is the only warm place where pensioners can meet, and "
+    + "children do their homework there. The nearest other branch is two buses away. Please think "
+    + "again and keep it open for all of us."
+  batches: List<(Int, Text)> = [
+    (3, letter),
+    (1, "{objection} of a branch that my late mother helped to found."),
+    (1, "{objection} of somewhere so useful, when councillors have just raised their allowances."),
+    (1, "{objection}. Where else can a jobseeker print anything?"),
+    (1, "{objection}. My twins learned to read at story time."),
+    (1, "{objection}. Sell the mayor's car instead."),
+  ]
+
+  expect_output("", batches, """
+    8 responses, 227 words: 161 shared and 66 individual
+
+    PASSAGE 1: 3 supporters, 3 word for word and 0 with changes; quoted in part by 2 more
+        {letter}
+
+    GROUP 1: 3 responses with passage 1
+      3 responses: 0, 1, 2
+          word for word
+
+    GROUP 2: 5 responses with no passage
+      3
+          quoted from passage 1, words 1-10: {objection} of
+          added after “the proposed closure of”: a branch that my late mother helped to found.
+      4
+          quoted from passage 1, words 1-10: {objection} of
+          added after “the proposed closure of”: somewhere so useful, when councillors have just raised their allowances.
+      5
+          wrote: {objection}. Where else can a jobseeker print anything?
+      6
+          wrote: {objection}. My twins learned to read at story time.
+      7
+          wrote: {objection}. Sell the mayor's car instead.
+
+    """)
+}
+
+test "a letter is found whole, though individuals close as it does" with scenarios {
+  thanks = "you for taking the time to read this."
+  letter = "Our village needs its evening bus. Nurses and shop workers cannot get home without it, "
+    + "and taxis cost a day's wages. We ask you to restore the service, and thank {thanks}"
+  batches: List<(Int, Text)> = [
+    (3, letter),
+    (1, "Fares are far too high, and thank {thanks}"),
+    (1, "My stop has no shelter, and thank {thanks}"),
+    (1, "Timetables confuse me. Thank {thanks}"),
+    (1, "Drivers were always kind. Thank {thanks}"),
+    (1, "I cycle instead. Thank {thanks}"),
+  ]
+
+  expect_output("", batches, """
+    8 responses, 181 words: 134 shared and 47 individual
+
+    PASSAGE 1: 3 supporters, 3 word for word and 0 with changes; quoted in part by 2 more
+        {letter}
+
+    GROUP 1: 3 responses with passage 1
+      3 responses: 0, 1, 2
+          word for word
+
+    GROUP 2: 5 responses with no passage
+      3
+          added before “and thank you for”: Fares are far too high,
+          quoted from passage 1, words 29-38: and thank {thanks}
+      4
+          added before “and thank you for”: My stop has no shelter,
+          quoted from passage 1, words 29-38: and thank {thanks}
+      5
+          wrote: Timetables confuse me. Thank {thanks}
+      6
+          wrote: Drivers were always kind. Thank {thanks}
+      7
+          wrote: I cycle instead. Thank {thanks}
+
+    """)
+}

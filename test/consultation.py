@@ -148,6 +148,18 @@ def check_stock_opening():
     assert "PASSAGE" not in run()
 
 
+def check_households():
+    """Ten thousand households open with the same nine words, and then one of four."""
+    opening = "I am writing to object to the proposed closure"
+    texts = [
+        " ".join([opening, rng.choice(["of", "at", "in", "as"]), *(f"h{i}x{j}" for j in range(60))])
+        for i in range(10_000)
+    ]
+    save_responses(text for text in texts for _ in range(5))
+    found = re.findall(r": 5 supporters, 5 word for word and 0 with changes\n    (.*)", run())
+    assert sorted(found) == sorted(texts)
+
+
 def check_filled_in_blank():
     """Everyone names their street between two stock phrases, so each street has a long draft."""
     start = "I am writing to you as a resident of"
@@ -218,6 +230,7 @@ elif __name__ == "__main__":
     check_brief(responses)
     check_small_campaigns()
     check_stock_opening()
+    check_households()
     check_filled_in_blank()
     check_any_template()
     check_dense_edits()
