@@ -45,6 +45,58 @@ test "a stock phrase doesn't become a passage when a few go on alike in mid-sent
   expect found_in(alike + [(9, "as you know")]).is_empty()
 }
 
+// Each stock phrase is just long enough to be a quote. It's no passage, since many lack one word.
+table Stock | core: Str        | lead: Bool {
+  opening   | "o1 o2 o3 o4 o5" | false
+  middle    | "m1 m2 m3 m4 m5" | false
+  closing   | "c1 c2 c3 c4 c5" | true
+}
+
+type Variant = of | at
+data Phrases { opening: Variant?, middle: Variant?, closing: Variant? }
+type Letters = List<Phrases> where 1 <= it.size <= 4
+type Senders = Int where 3 <= it <= 6
+type Crowd = Int where 1 <= it <= 120
+type Crowds = List<(Crowd, Phrases)> where it.size <= 4
+
+fn Stock.text(self, variant: Variant?) -> Text {
+  word = variant?.name else return ""
+  if @lead { "{word} {@core}" } else { "{@core} {word}" }
+}
+
+// There are twenty words of the writer's own between the phrases.
+fn Phrases.text(self, writer: Str) -> Text {
+  halves = ["a", "b"].map(half => List.filled_by(10, i => "{writer}{half}{i}").join(" "))
+  [
+    Stock.opening.text(@opening),
+    halves[0],
+    Stock.middle.text(@middle),
+    halves[1],
+    Stock.closing.text(@closing),
+  ]
+    .filter(part => part != "")
+    .join(" ")
+}
+
+test "letters are found whole, whoever else has their stock phrases" (
+  letters: Letters,
+  senders: Senders,
+  crowds: Crowds,
+  is_reversed: Bool,
+) {
+  texts = List.filled_by(letters.size, i => letters[i].text("letter{i}"))
+  individuals = crowds.flat_map(((count, phrases)) => List.filled(count, phrases))
+  var batches = texts.map(text => (Int(senders), text))
+  for i, phrases in individuals { batches.push((1, phrases.text("writer{i}"))) }
+  for stock in Stock.all {
+    batches.push((senders * letters.size + individuals.size, stock.core))
+  }
+
+  if is_reversed { batches.reverse() }
+
+  expect found_in(batches).sorted() == texts.map(text => "{senders}: {text}").sorted()
+}
+
 test "a word that a few writers insert doesn't make another passage" {
   expect found_in([(3, "a b c d not e f g h"), (9, "a b c d e f g h")]) == ["12: a b c d e f g h"]
 }
