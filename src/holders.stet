@@ -56,17 +56,19 @@ pub fn HolderSearch.new(corpus: Corpus) -> HolderSearch {
 }
 
 // Returns the holders in the order of their responses. It only matches words that aren't taken.
+// Everyone who has an `unlimited` run is lined up, however popular it is.
 pub fn HolderSearch.find(
   edit self,
   corpus: Corpus,
   common: CommonRuns,
   taken: [Bool],
   draft: Draft,
+  unlimited: Set<Run> = Set(),
 ) -> List<Holder> {
   claim are_distinct(result)
 
   var holders = List<Holder>()
-  responses = @gather_anchors(common, taken, draft)
+  responses = @gather_anchors(common, taken, draft, unlimited)
   for i, response in responses {
     invariant every holder in holders {
       every later in i..responses.size { holder.response < responses[later] }
@@ -150,6 +152,7 @@ fn HolderSearch.gather_anchors(
   common: CommonRuns,
   taken: [Bool],
   draft: Draft,
+  unlimited: Set<Run>,
 ) -> List<Size> {
   claim every i in 0..result.size {
     every j in 0..i { result[j] < result[i] }
@@ -161,7 +164,12 @@ fn HolderSearch.gather_anchors(
     invariant are_listed_once(responses, @anchors)
 
     if not seen.add(run) { continue }
-    for occurrence in common.occurrences(run).first_items(limit) {
+    occurrences = common.occurrences(run)
+    for occurrence in if unlimited.has(run) {
+      occurrences
+    } else {
+      occurrences.first_items(limit)
+    } {
       edit anchors = @anchors[occurrence.response]
       if anchors.size > 0 {
         edit last = anchors[anchors.size - 1]
@@ -202,7 +210,7 @@ fn occurrence_limit(common: CommonRuns, draft: Draft) -> Size {
 
 // Keeps each chain of matches that's as long as a passage. A writer's own sentence is left whole if
 // it only has a phrase or two from the draft.
-fn long_quotes(matches: [Match], min_size: Int) -> List<Match> {
+pub fn long_quotes(matches: [Match], min_size: Int) -> List<Match> {
   proved require are_apart(matches)
   claim are_apart(result)
 

@@ -7,9 +7,7 @@ import ./corpus { Corpus, Letter, Word }
 import ./holders { Holder, HolderSearch, are_distinct, count_with_word, min_passage_size }
 import ./span { Span }
 import ./stitch { Draft, two_thirds }
-
-// A letter has at least this many words that aren't in its stock phrases.
-const min_own_words = 3
+import ./stock { StockPhrases, min_own_words }
 
 // A passage holds no text. For each of its words, `sources` has a position in the corpus. It only
 // has a `letter` if it was supplied.
@@ -54,6 +52,18 @@ pub fn Passage.rematch(edit self, holder: Size, take matches: List<Match>) -> Bo
 
   if loses_nothing { @holders[holder].matches = matches }
   loses_nothing
+}
+
+// Adds those who aren't holders yet, and marks the words that they take.
+fn Passage.add_holders(edit self, found: [Holder], edit taken: [Bool]) {
+  proved require are_distinct(found)
+
+  known = Set.of(@holders.map(holder => holder.response))
+  added = found.filter(holder => not known.has(holder.response))
+  take_words(added, edit taken)
+  @supporter_count += added.count(holder => holder.is_supporter)
+  @holders.append(added)
+  @holders.sort_by_int(holder => holder.response)
 }
 
 // A supplied letter stays as it was typed.
@@ -112,7 +122,9 @@ type Chooser {
   common: read CommonRuns,
   search: HolderSearch,
   taken: List<Bool>,
+  stock: StockPhrases,
   passages: List<Passage> = [],
+  with_stock: List<(Size, Draft)> = [],  // the passages that have a stock phrase
 }
   claim every passage in @passages {
     passage.is_shared_by(@common.min_supporters) and passage.letter is none
@@ -127,9 +139,11 @@ pub fn find(corpus: Corpus, common: CommonRuns, take taken: List<Bool> = []) -> 
   }
 
   taken.grow_to(corpus.words.size, false)
-  var chooser = Chooser { corpus, common, search: HolderSearch.new(corpus), taken }
+  (search, stock) = (HolderSearch.new(corpus), StockPhrases.new(common.run_size))
+  var chooser = Chooser { corpus, common, search, taken, stock }
 
   chooser.try_every_seed()
+  chooser.find_stock_quotes()
   var passages = take chooser.passages
   passages.sort_by_int(passage => -passage.supporter_count)
   passages
@@ -165,15 +179,12 @@ fn goes_first(a: Seed, b: Seed) -> Bool { (-a.count, a.run) < (-b.count, b.run) 
 
 // Returns whether any passage came of it.
 fn Chooser.try_draft(edit self, draft: Draft, seed: Seed) -> Bool {
-  // A draft that's mostly stock phrases would be lined up with everyone who has those, which have
-  // already been tried as seeds themselves.
-  typical = draft.typical_run(@common)
-  if @common.occurrences(typical).size > holders.stock_phrase_factor * seed.count { return false }
+  if is_mostly_stock(@common, draft, seed.count) { return false }
 
   // If several letters have the seed, or one has it twice, the writers are at different places and
   // outvote each other. The draft may then be half of a letter, so try again from one of its own
   // runs.
-  own = stitch.free_occurrences(@common, @taken, typical)
+  own = stitch.free_occurrences(@common, @taken, draft.typical_run(@common))
   if own.size >= @common.min_supporters {
     second = stitch.draft(@corpus, @common, @taken, own)
     is_better = own.size < two_thirds(seed.count) or second.runs.count(run => run == seed.run) > 1
@@ -183,26 +194,122 @@ fn Chooser.try_draft(edit self, draft: Draft, seed: Seed) -> Bool {
   @settle(draft)
 }
 
+// A draft that's mostly stock phrases would be lined up with everyone who has those, which have
+// already been tried as seeds themselves.
+fn is_mostly_stock(common: CommonRuns, draft: Draft, writers: Int) -> Bool {
+  common.occurrences(draft.typical_run(common)).size > holders.stock_phrase_factor * writers
+}
+
 // Cuts the draft down to the parts that its holders agree on, and makes each of them a passage.
 // Returns false if there are none.
 fn Chooser.settle(edit self, take whole: Draft) -> Bool {
   passages_before = @passages.size
   var drafts: List<Draft> = [whole]
   while drafts.pop() is some(draft) {
-    found = @search.find(@corpus, @common, @taken, draft)
-    as_sent = holders.with_taken_ends(@corpus, @taken, draft, found)
-    parts = agreed_parts(@common, draft.words.size, found, as_sent)
-    if parts == [Span { start: 0, end: draft.words.size }] {
-      supporters = found.count(holder => holder.is_supporter)
-      is_genuine = not is_minority_wording(@common, draft, found)
-        or is_letter_with_stock_phrase(@corpus, @common, draft, found)
-      if supporters >= @common.min_supporters and is_genuine { @accept(draft.words.size, found) }
+    found = @find_writers(draft)
+    parts = @parts_of(draft, found)
+    if parts == [draft.whole()] {
+      if @is_genuine(draft, found) { @accept(draft, found) }
+    } else if @learn_stock_phrases(draft, found, parts) {
+      drafts.push(draft)
     } else {
       for part in reverse parts { drafts.push(draft.part(part)) }
     }
   }
 
   @passages.size > passages_before
+}
+
+fn Chooser.find_writers(edit self, draft: Draft) -> List<Holder> {
+  claim are_distinct(result)
+
+  // Or else everyone with the phrase would be lined up again, for each letter that has it.
+  if @stock.covers(draft) { return [] }
+  @stock.writers(draft, @search.find(@corpus, @common, @taken, draft))
+}
+
+fn Chooser.parts_of(self, draft: Draft, found: [Holder]) -> List<Span> {
+  proved require are_distinct(found)
+
+  as_sent = holders.with_taken_ends(@corpus, @taken, draft, found)
+  agreed_parts(@common, draft.words.size, found, as_sent)
+}
+
+// Looks for stock phrases that divide the draft into these parts, and returns whether it kept any.
+// They're only kept if that makes the draft whole, or if it would otherwise be lost.
+fn Chooser.learn_stock_phrases(edit self, draft: Draft, found: [Holder], parts: [Span]) -> Bool {
+  proved require are_distinct(found)
+
+  var phrase = @dividing_phrase(draft, found, parts) else return false
+  is_lost = not parts.any(part => @would_give_passage(draft.part(part), found.size))
+  var learned = List<Run>()
+  loop {
+    learned.append(@stock.add(phrase))
+    writers = @stock.writers(draft, copy found)
+    remaining = @parts_of(draft, writers)
+    if remaining == [draft.whole()] { return true }
+    phrase = @dividing_phrase(draft, writers, remaining) else break
+  }
+
+  if not is_lost { @stock.forget(learned) }
+  is_lost
+}
+
+// If passers-by are what divides the draft into these parts, returns the words that most of them
+// have, unless those are a passage themselves.
+fn Chooser.dividing_phrase(edit self, draft: Draft, found: [Holder], parts: [Span]) -> Draft? {
+  proved require are_distinct(found)
+
+  passers_by = found.filter(holder => @stock.is_passer_by(draft, holder))
+  counts = tally_words(draft.words.size, passers_by).map(tally => tally.holders)
+  phrase = draft.part(try @stock.next_candidate(draft, counts))
+
+  // A stock phrase is much more popular than the letter that has it.
+  popularity = try phrase.sorted_counts(@common).last()
+  if found.size - passers_by.size >= two_thirds(popularity) { return none }
+
+  undisturbed = @parts_of(draft, found.filter(holder => not @stock.is_passer_by(draft, holder)))
+  if undisturbed.is_empty() or undisturbed == parts { return none }
+
+  if @would_give_passage(phrase, found.size) { none } else { phrase }
+}
+
+// Returns whether any passage would come of settling these words, which are a part of a draft that
+// has this many holders. It takes no words.
+fn Chooser.would_give_passage(edit self, whole: Draft, holder_count: Int) -> Bool {
+  is_too_short = whole.words.size < min_passage_size(@common.run_size)
+  if is_too_short or is_mostly_stock(@common, whole, holder_count) { return false }
+
+  var drafts: List<Draft> = [whole]
+  while drafts.pop() is some(draft) {
+    found = @find_writers(draft)
+    parts = @parts_of(draft, found)
+    if parts != [draft.whole()] {
+      for part in parts { drafts.push(draft.part(part)) }
+    } else if @is_genuine(draft, found) {
+      return true
+    }
+  }
+
+  false
+}
+
+// Whoever only has a passage's stock phrase quotes it. That waits until every passage has been
+// chosen, since the phrase may be a part of their own letter.
+fn Chooser.find_stock_quotes(edit self) {
+  var searched = Set<Run>()
+  for (number, draft) in replace(edit @with_stock, []) {
+    unsearched = Set.of(draft.runs.filter(run => not searched.has(run)))
+    searched.add_all(unsearched)
+    found = @search.find(@corpus, @common, @taken, draft, unsearched)
+    @passages[number].add_holders(found, edit @taken)
+  }
+}
+
+fn Chooser.is_genuine(self, draft: Draft, found: [Holder]) -> Bool {
+  found.count(holder => holder.is_supporter) >= @common.min_supporters
+    and (not is_minority_wording(@common, draft, found)
+      or is_letter_with_stock_phrase(@corpus, @common, draft, found))
 }
 
 // A popular text may fail to be a passage, as when it's too short. The few who inserted a word in
@@ -242,22 +349,26 @@ fn is_letter_with_stock_phrase(
   own_words >= min_own_words and as_sentences >= common.min_supporters
 }
 
-fn Chooser.accept(edit self, size: Size, take found: List<Holder>) {
+fn Chooser.accept(edit self, draft: Draft, take found: List<Holder>) {
   proved require are_distinct(found)
   proved require found.count(holder => holder.is_supporter) >= @common.min_supporters
-  proved require every offset in 0..size {
+  proved require every offset in 0..draft.words.size {
     count_with_word(found, offset) >= @common.min_supporters
   }
 
-  for holder in found {
-    for each_match in holder.matches {
-      @taken[each_match.position..each_match.position + each_match.size].fill(true)
-    }
-  }
-
-  sources = usual_spellings(@corpus, size, found)
+  take_words(found, edit @taken)
+  if @stock.is_in(draft) { @with_stock.push((@passages.size, draft)) }
+  sources = usual_spellings(@corpus, draft.words.size, found)
   supporter_count = found.count(holder => holder.is_supporter)
   @passages.push(Passage { sources, holders: found, supporter_count })
+}
+
+fn take_words(found: [Holder], edit taken: [Bool]) {
+  for holder in found {
+    for each_match in holder.matches {
+      taken[each_match.position..each_match.position + each_match.size].fill(true)
+    }
+  }
 }
 
 // How many holders have a word, and how many of those have the word before it too.

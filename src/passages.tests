@@ -97,6 +97,41 @@ test "letters are found whole, whoever else has their stock phrases" (
   expect found_in(batches).sorted() == texts.map(text => "{senders}: {text}").sorted()
 }
 
+const rest_of_letter = "a b c d e f g h i j k l m n"
+
+test "a stock opening is split from a letter just if it's a passage itself" {
+  (opening, lacking) = (Stock.opening.text(:of), each(0..=9))
+  texts = [(3, "{opening} {rest_of_letter}"), (3, opening), (lacking, "{Stock.opening.core}")]
+  expect found_in(texts)
+    == if lacking <= 3 {
+      ["{6 + lacking}: {opening}", "3: {rest_of_letter}"]
+    } else {
+      ["3: {opening} {rest_of_letter}"]
+    }
+}
+
+test "everyone who has just a letter's stock phrase quotes it, however many they are" {
+  (opening, quoters) = (Stock.opening.text(:of), each(2, 200))
+  letter = "{opening} {rest_of_letter}"
+  corpus = corpus_of(sent([(quoters, opening), (3, letter), (300, "{Stock.opening.core}")]))
+  [passage] = find(corpus, CommonRuns.find(corpus, 3, 3)) else panic("there should be one passage")
+  expect (passage.supporter_count, passage.holders.size) == (3, 3 + quoters)
+}
+
+test "a letter keeps words that overlapping quotes have, if they're too few to be a passage" {
+  letter: Text = "p q r s t u v {rest_of_letter}"
+  expect found_in([(3, letter), (3, "p q r s t u"), (3, "q r s t u v"), (9, "q r s t u")])
+    == ["3: {letter}"]
+}
+
+// NOTES.md asks the owner about this.
+test "a stock phrase that's half of a letter makes a supporter, unless it's in their own letter" {
+  opening = Stock.opening.text(:of)
+  (first, second) = ("{opening} a b c d e f", "{opening} u v w x y z")
+  expect found_in([(3, first), (3, second), (2, opening), (9, "{Stock.opening.core}")])
+    == ["5: {first}", "3: {second}"]
+}
+
 test "a word that a few writers insert doesn't make another passage" {
   expect found_in([(3, "a b c d not e f g h"), (9, "a b c d e f g h")]) == ["12: a b c d e f g h"]
 }

@@ -44,6 +44,8 @@ pub fn draft(corpus: Corpus, common: CommonRuns, taken: [Bool], seeds: [Occurren
   Draft { words: text, runs }
 }
 
+pub fn Draft.whole(self) -> Span { Span { start: 0, end: @words.size } }
+
 // Returns the part of the draft with these words, which have to make at least one run.
 pub fn Draft.part(self, span: Span) -> Draft {
   overhang = @words.size - @runs.size

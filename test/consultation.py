@@ -155,9 +155,11 @@ def check_households():
         " ".join([opening, rng.choice(["of", "at", "in", "as"]), *(f"h{i}x{j}" for j in range(60))])
         for i in range(10_000)
     ]
-    save_responses(text for text in texts for _ in range(5))
-    found = re.findall(r": 5 supporters, 5 word for word and 0 with changes\n    (.*)", run())
-    assert sorted(found) == sorted(texts)
+    together = [text for text in texts for _ in range(5)]
+    for responses in together, rng.sample(together, len(together)):
+        save_responses(responses)
+        found = re.findall(r": 5 supporters, 5 word for word and 0 with changes\n    (.*)", run())
+        assert sorted(found) == sorted(texts)
 
 
 def check_filled_in_blank():
