@@ -1127,3 +1127,79 @@ test "a letter is found whole, though individuals close as it does" with scenari
 
     """)
 }
+
+test "--brief keeps \"do not\" where the writers are divided on the first word" with scenarios {
+  rest = "{plan} {reasons}"
+  expect_output("--brief 3", [(4, "I {rest}"), (4, "We {rest}"), (1, "I do not {rest}")], """
+    9 responses, 245 words: 234 shared and 11 individual
+
+    PASSAGE 1: 9 supporters, 0 word for word and 9 with changes
+        {rest}
+
+    GROUP 1: 9 responses with passage 1
+      4 responses: 0, 1, 2, 3
+          added before “support the plan to”: I
+      4 responses: 4, 5, 6, 7
+          added before “support the plan to”: We
+      8
+          added before “support the plan to”: I do not
+
+    """)
+}
+
+test "--brief keeps what's in a whole letter's first or last sentence" with scenarios {
+  demand = "Mill Road to through traffic before the new school opens next September please"
+  letter = "Close {demand}."
+  texts: List<Text> = [
+    letter,
+    "{letter}\nAnn Webb",
+    "{letter} Bob Hill",
+    "Do not close {demand}.",
+    "Hello! {letter}",
+    "Close {demand} - NOT!",
+    "Never close {demand}.\nCy Park",
+  ]
+
+  expect_with_letters("--brief 3", [("Parents", letter)], texts.map(text => (1, text)), """
+    7 responses, 109 words: 98 shared and 11 individual
+
+    PASSAGE 1 (Parents): 7 supporters, 1 word for word and 6 with changes
+        {letter}
+
+    GROUP 1: 7 responses with passage 1
+      3 responses: 1, 2, 4
+          short additions not shown
+      0
+          word for word
+      3
+          added before “Close Mill Road to”: Do not
+      5
+          added after “opens next September please.”: NOT!
+      6
+          added before “Close Mill Road to”: Never
+          short additions not shown
+
+    """)
+}
+
+test "--brief keeps what's in a quote's sentence" with scenarios {
+  batches: List<(Int, Text)> = [(4, approval), (1, "We don't {plan}"), (1, "{approval}\nDi Shaw")]
+  expect_output("--brief 3", batches, """
+    6 responses, 149 words: 145 shared and 4 individual
+
+    PASSAGE 1: 5 supporters, 4 word for word and 1 with changes; quoted in part by 1 more
+        {approval}
+
+    GROUP 1: 5 responses with passage 1
+      4 responses: 0, 1, 2, 3
+          word for word
+      5
+          short additions not shown
+
+    GROUP 2: 1 response with no passage
+      4
+          added before “support the plan to”: We don't
+          quoted from passage 1, words 2-11: {plan}
+
+    """)
+}
