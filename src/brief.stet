@@ -32,6 +32,15 @@ pub fn shown(
     }
   }
 
+  // Nothing is hidden that's in one sentence with the shared words before or after it.
+  claim every change in changes {
+    if change is :added(own, before, after) {
+      follows = before is not none and corpus.is_mid_sentence.get(own.start) == true
+      precedes = after is not none and corpus.is_mid_sentence.get(own.end) == true
+      if follows or precedes { result.has(change) }
+    }
+  }
+
   surrounded = surrounded_spans(account)
   changes.filter(change => {
     :added(own, before, after) = change else return true

@@ -51,3 +51,14 @@ test "words that replace a letter's first or last few are shown, but a signature
   expect own_words_shown("Hello! g h i j k l.", 9).is_empty()
   expect own_words_shown("Dear Sir, {first.trim_suffix(".")}, thanks", 9).is_empty()
 }
+
+test "words beside any shared ones are hidden just if a sentence ends on each side that has those" {
+  texts = ["", "a b c d e f g h i j k l", "c d e f g h i j"]
+  (earlier, later) = (each(texts), each("", "m n o p q r s t u v w x y z", "p q r s t u"))
+  if earlier == "" and later == "" { return }
+
+  marks = [(" ", false), (", ", false), (" - ", false), (". ", true), ("?” ", true), ("\n", true)]
+  ((opening, is_new_sentence), (closing, is_end)) = (each(marks), each(marks))
+  is_apart = (earlier == "" or is_new_sentence) and (later == "" or is_end)
+  expect own_words_shown("{earlier}{opening}not{closing}{later}", 1).size == Int(not is_apart)
+}
