@@ -1,10 +1,9 @@
 # Notes
 
 ## Open questions
-- **Should `--brief` hide a short addition that's inserted in a letter, such as "not"?** Its ticket
-  hides every short addition, but SPEC.md and rule 3 say that an inserted word is always shown, and the
-  ticket doesn't lift that. So those lines stay. That includes words in mid-sentence between two
-  passages, since a letter may have been split there, or in place of a letter's first or last words.
+- **Should a stock opening make a supporter, if it's half of a short letter?** A letter of up to 20
+  words that opens with ten stock ones is found whole. Individuals who open alike then have half of
+  it, so by the rule for supporting they're its supporters, with changes. For a longer one, they quote it.
 - **May answers change again, to mend another older fault?** With `--run 4`, 13 send "the road is not
   wide …", 4 send "road the road is the not wide …" and 4 send "the road is never the not wide …". The
   letter is printed as "the not wide …", and the 13 are shown as adding "road is". It takes over a third
@@ -33,6 +32,7 @@ These go by the passages and shared words that were found. README.md gives the l
 11. Without `--letters`, none of the rules for supplied letters changes any answer.
 12. The report lists every response exactly once, with or without `--brief`.
 13. `--brief` never changes who is word for word, only filled in or with changes.
+14. `--brief` never hides an addition that shares a sentence with the shared words beside it.
 
 ## Other rules
 A passage is either a letter that's *supplied* by `--letters`, or is *found* among the responses. The
@@ -50,6 +50,10 @@ rules on how a passage is worded, split or chosen are only for found ones.
 - A passage is printed with the case and punctuation that most of its writers used.
 - A passage is split where more than a third of its writers come or go, as at a paragraph that two
   large campaigns both use.
+- A stock phrase that others quote doesn't split a letter, unless it's a passage itself. Those who have
+  fewer than three of the letter's other words then don't count among its writers. If the phrase isn't
+  in a passage of their own, they quote the first letter with it that was found, or support it if
+  that's half.
 - Writers count as replacing a letter's first or last few words if those end up in mid-sentence, as
   in "Frankly I" and then a clause.
 - Words inside a letter that fewer than two thirds have are an addition, even if that's most of its
@@ -105,9 +109,9 @@ rules on how a passage is worded, split or chosen are only for found ones.
 ### The brief report
 - `--brief` counts words as the totals do, so an emoji or a sign is one.
 - An addition is inserted, and so is always shown, if any one passage has words both before and after
-  it, even as a quote. So is one between two passages, if no sentence ends just before or after it.
-- So is one that's in mid-sentence with a supported passage, in place of its first or last words, as in
-  "We do not support" for "I support". One that's before or after the whole passage isn't inserted.
+  it, even as a quote.
+- Any other is shown if no sentence ends between it and the shared words just before or after it, even
+  a quote's. So "Dear Sir," is only hidden if a line break follows it.
 
 ### Supplied letters
 - Letters take their words first, by the same rules for supporting, quoting and changes. Other passages

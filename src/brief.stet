@@ -1,10 +1,10 @@
 // Chooses the changes that a brief report shows. It leaves out greetings and signatures, but never
-// words that were inserted, since one "not" can reverse a letter.
-import ./accounts { Account, Excerpt }
+// words that were inserted, or are in a sentence with shared ones, since one "not" can reverse a
+// letter.
+import ./accounts { Account }
 import ./changes { Change, is_addition_of }
 import ./corpus { Corpus }
 import ./enclosures { breaks_into, passage_at }
-import ./passages { Passage }
 import ./span { Span }
 
 // An addition is short if it has at most this many words.
@@ -14,14 +14,12 @@ pub type ShortSize = Int where 1 <= it
 pub fn shown(
   corpus: Corpus,
   account: Account,
-  passages: [Passage],
   changes: [Change],
   short_size: ShortSize,
 ) -> List<Change> {
   // Just the short additions are left out, and the other changes stay in order.
-  claim result == changes.filter(
-    change => not is_short_addition(corpus, account, passages, change, short_size)
-  )
+  claim result
+    == changes.filter(change => not is_short_addition(corpus, account, change, short_size))
 
   // Whatever a writer put inside a passage that they support is still shown.
   claim every first: Int, i: Int, last: Int {
@@ -48,7 +46,8 @@ pub fn shown(
     is_whole_response
       or own.size() > short_size
       or surrounded.has(own)
-      or breaks_sentence(corpus, account, passages, own, before, after)
+      or (before is not none and corpus.is_mid_sentence[own.start])
+      or (after is not none and corpus.is_mid_sentence[own.end])
   })
 }
 
@@ -91,33 +90,13 @@ fn surrounded_spans(account: Account) -> Set<Span> {
   spans
 }
 
-// A letter may not surround the words that were inserted in it. It may have been split there into
-// two passages, or the writer may have changed or dropped the rest of it on one side.
-fn breaks_sentence(
-  corpus: Corpus,
-  account: Account,
-  passages: [Passage],
-  own: Span,
-  before: Excerpt?,
-  after: Excerpt?,
-) -> Bool {
-  runs_on = before is not none and corpus.is_mid_sentence[own.start]
-  leads_in = after is not none and corpus.is_mid_sentence[own.end]
-  lacks_end = before is some(words)
-    and account.supported.has(words.passage)
-    and words.span.end < passages[words.passage].sources.size
-  lacks_start =
-    after is some(words) and account.supported.has(words.passage) and words.span.start > 0
-  (runs_on and leads_in) or (runs_on and lacks_end) or (leads_in and lacks_start)
-}
-
 // The rest of this file defines the terms that the claims use.
 
-// It's at most this many of the writer's own words, beside shared ones, and wasn't inserted.
+// It's at most this many of the writer's own words, beside shared ones but not in their
+// sentence, and wasn't inserted.
 spec fn is_short_addition(
   corpus: Corpus,
   account: Account,
-  passages: [Passage],
   change: Change,
   short_size: Int,
 ) -> Bool {
@@ -125,7 +104,8 @@ spec fn is_short_addition(
     and (before is not none or after is not none)
     and own.end - own.start <= short_size
     and not is_surrounded(account, own)
-    and not is_in_sentence(corpus, account, passages, own, before, after)
+    and (before is none or corpus.is_mid_sentence.get(own.start) != true)
+    and (after is none or corpus.is_mid_sentence.get(own.end) != true)
 }
 
 spec fn is_surrounded(account: Account, span: Span) -> Bool {
@@ -140,24 +120,4 @@ spec fn is_within_passage(account: Account, index: Int) -> Bool {
 
 spec fn are_of_one_passage(account: Account, a: Int, b: Int) -> Bool {
   passage_at(account, a) is some(passage) and passage_at(account, b) == passage
-}
-
-// It's in mid-sentence with shared words on both sides, or on one side with a supported passage
-// that should have gone on there.
-spec fn is_in_sentence(
-  corpus: Corpus,
-  account: Account,
-  passages: [Passage],
-  own: Span,
-  before: Excerpt?,
-  after: Excerpt?,
-) -> Bool {
-  follows = if corpus.is_mid_sentence.get(own.start) == true { before } else { none }
-  precedes = if corpus.is_mid_sentence.get(own.end) == true { after } else { none }
-  (follows is not none and precedes is not none)
-    or (follows is some(earlier)
-      and account.supported.has(earlier.passage)
-      and passages.get(earlier.passage) is some(passage)
-      and earlier.span.end < passage.sources.size)
-    or (precedes is some(later) and account.supported.has(later.passage) and later.span.start > 0)
 }

@@ -8,11 +8,10 @@ const second = "m n o p q r s t u v w x y z."
 fn own_words_shown(response: Text, short_size: ShortSize) -> List<Text> {
   corpus = corpus_of([response] + sent([(4, first), (4, second)]))
   found = separate(corpus, 3, 3)
-  shown(corpus, found.accounts[0], found.passages, found.changes[0], short_size)
-    .filter_map(change => {
-      :added(own, _, _) = change else return none
-      "{corpus.text_of(own).trim()}"
-    })
+  shown(corpus, found.accounts[0], found.changes[0], short_size).filter_map(change => {
+    :added(own, _, _) = change else return none
+    "{corpus.text_of(own).trim()}"
+  })
 }
 
 test "each addition is left out if it has at most that many words" {
@@ -34,14 +33,15 @@ test "a word that's inserted in a letter is shown, wherever it stands" {
 }
 
 test "so is one in a quote, or beside another letter that's inside the first" {
-  expect own_words_shown("Well, m n o not p q r. Ann", 9) == ["not"]
+  expect own_words_shown("Well, m n o not p q r. Ann", 9) == ["Well,", "not"]
   expect own_words_shown("a b c d e f. Not {second} Ann. g h i j k l.", 9) == ["Not", "Ann."]
 }
 
-test "words between two passages are only shown if they're in mid-sentence" {
+test "words between two passages are only shown if they're in a sentence with either" {
   expect own_words_shown("{first.trim_suffix(".")} not {second}", 9) == ["not"]
-  expect own_words_shown("{first} {each("Thanks.", "Also,")} {second}", 9).is_empty()
-  expect own_words_shown("{first.trim_suffix(".")}, thanks. {second}", 9).is_empty()
+  expect own_words_shown("{first} Also, {second}", 9) == ["Also,"]
+  expect own_words_shown("{first.trim_suffix(".")}, thanks. {second}", 9) == ["thanks."]
+  expect own_words_shown("{first} Thanks. {second}", 9).is_empty()
 }
 
 test "words that replace a letter's first or last few are shown, but a signature isn't" {
@@ -49,7 +49,11 @@ test "words that replace a letter's first or last few are shown, but a signature
   expect own_words_shown(first.replace("k l", "never"), 9) == ["never."]
   expect own_words_shown("a b c d e f. Ann Webb", 9).is_empty()
   expect own_words_shown("Hello! g h i j k l.", 9).is_empty()
-  expect own_words_shown("Dear Sir, {first.trim_suffix(".")}, thanks", 9).is_empty()
+  expect own_words_shown("Dear Sir,\n{first.trim_suffix(".")},\nthanks", 9).is_empty()
+}
+
+test "a greeting or a sign-off is shown if it runs into a whole letter" {
+  expect own_words_shown("Dear Sir, {first.trim_suffix(".")}, thanks", 9) == ["Dear Sir,", "thanks"]
 }
 
 test "words beside any shared ones are hidden just if a sentence ends on each side that has those" {

@@ -22,7 +22,7 @@ data Options {
   letters: cli.File?,             // the circulated letters, as CSV with the columns name and text
   run_size: RunSize = 5,          // the words in a run. A found passage has at least twice as many
   min_supporters: Threshold = 3,  // how many responses must have a text for it to be shared
-  short_size: ShortSize?,         // leave out additions of at most this many words, unless inserted
+  short_size: ShortSize?,         // leave out greetings and sign-offs of at most this many words
   json: Bool,                     // print JSON Lines, with every part of every response
 }
 

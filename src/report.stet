@@ -222,13 +222,7 @@ fn describe_response(
 
   // A brief report has a line for each change that it shows, and then one more if it left any out.
   claim if short_size is some(size) and separation.changes[response].size > 0 {
-    shown = brief.shown(
-      corpus,
-      separation.accounts[response],
-      separation.passages,
-      separation.changes[response],
-      size,
-    )
+    shown = brief.shown(corpus, separation.accounts[response], separation.changes[response], size)
     result
       == shown
           .map(change => Describer { corpus, passages: separation.passages }.line(change))
@@ -249,7 +243,7 @@ fn describe_response(
 
   describer = Describer { corpus, passages: separation.passages }
   if short_size is some(size) {
-    shown = brief.shown(corpus, separation.accounts[response], separation.passages, changes, size)
+    shown = brief.shown(corpus, separation.accounts[response], changes, size)
     if shown.size < changes.size {
       return shown.map(change => describer.line(change)).join("") + shortened_line
     }

@@ -474,15 +474,17 @@ fn listings(report: Str) -> Map<Text, Listing> {
   by_name
 }
 
-// A writer may add this many words before a letter, in it, in its blank and after it.
+// A writer may add this many words before a letter, in it, in its blank and after it. Those before
+// and after may be on lines of their own.
 type Few = Int where 0 <= it <= 3
-data Signed { before: Few, inside: Few, fill: Few, after: Few, is_supplied: Bool }
+data Signed { before: Few, inside: Few, fill: Few, after: Few, is_supplied: Bool, has_lines: Bool }
 
 fn Signed.text(self) -> Text {
   name = if @is_supplied { "s" } else { "f" }
-  "{numbered("hello", 1, @before)} {numbered(name, 1, 4)} {numbered("not", 1, @inside)} "
-    + "{numbered(name, 5, 8)} {numbered("oak", 1, @fill)} {numbered(name, 9, 12)} "
-    + numbered("ann", 1, @after)
+  (opening, gap, closing) = if @has_lines { ("hello", "\n", "ann") } else { ("never", " ", "if") }
+  "{numbered(opening, 1, @before)}{gap}{numbered(name, 1, 4)} {numbered("not", 1, @inside)} "
+    + "{numbered(name, 5, 8)} {numbered("oak", 1, @fill)} {numbered(name, 9, 12)}{gap}"
+    + numbered(closing, 1, @after)
 }
 
 test "a brief report is the full one, without the short greetings and signatures" (
@@ -499,8 +501,8 @@ test "a brief report is the full one, without the short greetings and signatures
   var expected = listings(full)
   for _, edit listing in expected {
     kept = listing.lines.filter(line => {
-      is_at_edge = line.starts_with("added before") or line.starts_with("added after")
-      not (is_at_edge and (line.cut(':').1 else "").words().count() <= size)
+      is_on_own_line = line.contains(": hello") or line.contains(": ann")
+      not (is_on_own_line and (line.cut(':').1 else "").words().count() <= size)
     })
 
     if kept != listing.lines { listing.lines = kept + ["short additions not shown"] }
