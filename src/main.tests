@@ -1203,3 +1203,58 @@ test "--brief keeps what's in a quote's sentence" with scenarios {
 
     """)
 }
+
+test "those who tick different boxes are listed apart, by the blank's number" with scenarios {
+  (view, ballot) = ("My view on the plan to close Mill Road:", "[ ] Support [ ] Oppose")
+  (yes, no) = ("{view} [x] Support [ ] Oppose\nSent by", "{view} [ ] Support [x] Oppose\nSent by")
+  batches: List<(Int, Text)> = [(1, "{yes} Ann"), (2, "{no} Ann"), (1, "{yes} Bob")]
+  expect_with_letters("", [("Ballot", "{view} {ballot}\nSent by [name]")], batches, """
+    4 responses, 60 words: 52 shared and 8 individual
+
+    PASSAGE 1 (Ballot): 4 supporters, 0 word for word, 4 only filled in and 0 with changes
+        {view} {ballot}
+        Sent by [name]
+
+    GROUP 1: 4 responses with passage 1
+      ONLY FILLED IN: 4 responses
+      2 responses: 1, 2
+          filled in [ ] (passage 1, blank 2): [x]
+          filled in [name]: Ann
+      0
+          filled in [ ] (passage 1, blank 1): [x]
+          filled in [name]: Ann
+      3
+          filled in [ ] (passage 1, blank 1): [x]
+          filled in [name]: Bob
+
+    """)
+}
+
+test "those who put \"not\" in parallel sentences are listed apart, by the word" with scenarios {
+  (should, close) = ("I think that the council should", "go ahead and close")
+  (mill, oak) = ("{should} {close} Mill Road.", "{should} {close} Oak Lane.")
+  batches: List<(Int, Text)> = [
+    (7, "{mill} {oak}"),
+    (1, "{should} not {close} Mill Road. {oak}"),
+    (1, "{mill} {should} not {close} Oak Lane."),
+    (1, "{mill} {oak} Thank you."),
+  ]
+
+  expect_output("", batches, """
+    10 responses, 244 words: 240 shared and 4 individual
+
+    PASSAGE 1: 10 supporters, 7 word for word and 3 with changes
+        {mill} {oak}
+
+    GROUP 1: 10 responses with passage 1
+      7 responses: 0, 1, 2, 3, 4, 5, 6
+          word for word
+      7
+          added between “that the council should” and “{close}” (passage 1, after word 6): not
+      8
+          added between “that the council should” and “{close}” (passage 1, after word 18): not
+      9
+          added after “and close Oak Lane.”: Thank you.
+
+    """)
+}
