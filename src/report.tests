@@ -511,3 +511,67 @@ test "a brief report is the full one, without the short greetings and signatures
   expect expected.size == corpus.responses.size and listings(shortened) == expected
   expect shortened.cut_text("\nGROUP").0 == full.cut_text("\nGROUP").0
 }
+
+// The sentences are parallel, and the blanks' labels print alike.
+const parallel_sentences: List<Text> = [
+  "we say that you must go and shut a1 [ ] a2 a3 a4.",
+  "we say that you must go and shut b1 [ ] b2 b3 b4.",
+  "we say that you must go and shut c1 [  ] c2 c3 c4.",
+  "d1 d2 d3 d4 d5 d6 d7 d8.",
+]
+
+type Sentence = Int where 0 <= it < 4
+type Gap = Int where 0 <= it <= 12
+type Words = own | clause | quote
+type Edit = insert(Sentence, Gap, Words) | tick(Sentence) | move(Sentence, Sentence)
+type Edits = List<Edit> where it.size <= 2
+
+fn edited(edits: [Edit]) -> Text {
+  var sentences = parallel_sentences.map(text => text.replace("[ ]", "_").replace("[  ]", "_"))
+  for change in edits {
+    match change {
+      :insert(sentence, gap, inserted) => {
+        var words = sentences[sentence].words().map(word => "{word}")
+        words.insert(min(gap, words.size), match inserted {
+          :own => "not"
+          :clause => numbered("k", 1, 6)
+          :quote => numbered("q", 1, 6)
+        })
+
+        sentences[sentence] = words.join(" ")
+      }
+      :tick(sentence) => sentences[sentence] = sentences[sentence].replace("_", "x")
+      :move(from, to) => {
+        moved = sentences.remove(from)
+        sentences.insert(to, moved)
+      }
+    }
+  }
+
+  sentences.join(" ")
+}
+
+// They all make the drawn edits, and then each makes a different one more.
+test "responses to one letter are only listed together if they have the same words" (edits: Edits) {
+  var last_edits = List<Edit>()
+  for sentence in 0..4 {
+    last_edits.push(:tick(sentence))
+    for to in 0..4 { last_edits.push(:move(sentence, to)) }
+    for gap in [0, 4, 12] {
+      for words in Words.all { last_edits.push(:insert(sentence, gap, words)) }
+    }
+  }
+
+  var corpus = corpus_of(last_edits.map(last => edited(edits + [last])))
+  supplied = [parallel_sentences.join(" "), numbered("k", 1, 6), numbered("q", 1, 20)]
+  letters = letters_of(supplied, edit corpus)
+  for block in blocks(corpus, separation.separate(corpus, 3, 1000, letters)) {
+    // A whole letter that's before or after the other is no change to it.
+    texts = block.responses.map(response => {
+      words = corpus.text_of(corpus.responses[response].span).replace("_", "").words().list()
+      words.join(" ").trim_prefix("{supplied[1]} ").trim_suffix(" {supplied[1]}").replace(".", "")
+    })
+
+    expect Set.of(texts).size <= 1
+  }
+}
