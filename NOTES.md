@@ -102,6 +102,8 @@ rules on how a passage is worded, split or chosen are only for found ones.
 - A second copy of a passage in one response is shown as an addition.
 - Responses in a group that made the same changes are listed together, most numerous first. That
   includes identical responses that are too short to be a passage.
+- A citation is repeated if the passages that the response has words of have its words more than once,
+  whatever their case, punctuation or blanks. An addition gets a word's number if all of its are.
 - The header decides whether the separator is a comma, a semicolon, a tab or a bar, by which gives
   it the text column. An empty cell is a blank response, and an empty line is skipped.
 - In the report, an addition's line breaks become spaces, and control characters become U+FFFD.
@@ -134,6 +136,8 @@ rules on how a passage is worded, split or chosen are only for found ones.
   ten for each pair of brackets, if the letter's word on either side is missing, if a letter that went
   first has some of them, or if they're in a quote. An empty blank is no change. Given a choice,
   earlier blanks take fewer words.
+- A blank gets its number if the letters that the response supports have another whose label is printed
+  the same. A letter's blanks are counted from 1, whatever their labels.
 - A citation shows any blank between its words, and none before or after them.
 - The letters' columns are always `name` and `text`, whatever `--text` and `--id` say. Names are
   compared as ids are. Letters have the same words if only case, punctuation or blanks differ.

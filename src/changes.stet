@@ -179,6 +179,16 @@ pub fn are_only_fills(changes: [Change]) -> Bool {
   changes.size > 0 and changes.all(change => change is :filled(_, _))
 }
 
+// Returns the shared words before and after an addition that its line cites.
+pub fn Change.placed_by(self) -> (Excerpt?, Excerpt?) {
+  match self {
+    :added(_, before, after) => (before, after)
+    :inserted(_, before, after) => (before, after)
+    :joined(_, join) => (join.before, join.after)
+    :filled(_, _) | :left_out(_) | :moved(_) | :quoted(_) => (none, none)
+  }
+}
+
 fn excerpt_at(account: Account, index: Int) -> Excerpt? { (try account.pieces.get(index)).copy_of }
 
 // The rest of this file defines the terms that the claims use.

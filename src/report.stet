@@ -1,16 +1,14 @@
 // The report for officials: each passage once, and then each group with what its writers changed.
-import printf
-import unicode
 import ./accounts { Excerpt }
 import ./brief { ShortSize }
 import ./changes { Change, are_only_fills }
 import ./corpus { Corpus }
+import ./fills { Fill }
+import ./lines { one_line }
 import ./passages { Passage }
+import ./repeats { Repeats, context_size, first_words, held_passages, last_words }
 import ./separation { Group, Separation, are_groups_of }
-import ./span { Span }
 
-// This many of a passage's words are enough to find a place in it.
-const context_size = 4
 const names_per_line = 10
 const shortened_line = "      short additions not shown\n"
 
@@ -30,14 +28,17 @@ pub fn blocks(
     times_listed(result, response) == Int(0 <= response < separation.accounts.size)
   }
 
-  claim every block in result {
-    every response in block.responses {
-      if describe_response(corpus, separation, short_size, response) returns description {
-        if list_names(corpus, block.responses) returns names { block.text == names + description }
+  claim if Repeats.find(corpus, separation.passages, separation.changes) returns found {
+    every block in result {
+      every response in block.responses {
+        if describe_response(corpus, separation, found, short_size, response) returns description {
+          if list_names(corpus, block.responses) returns names { block.text == names + description }
+        }
       }
     }
   }
 
+  repeats = Repeats.find(corpus, separation.passages, separation.changes)
   var report: List<Block> = [Block { text: totals(corpus, separation) }]
   for index, passage in separation.passages {
     report.push(Block { text: passage_text(corpus, separation, index, passage) })
@@ -52,7 +53,7 @@ pub fn blocks(
 
     members = counted(group.responses.size, "response")
     report.push(Block { text: "\nGROUP {index + 1}: {members} with {contents(group)}\n" })
-    report.append(group_entries(corpus, separation, short_size, group.responses))
+    report.append(group_entries(corpus, separation, repeats, short_size, group.responses))
   }
 
   report
@@ -62,6 +63,7 @@ pub fn blocks(
 fn group_entries(
   corpus: Corpus,
   separation: Separation,
+  repeats: Repeats,
   short_size: ShortSize?,
   responses: [Size],
 ) -> List<Block> {
@@ -71,7 +73,7 @@ fn group_entries(
 
   claim every block in result {
     every response in block.responses {
-      if describe_response(corpus, separation, short_size, response) returns description {
+      if describe_response(corpus, separation, repeats, short_size, response) returns description {
         if list_names(corpus, block.responses) returns names { block.text == names + description }
       }
     }
@@ -86,10 +88,10 @@ fn group_entries(
     }
   }
 
-  var listed = entries(corpus, separation, short_size, others)
+  var listed = entries(corpus, separation, repeats, short_size, others)
   if not filled_in.is_empty() {
     listed.push(Block { text: "  ONLY FILLED IN: {counted(filled_in.size, "response")}\n" })
-    listed.append(entries(corpus, separation, short_size, filled_in))
+    listed.append(entries(corpus, separation, repeats, short_size, filled_in))
   }
 
   listed
@@ -99,6 +101,7 @@ fn group_entries(
 fn entries(
   corpus: Corpus,
   separation: Separation,
+  repeats: Repeats,
   short_size: ShortSize?,
   responses: [Size],
 ) -> List<Block> {
@@ -108,7 +111,7 @@ fn entries(
 
   claim every block in result {
     every response in block.responses {
-      if describe_response(corpus, separation, short_size, response) returns description {
+      if describe_response(corpus, separation, repeats, short_size, response) returns description {
         if list_names(corpus, block.responses) returns names { block.text == names + description }
       }
     }
@@ -123,14 +126,16 @@ fn entries(
 
     invariant every description, members in by_description {
       every member in members {
-        if describe_response(corpus, separation, short_size, member) returns own {
+        if describe_response(corpus, separation, repeats, short_size, member) returns own {
           own == description
         }
       }
     }
 
-    by_description.get_or_insert(describe_response(corpus, separation, short_size, response), [])
-      .push(response)
+    by_description.get_or_insert(
+      describe_response(corpus, separation, repeats, short_size, response),
+      [],
+    ).push(response)
   }
 
   var listed = by_description.map((description, members) => {
@@ -209,6 +214,7 @@ fn append_name(edit text: Text, comma: Str, name: Str) {
 fn describe_response(
   corpus: Corpus,
   separation: Separation,
+  repeats: Repeats,
   short_size: ShortSize?,
   response: Size,
 ) -> Text {
@@ -216,7 +222,7 @@ fn describe_response(
   claim if short_size is none and separation.changes[response].size > 0 {
     result
       == separation.changes[response]
-        .map(change => Describer { corpus, passages: separation.passages }.line(change))
+        .map(change => Describer.new(corpus, separation, repeats, response).line(change))
         .join("")
   }
 
@@ -225,7 +231,7 @@ fn describe_response(
     shown = brief.shown(corpus, separation.accounts[response], separation.changes[response], size)
     result
       == shown
-          .map(change => Describer { corpus, passages: separation.passages }.line(change))
+          .map(change => Describer.new(corpus, separation, repeats, response).line(change))
           .join("")
         + if shown.size < separation.changes[response].size { shortened_line } else { "" }
   }
@@ -241,7 +247,7 @@ fn describe_response(
     return if is_blank { "      blank\n" } else { "      word for word\n" }
   }
 
-  describer = Describer { corpus, passages: separation.passages }
+  describer = Describer.new(corpus, separation, repeats, response)
   if short_size is some(size) {
     shown = brief.shown(corpus, separation.accounts[response], changes, size)
     if shown.size < changes.size {
@@ -252,7 +258,29 @@ fn describe_response(
   changes.map(change => describer.line(change)).join("")
 }
 
-type Describer { corpus: read Corpus, passages: [Passage] }
+// It describes the changes of one response.
+type Describer {
+  corpus: read Corpus,
+  passages: [Passage],
+  repeats: read Repeats,
+  supported: [Size],
+  held: List<Size>,
+}
+
+fn Describer.new(
+  corpus: Corpus,
+  separation: Separation,
+  repeats: Repeats,
+  response: Size,
+) -> Describer {
+  Describer {
+    corpus,
+    passages: separation.passages,
+    repeats,
+    supported: separation.accounts[response].supported,
+    held: held_passages(separation.accounts[response]),
+  }
+}
 
 fn Describer.line(self, change: Change) -> Text {
   // Whatever a writer typed, a change is just one line, and an addition's ends with their words.
@@ -270,14 +298,19 @@ fn Describer.describe(self, change: Change) -> Text {
   match change {
     :added(own, before, after) =>
       "{@introduce_own(before, after)}: {one_line(@corpus.text_of(own))}"
-    :filled(own, fill) =>
-      "filled in {one_line(fill.label(@passages))}: {one_line(@corpus.text_of(own))}"
+    :filled(own, fill) => "filled in {@blank(fill)}: {one_line(@corpus.text_of(own))}"
     :inserted(excerpt, before, after) => @added_from(excerpt, before, after)
     :joined(excerpt, join) => @added_from(excerpt, join.before, join.after)
     :left_out(excerpt) => "left out of {@cite(excerpt)}"
     :moved(excerpt) => "moved within {@cite(excerpt)}"
     :quoted(excerpt) => "quoted from {@cite(excerpt)}"
   }
+}
+
+fn Describer.blank(self, fill: Fill) -> Text {
+  label = one_line(fill.label(@passages))
+  number = @repeats.blank_number(fill, @supported) else return label
+  "{label} (passage {fill.passage + 1}, blank {number})"
 }
 
 fn Describer.introduce_own(self, before: Excerpt?, after: Excerpt?) -> Text {
@@ -289,12 +322,25 @@ fn Describer.added_from(self, excerpt: Excerpt, before: Excerpt?, after: Excerpt
 }
 
 fn Describer.place(self, before: Excerpt?, after: Excerpt?) -> Text {
-  match (before, after) {
+  cited = (before.map(last_words), after.map(first_words))
+  by_words = match cited {
     (none, none) => panic("an addition has shared words beside it")
-    (none, some(next)) => "before “{@first_words(next)}”"
-    (some(previous), none) => "after “{@last_words(previous)}”"
-    (some(previous), some(next)) => "between “{@last_words(previous)}” and “{@first_words(next)}”"
+    (none, some(next)) => "before “{@words(next)}”"
+    (some(previous), none) => "after “{@words(previous)}”"
+    (some(previous), some(next)) => "between “{@words(previous)}” and “{@words(next)}”"
   }
+
+  if @is_unique(cited.0) or @is_unique(cited.1) { return by_words }
+  if before is some(previous) {
+    return "{by_words} (passage {previous.passage + 1}, after word {previous.span.end})"
+  }
+
+  next = after else panic("an addition has shared words beside it")
+  "{by_words} (passage {next.passage + 1}, before word {next.span.start + 1})"
+}
+
+fn Describer.is_unique(self, cited: Excerpt?) -> Bool {
+  cited is some(excerpt) and not @repeats.is_ambiguous(@corpus, @passages, excerpt, @held)
 }
 
 fn Describer.cite(self, excerpt: Excerpt) -> Text { "{reference(excerpt)}: {@abridged(excerpt)}" }
@@ -308,27 +354,15 @@ fn reference(excerpt: Excerpt) -> Text {
 // The passage has already been printed, so a long excerpt is only given by its ends.
 fn Describer.abridged(self, excerpt: Excerpt) -> Text {
   if excerpt.span.size() > 3 * context_size {
-    "{@first_words(excerpt)} […] {@last_words(excerpt)}"
+    "{@words(first_words(excerpt))} […] {@words(last_words(excerpt))}"
   } else {
-    @words(excerpt, excerpt.span.start, excerpt.span.end)
+    @words(excerpt)
   }
 }
 
-fn Describer.first_words(self, excerpt: Excerpt) -> Text {
-  @words(excerpt, excerpt.span.start, min(excerpt.span.start + context_size, excerpt.span.end))
+fn Describer.words(self, excerpt: Excerpt) -> Text {
+  one_line(@passages[excerpt.passage].citation(@corpus, excerpt.span))
 }
-
-fn Describer.last_words(self, excerpt: Excerpt) -> Text {
-  @words(excerpt, max(excerpt.span.end - context_size, excerpt.span.start), excerpt.span.end)
-}
-
-fn Describer.words(self, excerpt: Excerpt, start: Size, end: Size) -> Text {
-  one_line(@passages[excerpt.passage].citation(@corpus, Span { start, end }))
-}
-
-// The public writes this text, so it mustn't be able to add lines to the report or control a
-// terminal.
-fn one_line(text: Str) -> Text { printf.replace_control_chars(unicode.words(text).join(" ")) }
 
 fn counted(count: Int, noun: Str) -> Text {
   "{count.with_commas()} {noun}{if count == 1 { "" } else { "s" }}"

@@ -512,6 +512,49 @@ test "a brief report is the full one, without the short greetings and signatures
   expect shortened.cut_text("\nGROUP").0 == full.cut_text("\nGROUP").0
 }
 
+test "a blank is numbered if the supported letters have another with its label" {
+  supplied: List<Text> = ["a b c [x] d e f [y] [z] g h i [name]", "j k l [name] m n o", "p q [x] r"]
+  first = "a b c own d e f g h i Ann"
+  expect report_on([first], supplied).ends_with("in [x]: own\n      filled in [name]: Ann\n")
+  expect report_on(["j k l Bob m n o. {first}"], supplied).ends_with("""
+          filled in [name] (passage 2, blank 1): Bob
+          filled in [x]: own
+          filled in [name] (passage 1, blank 3): Ann
+
+    """)
+}
+
+// Returns the lines of one response, when these letters are supplied.
+fn lines_for(response: Text, supplied: [Text]) -> List<Text> {
+  report_on([response], supplied)
+    .lines()
+    .filter(line => line.starts_with("      "))
+    .map(line => "{line.trim()}")
+}
+
+test "an addition gets a word's number just if all of its citations are repeated" {
+  supplied: List<Text> = ["a b c d e f g h x A, b c d e f g h y a b c d z"]
+  expect lines_for("no a b c d no e f g h x a b c d e f g h no y a b c d no z", supplied) == [
+    "added before “a b c d” (passage 1, before word 1): no",
+    "added between “a b c d” and “e f g h” (passage 1, after word 4): no",
+    "added between “e f g h” and “y a b c”: no",
+    "added between “a b c d” and “z”: no",
+  ]
+}
+
+test "a citation is only repeated in the passages that the response has words of, even a quote's" {
+  supplied: List<Text> = ["{numbered("p", 1, 9)} a b c d", "{numbered("s", 1, 12)} a b c d"]
+  expect lines_for("{supplied[0]} no", supplied) == ["added after “a b c d”: no"]
+  expect lines_for("{numbered("s", 1, 6)} {supplied[0]} no", supplied)[1]
+    == "added after “a b c d” (passage 1, after word 13): no"
+}
+
+test "words that are added from a passage are numbered too" {
+  (supplied, clause) = ("a b c d x a b c d", numbered("k", 1, 6))
+  expect lines_for("{supplied} {clause}", [supplied, clause])
+    == ["added from passage 2, words 1-6, after “a b c d” (passage 1, after word 9): {clause}"]
+}
+
 // The sentences are parallel, and the blanks' labels print alike.
 const parallel_sentences: List<Text> = [
   "we say that you must go and shut a1 [ ] a2 a3 a4.",
