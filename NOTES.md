@@ -33,6 +33,8 @@ These go by the passages and shared words that were found. README.md gives the l
 12. The report lists every response exactly once, with or without `--brief`.
 13. `--brief` never changes who is word for word, only filled in or with changes.
 14. `--brief` never hides an addition that shares a sentence with the shared words beside it.
+15. In the full report, responses are listed together only if they made the same changes at the same
+    places.
 
 ## Other rules
 A passage is either a letter that's *supplied* by `--letters`, or is *found* among the responses. The
@@ -101,7 +103,8 @@ rules on how a passage is worded, split or chosen are only for found ones.
   In JSON, `joined` is the earlier part's passage if it's joined at both ends.
 - A second copy of a passage in one response is shown as an addition.
 - Responses in a group that made the same changes are listed together, most numerous first. That
-  includes identical responses that are too short to be a passage.
+  includes identical responses that are too short to be a passage. Two entries can read the same, if
+  a move, a quote or an addition that's shown has different shared words beside it.
 - A citation is repeated if the passages that the response has words of have its words more than once,
   whatever their case, punctuation or blanks. An addition gets a word's number if all of its are.
 - The header decides whether the separator is a comma, a semicolon, a tab or a bar, by which gives

@@ -6,6 +6,7 @@ import ./corpus { Corpus }
 import ./fills { Fill }
 import ./lines { one_line }
 import ./passages { Passage }
+import ./places { Place }
 import ./repeats { Repeats, context_size, first_words, held_passages, last_words }
 import ./separation { Group, Separation, are_groups_of }
 
@@ -36,6 +37,11 @@ pub fn blocks(
         }
       }
     }
+  }
+
+  // Responses are only listed together if their changes are at the same places too.
+  claim every block in result {
+    have_same_places(corpus, separation, short_size, block.responses)
   }
 
   repeats = Repeats.find(corpus, separation.passages, separation.changes)
@@ -79,6 +85,10 @@ fn group_entries(
     }
   }
 
+  claim every block in result {
+    have_same_places(corpus, separation, short_size, block.responses)
+  }
+
   var others = List<Size>(), filled_in = List<Size>()
   for response in responses {
     if are_only_fills(separation.changes[response]) {
@@ -97,7 +107,8 @@ fn group_entries(
   listed
 }
 
-// Responses with the same changes are listed together, so that those are only read once.
+// Responses with the same changes at the same places are listed together, so that those are only
+// read once.
 fn entries(
   corpus: Corpus,
   separation: Separation,
@@ -117,38 +128,53 @@ fn entries(
     }
   }
 
-  var by_description = Map<Text, List<Size>>()
+  claim every block in result {
+    have_same_places(corpus, separation, short_size, block.responses)
+  }
+
+  var by_changes = Map<(Text, List<Place>), List<Size>>()
   for i, response in responses {
     invariant every other: Int {
-      by_description.values().sum(members => members.count(member => member == other))
+      by_changes.values().sum(members => members.count(member => member == other))
         == responses[..i].count(member => member == other)
     }
 
-    invariant every description, members in by_description {
+    invariant every key, members in by_changes {
       every member in members {
-        if describe_response(corpus, separation, repeats, short_size, member) returns own {
-          own == description
-        }
+        (if describe_response(corpus, separation, repeats, short_size, member) returns own {
+          own == key.0
+        })
+          and (if places_shown(corpus, separation, short_size, member) returns own { own == key.1 })
       }
     }
 
-    by_description.get_or_insert(
-      describe_response(corpus, separation, repeats, short_size, response),
-      [],
-    ).push(response)
+    description = describe_response(corpus, separation, repeats, short_size, response)
+    where_made = places_shown(corpus, separation, short_size, response)
+    by_changes.get_or_insert((description, where_made), []).push(response)
   }
 
-  var listed = by_description.map((description, members) => {
+  var listed = by_changes.map(((description, _), members) => {
     Block { responses: members, text: list_names(corpus, members) + description }
   })
 
   prove every response: Int {
     times_listed(listed, response)
-      == by_description.values().sum(members => members.count(member => member == response))
+      == by_changes.values().sum(members => members.count(member => member == response))
   }
 
   listed.sort_by_int(block => -block.responses.size)
   listed
+}
+
+fn places_shown(
+  corpus: Corpus,
+  separation: Separation,
+  short_size: ShortSize?,
+  response: Size,
+) -> List<Place> {
+  (account, changes) = (separation.accounts[response], separation.changes[response])
+  size = short_size else return places.of_changes(account, changes)
+  places.of_changes(account, brief.shown(corpus, account, changes, size))
 }
 
 fn totals(corpus: Corpus, separation: Separation) -> Text {
@@ -372,6 +398,21 @@ fn counted(count: Int, noun: Str) -> Text {
 
 pub spec fn times_listed(report: [Block], response: Int) -> Int {
   report.sum(block => block.responses.count(member => member == response))
+}
+
+spec fn have_same_places(
+  corpus: Corpus,
+  separation: Separation,
+  short_size: ShortSize?,
+  responses: [Size],
+) -> Bool {
+  every a in responses {
+    every b in responses {
+      if places_shown(corpus, separation, short_size, a) returns first {
+        if places_shown(corpus, separation, short_size, b) returns second { first == second }
+      }
+    }
+  }
 }
 
 spec fn is_printable(text: [u8]) -> Bool {

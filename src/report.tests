@@ -555,6 +555,38 @@ test "words that are added from a passage are numbered too" {
     == ["added from passage 2, words 1-6, after “a b c d” (passage 1, after word 9): {clause}"]
 }
 
+// Returns the responses in each entry, when these letters are supplied.
+fn entries_of(texts: [Text], supplied: [Text], short_size: ShortSize? = none) -> List<List<Size>> {
+  var corpus = corpus_of(texts)
+  letters = letters_of(supplied, edit corpus)
+  blocks(corpus, separation.separate(corpus, 3, 9, letters), short_size)
+    .map(block => block.responses)
+    .filter(responses => not responses.is_empty())
+}
+
+test "a \"not\" before either of two letters that open alike is listed apart" {
+  supplied: List<Text> = ["p q r s t u.", "we want you to shut it.", "we want you to keep it."]
+  [plain, shut, keep] = supplied else panic("there are three")
+  texts: List<Text> = [
+    "{plain} Not {shut} {keep}",
+    "{plain} Not {keep} {shut}",
+    "{keep} {plain} Not {shut}",
+  ]
+
+  expect entries_of(texts, supplied, each(none, 3)) == [[0, 2], [1]]
+}
+
+test "a paragraph that's moved to different places is listed apart" {
+  (a, b, c) = (numbered("a", 1, 6), numbered("b", 1, 6), numbered("c", 1, 6))
+  expect entries_of(["{b} {a} {c}", "{b} {c} {a}", "{b} {a} {c}"], ["{a} {b} {c}"]) == [[0, 2], [1]]
+}
+
+test "so are two orders in which the same words come after the letter's end" {
+  (a, b, c) = ("a1 a2 a3 not a4 a5 a6", numbered("b", 1, 6), numbered("c", 1, 6))
+  supplied = ["{numbered("a", 1, 6)} {b} {c}"]
+  expect entries_of(["{b} {c} {a}", "{c} {a} {b}"], supplied) == [[0], [1]]
+}
+
 // The sentences are parallel, and the blanks' labels print alike.
 const parallel_sentences: List<Text> = [
   "we say that you must go and shut a1 [ ] a2 a3 a4.",
