@@ -1258,3 +1258,46 @@ test "those who put \"not\" in parallel sentences are listed apart, by the word"
 
     """)
 }
+
+test "a letter that's sent twice doesn't support its opposite" with scenarios {
+  against = approval.replace("support", "oppose").replace("approve", "reject")
+  texts: List<Text> = [
+    approval,
+    "{approval}\n\n{approval}",
+    against,
+    "{approval}\n\n{against}",
+    "{against}\n\n> {against}",
+  ]
+
+  expect_with_letters(
+    "",
+    [("For", approval), ("Against", against)],
+    texts.map(text => (1, text)),
+    """
+      5 responses, 216 words: 162 shared and 54 individual
+
+      PASSAGE 1 (For): 3 supporters, 2 word for word and 1 with changes
+          {approval}
+
+      PASSAGE 2 (Against): 3 supporters, 2 word for word and 1 with changes
+          {against}
+
+      GROUP 1: 2 responses with passage 1
+        0
+            word for word
+        1
+            added after “approve it this year.”: {approval}
+
+      GROUP 2: 2 responses with passage 2
+        2
+            word for word
+        4
+            added after “reject it this year.”: {against}
+
+      GROUP 3: 1 response with passages 1, 2
+        3
+            word for word
+
+      """,
+  )
+}
