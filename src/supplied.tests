@@ -62,3 +62,34 @@ test "two letters that open and close alike each get their own words" {
 test "an empty blank doesn't break a match" {
   expect held(["a b c [x] d e f"], "{each("", "so")} a b c d e f") == ["supports 1: a b c d e f"]
 }
+
+// The letters differ by one word in each of the places that are drawn.
+type Side = yes | no | maybe
+type Differences = List<Place> where 1 <= it.size <= 3
+type Place = Int where 0 <= it < 16
+data Copy { side: Side, inserts_at: Place? }
+type Copies = List<Copy> where 1 <= it.size <= 5
+
+fn Side.letter(self, differences: [Place], blank: Place?) -> List<Text> {
+  var words = List.filled_by(16, i => if differences.has(i) { "{@name}{i}" } else { "w{i}" })
+  if blank is some(at) { words[at].add(" [x]") }
+  words
+}
+
+test "a response holds just the letters that it has copies of, however many times" (
+  differences: Differences,
+  blank: Place?,
+  sent: Copies,
+) {
+  texts = List.filled_by(sent.size, i => {
+    var words = sent[i].side.letter(differences, blank)
+    if sent[i].inserts_at is some(at) { words.insert(at, "own{i}") }
+    words.join(" ").replace("[x]", "fill{i}") + "."
+  })
+
+  supplied = Side.all.map(side => side.letter(differences, blank).join(" "))
+  expect held(supplied, texts.join("\n")).map(line => "{line.cut(':').0}")
+    == Side.all
+      .filter(side => sent.any(one => one.side == side))
+      .map(side => "supports {Int(side) + 1}")
+}
