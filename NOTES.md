@@ -4,6 +4,10 @@
 - **Should a stock opening make a supporter, if it's half of a short letter?** A letter of up to 20
   words that opens with ten stock ones is found whole. Individuals who open alike then have half of
   it, so by the rule for supporting they're its supporters, with changes. For a longer one, they quote it.
+- **Should someone who sends two supplied letters support both, if one only lacks words of the other?**
+  Say that one is the other without its "not". The longer would take as many of the further words, so by
+  the rule for a second copy they're an addition, and are printed in full. The writer supports just the
+  longer letter.
 - **May answers change again, to mend another older fault?** With `--run 4`, 13 send "the road is not
   wide …", 4 send "road the road is the not wide …" and 4 send "the road is never the not wide …". The
   letter is printed as "the not wide …", and the 13 are shown as adding "road is". It takes over a third
@@ -124,6 +128,9 @@ rules on how a passage is worded, split or chosen are only for found ones.
 - Where two letters could take the same words, one that the whole response copies, blanks aside, goes
   first. Then it's the one that takes more words, then the shorter, then the earlier. Words that fill
   a blank don't count toward that, but no later letter or passage can have them.
+- Further words only count toward another letter, even as a quote, if it takes more of them than a
+  letter that the writer already supports would. Otherwise they're an addition. Each copy is judged in
+  its own place, and a letter that has all of those words in their order counts as taking them.
 - Unless the whole response copies a letter, it needs one of the letter's runs intact. A blank that's
   filled within its limit doesn't break a run, or count toward the size of an edit beside it. But it
   breaks a quote as any insertion does, if it's over four words.

@@ -74,5 +74,18 @@ def check_similar_letters():
     check_supplied([with_blanks([*letters[0][:9], sentence(), *letters[0][9:]]) for _ in range(50)])
 
 
+def check_many_copies():
+    """One response has 30,000 copies of a letter, each filled in differently, and then its opposite."""
+    letter = " ".join(["I support", *letters[0][:2], "I live on [street]. Please approve it."])
+    opposite = letter.replace("support", "oppose").replace("approve", "reject")
+    copies = "\n".join(letter.replace("[street]", f"street{i}") for i in range(30_000))
+    save_letters([letter, opposite])
+    save_responses([copies, f"{copies}\n{opposite.replace('[street]', 'Oak Lane')}"])
+    report = run("--letters", "letters.csv")
+    assert "PASSAGE 1 (0): 2 supporters" in report and "PASSAGE 2 (1): 1 supporter," in report
+    assert "left out" not in report
+
+
 check_different_letters()
 check_similar_letters()
+check_many_copies()
