@@ -57,6 +57,10 @@ pub fn Passage.rematch(edit self, holder: Size, take matches: List<Match>) -> Bo
 // Adds those who aren't holders yet, and marks the words that they take.
 fn Passage.add_holders(edit self, found: [Holder], edit taken: [Bool]) {
   proved require are_distinct(found)
+  claim @letter == old @letter
+  claim every responses: Int {
+    if (old self).is_shared_by(responses) { @is_shared_by(responses) }
+  }
 
   known = Set.of(@holders.map(holder => holder.response))
   added = found.filter(holder => not known.has(holder.response))

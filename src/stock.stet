@@ -1,6 +1,7 @@
 // Keeps track of the stock phrases that are long enough to quote, such as "I am writing to object
 // to the proposed closure of", but have turned out to be no passage. Those who only have such a
 // phrase get no say in a letter that has it too.
+import ./align { are_apart }
 import ./common_runs { Run }
 import ./holders { Holder, are_distinct, long_quotes, min_passage_size }
 import ./run_table { RunSize }
@@ -47,6 +48,8 @@ pub fn StockPhrases.writers(self, draft: Draft, take found: List<Holder>) -> Lis
 // Someone who only has a passage's worth here and there may never have seen the letter. That goes
 // for a supporter too, since a stock phrase can be half of a short letter.
 pub fn StockPhrases.is_passer_by(self, draft: Draft, holder: Holder) -> Bool {
+  proved require are_apart(holder.matches)
+
   holder.matches.sum(sent => sent.size) < two_thirds(draft.words.size)
     and long_quotes(holder.matches, min_passage_size(@run_size)) == holder.matches
 }
