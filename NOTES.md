@@ -8,11 +8,6 @@
   Say that one is the other without its "not". The longer would take as many of the further words, so by
   the rule for a second copy they're an addition, and are printed in full. The writer supports just the
   longer letter.
-- **May answers change again, to mend another older fault?** With `--run 4`, 13 send "the road is not
-  wide …", 4 send "road the road is the not wide …" and 4 send "the road is never the not wide …". The
-  letter is printed as "the not wide …", and the 13 are shown as adding "road is". It takes over a third
-  of the writers inserting the letter's first word at one place. The ticket for `--brief` lets only one
-  kind of answer change, so this stays. `stet test src/separation.tests --for 2m` can find it.
 
 ## Rules that must always hold
 These go by the passages and shared words that were found. README.md gives the limits of that.

@@ -32,6 +32,14 @@ the number of that passage.
 
     added from passage 2, words 1-12, after “approve it this year.”: only if the bus route is put back first, …
 
+Responses are listed together if they made the same changes at the same places. If the words that
+place an addition are repeated in the response's passages, its line gives a word's number too.
+
+    added between “that the council should” and “go ahead and close” (passage 1, after word 18): not
+
+A stock phrase such as "I am writing to object to the proposed closure of" stays in a letter that has
+it, unless it's a passage itself. Individuals who use it are shown as quoting that letter.
+
 Case and punctuation aren't changes, but `<`, `>`, `+`, `=` and a number's minus are words. Before a
 line's first word they're punctuation, so that quoted e-mails and bullet points aren't changes.
 
@@ -44,7 +52,7 @@ The input is a UTF-8 CSV file with a header and a row for each response, or stan
 | `--letters FILE` | The circulated letters, as a CSV file with the columns `name` and `text` | |
 | `--min RESPONSES` | How many responses must have a text for it to be found | 3 |
 | `--run WORDS` | The words in a run. A found passage has at least twice as many | 5 |
-| `--brief WORDS` | Leave out additions of at most this many words, unless they were inserted | |
+| `--brief WORDS` | Leave out additions of at most this many words, unless they were inserted or share a sentence with shared words | |
 | `--json` | Print a line of JSON for each passage, and for each response with all of its parts | |
 
 It exits with 1 for a mistake in the CSV, 2 for a wrong option or a file that can't be read, and 3
@@ -67,12 +75,16 @@ that has at most three words, so that those who added nothing more are listed to
           added between “I” and “support the plan to”: do not
           short additions not shown
 
-Words that were inserted in a letter, like A07's "do not", are shown however few they are. The other
+Words that were inserted in a letter, like A07's "do not", are shown however few they are. So are any
+in one sentence with the shared words beside them, such as "Never" before a letter or a quote. The other
 kinds of line all stay too. The totals, passages and groups don't change, and `--json` ignores it.
 
 **A short sign-off can hold an opinion.** Someone who ends a letter with "Actually, I disagree." is
-listed with those who only signed it, and so is someone who puts "Never" before it. They're still
-counted as "with changes", but only the full report has their words.
+listed with those who only signed it. They're still counted as "with changes", but only the full report
+has their words.
+
+**A wrapped line can hide one too,** since a line break ends a sentence. If "We do not" ends a line, and
+a passage opens the next with "support the plan", those three words are left out.
 
 ## Supplying the letters
 If you have the campaigns' letters, put them in a CSV file. Text in square brackets is a *blank*.
@@ -101,13 +113,18 @@ Letters are numbered first and take their words first. Other passages are *found
 
 A blank holds up to ten words for each pair of brackets. More are an addition, and an empty blank is
 no change. Someone who filled in blanks and did nothing else is *only filled in*, and is listed last
-in their group.
+in their group. If their letters have several blanks with one label, the line says which it was.
+
+    filled in [ ] (passage 1, blank 2): [x]
 
 **A blank can hold a short opinion.** Someone who ends that letter with "Ann Webb. Actually, I am
 against this." is only filled in. Their words are all printed, so read those lines too.
 
 A found passage that's beside a letter is always joined to it, even as sentences of its own. Of two
 letters in one sentence, the shorter is joined.
+
+A second copy of a letter, as in a quoted e-mail, is an addition. Further words only count toward
+another letter if it takes more of them than one that the writer already supports would.
 
 In JSON, a letter's line has `letter`, its name, and `filled_in`, the number who are only filled in.
 A part that fills a blank has `blank`, its label.
@@ -116,7 +133,7 @@ It exits with 1, and names the file and the line, for a mistake in the CSV, a bl
 a letter with fewer than `--run` words, or two letters with the same words.
 
 ## Limits
-Read these before you skip whoever is word for word. **Supplying a letter lifts the first five for
+Read these before you skip whoever is word for word. **Supplying a letter lifts the first seven for
 that letter,** except that two supplied letters are still word for word as separate sentences, or if
 they're the same length.
 - **A shared text that's sent as sentences of its own, beside a letter, is still word for word,** even
@@ -133,9 +150,16 @@ they're the same length.
 - A more popular clause keeps the letter's first or last words, if it's mostly sent with them. Those
   who inserted it are "with changes" and are shown as leaving those words out, but may get no
   "added from" line.
+- A letter can lose its opening if over a third of its writers insert its first word further on. With
+  `--run 4`, 13 send "the road is not wide …", 4 send "road the road is the not wide …" and 4 send "the
+  road is never the not wide …". It's printed as "the not wide …", and the 13 are shown as adding "road is".
+- A letter can lose its stock phrase to one that has it too, and at least twice as many writers. Its own
+  writers are then shown as quoting that one.
 - A text that's shorter than two runs, which is ten words by default, is no passage, however many
   send it. If `--min` writers lengthen it with the same few words, their version can be one, with no
   addition shown. A lower `--run` finds shorter letters.
+- If a stock phrase is half of a short letter, individuals who use it count as that letter's supporters,
+  with changes.
 - A response has to keep a run of a letter intact, apart from its blanks, even if the letter is
   supplied. So one edit in the middle of a very short letter can make it all the writer's own words.
 
@@ -150,18 +174,20 @@ they're the same length.
 | stitch | Joins common runs into a draft, by a majority of their writers |
 | align, align_letters, holders | Lines up responses with a draft or a letter, to find who supports or quotes it |
 | passages | Keeps the parts of each draft that its holders agree on |
+| stock | Remembers the phrases that many have but that are no passage, so they don't split a letter |
 | ends | Mends a letter that was read as opening or closing beyond another |
 | accounts | Accounts for every word |
 | enclosures, joins | Finds the shared words that are inside another passage, or joined to one |
 | gaps, fills, changes, separation | Lists the changes and forms the groups |
 | brief | Chooses the changes that a brief report shows |
-| report, json_report | Puts the answer into words, or JSON |
+| repeats, places | Finds the citations and labels that are repeated, and just where each change is |
+| lines, report, json_report | Puts the answer into words, or JSON |
 | *_lemmas | Holds the longer proofs |
 
 On one core, 50,000 responses (15 million words, 68 MB) take about 2.5 s and 390 MB, or 4 s and
 1.1 GB if they share nothing. 600,000 take 38 s and 4.7 GB. Positions have 32 bits, so more than
 4 GiB of text is refused. With 50 supplied letters, 50,000 take about 6 s, or 13 s if the letters are
-nearly the same and every writer changes theirs.
+nearly the same and every writer changes theirs. If every writer sends one of those twice, it's 100 s.
 
 ## What's proved, and what's tested
 The proofs start once the text has been split into words, and hold whenever the program finishes.
@@ -208,16 +234,16 @@ a passage if the writer supports that passage, and has words of it both before a
 - A line for a writer's own words ends with them, and no line feed or other ASCII control character
   can break a change's line.
 - A brief report also has every response in exactly one entry, and says "word for word" for the same
-  ones. It leaves out just the short additions that NOTES.md doesn't count as inserted, and says so
-  once for each response that lost any.
-- `--brief` always shows what's inside a passage. **That doesn't cover every inserted "not".** If many
-  write "We support" for "I support", the found passage starts at "support". "I do not" is then before
-  the passage, and can be hidden.
+  ones. It leaves out just the short additions that NOTES.md says it does, and says so once for each
+  response that lost any.
+- `--brief` always shows what's inside a passage, and any addition that's in one sentence with the shared
+  words just before or after it.
 
 The rest of the report is only tested. That includes the totals, the headings and who is under each,
 the count of those only filled in, the lists of names, the passages' text and the wording of each
-line. Responses share an entry if their lines read the same, which isn't proved to mean that they
-made the same changes. [REVIEWS.md](REVIEWS.md) has a case where they didn't.
+line, with its word's or blank's number. Responses are proved to share an entry only if their lines read
+the same, and the same places were worked out for their changes. That they then made the same changes at
+the same places is only tested.
 
 **Checked on every run:** each part that's called shared has the passage's own words, in its order,
 and no word of a response is shared twice. The program stops if either is false. The proof that every
@@ -228,16 +254,19 @@ word is in exactly one part relies on that check.
   stages. Drawn responses are rebuilt from the JSON, and its numbers are counted again.
 - An inserted word is an addition wherever it stands, unless two thirds of the letter's writers have
   it. That's also tried with several words in each of several letters, sent alone or together.
-  It can rarely fail if over a third insert the letter's own first word. NOTES.md has the case.
+  It can rarely fail if over a third insert the letter's own first word. The limits have the case.
 - A shared clause that fewer than two thirds of the writers insert is an addition at every place, and
   they aren't word for word. The limits above give the cases that fall short of that.
 - A sentence that's inserted beside a letter's first or last few words is the only change that's
   shown, even if it repeats some of them. So is one that's deleted beside two or more of them.
 - One writer who adds, drops or changes a number's sign, after a line's first word, isn't word for
   word.
-- A letter is found whole though it repeats a phrase, or has one in common with other letters. The
-  search can still split or miss a letter if much of its text is also sent apart from it, most of
-  all if many of its writers edit it too.
+- A letter is found whole though it repeats a phrase, or has stock phrases in common with individuals
+  or with letters as popular as it is. The search can still split or miss a letter if much of its text is
+  also sent apart from it, most of all if many of its writers edit it too.
+- A response that's several copies of similar supplied letters supports just the ones that it has. If
+  the copies are edited, that's only tested as far as copies of one letter not counting for two. An edit
+  beside the only word that tells two letters apart can still give a copy to the wrong one.
 - A letter isn't read as opening or closing beyond another letter, if the writer has those words nearer.
 - Letters that are mixed in any order are each placed in the right one, or beside it.
 - Finding a supplied letter's blanks, choosing between letters, and lining up an edited response
@@ -246,7 +275,7 @@ word is in exactly one part relies on that check.
 - Who supports a supplied letter, and whether they're word for word or only filled in, is the same
   for a response alone as among others.
 - A made-up consultation of 50,000 gives exactly the letters, supporters and additions that were put
-  in it. With 50 letters supplied, it gives exactly what was filled in too. It hasn't been tried on a
-  real consultation.
+  in it. With 50 letters supplied, it gives exactly what was filled in too. 10,000 households that open
+  alike each get their own text. It hasn't been tried on a real consultation.
 
 That the table copies no text is neither proved nor tested. Its slots are four numbers each.

@@ -1,4 +1,5 @@
 # Reviews
+Bugs 1, 2, 6, 7 and 8 have since been mended.
 
 ## 2027-01-09, of eb69e5b
 **Tried:** `--brief` at a letter's edges; blanks; numbers; hard-wrapped, Chinese and Hindi text;

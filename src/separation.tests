@@ -147,7 +147,7 @@ test "an inserted word isn't taken for a later letter's first word" {
   expect (corpus.text_of(first), corpus.text_of(second)) == ("the ", "road ")
 }
 
-// This is a fault, which NOTES.md asks about. The test above can find it in a long search.
+// This is one of README.md's limits. The test above can find it in a long search.
 test "a letter's opening is lost where over a third insert its first word further on" {
   road = Campaign.road.text
   texts = sent([
