@@ -1,13 +1,7 @@
 # Notes
 
 ## Open questions
-- **Should a stock opening make a supporter, if it's half of a short letter?** A letter of up to 20
-  words that opens with ten stock ones is found whole. Individuals who open alike then have half of
-  it, so by the rule for supporting they're its supporters, with changes. For a longer one, they quote it.
-- **Should someone who sends two supplied letters support both, if one only lacks words of the other?**
-  Say that one is the other without its "not". The longer would take as many of the further words, so by
-  the rule for a second copy they're an addition, and are printed in full. The writer supports just the
-  longer letter.
+There are none.
 
 ## Rules that must always hold
 These go by the passages and shared words that were found. README.md gives the limits of that.

@@ -160,6 +160,8 @@ they're the same length.
   addition shown. A lower `--run` finds shorter letters.
 - If a stock phrase is half of a short letter, individuals who use it count as that letter's supporters,
   with changes.
+- Someone who sends two supplied letters, of which one only lacks words of the other, supports just the
+  longer. The shorter is shown as an addition.
 - A response has to keep a run of a letter intact, apart from its blanks, even if the letter is
   supplied. So one edit in the middle of a very short letter can make it all the writer's own words.
 

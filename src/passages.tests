@@ -124,7 +124,7 @@ test "a letter keeps words that overlapping quotes have, if they're too few to b
     == ["3: {letter}"]
 }
 
-// NOTES.md asks the owner about this.
+// This is one of README.md's limits.
 test "a stock phrase that's half of a letter makes a supporter, unless it's in their own letter" {
   opening = Stock.opening.text(:of)
   (first, second) = ("{opening} a b c d e f", "{opening} u v w x y z")
@@ -180,7 +180,7 @@ test "the majority's spelling wins in any order" (drawn: List<(u8, Bool)>) {
   if texts.size >= 3 { expect found_in(batches) == ["{texts.size}: {usual}"] }
 }
 
-// NOTES.md asks the owner about each of these.
+// These two are among README.md's limits.
 test "a short letter has no passage if over a third replace a word in its middle" {
   expect found_in([(7, "a b c support d e f"), (5, "a b c oppose d e f")]).is_empty()
 }

@@ -119,7 +119,7 @@ test "further words are another letter's just if it takes more of them, even as 
   expect held(letters, "yes {rest}. no b c d e f g") == [first, "quotes 2: no b c d e f g"]
 }
 
-// NOTES.md asks the owner about this.
+// This is one of README.md's limits.
 test "a letter that only lacks words of one that's supported is a second copy of that" {
   expect held(["a b c not d e f", "a b c d e f"], "a b c not d e f. a b c d e f.")
     == ["supports 1: a b c not d e f."]
