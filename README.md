@@ -18,7 +18,9 @@ That prints [example/report.txt](example/report.txt), which includes:
       A03
           added between “Dear councillors, I” and “support the plan to”: do not
 
-A supporter is anyone who sent at least half of a passage, so read the changes: A03 is against.
+A supporter is anyone who sent at least half of a passage, so read the changes: A03 is against. They're
+only "word for word" if their whole response is whole passages, one after another, and none is joined
+to another. A second copy of a passage is an addition.
 
 Words that are put inside a passage are an addition even if others sent them too. They're then a
 passage as well, and the line says which. In JSON, such a part has `inside`, the number of the
@@ -40,7 +42,7 @@ place an addition are repeated in the response's passages, its line gives a word
 A stock phrase such as "I am writing to object to the proposed closure of" stays in a letter that has
 it, unless it's a passage itself. Individuals who use it are shown as quoting that letter.
 
-Case and punctuation aren't changes, but `<`, `>`, `+`, `=` and a number's minus are words. Before a
+Case, punctuation and spacing aren't changes, but `<`, `>`, `+`, `=` and a number's minus are words. Before a
 line's first word they're punctuation, so that quoted e-mails and bullet points aren't changes.
 
 The input is a UTF-8 CSV file with a header and a row for each response, or standard input.
@@ -95,7 +97,8 @@ If you have the campaigns' letters, put them in a CSV file. Text in square brack
     tmp/formletters responses.csv --id ref --letters letters.csv
 
 Each letter is then one passage, printed as typed, however few send it and whatever they change.
-Letters are numbered first and take their words first. Other passages are *found* among the rest.
+Letters are numbered first and take their words first, by the same rules for supporting, quoting and
+changes. Other passages are *found* among the rest.
 
     PASSAGE 1 (Safer Streets): 3 supporters, 0 word for word, 2 only filled in and 1 with changes
         I support the plan to close Mill Road. I have lived on [street] for years. [name]
