@@ -1301,3 +1301,184 @@ test "a letter that's sent twice doesn't support its opposite" with scenarios {
       """,
   )
 }
+
+test "a file with semicolons, another text column and no ids is listed by row" with scenarios {
+  rows: List<Text> = [
+    "ward;view",
+    "North;{approval}",
+    "South;",
+    "North;{approval}",
+    "East;I do not {plan} {reasons}",
+    "West;Fix the potholes, please.",
+    "South;{approval}",
+  ]
+
+  expected = """
+    6 responses, 114 words: 108 shared and 6 individual
+
+    PASSAGE 1: 4 supporters, 3 word for word and 1 with changes
+        {approval}
+
+    GROUP 1: 4 responses with passage 1
+      3 responses: row 2, row 4, row 7
+          word for word
+      row 5
+          added between “I” and “support the plan to”: do not
+
+    GROUP 2: 2 responses with no passage
+      row 3
+          blank
+      row 6
+          wrote: Fix the potholes, please.
+
+    """
+
+  with_tool(() => {
+    expect run_command("--text view", input: rows.join("\n") + "\n")
+      == CommandResult { stdout: expected }
+  })
+}
+
+test "a repeated id exits with 1, and gives its line" with scenarios {
+  with_tool(() => {
+    input = "ref,text\nA1,{approval}\nA2,{approval}\nA1,{approval}\n"
+    expect run_command("--id ref", input: input) == CommandResult {
+      exit_code: 1,
+      stderr: "formletters: line 4: an earlier response also has the id \"A1\"\n",
+    }
+  })
+}
+
+test "a lower --run and --min find a short text that two send" with scenarios {
+  bus: Text = "Give us back the number 9 bus."
+  expect_output("--run 3 --min 2", [(1, bus), (1, "Plant more trees."), (1, bus)], """
+    3 responses, 17 words: 14 shared and 3 individual
+
+    PASSAGE 1: 2 supporters, 2 word for word and 0 with changes
+        {bus}
+
+    GROUP 1: 2 responses with passage 1
+      2 responses: 0, 2
+          word for word
+
+    GROUP 2: 1 response with no passage
+      1
+          wrote: Plant more trees.
+
+    """)
+}
+
+test "a sentence that two writers each repeat three times isn't shared" with scenarios {
+  thrice = "I {plan} I {plan} I {plan}"
+  expect_output("", [(2, thrice)], """
+    2 responses, 66 words: 0 shared and 66 individual
+
+    GROUP 1: 2 responses with no passage
+      2 responses: 0, 1
+          wrote: {thrice}
+
+    """)
+}
+
+test "a sentence that's moved within a passage is shown" with scenarios {
+  moved = "It will make the walk to school safer for our children. I {plan} "
+    + "Please approve it this year."
+  expect_output("", [(5, approval), (1, moved)], """
+    6 responses, 162 words: 162 shared and 0 individual
+
+    PASSAGE 1: 6 supporters, 5 word for word and 1 with changes
+        {approval}
+
+    GROUP 1: 6 responses with passage 1
+      5 responses: 0, 1, 2, 3, 4
+          word for word
+      5
+          moved within passage 1, words 1-11: I {plan}
+
+    """)
+}
+
+test "a greeting before words that the passage repeats gets the word's number" with scenarios {
+  opening = "I think that the council should go ahead and close"
+  letter = "{opening} Mill Road. {opening} Oak Lane."
+  expect_output("", [(4, letter), (1, "Dear Sir, {letter}")], """
+    5 responses, 122 words: 120 shared and 2 individual
+
+    PASSAGE 1: 5 supporters, 4 word for word and 1 with changes
+        {letter}
+
+    GROUP 1: 5 responses with passage 1
+      4 responses: 0, 1, 2, 3
+          word for word
+      4
+          added before “I think that the” (passage 1, before word 1): Dear Sir,
+
+    """)
+}
+
+// This is one of README.md's limits.
+test "a stock opening that's half of a short letter makes a supporter" with scenarios {
+  rest = "our library. Please keep it open for all of us."
+  batches: List<(Int, Text)> = [
+    (5, "{objection} of {rest}"),
+    (1, "{objection} of the swimming pool, where my kids swim."),
+    (1, "{objection} of a day centre that my mum attends."),
+    (1, "{objection}. No."),
+    (1, "{objection}. Shame."),
+    (1, "{objection}. Why?"),
+    (1, "{objection}. Stop."),
+  ]
+
+  expect_output("", batches, """
+    11 responses, 174 words: 120 shared and 54 individual
+
+    PASSAGE 1: 7 supporters, 5 word for word and 2 with changes
+        {objection} of {rest}
+
+    GROUP 1: 7 responses with passage 1
+      5 responses: 0, 1, 2, 3, 4
+          word for word
+      5
+          left out of passage 1, words 11-20: {rest}
+          added after “the proposed closure of”: the swimming pool, where my kids swim.
+      6
+          left out of passage 1, words 11-20: {rest}
+          added after “the proposed closure of”: a day centre that my mum attends.
+
+    GROUP 2: 4 responses with no passage
+      7
+          wrote: {objection}. No.
+      8
+          wrote: {objection}. Shame.
+      9
+          wrote: {objection}. Why?
+      10
+          wrote: {objection}. Stop.
+
+    """)
+}
+
+// This is one of README.md's limits.
+test "someone who sends a letter with and without its \"not\" supports just the longer"
+    with scenarios {
+  against = "I do not {plan} {reasons}"
+  batches: List<(Int, Text)> = [(1, approval), (1, "{against}\n\n> {approval}")]
+  expect_with_letters("", [("For", approval), ("Against", against)], batches, """
+    2 responses, 83 words: 56 shared and 27 individual
+
+    PASSAGE 1 (For): 1 supporter, 1 word for word and 0 with changes
+        {approval}
+
+    PASSAGE 2 (Against): 1 supporter, 0 word for word and 1 with changes
+        {against}
+
+    GROUP 1: 1 response with passage 1
+      0
+          word for word
+
+    GROUP 2: 1 response with passage 2
+      1
+          added after “approve it this year.”: {approval}
+
+    """)
+}
