@@ -1,11 +1,13 @@
 // Chooses the shared passages, most popular first. Each takes the words that it matches, so a later
 // one can't use them. That's why a word that many writers inserted stays an addition: the words on
 // either side are already taken, and it's too short to be a passage by itself.
+import ./agreement
 import ./align { Match, are_apart, has_word }
 import ./common_runs { CommonRuns, Run }
 import ./corpus { Corpus, Letter, Word }
 import ./holders { Holder, HolderSearch, are_distinct, count_with_word, min_passage_size }
 import ./span { Span }
+import ./spelling
 import ./stitch { Draft, two_thirds }
 import ./stock { StockPhrases, min_own_words }
 
@@ -74,7 +76,9 @@ fn Passage.add_holders(edit self, found: [Holder], edit taken: [Bool]) {
 pub fn Passage.respell(edit self, corpus: Corpus) {
   claim @is_rematched(old self)
 
-  if @letter is none { @sources = usual_spellings(corpus, @sources.size, @holders) }
+  if @letter is none {
+    @sources = spelling.usual_sources(corpus, @sources.size, @holders)
+  }
 }
 
 fn offsets_in(matches: [Match]) -> Set<Int> {
@@ -236,7 +240,7 @@ fn Chooser.parts_of(self, draft: Draft, found: [Holder]) -> List<Span> {
   proved require are_distinct(found)
 
   as_sent = holders.with_taken_ends(@corpus, @taken, draft, found)
-  agreed_parts(@common, draft.words.size, found, as_sent)
+  agreement.agreed_parts(@common, draft.words.size, found, as_sent)
 }
 
 // Looks for stock phrases that divide the draft into these parts, and returns whether it kept any.
@@ -265,7 +269,7 @@ fn Chooser.dividing_phrase(edit self, draft: Draft, found: [Holder], parts: [Spa
   proved require are_distinct(found)
 
   passers_by = found.filter(holder => @stock.is_passer_by(draft, holder))
-  counts = tally_words(draft.words.size, passers_by).map(tally => tally.holders)
+  counts = agreement.holder_counts(draft.words.size, passers_by)
   phrase = draft.part(try @stock.next_candidate(draft, counts))
 
   // A stock phrase is much more popular than the letter that has it.
@@ -362,7 +366,7 @@ fn Chooser.accept(edit self, draft: Draft, take found: List<Holder>) {
 
   take_words(found, edit @taken)
   if @stock.is_in(draft) { @with_stock.push((@passages.size, draft)) }
-  sources = usual_spellings(@corpus, draft.words.size, found)
+  sources = spelling.usual_sources(@corpus, draft.words.size, found)
   supporter_count = found.count(holder => holder.is_supporter)
   @passages.push(Passage { sources, holders: found, supporter_count })
 }
@@ -373,117 +377,4 @@ fn take_words(found: [Holder], edit taken: [Bool]) {
       taken[each_match.position..each_match.position + each_match.size].fill(true)
     }
   }
-}
-
-// How many holders have a word, and how many of those have the word before it too.
-data Tally { holders: Int = 0, with_previous: Int = 0 }
-
-// Returns the stretches in which every word has two thirds as many holders as the draft's most
-// popular word. So a paragraph that's also in another large campaign becomes a passage of its own,
-// and a word that the writers are divided on is in no passage.
-//
-// That goes by what was sent, so a letter keeps its first word even if a popular clause took it
-// from some of the writers.
-fn agreed_parts(common: CommonRuns, size: Size, found: [Holder], as_sent: [Holder]) -> List<Span> {
-  proved require are_distinct(found)
-  claim every part in result {
-    every offset in part.start..part.end { count_with_word(found, offset) >= common.min_supporters }
-  }
-
-  (free, tallies) = (tally_words(size, found), tally_words(size, as_sent))
-  supporters = found.count(holder => holder.is_supporter)
-  counts = tallies.map(tally => tally.holders).sorted()
-  (median, peak) = (counts[size / 2], counts[size - 1])
-  parts = held_by_two_thirds(common, free, tallies, max(peak, supporters))
-
-  // Quotes that overlap can make a peak that's too narrow to be a passage.
-  if parts.is_empty() {
-    held_by_two_thirds(common, free, tallies, max(median, supporters))
-  } else {
-    parts
-  }
-}
-
-fn held_by_two_thirds(common: CommonRuns, free: [Tally], tallies: [Tally], of: Int) -> List<Span> {
-  claim every part in result {
-    every offset in part.start..part.end {
-      offset < free.size and free[offset].holders >= common.min_supporters
-    }
-  }
-
-  needed = two_thirds(of)
-  var parts = List<Span>(), start = 0
-  for end in 0..=tallies.size {
-    is_held = end < tallies.size
-      and tallies[end].holders >= needed
-      and free[end].holders >= common.min_supporters
-    if is_held and (end == start or has_same_holders(tallies[end - 1], tallies[end])) { continue }
-    if end - start >= min_passage_size(common.run_size) { parts.push(Span { start, end }) }
-    start = if is_held { end } else { end + 1 }
-  }
-
-  parts
-}
-
-// Two paragraphs may be equally popular, but with different people.
-fn has_same_holders(previous: Tally, next: Tally) -> Bool {
-  next.with_previous >= two_thirds(max(previous.holders, next.holders))
-}
-
-fn tally_words(size: Size, found: [Holder]) -> List<Tally> {
-  claim result.size == size
-  claim if are_distinct(found) {
-    every word in 0..size { result[word].holders == count_with_word(found, word) }
-  }
-
-  var tallies = List.filled(size, Tally {})
-  for holder in found { tally_holder(edit tallies, holder) }
-
-  tallies
-}
-
-fn tally_holder(edit tallies: [Tally], holder: Holder) {
-  claim if are_apart(holder.matches) {
-    every word in 0..tallies.size {
-      tallies[word].holders
-        == (old tallies)[word].holders + Int(any found in holder.matches { has_word(found, word) })
-    }
-  }
-
-  var previous_end: Size? = none
-  in_order = holder.matches.sorted_by(found => found.offset)
-  for i, found in in_order {
-    invariant if are_apart(in_order) {
-      every word in 0..tallies.size {
-        tallies[word].holders
-          == (old tallies)[word].holders + Int(any j in 0..i { has_word(in_order[j], word) })
-      }
-    }
-
-    span = found.in_passage()
-    for offset in span.start..span.end {
-      tallies[offset].holders += 1
-      tallies[offset].with_previous += Int(offset > span.start or previous_end == offset)
-    }
-
-    previous_end = span.end
-  }
-}
-
-// Takes a Boyer-Moore vote on each word's case and punctuation, so that the passage isn't printed
-// in one writer's capitals just because they came first.
-fn usual_spellings(corpus: Corpus, size: Size, found: [Holder]) -> List<Size> {
-  var sources: List<Size> = List.filled(size, 0), leads = List.filled(size, 0)
-  for holder in found {
-    for each_match in holder.matches {
-      for i in 0..each_match.size {
-        (position, offset) = (each_match.position + i, each_match.offset + i)
-        if leads[offset] == 0 { sources[offset] = position }
-        agrees = corpus.word_text(position) == corpus.word_text(sources[offset])
-        leads[offset] += if agrees { 1 } else { -1 }
-      }
-    }
-  }
-
-  sources
 }

@@ -1,7 +1,7 @@
 import ./samples { corpus_of, sent }
 
 // Lists each passage with its supporters. Runs have three words, so a passage has at least six.
-fn found_in(batches: [(Int, Text)]) -> List<Text> {
+pub fn found_in(batches: [(Int, Text)]) -> List<Text> {
   corpus = corpus_of(sent(batches))
   find(corpus, CommonRuns.find(corpus, 3, 3)).map(passage => {
     words = passage.sources.map(position => "{corpus.word_text(position).trim()}")
@@ -132,59 +132,12 @@ test "a stock phrase that's half of a letter makes a supporter, unless it's in t
     == ["5: {first}", "3: {second}"]
 }
 
-test "a word that a few writers insert doesn't make another passage" {
-  expect found_in([(3, "a b c d not e f g h"), (9, "a b c d e f g h")]) == ["12: a b c d e f g h"]
-}
-
-test "a word that the writers are divided on is in no passage" {
-  expect found_in([(each(5, 6), "a b c d e f not u v w x y z"), (5, "a b c d e f u v w x y z")])
-    .all(passage => not passage.contains("not"))
-}
-
 test "an inserted word can't make a short text long enough to be a passage" {
   expect found_in([(3, "a b c not d e"), (3, "a b c d e")]).is_empty()
   expect found_in([(3, "a not a a a a"), (4, "a a a a a")]).is_empty()
 }
 
-test "a paragraph that two campaigns use is one passage" {
-  expect found_in([(5, "a b c d e f g h k l m n o p"), (4, "k l m n o p s t u v w x y z")])
-    == ["9: k l m n o p", "5: a b c d e f g h", "4: s t u v w x y z"]
-}
-
-test "two paragraphs are separate passages if many send only one of them" {
-  expect found_in([(4, "a b c d e f u v w x y z"), (3, "a b c d e f"), (3, "u v w x y z")])
-    == ["7: a b c d e f", "7: u v w x y z"]
-}
-
-test "a few who quote a paragraph don't split the letter or count as its supporters" {
-  expect found_in([(9, "a b c d e f g h k l m n o p"), (3, "k l m n o p")])
-    == ["9: a b c d e f g h k l m n o p"]
-}
-
-test "a passage is spelled as most of its writers spelled it" {
-  expect found_in([(1, "A B C D E F?"), (3, "a b, c d e f.")]) == ["4: a b, c d e f."]
-}
-
-test "those who come first don't decide how a passage is spelled" {
-  expect found_in([(16, "A B C D E F?"), (50, "a b, c d e f.")]) == ["66: a b, c d e f."]
-}
-
-test "the majority's spelling wins in any order" (drawn: List<(u8, Bool)>) {
-  batches = drawn.first_items(6).map(((count, is_loud)) => {
-    (Int(count), "{if is_loud { "A B C D E F?" } else { "a b c d e f." }}")
-  })
-
-  texts = sent(batches)
-  (_, usual) =
-    batches.first_where(((_, text)) => 2 * texts.count(t => t == text) > texts.size) else return
-  if texts.size >= 3 { expect found_in(batches) == ["{texts.size}: {usual}"] }
-}
-
-// These two are among README.md's limits.
-test "a short letter has no passage if over a third replace a word in its middle" {
-  expect found_in([(7, "a b c support d e f"), (5, "a b c oppose d e f")]).is_empty()
-}
-
+// This is one of README.md's limits.
 test "a text that's too short can become a passage when three words are inserted" {
   expect found_in([(9, "a b c d"), (3, "a really do not b c d")]) == ["3: a really do not b c d"]
 }
