@@ -1,10 +1,11 @@
+import ./chooser
 import ./common_runs { CommonRuns }
 import ./samples { corpus_of, sent }
 
 // Shows each response with its own words in brackets. Runs have three words.
 fn marked(texts: [Text]) -> List<Text> {
   corpus = corpus_of(texts)
-  of_responses(corpus, passages.find(corpus, CommonRuns.find(corpus, 3, 3))).map(account => {
+  of_responses(corpus, chooser.find(corpus, CommonRuns.find(corpus, 3, 3))).map(account => {
     account.pieces
       .map(piece => {
         text = corpus.text_of(piece.span).trim()

@@ -1,4 +1,4 @@
-import ./passages { found_in }
+import ./chooser { found_in }
 
 test "a word that a few writers insert doesn't make another passage" {
   expect found_in([(3, "a b c d not e f g h"), (9, "a b c d e f g h")]) == ["12: a b c d e f g h"]

@@ -20,6 +20,13 @@ pub fn Match.in_response(self) -> Span { Span { start: @position, end: @position
 
 pub fn Match.in_passage(self) -> Span { Span { start: @offset, end: @offset + @size } }
 
+// A word that's taken is in a passage, and no other can be matched with it.
+pub fn mark_taken(matches: [Match], edit taken: [Bool]) {
+  for found in matches {
+    taken[found.position..found.position + found.size].fill(true)
+  }
+}
+
 pub spec fn has_word(found: Match, offset: Int) -> Bool {
   found.offset <= offset < found.offset + found.size
 }

@@ -1,3 +1,4 @@
+import ./chooser
 import ./common_runs { CommonRuns }
 import ./separation
 import ./samples { corpus_of, letters_of, sent }
@@ -11,7 +12,7 @@ const letter: List<Text> = [
 // words.
 fn changes_in(response: Str) -> List<Text> {
   corpus = corpus_of(sent([(1, "{response}"), (9, letter.join(" "))]))
-  found = passages.find(corpus, CommonRuns.find(corpus, 3, 3))
+  found = chooser.find(corpus, CommonRuns.find(corpus, 3, 3))
   of_account(corpus, accounts.of_responses(corpus, found)[0], found).map(change => match change {
     :added(own, _, _) => "added {corpus.text_of(own).trim()}"
     :filled(own, _) => "filled {corpus.text_of(own).trim()}"
@@ -94,7 +95,7 @@ test "a stretch that's left out is all that's shown, if two words stay on either
 fn changes_to(original: [Text], response: [Text]) -> List<Text> {
   versions = [response.join(" ")] + List.filled(9, original.join(" "))
   corpus = corpus_of(List.filled_by(10, i => "name{i} {versions[i]} street{i}"))
-  found = passages.find(corpus, CommonRuns.find(corpus, 5, 3))
+  found = chooser.find(corpus, CommonRuns.find(corpus, 5, 3))
   of_account(corpus, accounts.of_responses(corpus, found)[0], found).map(change => match change {
     :added(own, _, _) => "added {corpus.text_of(own).trim()}"
     :left_out(gap) => "left out {found[gap.passage].text_of(corpus, gap.span)}"

@@ -2,6 +2,7 @@
 import ./accounts { Account, is_account_of, is_divided_into, is_true_copy }
 import ./align
 import ./changes { Change, are_only_fills, is_word_for_word }
+import ./chooser
 import ./common_runs { CommonRuns, Threshold }
 import ./corpus { Corpus, Letter }
 import ./ends
@@ -127,7 +128,7 @@ fn all_passages(corpus: Corpus, common: CommonRuns, letters: [Letter]) -> List<P
   var taken = List.filled(corpus.words.size, false)
   var found = supplied.find(corpus, letters, common.run_size, edit taken)
   ends.mend(corpus, common.run_size, 0, edit taken, edit found)
-  found.append(passages.find(corpus, common, taken))
+  found.append(chooser.find(corpus, common, taken))
   ends.mend(corpus, common.run_size, letters.size, edit taken, edit found)
   found
 }

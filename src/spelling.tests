@@ -1,4 +1,4 @@
-import ./passages { found_in }
+import ./chooser { found_in }
 import ./samples { sent }
 
 test "a passage is spelled as most of its writers spelled it" {

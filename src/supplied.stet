@@ -99,7 +99,7 @@ fn Search.take_words(self, edit taken: [Bool]) -> Map<Size, Holder> {
       }
     }
 
-    take_matches(holder.matches, edit taken)
+    align.mark_taken(holder.matches, edit taken)
     if holder.is_supporter {
       take_fills(@span, @runs.templates[best.letter], holder.matches, edit taken)
     }
@@ -107,7 +107,7 @@ fn Search.take_words(self, edit taken: [Bool]) -> Map<Size, Holder> {
     chosen[best.letter] = holder
   }
 
-  take_matches(second_copies, edit taken)
+  align.mark_taken(second_copies, edit taken)
   chosen
 }
 
@@ -188,12 +188,6 @@ fn Search.own_copy(
 // Returns those of these words that are in the response.
 fn Search.part(self, start: Int, end: Int) -> Span {
   Span { start: max(start, @span.start), end: min(end, @span.end) }
-}
-
-fn take_matches(matches: [Match], edit taken: [Bool]) {
-  for found in matches {
-    taken[found.position..found.position + found.size].fill(true)
-  }
 }
 
 // Words that fill a blank are the writer's own, so no later letter or passage may have them.
