@@ -103,19 +103,49 @@ fn is_mostly_stock(common: CommonRuns, draft: Draft, writers: Int) -> Bool {
 fn Chooser.settle(edit self, take whole: Draft) -> Bool {
   passages_before = @passages.size
   var drafts: List<Draft> = [whole]
+  while @next_agreed(edit drafts, may_learn: true) is some((draft, found)) { @accept(draft, found) }
+  @passages.size > passages_before
+}
+
+// Returns whether any passage would come of settling these words, which are a part of a draft that
+// has this many holders. It takes no words.
+fn Chooser.would_give_passage(edit self, part: Draft, holder_count: Int) -> Bool {
+  is_too_short = part.words.size < min_passage_size(@common.run_size)
+  if is_too_short or is_mostly_stock(@common, part, holder_count) { return false }
+
+  var drafts: List<Draft> = [part]
+  @next_agreed(edit drafts, may_learn: false) is not none
+}
+
+// Works through a stack of drafts, replacing each with the parts that its holders agree on, until
+// one is fit to be a passage as it is. Returns that one with its holders. With `may_learn`, a draft
+// is tried again whole if a new stock phrase is what divided it.
+fn Chooser.next_agreed(
+  edit self,
+  edit drafts: List<Draft>,
+  may_learn: Bool,
+) -> (Draft, List<Holder>)? {
+  claim if result is some((draft, found)) {
+    are_distinct(found)
+      and found.count(holder => holder.is_supporter) >= @common.min_supporters
+      and every offset in 0..draft.words.size {
+        count_with_word(found, offset) >= @common.min_supporters
+      }
+  }
+
   while drafts.pop() is some(draft) {
     found = @find_writers(draft)
     parts = @parts_of(draft, found)
     if parts == [draft.whole()] {
-      if @is_genuine(draft, found) { @accept(draft, found) }
-    } else if @learn_stock_phrases(draft, found, parts) {
+      if @is_genuine(draft, found) { return (draft, found) }
+    } else if may_learn and @learn_stock_phrases(draft, found, parts) {
       drafts.push(draft)
     } else {
       for part in reverse parts { drafts.push(draft.part(part)) }
     }
   }
 
-  @passages.size > passages_before
+  none
 }
 
 fn Chooser.find_writers(edit self, draft: Draft) -> List<Holder> {
@@ -170,26 +200,6 @@ fn Chooser.dividing_phrase(edit self, draft: Draft, found: [Holder], parts: [Spa
   if undisturbed.is_empty() or undisturbed == parts { return none }
 
   if @would_give_passage(phrase, found.size) { none } else { phrase }
-}
-
-// Returns whether any passage would come of settling these words, which are a part of a draft that
-// has this many holders. It takes no words.
-fn Chooser.would_give_passage(edit self, whole: Draft, holder_count: Int) -> Bool {
-  is_too_short = whole.words.size < min_passage_size(@common.run_size)
-  if is_too_short or is_mostly_stock(@common, whole, holder_count) { return false }
-
-  var drafts: List<Draft> = [whole]
-  while drafts.pop() is some(draft) {
-    found = @find_writers(draft)
-    parts = @parts_of(draft, found)
-    if parts != [draft.whole()] {
-      for part in parts { drafts.push(draft.part(part)) }
-    } else if @is_genuine(draft, found) {
-      return true
-    }
-  }
-
-  false
 }
 
 // Whoever only has a passage's stock phrase quotes it. That waits until every passage has been
