@@ -102,7 +102,7 @@ test "a rewritten sentence isn't broken up by a word that it has by chance" {
   expect left_over("a b c d the e f g h i", "a b c x the y g h i") == "x the y"
 }
 
-test "a stock phrase doesn't reach into a writer's sentence by a word and its echo" {
+test "a common phrase doesn't reach into a writer's sentence by a word and its echo" {
   expect left_over("a b c of the d e", "x y of the z the d e") == "x y of the z"
 }
 

@@ -2,15 +2,22 @@
 // so a later one can't use them. That's why a word that many writers inserted stays an addition:
 // the words on either side are already taken, and it's too short to be a passage by itself.
 import ./agreement
-import ./align
+import ./align { are_apart }
 import ./common_runs { CommonRuns, Run }
 import ./corpus { Corpus, Word }
-import ./holders { Holder, HolderSearch, are_distinct, count_with_word, min_passage_size }
+import ./holders {
+  Holder, HolderSearch, are_distinct, count_with_word, long_quotes, min_passage_size,
+}
 import ./passages { Passage }
+import ./run_table { RunSize }
 import ./span { Span }
 import ./spelling
 import ./stitch { Draft, two_thirds }
-import ./stock { StockPhrases, min_own_words }
+
+part stock
+
+// A passage has at least this many words beyond the phrases that others have too.
+const min_own_words = 3
 
 // A run to start a draft from, and how many responses had it free when that was last counted.
 data Seed { run: Run, count: Int }
@@ -77,11 +84,11 @@ fn goes_first(a: Seed, b: Seed) -> Bool { (-a.count, a.run) < (-b.count, b.run) 
 
 // Returns whether any passage came of it.
 fn Chooser.try_draft(edit self, draft: Draft, seed: Seed) -> Bool {
-  if is_mostly_stock(@common, draft, seed.count) { return false }
+  if is_mostly_commonplace(@common, draft, seed.count) { return false }
 
-  // If several letters have the seed, or one has it twice, the writers are at different places and
-  // outvote each other. The draft may then be half of a letter, so try again from one of its own
-  // runs.
+  // If several campaigns' texts have the seed, or one has it twice, the writers are at different
+  // words and outvote each other. The draft may then be half of a text, so try again from one of
+  // its own runs.
   own = stitch.free_occurrences(@common, @taken, draft.typical_run(@common))
   if own.size >= @common.min_supporters {
     second = stitch.draft(@corpus, @common, @taken, own)
@@ -92,10 +99,10 @@ fn Chooser.try_draft(edit self, draft: Draft, seed: Seed) -> Bool {
   @settle(draft)
 }
 
-// A draft that's mostly stock phrases would be lined up with everyone who has those, which have
+// A draft that's mostly commonplace runs would be lined up with everyone who has those, which have
 // already been tried as seeds themselves.
-fn is_mostly_stock(common: CommonRuns, draft: Draft, writers: Int) -> Bool {
-  common.occurrences(draft.typical_run(common)).size > holders.stock_phrase_factor * writers
+fn is_mostly_commonplace(common: CommonRuns, draft: Draft, writers: Int) -> Bool {
+  common.occurrences(draft.typical_run(common)).size > holders.commonplace_factor * writers
 }
 
 // Cuts the draft down to the parts that its holders agree on, and makes each of them a passage.
@@ -111,7 +118,7 @@ fn Chooser.settle(edit self, take whole: Draft) -> Bool {
 // has this many holders. It takes no words.
 fn Chooser.would_give_passage(edit self, part: Draft, holder_count: Int) -> Bool {
   is_too_short = part.words.size < min_passage_size(@common.run_size)
-  if is_too_short or is_mostly_stock(@common, part, holder_count) { return false }
+  if is_too_short or is_mostly_commonplace(@common, part, holder_count) { return false }
 
   var drafts: List<Draft> = [part]
   @next_agreed(edit drafts, may_learn: false) is not none
@@ -148,10 +155,11 @@ fn Chooser.next_agreed(
   none
 }
 
+// Returns the holders who have a say in the draft.
 fn Chooser.find_writers(edit self, draft: Draft) -> List<Holder> {
   claim are_distinct(result)
 
-  // Or else everyone with the phrase would be lined up again, for each letter that has it.
+  // Or else everyone with a stock phrase would be lined up again, for each draft that has it.
   if @stock.covers(draft) { return [] }
   @stock.writers(draft, @search.find(@corpus, @common, @taken, draft))
 }
@@ -163,61 +171,10 @@ fn Chooser.parts_of(self, draft: Draft, found: [Holder]) -> List<Span> {
   agreement.agreed_parts(@common, draft.words.size, found, as_sent)
 }
 
-// Looks for stock phrases that divide the draft into these parts, and returns whether it kept any.
-// They're only kept if that makes the draft whole, or if it would otherwise be lost.
-fn Chooser.learn_stock_phrases(edit self, draft: Draft, found: [Holder], parts: [Span]) -> Bool {
-  proved require are_distinct(found)
-
-  var phrase = @dividing_phrase(draft, found, parts) else return false
-  is_lost = not parts.any(part => @would_give_passage(draft.part(part), found.size))
-  var learned = List<Run>()
-  loop {
-    learned.append(@stock.add(phrase))
-    writers = @stock.writers(draft, copy found)
-    remaining = @parts_of(draft, writers)
-    if remaining == [draft.whole()] { return true }
-    phrase = @dividing_phrase(draft, writers, remaining) else break
-  }
-
-  if not is_lost { @stock.forget(learned) }
-  is_lost
-}
-
-// If passers-by are what divides the draft into these parts, returns the words that most of them
-// have, unless those are a passage themselves.
-fn Chooser.dividing_phrase(edit self, draft: Draft, found: [Holder], parts: [Span]) -> Draft? {
-  proved require are_distinct(found)
-
-  passers_by = found.filter(holder => @stock.is_passer_by(draft, holder))
-  counts = agreement.holder_counts(draft.words.size, passers_by)
-  phrase = draft.part(try @stock.next_candidate(draft, counts))
-
-  // A stock phrase is much more popular than the letter that has it.
-  popularity = try phrase.sorted_counts(@common).last()
-  if found.size - passers_by.size >= two_thirds(popularity) { return none }
-
-  undisturbed = @parts_of(draft, found.filter(holder => not @stock.is_passer_by(draft, holder)))
-  if undisturbed.is_empty() or undisturbed == parts { return none }
-
-  if @would_give_passage(phrase, found.size) { none } else { phrase }
-}
-
-// Whoever only has a passage's stock phrase quotes it. That waits until every passage has been
-// chosen, since the phrase may be a part of their own letter.
-fn Chooser.find_stock_quotes(edit self) {
-  var searched = Set<Run>()
-  for (number, draft) in replace(edit @with_stock, []) {
-    unsearched = Set.of(draft.runs.filter(run => not searched.has(run)))
-    searched.add_all(unsearched)
-    found = @search.find(@corpus, @common, @taken, draft, unsearched)
-    @passages[number].add_holders(found, edit @taken)
-  }
-}
-
 fn Chooser.is_genuine(self, draft: Draft, found: [Holder]) -> Bool {
   found.count(holder => holder.is_supporter) >= @common.min_supporters
     and (not is_minority_wording(@common, draft, found)
-      or is_letter_with_stock_phrase(@corpus, @common, draft, found))
+      or stands_on_its_own(@corpus, @common, draft, found))
 }
 
 // A popular text may fail to be a passage, as when it's too short. The few who inserted a word in
@@ -231,18 +188,13 @@ fn is_minority_wording(common: CommonRuns, draft: Draft, found: [Holder]) -> Boo
   found.size < two_thirds(counts[rank])
 }
 
-// A short letter may have popular runs just because it opens with "I am writing to object". It's
-// then sent as whole sentences, and has more words of its own than an inserted "do not" would be.
-fn is_letter_with_stock_phrase(
-  corpus: Corpus,
-  common: CommonRuns,
-  draft: Draft,
-  found: [Holder],
-) -> Bool {
-  var stock_words = Set<Word>()
+// A short draft may have more popular runs just because it opens with "I am writing to object".
+// It's then sent as whole sentences, and has more words of its own than an inserted "do not" is.
+fn stands_on_its_own(corpus: Corpus, common: CommonRuns, draft: Draft, found: [Holder]) -> Bool {
+  var popular_words = Set<Word>()
   for offset, run in draft.runs {
     if found.size < two_thirds(common.occurrences(run).size) {
-      stock_words.extend(draft.words[offset..offset + common.run_size])
+      popular_words.extend(draft.words[offset..offset + common.run_size])
     }
   }
 
@@ -253,7 +205,7 @@ fn is_letter_with_stock_phrase(
       and corpus.ends_sentence(sent.end - 1)
   })
 
-  own_words = draft.words.count(word => not stock_words.has(word))
+  own_words = draft.words.count(word => not popular_words.has(word))
   own_words >= min_own_words and as_sentences >= common.min_supporters
 }
 

@@ -6,8 +6,8 @@ import ./run_table { RunSize }
 import ./span { Direction }
 import ./stitch { Draft }
 
-// A run is a stock phrase if it's this many times more common than the rest of its draft.
-pub const stock_phrase_factor = 32
+// A run is commonplace if it's this many times more common than the rest of its draft.
+pub const commonplace_factor = 32
 
 // The matches are in the response's order.
 pub data Holder { response: Size, is_supporter: Bool, matches: List<Match> }
@@ -44,7 +44,7 @@ pub spec fn count_with_word(holders: [Holder], offset: Int) -> Int {
   holders.count(holder => any found in holder.matches { has_word(found, offset) })
 }
 
-// Anything shorter than two runs is more likely a stock phrase than part of a letter.
+// Anything shorter than two runs is more likely a turn of phrase than part of a campaign's text.
 pub fn min_passage_size(run_size: RunSize) -> Int { 2 * run_size }
 
 // It keeps a list for each response between searches, so that a search costs nothing for the
@@ -205,7 +205,7 @@ spec fn are_listed_once(responses: [Size], anchors: [List<Match>]) -> Bool {
 fn occurrence_limit(common: CommonRuns, draft: Draft) -> Size {
   counts = draft.sorted_counts(common)
   is_short = draft.words.size < 2 * min_passage_size(common.run_size)
-  stock_phrase_factor * counts[if is_short { 0 } else { counts.size / 2 }]
+  commonplace_factor * counts[if is_short { 0 } else { counts.size / 2 }]
 }
 
 // Keeps each chain of matches that's as long as a passage. A writer's own sentence is left whole if
