@@ -1,19 +1,17 @@
 // Finds the citations and the blanks' labels that could mean more than one place in a response.
 import ./accounts { Account, Excerpt }
 import ./changes { Change }
+import ./citations { citation_size }
 import ./corpus { Corpus, Word }
 import ./fills { Fill }
 import ./lines { one_line }
 import ./passages { Passage }
 import ./span { Span }
 
-// This many of a passage's words are usually enough to find a place in it.
-pub const context_size = 4
-
 // A citation's words. A short one is padded with a number that no word has.
-type Phrase = [Word; context_size]
+type Phrase = [Word; citation_size]
 
-// The passage of each place that has a phrase or a label, in order.
+// The passage that has a phrase or a label, once for each time that it does, in order.
 type Uses = List<Size>
 
 data Numbered { number: Size, label: Text }
@@ -24,22 +22,13 @@ pub type Repeats {
   blanks: Map<Fill, Numbered> = Map(),
 }
 
-pub fn first_words(excerpt: Excerpt) -> Excerpt {
-  Span { start, end } = excerpt.span
-  Excerpt { ..excerpt, span: Span { start, end: min(start + context_size, end) } }
-}
-
-pub fn last_words(excerpt: Excerpt) -> Excerpt {
-  Span { start, end } = excerpt.span
-  Excerpt { ..excerpt, span: Span { start: max(end - context_size, start), end } }
-}
-
 pub fn Repeats.find(corpus: Corpus, passages: [Passage], all_changes: [List<Change>]) -> Repeats {
   var repeats = Repeats {}, sizes = Set<Size>()
   for listed in all_changes {
     for change in listed {
       (before, after) = change.placed_by()
-      for citation in [before.map(last_words), after.map(first_words)] {
+      (previous, next) = citations.beside(before, after)
+      for citation in [previous, next] {
         cited = citation else continue
         _ = repeats.phrases.get_or_insert(phrase(corpus, passages, cited), [])
         sizes.add(cited.span.size())
@@ -94,7 +83,7 @@ pub fn Repeats.blank_number(self, fill: Fill, supported: [Size]) -> Size? {
 }
 
 fn phrase(corpus: Corpus, passages: [Passage], excerpt: Excerpt) -> Phrase {
-  var words: Phrase = [u32.max_value(); context_size]
+  var words: Phrase = [u32.max_value(); citation_size]
   for i, source in passages[excerpt.passage].sources[excerpt.span.start..excerpt.span.end] {
     words[i] = corpus.words[source]
   }
