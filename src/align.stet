@@ -92,7 +92,7 @@ pub fn align(
   claim are_apart(result)
 
   var aligner = Aligner.new(corpus, taken, response, passage, [], run_size)
-  for stretch in aligner.longest_first(anchors) { aligner.place(stretch) }
+  for stretch in aligner.longest_first(anchors) { aligner.match_stretch(stretch) }
   aligner.bridge_all_edits()
   aligner.settle_seams()
   aligner.matches
@@ -185,7 +185,7 @@ fn Aligner.longest_first(self, anchors: [Match]) -> List<Match> {
 }
 
 // Matches each part of the stretch that's still unused, if it's at least a whole run.
-fn Aligner.place(edit self, stretch: Match) {
+fn Aligner.match_stretch(edit self, stretch: Match) {
   proved require @is_sound()
   claim @is_sound()
 

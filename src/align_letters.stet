@@ -15,9 +15,9 @@ pub fn align_letter(
   claim are_apart(result)
 
   var aligner = Aligner.new(corpus, taken, response, letter.words, letter.limits, run_size)
-  for stretch in likeliest_first(anchors) { aligner.place(stretch) }
+  for stretch in likeliest_first(anchors) { aligner.match_stretch(stretch) }
   aligner.bridge_all_edits()
-  for anchor in anchors { aligner.place_across_blanks(anchor) }
+  for anchor in anchors { aligner.match_across_blanks(anchor) }
 
   // A word between a blank and an edit may only be reached from a match beyond the edit.
   if letter.limits.any(limit => limit > 0) { aligner.bridge_all_edits() }
@@ -36,7 +36,7 @@ fn likeliest_first(anchors: [Match]) -> List<Match> {
 }
 
 // A letter such as "I am [name] of [street] and I object" has no run without a blank in it.
-fn Aligner.place_across_blanks(edit self, anchor: Match) {
+fn Aligner.match_across_blanks(edit self, anchor: Match) {
   proved require @is_sound()
   claim @is_sound()
 

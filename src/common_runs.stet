@@ -49,7 +49,8 @@ pub fn CommonRuns.occurrences(self, run: Run) -> [Occurrence] {
   @all_occurrences[@bounds[run]..@bounds[run + 1]]
 }
 
-// Returns the first place where the occurrence's response has its run, and no passage has taken it.
+// Returns the first position where the occurrence's response has its run, and no passage has taken
+// it.
 pub fn CommonRuns.first_free(self, occurrence: Occurrence, taken: [Bool]) -> Size? {
   var position = occurrence.position
   while taken[position] { position = try @repeats.get(position) }

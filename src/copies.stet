@@ -3,7 +3,7 @@ import ./align { Match, are_apart }
 import ./corpus { Word }
 
 // `limits` has the most words that may be filled in before each wanted word, and then after the
-// last. Returns how many were filled in, in all, before each of those places. If there's a choice,
+// last. Returns how many were filled in, in all, up to each of those points. If there's a choice,
 // earlier blanks take fewer.
 pub fn find(sent: [Word], wanted: [Word], limits: [Size]) -> List<Size>? {
   require limits.size == wanted.size + 1

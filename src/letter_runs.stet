@@ -13,26 +13,26 @@ pub fn Template.of(corpus: Corpus, letter: Letter) -> Template {
 }
 
 // Where a run starts in a letter.
-data Place { letter: Size, offset: Size }
+data RunStart { letter: Size, offset: Size }
 
 pub type LetterRuns {
   pub readonly templates: List<Template>,
   pub readonly run_size: RunSize,
-  by_hash: Map<u32, List<Place>>,         // the runs that have no blank in them
-  by_first_word: Map<Word, List<Place>>,  // the others
+  by_hash: Map<u32, List<RunStart>>,         // the runs that have no blank in them
+  by_first_word: Map<Word, List<RunStart>>,  // the others
 }
 
 pub fn LetterRuns.new(take templates: List<Template>, run_size: RunSize) -> LetterRuns {
-  var by_hash = Map<u32, List<Place>>()
-  var by_first_word = Map<Word, List<Place>>()
+  var by_hash = Map<u32, List<RunStart>>()
+  var by_first_word = Map<Word, List<RunStart>>()
   var hashes = List<u32>()
   for letter, template in templates {
     hash_runs(template.words, run_size, edit hashes)
     for offset, hash in hashes {
       if template.limits[offset + 1..offset + run_size].all(limit => limit == 0) {
-        by_hash.get_or_insert(hash, []).push(Place { letter, offset })
+        by_hash.get_or_insert(hash, []).push(RunStart { letter, offset })
       } else {
-        by_first_word.get_or_insert(template.words[offset], []).push(Place { letter, offset })
+        by_first_word.get_or_insert(template.words[offset], []).push(RunStart { letter, offset })
       }
     }
   }
@@ -48,22 +48,22 @@ pub fn LetterRuns.anchors_in(self, corpus: Corpus, response: Span) -> Map<Size, 
   var anchors = Map<Size, List<Match>>(), hashes = List<u32>()
   hash_runs(sent, @run_size, edit hashes)
   for at, hash in hashes {
-    if @by_first_word.get(sent[at]) is some(places) {
-      for place in places {
-        if @templates[place.letter].has_run(place.offset, @run_size, sent[at..]) {
-          first_word = Match { position: response.start + at, offset: place.offset, size: 1 }
-          anchors.get_or_insert(place.letter, []).push(first_word)
+    if @by_first_word.get(sent[at]) is some(starts) {
+      for start in starts {
+        if @templates[start.letter].has_run(start.offset, @run_size, sent[at..]) {
+          first_word = Match { position: response.start + at, offset: start.offset, size: 1 }
+          anchors.get_or_insert(start.letter, []).push(first_word)
         }
       }
     }
 
-    for place in @by_hash.get(hash) else continue {
-      template = @templates[place.letter]
-      if template.goes_on_at(place.offset, sent[..at]) { continue }
-      size = template.stretch_size(place.offset, sent[at..])
+    for start in @by_hash.get(hash) else continue {
+      template = @templates[start.letter]
+      if template.goes_on_at(start.offset, sent[..at]) { continue }
+      size = template.stretch_size(start.offset, sent[at..])
       if size >= @run_size {
-        stretch = Match { position: response.start + at, offset: place.offset, size }
-        anchors.get_or_insert(place.letter, []).push(stretch)
+        stretch = Match { position: response.start + at, offset: start.offset, size }
+        anchors.get_or_insert(start.letter, []).push(stretch)
       }
     }
   }

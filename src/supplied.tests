@@ -63,14 +63,14 @@ test "an empty blank doesn't break a match" {
   expect held(["a b c [x] d e f"], "{each("", "so")} a b c d e f") == ["supports 1: a b c d e f"]
 }
 
-// The letters differ by one word in each of the places that are drawn.
+// The letters differ by one word at each of the offsets that are drawn.
 type Side = yes | no | maybe
-type Differences = List<Place> where 1 <= it.size <= 3
-type Place = Int where 0 <= it < 16
-data Copy { side: Side, inserts_at: Place? }
+type Differences = List<Offset> where 1 <= it.size <= 3
+type Offset = Int where 0 <= it < 16
+data Copy { side: Side, inserts_at: Offset? }
 type Copies = List<Copy> where 1 <= it.size <= 5
 
-fn Side.letter(self, differences: [Place], blank: Place?) -> List<Text> {
+fn Side.letter(self, differences: [Offset], blank: Offset?) -> List<Text> {
   var words = List.filled_by(16, i => if differences.has(i) { "{@name}{i}" } else { "w{i}" })
   if blank is some(at) { words[at].add(" [x]") }
   words
@@ -78,7 +78,7 @@ fn Side.letter(self, differences: [Place], blank: Place?) -> List<Text> {
 
 test "a response holds just the letters that it has copies of, however many times" (
   differences: Differences,
-  blank: Place?,
+  blank: Offset?,
   sent: Copies,
 ) {
   texts = List.filled_by(sent.size, i => {
