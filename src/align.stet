@@ -1,9 +1,9 @@
 // Lines up one response with the words of a passage. It never uses a word on either side twice, so
 // an inserted word is left over even if the passage has that word somewhere else.
 import ./copies
-import ./corpus { Corpus, Word }
-import ./letter_runs { Template }
+import ./corpus { Corpus }
 import ./span { Direction, Span }
+import ./templates { Template }
 
 part align_letters
 
@@ -53,8 +53,7 @@ type Reach = own_words | anywhere
 type Aligner {
   corpus: read Corpus,
   response: Span,
-  passage: [Word],
-  limits: [Size],  // the words that blanks may hold, by offset. It's empty for a found passage
+  template: read Template,
   run_size: Int,
   taken: [Bool],  // the response's words that are in other passages
   used_in_response: List<Bool>,
@@ -82,7 +81,7 @@ pub fn align(
   corpus: Corpus,
   taken: [Bool],
   response: Span,
-  passage: [Word],
+  template: Template,
   anchors: [Match],
   run_size: Int,
 ) -> List<Match> {
@@ -91,11 +90,9 @@ pub fn align(
   // However often the response repeats a phrase, it's matched with each word of the passage once.
   claim are_apart(result)
 
-  var aligner = Aligner.new(corpus, taken, response, passage, [], run_size)
+  var aligner = Aligner.new(corpus, taken, response, template, run_size)
   for stretch in aligner.longest_first(anchors) { aligner.match_stretch(stretch) }
-  aligner.bridge_all_edits()
-  aligner.settle_seams()
-  aligner.matches
+  aligner.finish()
 }
 
 // Returns the kept matches, and those beyond the edits beside them, in the response's order.
@@ -103,14 +100,14 @@ pub fn extend(
   corpus: Corpus,
   taken: [Bool],
   response: Span,
-  letter: Template,
+  template: Template,
   kept: [Match],
   run_size: Int,
 ) -> List<Match> {
   require run_size > 0
   claim are_apart(result)
 
-  var aligner = Aligner.new(corpus, taken, response, letter.words, letter.limits, run_size)
+  var aligner = Aligner.new(corpus, taken, response, template, run_size)
   for found in kept {
     pair = Pair { position: found.position, offset: found.offset }
     if not (0 < found.size <= aligner.match_size(pair, :forward)) {
@@ -120,29 +117,35 @@ pub fn extend(
     _ = aligner.accept(pair, :forward, found.size)
   }
 
-  aligner.bridge_all_edits()
-  aligner.settle_seams()
-  merged(aligner.matches)
+  aligner.finish()
 }
 
 fn Aligner.new(
   corpus: Corpus,
   taken: [Bool],
   response: Span,
-  passage: [Word],
-  limits: [Size],
+  template: Template,
   run_size: Int,
 ) -> Aligner {
   Aligner {
     corpus,
     response,
-    passage,
-    limits,
+    template,
     run_size,
     taken: taken[response.start..response.end],
     used_in_response: copy taken[response.start..response.end],
-    used_in_passage: List.filled(passage.size, false),
+    used_in_passage: List.filled(template.words.size, false),
   }
+}
+
+// Picks up the words beyond the edits, and returns all of the matches in the response's order.
+fn Aligner.finish(edit self) -> List<Match> {
+  proved require @is_sound()
+  claim are_apart(result)
+
+  @bridge_all_edits()
+  @settle_seams()
+  merged(@matches)
 }
 
 fn Aligner.bridge_all_edits(edit self) {
@@ -165,6 +168,26 @@ fn Aligner.settle_seams(edit self) {
     is_at_blank = @limit_before(@matches[seam - 1].beyond(:forward), :forward) > 0
     if not is_at_blank { @slide_to_sentence_end(seam) }
   }
+}
+
+// Makes one match of any that go straight on from each other, as on each side of an empty blank.
+fn merged(matches: [Match]) -> List<Match> {
+  proved require are_apart(matches)
+  claim are_apart(result)
+
+  var whole = List<Match>()
+  for i, found in matches {
+    invariant are_apart(whole + matches[i..])
+
+    if edit whole.last() is some(last)
+        and last.beyond(:forward) == Pair { position: found.position, offset: found.offset } {
+      last.size += found.size
+    } else {
+      whole.push(found)
+    }
+  }
+
+  whole
 }
 
 // Grows each anchor as far as the words agree. The longest go first, or a phrase that the passage
@@ -299,7 +322,7 @@ fn Aligner.past_omission(self, edge: Pair, direction: Direction) -> Pair? {
   for added in 0..=@limit_before(edge, direction) {
     if not @can_skip(edge, direction, added, 0) { break }
     for size in reverse 1..@run_size {
-      offset = if direction == :forward { @passage.size - size } else { size - 1 }
+      offset = if direction == :forward { @template.words.size - size } else { size - 1 }
       pair = Pair { position: edge.moved(direction, added, 0).position, offset }
       (reached, beyond) = @reach(pair, direction)
       if reached != size { continue }
@@ -317,7 +340,7 @@ fn Aligner.echo_size(self, pair: Pair, direction: Direction) -> Int {
   for distance in 1..@run_size {
     behind = pair.moved(direction.opposite(), distance, distance)
     agrees = @response.start <= behind.position < @response.end
-      and @passage.get(behind.offset) == @corpus.words[behind.position]
+      and @template.words.get(behind.offset) == @corpus.words[behind.position]
     if not agrees or @is_taken(behind.position) { return distance - 1 }
   }
 
@@ -454,7 +477,7 @@ fn Aligner.set_used(edit self, first: Pair, size: Size, is_used: Bool) {
 inline fn Aligner.can_match(self, pair: Pair) -> Bool {
   @is_free_position(pair.position)
     and @is_free_offset(pair.offset)
-    and @corpus.words[pair.position] == @passage[pair.offset]
+    and @corpus.words[pair.position] == @template.words[pair.offset]
 }
 
 inline fn Aligner.is_free_position(self, position: Int) -> Bool {

@@ -22,7 +22,7 @@ fn aligned(corpus: Corpus, taken: [Bool]) -> List<Match> {
     }
   }
 
-  align(corpus, taken, span, passage, anchors, run_size)
+  align(corpus, taken, span, Template.without_blanks(passage), anchors, run_size)
 }
 
 // Returns the response's words that weren't matched.

@@ -7,22 +7,24 @@ pub fn align_letter(
   corpus: Corpus,
   taken: [Bool],
   response: Span,
-  letter: Template,
+  template: Template,
   anchors: [Match],
   run_size: Int,
 ) -> List<Match> {
   require run_size > 0
   claim are_apart(result)
 
-  var aligner = Aligner.new(corpus, taken, response, letter.words, letter.limits, run_size)
+  var aligner = Aligner.new(corpus, taken, response, template, run_size)
   for stretch in likeliest_first(anchors) { aligner.match_stretch(stretch) }
-  aligner.bridge_all_edits()
-  for anchor in anchors { aligner.match_across_blanks(anchor) }
 
-  // A word between a blank and an edit may only be reached from a match beyond the edit.
-  if letter.limits.any(limit => limit > 0) { aligner.bridge_all_edits() }
-  aligner.settle_seams()
-  merged(aligner.matches)
+  // The edits are then bridged twice, since a word between a blank and an edit may only be reached
+  // from a match beyond the edit.
+  if template.has_blanks() {
+    aligner.bridge_all_edits()
+    for anchor in anchors { aligner.match_across_blanks(anchor) }
+  }
+
+  aligner.finish()
 }
 
 // The longest go first. Anchors stop at blanks, so one that a response has twice, as when it has
@@ -66,8 +68,8 @@ fn Aligner.copy_across_blanks(edit self, edge: Pair, direction: Direction) -> Bo
 
   shifts = copies.find(
     @corpus.words[first.position..end.position],
-    @passage[first.offset..end.offset],
-    @limits[first.offset..end.offset + 1],
+    @template.words[first.offset..end.offset],
+    @template.limits[first.offset..end.offset + 1],
   ) else return false
 
   for stretch in copies.matches(shifts, first.position, first.offset) {
@@ -96,25 +98,5 @@ fn Aligner.past_blank(self, edge: Pair, direction: Direction) -> Pair? {
 
 // Returns how many words may be filled in just before the pair is reached, going this way.
 inline fn Aligner.limit_before(self, pair: Pair, direction: Direction) -> Size {
-  @limits.get(if direction == :forward { pair.offset } else { pair.offset + 1 }) else 0
-}
-
-// Makes one match of those that only an empty blank came between.
-fn merged(matches: [Match]) -> List<Match> {
-  proved require are_apart(matches)
-  claim are_apart(result)
-
-  var whole = List<Match>()
-  for i, found in matches {
-    invariant are_apart(whole + matches[i..])
-
-    if edit whole.last() is some(last)
-        and last.beyond(:forward) == Pair { position: found.position, offset: found.offset } {
-      last.size += found.size
-    } else {
-      whole.push(found)
-    }
-  }
-
-  whole
+  @template.limits.get(if direction == :forward { pair.offset } else { pair.offset + 1 }) else 0
 }

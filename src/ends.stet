@@ -6,7 +6,6 @@
 import ./align { Match }
 import ./corpus { Corpus }
 import ./holders { Holder }
-import ./letter_runs { Template }
 import ./passages { Passage }
 import ./run_table { RunSize }
 import ./span { Direction, Span }
@@ -82,13 +81,9 @@ fn Mender.mend(edit self, edit passages: [Passage], response: Span, holdings: [H
   }
 
   for holding in supporters {
-    letter = passages[holding.passage].letter else continue
-    supplied.take_fills(
-      response,
-      Template.of(@corpus, letter),
-      holding.of(passages).matches,
-      edit @taken,
-    )
+    if passages[holding.passage].letter is none { continue }
+    template = passages[holding.passage].template(@corpus)
+    supplied.take_fills(response, template, holding.of(passages).matches, edit @taken)
   }
 }
 
@@ -163,17 +158,12 @@ fn Mender.realign(
   claim are_rematched(passages, old passages)
 
   @mark(holding.of(passages).matches, none)
-  template = template_of(@corpus, passages[holding.passage])
+  template = passages[holding.passage].template(@corpus)
   matches = align.extend(@corpus, @taken, within, template, kept, @run_size)
   is_realigned = passages[holding.passage].rematch(holding.holder, matches)
   @mark(holding.of(passages).matches, holding.passage)
   if is_realigned { @rematched.add(holding.passage) }
   is_realigned
-}
-
-fn template_of(corpus: Corpus, passage: Passage) -> Template {
-  if passage.letter is some(letter) { return Template.of(corpus, letter) }
-  Template { words: passage.sources.map(source => corpus.words[source]), limits: [] }
 }
 
 // The rest of this file defines the terms that the claims use.

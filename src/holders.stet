@@ -5,6 +5,7 @@ import ./corpus { Corpus }
 import ./run_table { RunSize }
 import ./span { Direction }
 import ./stitch { Draft }
+import ./templates { Template }
 
 // A run is commonplace if it's this many times more common than the rest of its draft.
 pub const commonplace_factor = 32
@@ -68,6 +69,7 @@ pub fn HolderSearch.find(
   claim are_distinct(result)
 
   var holders = List<Holder>()
+  template = Template.without_blanks(draft.words)
   responses = @gather_anchors(common, taken, draft, unlimited)
   for i, response in responses {
     invariant every holder in holders {
@@ -76,7 +78,7 @@ pub fn HolderSearch.find(
 
     span = corpus.responses[response].span
     edit anchors = @anchors[response]
-    all_matches = align.align(corpus, taken, span, draft.words, anchors, common.run_size)
+    all_matches = align.align(corpus, taken, span, template, anchors, common.run_size)
     anchors.clear()
 
     if Holder.of(response, all_matches, draft.words.size, common.run_size) is some(holder) {

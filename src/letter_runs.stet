@@ -1,16 +1,9 @@
 // Finds where a response has the runs of the supplied letters, however few others have them.
 import ./align { Match }
-import ./corpus { Corpus, Letter, Word }
+import ./corpus { Corpus, Word }
 import ./run_table { RunSize, hash_runs }
 import ./span { Span }
-
-// `limits` has the most words that may be filled in before each word, and then after the last.
-pub data Template { words: List<Word>, limits: List<Size> }
-
-pub fn Template.of(corpus: Corpus, letter: Letter) -> Template {
-  limits = List.filled_by(letter.span.size() + 1, at => letter.blanks.get(at)?.max_words else 0)
-  Template { words: corpus.words_of(letter.span), limits }
-}
+import ./templates { Template }
 
 // Where a run starts in a letter.
 data RunStart { letter: Size, offset: Size }
@@ -69,30 +62,4 @@ pub fn LetterRuns.anchors_in(self, corpus: Corpus, response: Span) -> Map<Size, 
   }
 
   anchors
-}
-
-// Returns whether the word at this offset would only go on with a stretch that was sent before it.
-inline fn Template.goes_on_at(self, offset: Size, sent_before: [Word]) -> Bool {
-  offset > 0 and @limits[offset] == 0 and sent_before.last() == @words[offset - 1]
-}
-
-// Returns whether the run at this offset goes on from the first word sent, with its blanks filled.
-inline fn Template.has_run(self, offset: Size, run_size: RunSize, sent: [Word]) -> Bool {
-  var at = 1
-  for next in offset + 1..offset + run_size {
-    filled = sent[at..].first_items(@limits[next] + 1).find(@words[next]) else return false
-    at += filled + 1
-  }
-
-  true
-}
-
-// Returns how many words agree, from this offset up to the next blank.
-fn Template.stretch_size(self, offset: Size, sent: [Word]) -> Size {
-  wanted = @words[offset..].first_items(sent.size)
-  for i, word in wanted {
-    if sent[i] != word or (i > 0 and @limits[offset + i] > 0) { return i }
-  }
-
-  wanted.size
 }

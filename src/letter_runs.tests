@@ -4,7 +4,7 @@ import ./samples { corpus_of, letters_of }
 fn anchors(texts: [Text], response: Str) -> List<(Int, Int, Int, Int)> {
   var corpus = corpus_of(["{response}"])
   letters = letters_of(texts, edit corpus)
-  runs = LetterRuns.new(letters.map(letter => Template.of(corpus, letter)), 3)
+  runs = LetterRuns.new(letters.map(letter => Template.of_letter(corpus, letter)), 3)
   var listed = List<(Int, Int, Int, Int)>()
   for letter, stretches in runs.anchors_in(corpus, corpus.responses[0].span) {
     for found in stretches {

@@ -5,6 +5,7 @@ import ./corpus { Corpus, Letter }
 import ./holders { Holder, are_distinct, count_with_word }
 import ./span { Span }
 import ./spelling
+import ./templates { Template }
 
 // A passage holds no text. For each of its words, `sources` has a position in the corpus. It only
 // has a `letter` if it was supplied.
@@ -104,6 +105,11 @@ pub spec fn Passage.is_rematched(self, earlier: Passage) -> Bool {
 }
 
 pub fn Passage.whole(self) -> Span { Span { start: 0, end: @sources.size } }
+
+pub fn Passage.template(self, corpus: Corpus) -> Template {
+  if @letter is some(letter) { return Template.of_letter(corpus, letter) }
+  Template.without_blanks(@sources.map(source => corpus.words[source]))
+}
 
 pub fn Passage.text_of(self, corpus: Corpus, span: Span) -> Text {
   var text = ""

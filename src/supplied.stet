@@ -5,10 +5,11 @@ import ./contest
 import ./copies
 import ./corpus { Corpus, Letter }
 import ./holders { Holder, are_distinct }
-import ./letter_runs { LetterRuns, Template }
+import ./letter_runs { LetterRuns }
 import ./passages { Passage }
 import ./run_table { RunSize }
 import ./span { Span }
+import ./templates { Template }
 
 // Returns a passage for each letter. It marks the words that they take, that fill their blanks or
 // that are a second copy of one.
@@ -24,7 +25,7 @@ pub fn find(
   }
 
   if letters.is_empty() { return [] }
-  runs = LetterRuns.new(letters.map(letter => Template.of(corpus, letter)), run_size)
+  runs = LetterRuns.new(letters.map(letter => Template.of_letter(corpus, letter)), run_size)
   nothing_taken = List.filled(taken.size, false)
   var all_holders = List.filled(letters.size, List<Holder>())
   for response in 0..corpus.responses.size {
