@@ -22,16 +22,17 @@ test "a response is divided into shared words and its own" {
 }
 
 // With so few words, responses overlap in every way. The check in of_responses runs on them too.
-type Letter = a | b | c
+type Token = a | b | c
 type Copies = Int where 1 <= it <= 4
 
-test "every word is accounted for once, in order" (drawn: List<(Copies, List<Letter>)>) {
-  texts = sent(drawn.map(((copies, letters)) => (Int(copies), letters.map(l => l.name).join(" "))))
+test "every word is accounted for once, in order" (drawn: List<(Copies, List<Token>)>) {
+  texts =
+    sent(drawn.map(((copies, words)) => (Int(copies), words.map(word => word.name).join(" "))))
   expect marked(texts).map(text => text.replace("[", "").replace("]", "")) == texts
 }
 
-test "repeating a phrase never makes it shared" (letters: List<Letter>, times: u8) {
-  phrase = letters.map(letter => "{letter.name} ").join("") + "end "
+test "repeating a phrase never makes it shared" (words: List<Token>, times: u8) {
+  phrase = words.map(word => "{word.name} ").join("") + "end "
   repeated = phrase.repeat(times % 20 + 1)
 
   // Two responses are one short of the threshold.
@@ -54,8 +55,8 @@ test "an inserted word is an addition, wherever it is and however many insert it
 }
 
 test "an inserted word is an addition, even in a letter that's full of that word" (
-  letter: List<Letter>,
-  inserted: Letter,
+  letter: List<Token>,
+  inserted: Token,
   at: u8,
   inserters: Copies,
 ) {
@@ -74,7 +75,7 @@ test "an inserted word is an addition in every short letter of two different wor
         .filled_by(size, i => if (bits >> i) & 1 == 1 { "b" } else { "a" })
         .map(word => "{word}")
       for at in 0..=size {
-        for inserted in Letter.all { expect shows_insertion(letter, at, inserted.name, 3) }
+        for inserted in Token.all { expect shows_insertion(letter, at, inserted.name, 3) }
       }
     }
   }

@@ -1,6 +1,6 @@
 // Chooses the changes that a brief report shows. It leaves out greetings and signatures, but never
 // words that were inserted, or are in a sentence with shared ones, since one "not" can reverse a
-// letter.
+// passage.
 import ./accounts { Account }
 import ./changes { Change, is_addition_of }
 import ./corpus { Corpus }

@@ -197,7 +197,7 @@ fn excerpt_at(account: Account, index: Int) -> Excerpt? { (try account.pieces.ge
 // another, as a clause does into a sentence of a longer, more popular one.
 pub spec fn is_word_for_word(corpus: Corpus, account: Account, passages: [Passage]) -> Bool {
   is_whole_passages(account, passages)
-    and every clause: Int, letter: Int { not runs_into(corpus, account, passages, clause, letter) }
+    and every clause: Int, host: Int { not runs_into(corpus, account, passages, clause, host) }
 }
 
 // Every piece is from a supported passage. It starts that passage or goes on from the piece before,

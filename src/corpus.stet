@@ -13,6 +13,8 @@ pub type Word = u32
 
 pub data Response { name: Text, span: Span }
 
+// Outside the tests, a letter is one that was supplied. A text that's found among the responses
+// is only ever a draft or a passage.
 pub data Letter {
   name: Text,
   span: Span,

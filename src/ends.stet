@@ -1,7 +1,7 @@
-// Mends a letter that was read as opening before another letter, or closing after one.
+// Mends a passage that was read as opening before another passage, or closing after one.
 //
-// Letters are lined up one at a time, so the first can't tell a later one from a writer's own
-// words. In "the <another letter> the main road is", it may then open at the wrong "the". That can
+// Passages are lined up one at a time, so the first can't tell a later one from a writer's own
+// words. In "the <another passage> the main road is", it may then open at the wrong "the". That can
 // only be told from a long insertion once the later one has been chosen.
 import ./align { Match }
 import ./corpus { Corpus }
@@ -74,7 +74,7 @@ fn Mender.mend(edit self, edit passages: [Passage], response: Span, holdings: [H
     }
   }
 
-  // The words that were given up may be another letter's, as when both open with "I".
+  // The words that were given up may be another passage's, as when both open with "I".
   if not has_moved { return }
   for holding in supporters {
     _ = @realign(edit passages, holding, copy holding.of(passages).matches, response)
@@ -94,7 +94,7 @@ fn Mender.mark(edit self, matches: [Match], owner: Size?) {
   }
 }
 
-// Looks for another letter at each seam, and then for the words beyond it on this side of it.
+// Looks for another passage at each seam, and then for the words beyond it on this side of it.
 // Returns whether they were all there.
 fn Mender.move_end(edit self, edit passages: [Passage], holding: Holding, side: Direction) -> Bool {
   claim are_rematched(passages, old passages)
@@ -120,7 +120,7 @@ fn Mender.move_end(edit self, edit passages: [Passage], holding: Holding, side: 
   false
 }
 
-// Returns how many of the gap's words come before another letter does, going this way.
+// Returns how many of the gap's words come before another passage does, going this way.
 fn Mender.room(edit self, passages: [Passage], outer: Size, gap: Span, side: Direction) -> Size? {
   for room in 0..gap.size() {
     position = if side == :forward { gap.start + room } else { gap.end - 1 - room }
@@ -135,7 +135,7 @@ fn Mender.room(edit self, passages: [Passage], outer: Size, gap: Span, side: Dir
   none
 }
 
-// A text that's only ever sent inside a letter was inserted there, and isn't another letter.
+// A found passage that's only ever sent inside another was inserted there, so it stays inside.
 fn is_clause_of(inner: Passage, outer: Passage) -> Bool {
   inner.letter is none and inner.holders.all(holder => {
     at = outer.holders.partition_point(other => other.response < holder.response)

@@ -89,7 +89,7 @@ pub fn HolderSearch.find(
   holders
 }
 
-// A popular clause may have taken a letter's first or last few words from those who inserted it
+// A popular clause may have taken a draft's first or last few words from those who inserted it
 // there. This gives them those words as well, if most holders open or close with them. Anywhere
 // else in a response, a taken word such as "not" could match by chance.
 pub fn with_taken_ends(

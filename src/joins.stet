@@ -56,11 +56,13 @@ pub fn of_account(
   joins
 }
 
+// Returns whether a clause that's beside the host is joined to it.
+//
 // Whether a passage is found depends on the other responses, and so do its supporters. Neither may
 // decide whether a supplied letter's supporter has changes.
-fn outweighs(letter: Passage, clause: Passage, is_mid_sentence: Bool) -> Bool {
-  is_longer = letter.sources.size > clause.sources.size
-  match (letter.letter is not none, clause.letter is not none) {
+fn outweighs(host: Passage, clause: Passage, is_mid_sentence: Bool) -> Bool {
+  is_longer = host.sources.size > clause.sources.size
+  match (host.letter is not none, clause.letter is not none) {
     (true, false) => true
     (false, true) => false
     (true, true) => is_mid_sentence and is_longer
@@ -68,7 +70,7 @@ fn outweighs(letter: Passage, clause: Passage, is_mid_sentence: Bool) -> Bool {
     // Popularity alone won't do, since a title that two campaigns share is more popular than
     // either.
     (false, false) =>
-      is_mid_sentence and is_longer and letter.supporter_count > clause.supporter_count
+      is_mid_sentence and is_longer and host.supporter_count > clause.supporter_count
   }
 }
 
@@ -94,20 +96,20 @@ spec fn is_supported_and_outermost(account: Account, index: Int) -> Bool {
     and not is_inside(account, index)
 }
 
-// The two pieces are side by side, and only the letter's passage was supplied. Or else they're in
-// one sentence, the letter's passage has more words, and both were supplied, or neither was and it
+// The two pieces are side by side, and only the host's passage was supplied. Or else they're in
+// one sentence, the host's passage has more words, and both were supplied, or neither was and it
 // has more supporters too.
 pub spec fn runs_into(
   corpus: Corpus,
   account: Account,
   passages: [Passage],
   clause: Int,
-  letter: Int,
+  host: Int,
 ) -> Bool {
-  (letter == clause - 1 or letter == clause + 1)
-    and account.pieces.get(max(clause, letter)) is some(later)
+  (host == clause - 1 or host == clause + 1)
+    and account.pieces.get(max(clause, host)) is some(later)
     and passage_at(account, clause) is some(minor)
-    and passage_at(account, letter) is some(major)
+    and passage_at(account, host) is some(major)
     and minor < passages.size
     and major < passages.size
     and ((is_supplied(passages[major]) and not is_supplied(passages[minor]))

@@ -3,14 +3,15 @@ import ./separation
 import ./samples { corpus_of, sent }
 
 // With so few words, passages overlap in every way.
-type Letter = a | b | c
+type Token = a | b | c
 type Copies = Int where 1 <= it <= 4
 
 // The proofs end before the JSON and the report's totals, so this goes by what's printed alone.
 test "what's printed gives back every response, and its numbers add up" (
-  drawn: List<(Copies, List<Letter>)>,
+  drawn: List<(Copies, List<Token>)>,
 ) {
-  texts = sent(drawn.map(((copies, letters)) => (Int(copies), letters.map(l => l.name).join(" "))))
+  texts =
+    sent(drawn.map(((copies, words)) => (Int(copies), words.map(word => word.name).join(" "))))
   corpus = corpus_of(texts)
   found = separation.separate(corpus, 2, 3)
   var lines = List<Text>()

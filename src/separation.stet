@@ -80,8 +80,8 @@ pub fn separate(
   // Nobody who runs a shared clause into a sentence of a longer, more popular passage is word for
   // word. Nor is anyone who puts a found passage beside a supplied letter.
   claim every response, account in result.accounts {
-    every clause: Int, letter: Int {
-      if runs_into(corpus, account, result.passages, clause, letter) {
+    every clause: Int, host: Int {
+      if runs_into(corpus, account, result.passages, clause, host) {
         not result.changes[response].is_empty()
       }
     }

@@ -65,7 +65,7 @@ pub fn Draft.typical_run(self, common: CommonRuns) -> Run {
 pub fn two_thirds(count: Int) -> Int { (2 * count).ceil_div(3) }
 
 // Returns a position of each run that comes next. Each writer only moves one way through their own
-// response, so a phrase that a letter repeats can't make this go around in a circle.
+// response, so a phrase that the text repeats can't make this go around in a circle.
 fn Stitcher.follow(self, seeds: [Occurrence]) -> List<Size> {
   var writers =
     seeds.map(seed => Writer { response: seed.response, position: seed.position, is_in_step: true })
@@ -100,7 +100,7 @@ fn Stitcher.follow(self, seeds: [Occurrence]) -> List<Size> {
   }
 }
 
-// The wording of two thirds of the writers is the letter. If they're more divided than that, some
+// The wording of two thirds of the writers is the draft. If they're more divided than that, some
 // may have inserted words here, so they also count for a wording that they come back to.
 fn Stitcher.elect(self, writers: [Writer], votes: [Run?]) -> Run? {
   clear_win = max(two_thirds(votes.size), @common.min_supporters)
@@ -128,7 +128,7 @@ fn Stitcher.count_backers(self, voters: [Writer], run: Run) -> Int {
 }
 
 // Returns whether the writer repeats the phrase that they're at, and goes on to this run from
-// there. They then inserted nothing, and following the run would skip a part of the letter.
+// there. They then inserted nothing, and following the run would skip a part of the text.
 fn Stitcher.is_at_other_copy(self, writer: Writer, run: Run) -> Bool {
   @find_further_on(writer, run) is some(position)
     and @common.at(position - @direction.step) == @common.at(writer.position)
@@ -151,7 +151,7 @@ fn Stitcher.words_ahead(self, voters: [Writer], first: Run) -> Span {
 }
 
 // Fewer words than a run may be there by chance, so they only count with a pause beyond them, as
-// at a letter's end.
+// at a passage's end.
 fn Stitcher.comes_back_to(self, writer: Writer, ahead: Span) -> Bool {
   wanted = @corpus.words[ahead.start..ahead.end]
   response = @corpus.responses[writer.response].span
