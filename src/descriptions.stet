@@ -1,7 +1,6 @@
 // Describes a response by the changes that the report shows, which in a full report is all of them.
 import ./brief { ShortSize }
 import ./change_lines { LineWriter }
-import ./changes { Change }
 import ./corpus { Corpus }
 import ./places { Place }
 import ./repeats { Repeats }
@@ -47,16 +46,12 @@ pub fn Describer.describe(self, response: Size) -> Description {
     return Description { lines, places: [] }
   }
 
-  (shown, writer) = (@shown_changes(response), @line_writer(response))
+  in_brief = @short_size.map(size => brief.shown(@corpus, account, all_changes, size))
+  shown = if in_brief is some(kept) { kept[..] } else { all_changes[..] }
+  writer = @line_writer(response)
   var lines = shown.map(change => writer.line(change)).join("")
   if shown.size < all_changes.size { lines.add(shortened_line) }
   Description { lines, places: places.of_changes(account, shown) }
-}
-
-fn Describer.shown_changes(self, response: Size) -> List<Change> {
-  all_changes = @separation.changes[response]
-  size = @short_size else return all_changes
-  brief.shown(@corpus, @separation.accounts[response], all_changes, size)
 }
 
 fn Describer.line_writer(self, response: Size) -> LineWriter {
