@@ -64,6 +64,26 @@ test "a reader that goes away ends the tool with 141" with scenarios {
   })
 }
 
+// Runs the tool on these responses, which are named from 0, and with any letters, which each have a
+// name and a text. It has to succeed, and print no message.
+fn output_of(batches: [(Int, Text)], options: Str = "", letters: [(Str, Text)] = []) -> Text {
+  var input = "ref,text\n", command = "--id ref {options}", output = ""
+  for i, text in sent(batches) { input.add("{i},\"{text}\"\n") }
+  with_tool(() => {
+    if not letters.is_empty() {
+      rows = letters.map(((name, text)) => "\"{name}\",\"{text}\"\n")
+      write_file("letters.csv", "name,text\n" + rows.join(""))
+      command.add(" --letters letters.csv")
+    }
+
+    finished = run_command(command, input: input)
+    expect finished == CommandResult { stdout: finished.stdout }
+    output = finished.stdout
+  })
+
+  output
+}
+
 const salutation = "Dear councillors, I"
 const plan = "support the plan to close Mill Road to through traffic."
 
@@ -74,22 +94,8 @@ const mill_road: Text = "{salutation} {plan} {reasons}"
 const denial = "do not think that anyone who lives near here could"
 const bypass = "But do not close it until the new bypass has opened."
 
-// Runs the tool on these responses, which are named from 0, and expects exactly this output.
-fn expect_output(options: Str, batches: [(Int, Text)], expected: Str) {
-  with_tool(() => {
-    expect run_command("--id ref {options}", input: csv_of(batches))
-      == CommandResult { stdout: expected }
-  })
-}
-
-fn csv_of(batches: [(Int, Text)]) -> Text {
-  var input = "ref,text\n"
-  for i, text in sent(batches) { input.add("{i},\"{text}\"\n") }
-  input
-}
-
 test "a clause that three writers insert is an addition" with scenarios {
-  expect_output("", [(7, mill_road), (3, "{salutation} {denial} {plan} {reasons}")], """
+  expect output_of([(7, mill_road), (3, "{salutation} {denial} {plan} {reasons}")]) == """
     10 responses, 320 words: 320 shared and 0 individual
 
     PASSAGE 1: 10 supporters, 7 word for word and 3 with changes
@@ -106,11 +112,11 @@ test "a clause that three writers insert is an addition" with scenarios {
       3 responses: 7, 8, 9
           added from passage 2, words 1-10, between “Dear councillors, I” and “support the plan to”: {denial}
 
-    """)
+    """
 }
 
 test "a clause that five of twelve put after the first word is an addition" with scenarios {
-  expect_output("", [(7, "I {plan} {reasons}"), (5, "I {denial} {plan} {reasons}")], """
+  expect output_of([(7, "I {plan} {reasons}"), (5, "I {denial} {plan} {reasons}")]) == """
     12 responses, 374 words: 374 shared and 0 individual
 
     PASSAGE 1: 12 supporters, 7 word for word and 5 with changes
@@ -127,7 +133,7 @@ test "a clause that five of twelve put after the first word is an addition" with
       5 responses: 7, 8, 9, 10, 11
           added from passage 2, words 1-10, between “I” and “support the plan to”: {denial}
 
-    """)
+    """
 }
 
 test "--json says which passage a part is inside" with scenarios {
@@ -141,7 +147,7 @@ test "--json says which passage a part is inside" with scenarios {
     + `{"passage":1,"first_word":4,"words":26,"text":"`
     + "{plan} {reasons}"
     + `\n"}]}`
-  expect_output("--json", [(4, mill_road), (3, "{salutation} {denial} {plan} {reasons}")], """
+  expect output_of([(4, mill_road), (3, "{salutation} {denial} {plan} {reasons}")], "--json") == """
     \{"passage":1,"supporters":7,"word_for_word":4,"words":29,"text":"{mill_road}"}
     \{"passage":2,"supporters":3,"word_for_word":0,"words":10,"text":"{denial}"}
     \{"response":"0",{whole}
@@ -152,13 +158,13 @@ test "--json says which passage a part is inside" with scenarios {
     \{"response":"5",{broken}
     \{"response":"6",{broken}
 
-    """)
+    """
 }
 
 test "another letter that's put inside one is an addition, given by its ends" with scenarios {
   shops = "Our shops cannot survive without passing trade, and the closure should not go ahead."
   both = "{salutation} {plan} {shops} {reasons}"
-  expect_output("", [(4, mill_road), (3, "{shops}"), (1, both)], """
+  expect output_of([(4, mill_road), (3, "{shops}"), (1, both)]) == """
     8 responses, 201 words: 201 shared and 0 individual
 
     PASSAGE 1: 5 supporters, 4 word for word and 1 with changes
@@ -179,13 +185,13 @@ test "another letter that's put inside one is an addition, given by its ends" wi
       7
           added from passage 2, words 1-14, between “Road to through traffic.” and “It will make the”: Our shops cannot survive […] should not go ahead.
 
-    """)
+    """
 }
 
 test "shared words are placed by the enclosing passage, past a writer's own" with scenarios {
   inserted = "{salutation} {plan} {bypass} {reasons}"
   with_own = "{salutation} {plan} I cycle daily. {bypass} {reasons}"
-  expect_output("", [(7, mill_road), (2, inserted), (1, with_own)], """
+  expect output_of([(7, mill_road), (2, inserted), (1, with_own)]) == """
     10 responses, 326 words: 323 shared and 3 individual
 
     PASSAGE 1: 10 supporters, 7 word for word and 3 with changes
@@ -205,14 +211,19 @@ test "shared words are placed by the enclosing passage, past a writer's own" wit
           added between “Road to through traffic.” and “But do not close”: I cycle daily.
           added from passage 2, words 1-11, between “Road to through traffic.” and “It will make the”: {bypass}
 
-    """)
+    """
 }
 
 test "a quote inside a passage is an addition" with scenarios {
   quote = "Buses on the number 9 route already run late every morning."
   buses = "{quote} A diversion along Station Lane would add twelve minutes. "
     + "Nobody has asked passengers what they think about that."
-  expect_output("", [(6, mill_road), (5, buses), (1, "{salutation} {plan} {quote} {reasons}")], """
+  batches: List<(Int, Text)> = [
+    (6, mill_road),
+    (5, buses),
+    (1, "{salutation} {plan} {quote} {reasons}"),
+  ]
+  expect output_of(batches) == """
     12 responses, 359 words: 359 shared and 0 individual
 
     PASSAGE 1: 7 supporters, 6 word for word and 1 with changes
@@ -231,11 +242,11 @@ test "a quote inside a passage is an addition" with scenarios {
       5 responses: 6, 7, 8, 9, 10
           word for word
 
-    """)
+    """
 }
 
 test "whole passages, one after another, are word for word" with scenarios {
-  expect_output("", [(7, mill_road), (3, "{mill_road} {bypass}")], """
+  expect output_of([(7, mill_road), (3, "{mill_road} {bypass}")]) == """
     10 responses, 323 words: 323 shared and 0 individual
 
     PASSAGE 1: 10 supporters, 10 word for word and 0 with changes
@@ -252,13 +263,13 @@ test "whole passages, one after another, are word for word" with scenarios {
       3 responses: 7, 8, 9
           word for word
 
-    """)
+    """
 }
 
 test "a clause is an addition, though it has the letter's first word near its end" with scenarios {
   clause = "not at all sure, as a driver, that I am"
   rest = "happy to {plan} {reasons}"
-  expect_output("", [(7, "I remain {rest}"), (3, "I remain {clause} {rest}")], """
+  expect output_of([(7, "I remain {rest}"), (3, "I remain {clause} {rest}")]) == """
     10 responses, 330 words: 330 shared and 0 individual
 
     PASSAGE 1: 10 supporters, 7 word for word and 3 with changes
@@ -275,11 +286,11 @@ test "a clause is an addition, though it has the letter's first word near its en
       3 responses: 7, 8, 9
           added from passage 2, words 1-10, between “I remain” and “happy to support the”: {clause}
 
-    """)
+    """
 }
 
 test "a clause that half of the writers insert is an addition" with scenarios {
-  expect_output("", [(6, mill_road), (6, "{salutation} {denial} {plan} {reasons}")], """
+  expect output_of([(6, mill_road), (6, "{salutation} {denial} {plan} {reasons}")]) == """
     12 responses, 408 words: 408 shared and 0 individual
 
     PASSAGE 1: 12 supporters, 6 word for word and 6 with changes
@@ -296,12 +307,12 @@ test "a clause that half of the writers insert is an addition" with scenarios {
       6 responses: 6, 7, 8, 9, 10, 11
           added from passage 2, words 1-10, between “Dear councillors, I” and “support the plan to”: {denial}
 
-    """)
+    """
 }
 
 test "a one-line letter is a passage, though others open as it does" with scenarios {
   one_line = "I am writing to object to the closure of Mill Road."
-  expect_output("", [(4, one_line), (3, "I am writing to object.")], """
+  expect output_of([(4, one_line), (3, "I am writing to object.")]) == """
     7 responses, 59 words: 44 shared and 15 individual
 
     PASSAGE 1: 4 supporters, 4 word for word and 0 with changes
@@ -315,7 +326,7 @@ test "a one-line letter is a passage, though others open as it does" with scenar
       3 responses: 4, 5, 6
           wrote: I am writing to object.
 
-    """)
+    """
 }
 
 test "letters that have a phrase in common are each word for word" with scenarios {
@@ -323,7 +334,7 @@ test "letters that have a phrase in common are each word for word" with scenario
   parents = "Dear councillors, I write in support of {topic} to all through traffic."
   shops = "Our shops will not survive the effects of {topic} and we ask you to think again."
   riders = "Nobody who rides the bus was asked about {topic} before it was drawn up."
-  expect_output("", [(4, parents), (3, shops), (3, riders)], """
+  expect output_of([(4, parents), (3, shops), (3, riders)]) == """
     10 responses, 188 words: 188 shared and 0 individual
 
     PASSAGE 1: 4 supporters, 4 word for word and 0 with changes
@@ -347,14 +358,14 @@ test "letters that have a phrase in common are each word for word" with scenario
       3 responses: 7, 8, 9
           word for word
 
-    """)
+    """
 }
 
 test "a clause that five of twelve put in place of a word is an addition" with scenarios {
   start = "{salutation} {plan} It will make the walk to school"
   clause = "no better, and in the winter months probably a good deal worse,"
   end = "for our children. Please approve it this year. Thank you for taking the time to read this."
-  expect_output("", [(7, "{start} safer {end}"), (5, "{start} {clause} {end}")], """
+  expect output_of([(7, "{start} safer {end}"), (5, "{start} {clause} {end}")]) == """
     12 responses, 511 words: 504 shared and 7 individual
 
     PASSAGE 1: 12 supporters, 0 word for word and 12 with changes
@@ -374,11 +385,11 @@ test "a clause that five of twelve put in place of a word is an addition" with s
       5 responses: 7, 8, 9, 10, 11
           added from passage 3, words 1-12, between “the walk to school” and “for our children. Please”: {clause}
 
-    """)
+    """
 }
 
 test "a clause that leads into a letter's first sentence is an addition" with scenarios {
-  expect_output("", [(7, "I {plan} {reasons}"), (5, "Frankly I {denial} {plan} {reasons}")], """
+  expect output_of([(7, "I {plan} {reasons}"), (5, "Frankly I {denial} {plan} {reasons}")]) == """
     12 responses, 379 words: 372 shared and 7 individual
 
     PASSAGE 1: 12 supporters, 0 word for word and 12 with changes
@@ -395,13 +406,13 @@ test "a clause that leads into a letter's first sentence is an addition" with sc
       5 responses: 7, 8, 9, 10, 11
           added from passage 2, words 1-12, before “support the plan to”: Frankly I {denial}
 
-    """)
+    """
 }
 
 test "a clause that runs on from a letter's last sentence is an addition" with scenarios {
   condition = "if the bus route is put back first, and not otherwise."
   run_on = "{mill_road.trim_suffix(".")} only {condition}"
-  expect_output("", [(7, mill_road), (3, run_on), (1, "{mill_road} Only {condition}")], """
+  expect output_of([(7, mill_road), (3, run_on), (1, "{mill_road} Only {condition}")]) == """
     11 responses, 367 words: 367 shared and 0 individual
 
     PASSAGE 1: 11 supporters, 8 word for word and 3 with changes
@@ -420,7 +431,7 @@ test "a clause that runs on from a letter's last sentence is an addition" with s
       10
           word for word
 
-    """)
+    """
 }
 
 test "--json says which passage a part is joined to" with scenarios {
@@ -432,7 +443,7 @@ test "--json says which passage a part is joined to" with scenarios {
     + "\"text\":\"{preface} \"},"
     + `{"passage":1,"first_word":1,"words":14,`
     + "\"text\":\"our {shops}\\n\"}]}"
-  expect_output("--json", [(4, "Our {shops}"), (3, "{preface} our {shops}")], """
+  expect output_of([(4, "Our {shops}"), (3, "{preface} our {shops}")], "--json") == """
     \{"passage":1,"supporters":7,"word_for_word":4,"words":14,"text":"Our {shops}"}
     \{"passage":2,"supporters":3,"word_for_word":0,"words":11,"text":"{preface}"}
     \{"response":"0",{alone}
@@ -443,7 +454,7 @@ test "--json says which passage a part is joined to" with scenarios {
     \{"response":"5",{joined}
     \{"response":"6",{joined}
 
-    """)
+    """
 }
 
 test "a long title that two campaigns share isn't a change" with scenarios {
@@ -454,7 +465,7 @@ test "a long title that two campaigns share isn't a change" with scenarios {
   traders = "To the highways committee, on behalf of the traders of this street we object to"
   shops =
     "since our shops cannot survive without passing trade, and the closure should not go ahead."
-  expect_output("", [(7, "{parents} {title} {school}"), (5, "{traders} {title} {shops}")], """
+  expect output_of([(7, "{parents} {title} {school}"), (5, "{traders} {title} {shops}")]) == """
     12 responses, 483 words: 483 shared and 0 individual
 
     PASSAGE 1: 12 supporters, 12 word for word and 0 with changes
@@ -480,7 +491,7 @@ test "a long title that two campaigns share isn't a change" with scenarios {
       5 responses: 7, 8, 9, 10, 11
           word for word
 
-    """)
+    """
 }
 
 test "a number's sign is a word, but a quoted e-mail's marks and a bullet aren't" with scenarios {
@@ -496,7 +507,7 @@ test "a number's sign is a word, but a quoted e-mail's marks and a bullet aren't
     "+ " + letter.replace("-", " ").replace(",", " -"),
   ]
 
-  expect_output("", [(5, letter)] + edits.map(text => (1, text)), """
+  expect output_of([(5, letter)] + edits.map(text => (1, text))) == """
     11 responses, 244 words: 241 shared and 3 individual
 
     PASSAGE 1: 11 supporters, 8 word for word and 3 with changes
@@ -513,7 +524,7 @@ test "a number's sign is a word, but a quoted e-mail's marks and a bullet aren't
       7
           added between “a school at <” and “20 mph, and change”: =
 
-    """)
+    """
 }
 
 test "a letter's last words aren't left out for a sentence that opens as they do" with scenarios {
@@ -521,7 +532,7 @@ test "a letter's last words aren't left out for a sentence that opens as they do
   own = "{each("We", "I")} cycle there with my two sons every day of the week."
   streets = ["Oak Lane", "Elm Street", "Ash Grove", "Park Row", "King Square", "Queen Terrace"]
   letters = streets.map(street => (1, "{start} I have lived on {street}."))
-  expect_output("", letters + [(1, "{start} {own} I have lived on Birch Close.")], """
+  expect output_of(letters + [(1, "{start} {own} I have lived on Birch Close.")]) == """
     7 responses, 222 words: 196 shared and 26 individual
 
     PASSAGE 1: 7 supporters, 0 word for word and 7 with changes
@@ -544,25 +555,10 @@ test "a letter's last words aren't left out for a sentence that opens as they do
           added between “safer for our children.” and “I have lived on”: {own}
           added after “I have lived on”: Birch Close.
 
-    """)
+    """
 }
 
 const trade = "Our shops cannot survive without passing trade, and the closure should not go ahead."
-
-// The same as expect_output, with these names and letters supplied.
-fn expect_with_letters(
-  options: Str,
-  letters: [(Str, Text)],
-  batches: [(Int, Text)],
-  expected: Str,
-) {
-  with_tool(() => {
-    rows = letters.map(((name, text)) => "\"{name}\",\"{text}\"\n")
-    write_file("letters.csv", "name,text\n" + rows.join(""))
-    expect run_command("--id ref --letters letters.csv {options}", input: csv_of(batches))
-      == CommandResult { stdout: expected }
-  })
-}
 
 test "a supplied letter is printed as typed, however few send it and whatever they change"
     with scenarios {
@@ -571,81 +567,75 @@ test "a supplied letter is printed as typed, however few send it and whatever th
     ("Traders", trade),
     ("Postcard", "Give us back the number 9 bus."),
   ]
-  expect_with_letters(
-    "",
-    letters,
-    [
-      (1, trade),
-      (3, trade.replace(" not", "")),
-      (1, "GIVE US BACK THE NUMBER 9 BUS."),
-      (1, "Fix the potholes first."),
-    ],
+  batches: List<(Int, Text)> = [
+    (1, trade),
+    (3, trade.replace(" not", "")),
+    (1, "GIVE US BACK THE NUMBER 9 BUS."),
+    (1, "Fix the potholes first."),
+  ]
+
+  expect output_of(batches, letters: letters) == """
+    6 responses, 64 words: 60 shared and 4 individual
+
+    PASSAGE 1 (Parents): 0 supporters, 0 word for word and 0 with changes
+        {mill_road}
+
+    PASSAGE 2 (Traders): 4 supporters, 1 word for word and 3 with changes
+        {trade}
+
+    PASSAGE 3 (Postcard): 1 supporter, 1 word for word and 0 with changes
+        Give us back the number 9 bus.
+
+    GROUP 1: 4 responses with passage 2
+      3 responses: 1, 2, 3
+          left out of passage 2, word 12: not
+      0
+          word for word
+
+    GROUP 2: 1 response with passage 3
+      4
+          word for word
+
+    GROUP 3: 1 response with no passage
+      5
+          wrote: Fix the potholes first.
+
     """
-      6 responses, 64 words: 60 shared and 4 individual
-
-      PASSAGE 1 (Parents): 0 supporters, 0 word for word and 0 with changes
-          {mill_road}
-
-      PASSAGE 2 (Traders): 4 supporters, 1 word for word and 3 with changes
-          {trade}
-
-      PASSAGE 3 (Postcard): 1 supporter, 1 word for word and 0 with changes
-          Give us back the number 9 bus.
-
-      GROUP 1: 4 responses with passage 2
-        3 responses: 1, 2, 3
-            left out of passage 2, word 12: not
-        0
-            word for word
-
-      GROUP 2: 1 response with passage 3
-        4
-            word for word
-
-      GROUP 3: 1 response with no passage
-        5
-            wrote: Fix the potholes first.
-
-      """,
-  )
 }
 
 test "letters that differ by a word each get their own supporters" with scenarios {
   letter = "Dear councillors, I support the plan to close Mill Road to through traffic this year."
   against = letter.replace("support", "oppose")
-  expect_with_letters(
-    "",
-    [("For", letter), ("Against", against)],
-    [
-      (1, letter),
-      (2, against),
-      (1, letter.replace("support", "strongly oppose")),
-      (1, letter.replace("support", "question")),
-    ],
+  batches: List<(Int, Text)> = [
+    (1, letter),
+    (2, against),
+    (1, letter.replace("support", "strongly oppose")),
+    (1, letter.replace("support", "question")),
+  ]
+
+  expect output_of(batches, letters: [("For", letter), ("Against", against)]) == """
+    5 responses, 76 words: 74 shared and 2 individual
+
+    PASSAGE 1 (For): 2 supporters, 1 word for word and 1 with changes
+        {letter}
+
+    PASSAGE 2 (Against): 3 supporters, 2 word for word and 1 with changes
+        {against}
+
+    GROUP 1: 3 responses with passage 2
+      2 responses: 1, 2
+          word for word
+      3
+          added between “Dear councillors, I” and “oppose the plan to”: strongly
+
+    GROUP 2: 2 responses with passage 1
+      0
+          word for word
+      4
+          left out of passage 1, word 4: support
+          added between “Dear councillors, I” and “the plan to close”: question
+
     """
-      5 responses, 76 words: 74 shared and 2 individual
-
-      PASSAGE 1 (For): 2 supporters, 1 word for word and 1 with changes
-          {letter}
-
-      PASSAGE 2 (Against): 3 supporters, 2 word for word and 1 with changes
-          {against}
-
-      GROUP 1: 3 responses with passage 2
-        2 responses: 1, 2
-            word for word
-        3
-            added between “Dear councillors, I” and “oppose the plan to”: strongly
-
-      GROUP 2: 2 responses with passage 1
-        0
-            word for word
-        4
-            left out of passage 1, word 4: support
-            added between “Dear councillors, I” and “the plan to close”: question
-
-      """,
-  )
 }
 
 test "a letter's paragraphs are left out or quoted, as any passage's are" with scenarios {
@@ -654,40 +644,37 @@ test "a letter's paragraphs are left out or quoted, as any passage's are" with s
   ambulances = "Ambulances would have to go round by the ring road at rush hour."
   residents = "Nobody asked the residents before these drawings were published last spring."
   letter = [opening, deliveries, ambulances, residents].join("\n\n")
-  expect_with_letters(
-    "",
-    [("Pick your reasons", letter)],
-    [
-      (1, [opening, deliveries, residents].join("\n\n")),
-      (1, [opening, ambulances, residents].join("\n\n")),
-      (1, [opening, deliveries, residents].join("\n\n")),
-      (1, "My father is ill. {ambulances}"),
-    ],
+  batches: List<(Int, Text)> = [
+    (1, [opening, deliveries, residents].join("\n\n")),
+    (1, [opening, ambulances, residents].join("\n\n")),
+    (1, [opening, deliveries, residents].join("\n\n")),
+    (1, "My father is ill. {ambulances}"),
+  ]
+
+  expect output_of(batches, letters: [("Pick your reasons", letter)]) == """
+    4 responses, 128 words: 124 shared and 4 individual
+
+    PASSAGE 1 (Pick your reasons): 3 supporters, 0 word for word and 3 with changes; quoted in part by 1 more
+        {opening}
+
+        {deliveries}
+
+        {ambulances}
+
+        {residents}
+
+    GROUP 1: 3 responses with passage 1
+      2 responses: 0, 2
+          left out of passage 1, words 27-39: Ambulances would have to […] road at rush hour.
+      1
+          left out of passage 1, words 14-26: Deliveries would take twice […] cannot bear the cost.
+
+    GROUP 2: 1 response with no passage
+      3
+          added before “Ambulances would have to”: My father is ill.
+          quoted from passage 1, words 27-39: Ambulances would have to […] road at rush hour.
+
     """
-      4 responses, 128 words: 124 shared and 4 individual
-
-      PASSAGE 1 (Pick your reasons): 3 supporters, 0 word for word and 3 with changes; quoted in part by 1 more
-          {opening}
-
-          {deliveries}
-
-          {ambulances}
-
-          {residents}
-
-      GROUP 1: 3 responses with passage 1
-        2 responses: 0, 2
-            left out of passage 1, words 27-39: Ambulances would have to […] road at rush hour.
-        1
-            left out of passage 1, words 14-26: Deliveries would take twice […] cannot bear the cost.
-
-      GROUP 2: 1 response with no passage
-        3
-            added before “Ambulances would have to”: My father is ill.
-            quoted from passage 1, words 27-39: Ambulances would have to […] road at rush hour.
-
-      """,
-  )
 }
 
 test "a mistake among the letters exits with 1, and a missing file of them with 2" with scenarios {
@@ -723,7 +710,7 @@ test "a header alone supplies no letters" with scenarios {
 
 test "a found passage beside a supplied letter is an addition" with scenarios {
   batches: List<(Int, Text)> = [(1, mill_road), (3, "{mill_road} {bypass}"), (4, trade)]
-  expect_with_letters("", [("Parents", mill_road)], batches, """
+  expect output_of(batches, letters: [("Parents", mill_road)]) == """
     8 responses, 205 words: 205 shared and 0 individual
 
     PASSAGE 1 (Parents): 4 supporters, 1 word for word and 3 with changes
@@ -747,7 +734,7 @@ test "a found passage beside a supplied letter is an addition" with scenarios {
       0
           word for word
 
-    """)
+    """
 }
 
 test "--json names a letter, and the blank that a part fills" with scenarios {
@@ -763,12 +750,13 @@ test "--json names a letter, and the blank that a part fills" with scenarios {
     (1, "{start} St Luke's {end} Eve Ross"),
     (1, "{start} Hillside Infants {end} {long_ending}"),
   ]
-  expect_with_letters("--json", [("Crossing", "{start} [school] {end} [name]")], batches, """
+  letters: List<(Str, Text)> = [("Crossing", "{start} [school] {end} [name]")]
+  expect output_of(batches, "--json", letters: letters) == """
     \{"passage":1,"letter":"Crossing","supporters":2,"word_for_word":0,"filled_in":1,"words":15,"text":"{start} [school] {end} [name]"}
     \{"response":"0",{opening},\{"blank":"[school]","words":2,"text":"St Luke's "},{middle},\{"blank":"[name]","words":2,"text":"Eve Ross\\n"}]}
     \{"response":"1",{opening},\{"blank":"[school]","words":2,"text":"Hillside Infants "},{middle},\{"words":11,"text":"{long_ending}\\n"}]}
 
-    """)
+    """
 }
 
 test "those who only fill in a letter's blanks aren't with changes" with scenarios {
@@ -795,7 +783,7 @@ test "those who only fill in a letter's blanks aren't with changes" with scenari
   })
 
   texts[1] = texts[1].replace("I support", "I do not support")
-  expect_with_letters("", [("Safer Streets", letter)], texts.map(text => (1, text)), """
+  expect output_of(texts.map(text => (1, text)), letters: [("Safer Streets", letter)]) == """
     4 responses, 151 words: 112 shared and 39 individual
 
     PASSAGE 1 (Safer Streets): 4 supporters, 1 word for word, 2 only filled in and 1 with changes
@@ -823,7 +811,7 @@ test "those who only fill in a letter's blanks aren't with changes" with scenari
           filled in [number]: nearly forty
           filled in [name] [address]: Mrs Joan Mary Clark Flat 2, The Old Library, 17 Station Approach
 
-    """)
+    """
 }
 
 const approval: Text = "I {plan} {reasons}"
@@ -838,7 +826,7 @@ test "--brief lists together those whose additions were all short" with scenario
     "{approval} It took me ten minutes to cross on Monday.",
   ]
 
-  expect_output("--brief 3", texts.map(text => (1, text)), """
+  expect output_of(texts.map(text => (1, text)), "--brief 3") == """
     6 responses, 179 words: 162 shared and 17 individual
 
     PASSAGE 1: 6 supporters, 2 word for word and 4 with changes
@@ -852,7 +840,7 @@ test "--brief lists together those whose additions were all short" with scenario
       5
           added after “approve it this year.”: It took me ten minutes to cross on Monday.
 
-    """)
+    """
 }
 
 test "--brief keeps a longer addition, and says after it that others were left out" with scenarios {
@@ -866,7 +854,7 @@ test "--brief keeps a longer addition, and says after it that others were left o
     (1, "{baker} {trade}\nFlo Cole"),
   ]
 
-  expect_output("--brief 4", batches, """
+  expect output_of(batches, "--brief 4") == """
     8 responses, 146 words: 112 shared and 34 individual
 
     PASSAGE 1: 8 supporters, 3 word for word and 5 with changes
@@ -885,7 +873,7 @@ test "--brief keeps a longer addition, and says after it that others were left o
       6
           added before “Our shops cannot survive”: {baker}
 
-    """)
+    """
 }
 
 test "--brief keeps what was left out, and a short response of the writer's own" with scenarios {
@@ -897,7 +885,7 @@ test "--brief keeps what was left out, and a short response of the writer's own"
     (1, "No thanks."),
     (1, ""),
   ]
-  expect_output("--brief 5", batches, """
+  expect output_of(batches, "--brief 5") == """
     9 responses, 171 words: 167 shared and 4 individual
 
     PASSAGE 1: 7 supporters, 5 word for word and 2 with changes
@@ -918,7 +906,7 @@ test "--brief keeps what was left out, and a short response of the writer's own"
       8
           blank
 
-    """)
+    """
 }
 
 test "--brief keeps what was filled in, and a signer isn't only filled in" with scenarios {
@@ -930,7 +918,7 @@ test "--brief keeps what was filled in, and a signer isn't only filled in" with 
     (1, "{elm}\nThanks!"),
     (1, "Hello!\n{oak}"),
   ]
-  expect_with_letters("--brief 2", [("Safer Streets", letter)], batches, """
+  expect output_of(batches, "--brief 2", letters: [("Safer Streets", letter)]) == """
     4 responses, 88 words: 76 shared and 12 individual
 
     PASSAGE 1 (Safer Streets): 4 supporters, 0 word for word, 1 only filled in and 3 with changes
@@ -947,13 +935,13 @@ test "--brief keeps what was filled in, and a signer isn't only filled in" with 
       0
           filled in [street]: Oak Lane
 
-    """)
+    """
 }
 
 test "--brief keeps words that were added from a passage" with scenarios {
   condition = "only if the bus route is put back first, as was promised."
   run_on = "{approval.trim_suffix(".")}, {condition}"
-  expect_output("--brief 20", [(7, approval), (2, run_on), (1, "{run_on}\nAnn Webb")], """
+  expect output_of([(7, approval), (2, run_on), (1, "{run_on}\nAnn Webb")], "--brief 20") == """
     10 responses, 308 words: 306 shared and 2 individual
 
     PASSAGE 1: 10 supporters, 7 word for word and 3 with changes
@@ -973,12 +961,12 @@ test "--brief keeps words that were added from a passage" with scenarios {
           added from passage 2, words 1-12, after “approve it this year.”: {condition}
           short additions not shown
 
-    """)
+    """
 }
 
 test "--brief keeps an inserted \"not\"" with scenarios {
   against = approval.replace("I support", "I do not support")
-  expect_output("--brief 3", [(4, approval), (1, "{against}\nAnn Webb")], """
+  expect output_of([(4, approval), (1, "{against}\nAnn Webb")], "--brief 3") == """
     5 responses, 139 words: 135 shared and 4 individual
 
     PASSAGE 1: 5 supporters, 4 word for word and 1 with changes
@@ -991,19 +979,19 @@ test "--brief keeps an inserted \"not\"" with scenarios {
           added between “I” and “support the plan to”: do not
           short additions not shown
 
-    """)
+    """
 }
 
 test "--json ignores --brief" with scenarios {
   whole = `"group":1,"supports":[1],"parts":[{"passage":1,"first_word":1,"words":14,`
     + "\"text\":\"{trade}\\n\"}"
-  expect_output("--brief 2 --json", [(2, trade), (1, "{trade}\nAnn Webb")], """
+  expect output_of([(2, trade), (1, "{trade}\nAnn Webb")], "--brief 2 --json") == """
     \{"passage":1,"supporters":3,"word_for_word":2,"words":14,"text":"{trade}"}
     \{"response":"0",{whole}]}
     \{"response":"1",{whole}]}
     \{"response":"2",{whole},\{"words":2,"text":"Ann Webb\\n"}]}
 
-    """)
+    """
 }
 
 test "--brief takes only a whole number from 1 up" with scenarios {
@@ -1021,7 +1009,7 @@ test "a word before one letter isn't taken for the first of the next" with scena
   pool = "please do not close the pool where all of our children learn to swim"
   road = "the road is not wide enough for a bus lane as well as parking"
   both = "the {pool} {road.replace("the road", "the main road")}"
-  expect_output("", [(1, both), (3, "{pool}"), (4, "{road}")], """
+  expect output_of([(1, both), (3, "{pool}"), (4, "{road}")]) == """
     8 responses, 128 words: 126 shared and 2 individual
 
     PASSAGE 1: 5 supporters, 4 word for word and 1 with changes
@@ -1043,7 +1031,7 @@ test "a word before one letter isn't taken for the first of the next" with scena
           added before “please do not close”: the
           added between “the” and “road is not wide”: main
 
-    """)
+    """
 }
 
 const objection = "I am writing to object to the proposed closure"
@@ -1061,7 +1049,7 @@ test "a letter is found whole, though individuals open as it does" with scenario
     (1, "{objection}. Sell the mayor's car instead."),
   ]
 
-  expect_output("", batches, """
+  expect output_of(batches) == """
     8 responses, 227 words: 161 shared and 66 individual
 
     PASSAGE 1: 3 supporters, 3 word for word and 0 with changes; quoted in part by 2 more
@@ -1085,7 +1073,7 @@ test "a letter is found whole, though individuals open as it does" with scenario
       7
           wrote: {objection}. Sell the mayor's car instead.
 
-    """)
+    """
 }
 
 test "a letter is found whole, though individuals close as it does" with scenarios {
@@ -1101,7 +1089,7 @@ test "a letter is found whole, though individuals close as it does" with scenari
     (1, "I cycle instead. Thank {thanks}"),
   ]
 
-  expect_output("", batches, """
+  expect output_of(batches) == """
     8 responses, 181 words: 134 shared and 47 individual
 
     PASSAGE 1: 3 supporters, 3 word for word and 0 with changes; quoted in part by 2 more
@@ -1125,12 +1113,12 @@ test "a letter is found whole, though individuals close as it does" with scenari
       7
           wrote: I cycle instead. Thank {thanks}
 
-    """)
+    """
 }
 
 test "--brief keeps \"do not\" where the writers are divided on the first word" with scenarios {
   rest = "{plan} {reasons}"
-  expect_output("--brief 3", [(4, "I {rest}"), (4, "We {rest}"), (1, "I do not {rest}")], """
+  expect output_of([(4, "I {rest}"), (4, "We {rest}"), (1, "I do not {rest}")], "--brief 3") == """
     9 responses, 245 words: 234 shared and 11 individual
 
     PASSAGE 1: 9 supporters, 0 word for word and 9 with changes
@@ -1144,7 +1132,7 @@ test "--brief keeps \"do not\" where the writers are divided on the first word" 
       8
           added before “support the plan to”: I do not
 
-    """)
+    """
 }
 
 test "--brief keeps what's in a whole letter's first or last sentence" with scenarios {
@@ -1160,7 +1148,7 @@ test "--brief keeps what's in a whole letter's first or last sentence" with scen
     "Never close {demand}.\nCy Park",
   ]
 
-  expect_with_letters("--brief 3", [("Parents", letter)], texts.map(text => (1, text)), """
+  expect output_of(texts.map(text => (1, text)), "--brief 3", letters: [("Parents", letter)]) == """
     7 responses, 109 words: 98 shared and 11 individual
 
     PASSAGE 1 (Parents): 7 supporters, 1 word for word and 6 with changes
@@ -1179,12 +1167,12 @@ test "--brief keeps what's in a whole letter's first or last sentence" with scen
           added before “Close Mill Road to”: Never
           short additions not shown
 
-    """)
+    """
 }
 
 test "--brief keeps what's in a quote's sentence" with scenarios {
   batches: List<(Int, Text)> = [(4, approval), (1, "We don't {plan}"), (1, "{approval}\nDi Shaw")]
-  expect_output("--brief 3", batches, """
+  expect output_of(batches, "--brief 3") == """
     6 responses, 149 words: 145 shared and 4 individual
 
     PASSAGE 1: 5 supporters, 4 word for word and 1 with changes; quoted in part by 1 more
@@ -1201,14 +1189,14 @@ test "--brief keeps what's in a quote's sentence" with scenarios {
           added before “support the plan to”: We don't
           quoted from passage 1, words 2-11: {plan}
 
-    """)
+    """
 }
 
 test "those who tick different boxes are listed apart, by the blank's number" with scenarios {
   (view, ballot) = ("My view on the plan to close Mill Road:", "[ ] Support [ ] Oppose")
   (yes, no) = ("{view} [x] Support [ ] Oppose\nSent by", "{view} [ ] Support [x] Oppose\nSent by")
   batches: List<(Int, Text)> = [(1, "{yes} Ann"), (2, "{no} Ann"), (1, "{yes} Bob")]
-  expect_with_letters("", [("Ballot", "{view} {ballot}\nSent by [name]")], batches, """
+  expect output_of(batches, letters: [("Ballot", "{view} {ballot}\nSent by [name]")]) == """
     4 responses, 60 words: 52 shared and 8 individual
 
     PASSAGE 1 (Ballot): 4 supporters, 0 word for word, 4 only filled in and 0 with changes
@@ -1227,7 +1215,7 @@ test "those who tick different boxes are listed apart, by the blank's number" wi
           filled in [ ] (passage 1, blank 1): [x]
           filled in [name]: Bob
 
-    """)
+    """
 }
 
 test "those who put \"not\" in parallel sentences are listed apart, by the word" with scenarios {
@@ -1240,7 +1228,7 @@ test "those who put \"not\" in parallel sentences are listed apart, by the word"
     (1, "{mill} {oak} Thank you."),
   ]
 
-  expect_output("", batches, """
+  expect output_of(batches) == """
     10 responses, 244 words: 240 shared and 4 individual
 
     PASSAGE 1: 10 supporters, 7 word for word and 3 with changes
@@ -1256,7 +1244,7 @@ test "those who put \"not\" in parallel sentences are listed apart, by the word"
       9
           added after “and close Oak Lane.”: Thank you.
 
-    """)
+    """
 }
 
 test "a letter that's sent twice doesn't support its opposite" with scenarios {
@@ -1269,37 +1257,33 @@ test "a letter that's sent twice doesn't support its opposite" with scenarios {
     "{against}\n\n> {against}",
   ]
 
-  expect_with_letters(
-    "",
-    [("For", approval), ("Against", against)],
-    texts.map(text => (1, text)),
+  letters: List<(Str, Text)> = [("For", approval), ("Against", against)]
+  expect output_of(texts.map(text => (1, text)), letters: letters) == """
+    5 responses, 216 words: 162 shared and 54 individual
+
+    PASSAGE 1 (For): 3 supporters, 2 word for word and 1 with changes
+        {approval}
+
+    PASSAGE 2 (Against): 3 supporters, 2 word for word and 1 with changes
+        {against}
+
+    GROUP 1: 2 responses with passage 1
+      0
+          word for word
+      1
+          added after “approve it this year.”: {approval}
+
+    GROUP 2: 2 responses with passage 2
+      2
+          word for word
+      4
+          added after “reject it this year.”: {against}
+
+    GROUP 3: 1 response with passages 1, 2
+      3
+          word for word
+
     """
-      5 responses, 216 words: 162 shared and 54 individual
-
-      PASSAGE 1 (For): 3 supporters, 2 word for word and 1 with changes
-          {approval}
-
-      PASSAGE 2 (Against): 3 supporters, 2 word for word and 1 with changes
-          {against}
-
-      GROUP 1: 2 responses with passage 1
-        0
-            word for word
-        1
-            added after “approve it this year.”: {approval}
-
-      GROUP 2: 2 responses with passage 2
-        2
-            word for word
-        4
-            added after “reject it this year.”: {against}
-
-      GROUP 3: 1 response with passages 1, 2
-        3
-            word for word
-
-      """,
-  )
 }
 
 test "a file with semicolons, another text column and no ids is listed by row" with scenarios {
@@ -1351,7 +1335,7 @@ test "a repeated id exits with 1, and gives its line" with scenarios {
 
 test "a lower --run and --min find a short text that two send" with scenarios {
   bus: Text = "Give us back the number 9 bus."
-  expect_output("--run 3 --min 2", [(1, bus), (1, "Plant more trees."), (1, bus)], """
+  expect output_of([(1, bus), (1, "Plant more trees."), (1, bus)], "--run 3 --min 2") == """
     3 responses, 17 words: 14 shared and 3 individual
 
     PASSAGE 1: 2 supporters, 2 word for word and 0 with changes
@@ -1365,25 +1349,25 @@ test "a lower --run and --min find a short text that two send" with scenarios {
       1
           wrote: Plant more trees.
 
-    """)
+    """
 }
 
 test "a sentence that two writers each repeat three times isn't shared" with scenarios {
   thrice = "I {plan} I {plan} I {plan}"
-  expect_output("", [(2, thrice)], """
+  expect output_of([(2, thrice)]) == """
     2 responses, 66 words: 0 shared and 66 individual
 
     GROUP 1: 2 responses with no passage
       2 responses: 0, 1
           wrote: {thrice}
 
-    """)
+    """
 }
 
 test "a sentence that's moved within a passage is shown" with scenarios {
   moved = "It will make the walk to school safer for our children. I {plan} "
     + "Please approve it this year."
-  expect_output("", [(5, approval), (1, moved)], """
+  expect output_of([(5, approval), (1, moved)]) == """
     6 responses, 162 words: 162 shared and 0 individual
 
     PASSAGE 1: 6 supporters, 5 word for word and 1 with changes
@@ -1395,13 +1379,13 @@ test "a sentence that's moved within a passage is shown" with scenarios {
       5
           moved within passage 1, words 1-11: I {plan}
 
-    """)
+    """
 }
 
 test "a greeting before words that the passage repeats gets the word's number" with scenarios {
   opening = "I think that the council should go ahead and close"
   letter = "{opening} Mill Road. {opening} Oak Lane."
-  expect_output("", [(4, letter), (1, "Dear Sir, {letter}")], """
+  expect output_of([(4, letter), (1, "Dear Sir, {letter}")]) == """
     5 responses, 122 words: 120 shared and 2 individual
 
     PASSAGE 1: 5 supporters, 4 word for word and 1 with changes
@@ -1413,7 +1397,7 @@ test "a greeting before words that the passage repeats gets the word's number" w
       4
           added before “I think that the” (passage 1, before word 1): Dear Sir,
 
-    """)
+    """
 }
 
 // This is one of README.md's limits.
@@ -1429,7 +1413,7 @@ test "a stock opening that's half of a short letter makes a supporter" with scen
     (1, "{objection}. Stop."),
   ]
 
-  expect_output("", batches, """
+  expect output_of(batches) == """
     11 responses, 174 words: 120 shared and 54 individual
 
     PASSAGE 1: 7 supporters, 5 word for word and 2 with changes
@@ -1455,7 +1439,7 @@ test "a stock opening that's half of a short letter makes a supporter" with scen
       10
           wrote: {objection}. Stop.
 
-    """)
+    """
 }
 
 // This is one of README.md's limits.
@@ -1463,7 +1447,7 @@ test "someone who sends a letter with and without its \"not\" supports just the 
     with scenarios {
   against = "I do not {plan} {reasons}"
   batches: List<(Int, Text)> = [(1, approval), (1, "{against}\n\n> {approval}")]
-  expect_with_letters("", [("For", approval), ("Against", against)], batches, """
+  expect output_of(batches, letters: [("For", approval), ("Against", against)]) == """
     2 responses, 83 words: 56 shared and 27 individual
 
     PASSAGE 1 (For): 1 supporter, 1 word for word and 0 with changes
@@ -1480,5 +1464,5 @@ test "someone who sends a letter with and without its \"not\" supports just the 
       1
           added after “approve it this year.”: {approval}
 
-    """)
+    """
 }
