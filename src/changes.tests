@@ -1,30 +1,14 @@
-import ./chooser
-import ./common_runs { CommonRuns }
-import ./separation
-import ./samples { corpus_of, letters_of, sent }
+import ./samples { first_changes, numbered, numbered_words, sent }
 import ./span { Direction }
 
 const letter: List<Text> = [
   "a", "b", "c", "d", "e", "f", "g", "h", "i", "j", "k", "l", "m", "n", "o", "p",
 ]
 
-// Returns how a response changes the letter, which nine others sent as it is. Runs have three
-// words.
+// Returns how a response changes the letter, which nine others sent as it is.
 fn changes_in(response: Str) -> List<Text> {
-  corpus = corpus_of(sent([(1, "{response}"), (9, letter.join(" "))]))
-  found = chooser.find(corpus, CommonRuns.find(corpus, 3, 3))
-  of_account(corpus, accounts.of_responses(corpus, found)[0], found).map(change => match change {
-    :added(own, _, _) => "added {corpus.text_of(own).trim()}"
-    :filled(own, _) => "filled {corpus.text_of(own).trim()}"
-    :inserted(excerpt, _, _) => "inserted {words_of(excerpt)}"
-    :joined(excerpt, _) => "joined {words_of(excerpt)}"
-    :left_out(excerpt) => "left out {words_of(excerpt)}"
-    :moved(excerpt) => "moved {words_of(excerpt)}"
-    :quoted(excerpt) => "quoted {words_of(excerpt)}"
-  })
+  first_changes(sent([(1, "{response}"), (9, letter.join(" "))]), run_size: 3)
 }
-
-fn words_of(excerpt: Excerpt) -> Text { letter[excerpt.span.start..excerpt.span.end].join(" ") }
 
 test "case and punctuation aren't changes" {
   expect changes_in("A, B: c d e f g h i j k l m n o P!").is_empty()
@@ -90,20 +74,12 @@ test "a stretch that's left out is all that's shown, if two words stay on either
     == ["left out {letter[start..end].join(" ")}"]
 }
 
-// Returns a response's changes to a letter, with runs of five words. The letter has a blank at each
-// end, so every writer has their own words there.
-fn changes_to(original: [Text], response: [Text]) -> List<Text> {
+// Returns a response and then nine copies of the original, each between a name and a street of its
+// writer's own.
+fn addressed(original: [Text], response: [Text]) -> List<Text> {
   versions = [response.join(" ")] + List.filled(9, original.join(" "))
-  corpus = corpus_of(List.filled_by(10, i => "name{i} {versions[i]} street{i}"))
-  found = chooser.find(corpus, CommonRuns.find(corpus, 5, 3))
-  of_account(corpus, accounts.of_responses(corpus, found)[0], found).map(change => match change {
-    :added(own, _, _) => "added {corpus.text_of(own).trim()}"
-    :left_out(gap) => "left out {found[gap.passage].text_of(corpus, gap.span)}"
-    else => "something else"
-  })
+  List.filled_by(10, i => "name{i} {versions[i]} street{i}")
 }
-
-fn words_named(prefix: Str, size: Int) -> List<Text> { List.filled_by(size, i => "{prefix}{i}") }
 
 fn sentence(words: [Text]) -> List<Text> { words[..words.size - 1] + ["{words[words.size - 1]}."] }
 
@@ -115,7 +91,7 @@ fn with_echo(
   echo: Int,
   own: [Text],
 ) -> (List<Text>, List<Text>, List<Text>) {
-  (body, end) = (words_named("body", 20), words_named("end", from_end))
+  (body, end) = (numbered_words("body", 1, 20), numbered_words("end", 1, from_end))
   match side {
     :forward => (sentence(body), sentence(end[..echo] + own), end)
     :backward => (sentence(end), sentence(own + end[from_end - echo..]), body)
@@ -125,8 +101,8 @@ fn with_echo(
 test "an inserted sentence is one addition, however it echoes a letter's first or last words" {
   (side, from_end, own_size) = (each(Direction.all), each(1..=8), each(1, 4, 12))
   for echo in 0..from_end {
-    (before, middle, after) = with_echo(side, from_end, echo, words_named("own", own_size))
-    expect changes_to(before + after, before + middle + after)
+    (before, middle, after) = with_echo(side, from_end, echo, numbered_words("own", 1, own_size))
+    expect first_changes(addressed(before + after, before + middle + after), 5)
       == ["added name0", "added {middle.join(" ")}", "added street0"]
   }
 }
@@ -134,8 +110,8 @@ test "an inserted sentence is one addition, however it echoes a letter's first o
 test "a deleted sentence is all that's left out, however it echoes a letter's first or last words" {
   (side, from_end, own_size) = (each(Direction.all), each(2..=8), each(1, 4, 12))
   for echo in 0..from_end {
-    (before, middle, after) = with_echo(side, from_end, echo, words_named("middle", own_size))
-    expect changes_to(before + middle + after, before + after)
+    (before, middle, after) = with_echo(side, from_end, echo, numbered_words("middle", 1, own_size))
+    expect first_changes(addressed(before + middle + after, before + after), 5)
       == ["added name0", "left out {middle.join(" ")}", "added street0"]
   }
 }
@@ -143,12 +119,13 @@ test "a deleted sentence is all that's left out, however it echoes a letter's fi
 test "an echo doesn't hide the letter's words in mid-sentence, or in a letter that's cut short" {
   (from_end, kept, own_size) = (each(2..=8), each(2..=8), each(1, 2, 12))
   if kept > from_end { return }
-  (body, end, mark) = (words_named("body", 20), words_named("end", from_end), each("", "."))
+  (body, end, mark) =
+    (numbered_words("body", 1, 20), numbered_words("end", 1, from_end), each("", "."))
   start = body[..19] + ["{body[19]}{mark}"]
   for echo in 1..kept {
-    left_out = [end[..echo], words_named("other", echo)].map(opening => {
-      own = opening + words_named("own", own_size - 1) + ["last{mark}"]
-      changes_to(start + end, start + own + end[..kept])
+    left_out = [end[..echo], numbered_words("other", 1, echo)].map(opening => {
+      own = opening + numbered_words("own", 1, own_size - 1) + ["last{mark}"]
+      first_changes(addressed(start + end, start + own + end[..kept]), 5)
         .filter(change => change.starts_with("left out"))
         .sum(change => change.words().count() - 2)
     })
@@ -162,19 +139,6 @@ test "an echo doesn't hide the letter's words in mid-sentence, or in a letter th
   }
 }
 
-// Returns a response's changes to a supplied letter, with runs of five words.
-fn changes_to_supplied(original: Str, response: Str) -> List<Text> {
-  var corpus = corpus_of(["{response}"])
-  letters = letters_of(["{original}"], edit corpus)
-  found = separation.separate(corpus, 5, 3, letters)
-  found.changes[0].map(change => match change {
-    :added(own, _, _) => "added {corpus.text_of(own).trim()}"
-    :filled(own, fill) => "{fill.label(found.passages)} {corpus.text_of(own).trim()}"
-    :left_out(gap) => "left out {corpus.citation(letters[0], gap.span).trim()}"
-    else => "something else"
-  })
-}
-
 // Each of these has stretches between its blanks that are too short to be a run, and the last has
 // no others.
 const forms: List<Text> = [
@@ -186,7 +150,7 @@ const forms: List<Text> = [
 // Splits a form into its words and blanks, and gives what's sent for each and what that's shown as.
 fn filled_out(form: Str, size: Int) -> (List<Text>, List<Text>, List<Text?>) {
   parts = form.words().map(part => "{part}")
-  own = List.filled_by(parts.size, i => words_named("own{i}x", size).join(" "))
+  own = List.filled_by(parts.size, i => numbered("own{i}x", 1, size))
   sent_parts =
     List.filled_by(parts.size, i => if parts[i].starts_with("[") { own[i] } else { parts[i] })
   lines = List.filled_by(parts.size, i => {
@@ -203,13 +167,13 @@ test "one word that's inserted, left out or replaced is all that's shown beside 
     if parts[at - 1..at + 1].any(part => part.starts_with("[")) { continue }
     (before, after) = (lines[..at].filter_map(line => line), lines[at..].filter_map(line => line))
     (start, end) = (unedited[..at].join(" "), unedited[at + 1..].join(" "))
-    expect changes_to_supplied(form, "{start} not {parts[at]} {end}")
+    expect first_changes(["{start} not {parts[at]} {end}"], 5, [form])
       == before + ["added not"] + after
 
     if parts[at + 1].starts_with("[") { continue }
     left_out = before + ["left out {parts[at]}"]
-    expect changes_to_supplied(form, "{start} {end}") == left_out + after
-    expect changes_to_supplied(form, "{start} not {end}") == left_out + ["added not"] + after
+    expect first_changes(["{start} {end}"], 5, [form]) == left_out + after
+    expect first_changes(["{start} not {end}"], 5, [form]) == left_out + ["added not"] + after
   }
 }
 
@@ -219,12 +183,12 @@ test "a blank that's overfilled, or has lost the word beside it, doesn't affect 
   for at, part in parts {
     var edited = copy unedited
     if part.starts_with("[") {
-      edited[at] = words_named("long", each(11, 30)).join(" ")
-      expect changes_to_supplied(form, edited.join(" "))
+      edited[at] = numbered("long", 1, each(11, 30))
+      expect first_changes([edited.join(" ")], 5, [form])
         == (lines[..at] + [some("added {edited[at]}")] + lines[at + 1..]).filter_map(line => line)
     } else {
       edited[at] = "not"
-      changes = changes_to_supplied(form, edited.join(" "))
+      changes = first_changes([edited.join(" ")], 5, [form])
       expect changes.filter(change => change.starts_with("left out")) == ["left out {part}"]
       expect changes.filter(change => change.starts_with("["))
         == (lines[..max(at - 1, 0)] + lines[min(at + 2, lines.size)..]).filter_map(line => line)
@@ -241,21 +205,20 @@ test "an edit elsewhere doesn't change how blanks are filled, whatever words the
   )
 
   response = form.replace("[x]", x).replace("[y]", y)
-  expect changes_to_supplied(form, response).join(" | ") == shown
-  expect changes_to_supplied(form, response.replace("f", "not f")).join(" | ")
+  expect first_changes([response], 5, [form]).join(" | ") == shown
+  expect first_changes([response.replace("f", "not f")], 5, [form]).join(" | ")
     == "added not | {shown}"
 }
 
 test "a writer's sentence isn't broken up by a word that's missing from after its blank" {
   start = "a b c d e f g h i j k l."
-  expect changes_to_supplied("{start} [x] I urge you.", "{start} Every day I cycle.")
+  expect first_changes(["{start} Every day I cycle."], 5, ["{start} [x] I urge you."])
     == ["left out I urge you.", "added Every day I cycle."]
 }
 
 test "a letter's last words are found beyond a blank and a sentence that's left out" {
   (start, middle) = ("a b c d e f g h i j k l", "m n o p q r.")
-  expect changes_to_supplied(
-    "{start} [x]. {middle} Yours truly [y]",
-    "{start} own. Yours truly Ann",
-  ) == ["left out {middle}", "added own.", "[y] Ann"]
+  form = "{start} [x]. {middle} Yours truly [y]"
+  expect first_changes(["{start} own. Yours truly Ann"], 5, [form])
+    == ["left out {middle}", "added own.", "[y] Ann"]
 }

@@ -1,71 +1,59 @@
-import ./samples { corpus_of, letters_of, sent }
+import ./samples { corpus_of, first_changes, sent }
 import ./separation { separate }
 
 const pool = "please do not close the pool where all of our children learn to swim"
 const road = "the road is not wide enough for a bus lane as well as parking"
-
-// Returns the first response's changes, with each addition as its words.
-fn changes_in(texts: [Text], supplied: [Text] = []) -> List<Text> {
-  var corpus = corpus_of(texts)
-  letters = letters_of(supplied, edit corpus)
-  separate(corpus, 5, 3, letters).changes[0].map(change => match change {
-    :added(own, _, _) => "{corpus.text_of(own).trim()}"
-    :filled(own, _) => "[{corpus.text_of(own).trim()}]"
-    :inserted(_, _, _) => "(inside)"
-    :joined(_, _) => "(joined)"
-    :left_out(_) => "(left out)"
-    :moved(_) | :quoted(_) => "(something else)"
-  })
-}
 
 // Either letter may be the more popular, and either or both may be supplied. That decides whether
 // one is joined to the other, so those changes are left out here.
 fn changes_in_any_order(response: Text, first: Text = pool, second: Text = road) -> List<Text> {
   texts = sent([(1, response), (each(4, 6), first), (5, second)])
   supplied = [first, second].filter(_ => each(false, true))
-  changes_in(texts, if each(false, true) { supplied } else { supplied.reversed() })
-    .filter(change => change != "(joined)")
+  first_changes(texts, 5, if each(false, true) { supplied } else { supplied.reversed() })
+    .filter(change => not change.starts_with("joined "))
 }
 
 test "a letter opens at the nearer of two words, if another letter is between them" {
   inserted = each("main", "very old and very busy main")
   expect changes_in_any_order("the {pool} {road.replace("the", "the {inserted}")}")
-    == ["the", inserted]
+    == ["added the", "added {inserted}"]
 }
 
 test "that goes for several words, and with other additions beside them" {
   edited = road.replace("the road", "the old road really")
   expect changes_in_any_order("the road {pool} and {edited}")
-    == ["the road", "and", "old", "really"]
+    == ["added the road", "added and", "added old", "added really"]
 }
 
 test "a letter closes at the nearer of two words as well" {
   expect changes_in_any_order("{road.replace("parking", "free parking")} {pool} parking")
-    == ["free", "parking"]
+    == ["added free", "added parking"]
 }
 
 test "a letter is still inside another that has no nearer first or last word" {
-  expect changes_in_any_order(road.replace("the", "the {pool} main")) == ["(inside)", "main"]
+  expect changes_in_any_order(road.replace("the", "the {pool} main"))
+    == ["inserted {pool}", "added main"]
   expect changes_in_any_order(road.replace("parking", "free {pool} parking"))
-    == ["free", "(inside)"]
+    == ["added free", "inserted {pool}"]
 }
 
 test "a clause that's only sent inside a letter stays there" {
   (clause, rest) = ("do not think that anyone who lives near here could", "support {road}")
   texts = sent([(1, "I {clause} as I do {rest}"), (3, "I {clause} {rest}"), (9, "I {rest}")])
-  expect changes_in(texts) == ["(inside)", "as I do"]
+  expect first_changes(texts, 5) == ["inserted {clause}", "added as I do"]
 }
 
 test "a text is a letter if it's sent beside the other, though never alone" {
   texts =
     sent([(1, "the {pool} {road.replace("the", "the main")}"), (3, "{road}. {pool}"), (9, road)])
-  expect changes_in(texts) == ["the", "main"]
+  expect first_changes(texts, 5) == ["added the", "added main"]
 }
 
 test "a letter's blanks are still filled once its opening has moved" {
   letter = "{road} on [street] today"
   response = "the {pool} {letter.replace("the", "the main").replace("[street]", "Oak Lane")}"
-  expect changes_in([response], [pool, letter]) == ["the", "(joined)", "main", "[Oak Lane]"]
+  expect first_changes([response], 5, [pool, letter])
+    == ["added the", "joined {pool}", "added main", "[street] Oak Lane"]
 }
 
 test "a word that was taken from the other letter is given back" {
@@ -75,7 +63,7 @@ test "a word that was taken from the other letter is given back" {
   )
 
   expect changes_in_any_order("{first} and {road.replace("the", "the main")}", first)
-    == ["and", "main"]
+    == ["added and", "added main"]
 }
 
 test "a letter isn't printed with the spelling of the words that it gave up" {

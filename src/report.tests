@@ -1,4 +1,4 @@
-import ./samples { corpus_of, letters_of, sent }
+import ./samples { corpus_of, letters_of, numbered, sent }
 
 const letter = "a b c d e f g h i j k l m n o p q r s t u v w x y z aa bb"
 
@@ -82,10 +82,6 @@ type Step = send(Campaign, Lines) | put_off_line(Campaign) | own_word | end_sent
 
 // A stretch of a response. It's a word of the writer's own if it has no campaign.
 data Stretch { campaign: Campaign?, first: Int, last: Int, ends_sentence: Bool = false }
-
-fn numbered(prefix: Str, first: Int, last: Int) -> Text {
-  List.filled_by(last - first + 1, i => "{prefix}{first + i}").join(" ")
-}
 
 // Each line is sent at most once, and so is each own word, which never follows another.
 fn stretches_of(steps: [Step]) -> List<Stretch> {
