@@ -1,3 +1,5 @@
+import ./report { report_on }
+import ./samples { sent }
 import ./supplied { held }
 
 // The letters differ by one word at each of the offsets that are drawn.
@@ -60,4 +62,9 @@ test "further words are another letter's just if it takes more of them, even as 
 test "a letter that only lacks words of one that's supported is a second copy of that" {
   expect held(["a b c not d e f", "a b c d e f"], "a b c not d e f. a b c d e f.")
     == ["supports 1: a b c not d e f."]
+}
+
+test "a second copy of a supplied letter is an addition, however many send two" {
+  expect report_on(sent([(4, "a b c d e f a b c d e f")]), ["a b c d e f"])
+    .ends_with("r3\n      added after “c d e f”: a b c d e f\n")
 }

@@ -1,3 +1,6 @@
+import ./report { report_on }
+import ./samples { numbered, sent }
+
 fn words_of(text: Str) -> List<Text> {
   var found = List<Text>()
   each_word(text, (start, end) => found.push(text[start..end]))
@@ -48,4 +51,45 @@ test "every ASCII letter and digit is in exactly one word" (text: Text) {
   letters = text.bytes.filter(byte => byte.is_letter() or byte.is_digit())
   expect words_of(text).join("").bytes.filter(byte => byte.is_letter() or byte.is_digit())
     == letters
+}
+
+test "the shape of an apostrophe isn't a change" {
+  expect report_on(sent([(3, "we don't want a new road"), (1, "we don‘t want a new road")]))
+    .contains("4 supporters, 4 word for word")
+}
+
+const signs: List<Text> = ["", "<", ">", "+", "=", "-", "<=", ">=", "=-", "+/-"]
+
+// The number goes after this many of a line's words.
+fn with_number(number: Str, at: Int) -> Text {
+  "{numbered("a", 1, 4)}\n{numbered("b", 1, at)} {number} {numbered("b", at + 1, 4)}"
+}
+
+test "nobody is word for word who adds, drops or changes a number's sign" {
+  (number, at) = (each("5", "0.5%", ".5", "£5", "٥", "½"), each(1..=4))
+  for original in signs {
+    for changed in signs {
+      (text, edited) = (with_number(original + number, at), with_number(changed + number, at))
+      expect report_on(sent([(4, text), (1, edited)]))
+        .contains("5 supporters, {if changed == original { 5 } else { 4 }} word for word")
+    }
+  }
+}
+
+test "a minus sign is a change however it's typed, but the way that it's typed isn't" {
+  typed = with_number(each("‐5", "‑5", "–5", "﹣5", "－5", "-\u{200e}5", "(-5)"), 2)
+  expect report_on(sent([(4, with_number("5", 2)), (1, typed)])).contains(", 4 word for word")
+  expect report_on(sent([(4, with_number("-5", 2)), (1, typed)])).contains(", 5 word for word")
+}
+
+test "signs before a line's first word aren't a change" {
+  (marks, line_break) = (each(signs) + each("", " ", " > "), each("\n", "\r\n", "\r", "\u{2028}"))
+  expect report_on(sent([(4, "1 a b 2 c d"), (1, "{marks}1 a b{line_break}{marks}2 c d")]))
+    .contains("5 supporters, 5 word for word")
+}
+
+test "a supplied letter keeps a sign that most drop" {
+  report = report_on(sent([(9, with_number("5", 2))]), [with_number("-5", 2)])
+  expect report.contains("PASSAGE 1 (L1): 9 supporters, 0 word for word")
+  expect report.ends_with("left out of passage 1, word 7: -\n")
 }
