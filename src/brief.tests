@@ -32,7 +32,7 @@ test "a word that's inserted in a letter is shown, wherever it stands" {
   expect own_words_shown("Hello! {words.join(" ")} Ann", 9) == [inserted]
 }
 
-test "so is one in a quote, or beside another letter that's inside the first" {
+test "an inserted word is shown in a quote, or beside a letter that's inside another" {
   expect own_words_shown("Well, m n o not p q r. Ann", 9) == ["Well,", "not"]
   expect own_words_shown("a b c d e f. Not {second} Ann. g h i j k l.", 9) == ["Not", "Ann."]
 }

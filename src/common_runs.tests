@@ -6,7 +6,7 @@ test "repeating a phrase in one response doesn't make it common" {
   expect CommonRuns.find(corpus_of(["save it save it save it", "close it"]), 2, 2).count() == 0
 }
 
-test "it finds what a search of every response finds" (drawn: List<List<Token>>) {
+test "the common runs are what a search of every response finds" (drawn: List<List<Token>>) {
   corpus = corpus_of(drawn.map(words => words.map(word => word.name).join(" ")))
   common = CommonRuns.find(corpus, 2, 3)
   for response in corpus.responses {

@@ -19,13 +19,13 @@ test "a letter opens at the nearer of two words, if another letter is between th
     == ["added the", "added {inserted}"]
 }
 
-test "that goes for several words, and with other additions beside them" {
+test "a letter opens at the nearer of two phrases, though other additions are beside them" {
   edited = road.replace("the road", "the old road really")
   expect changes_in_any_order("the road {pool} and {edited}")
     == ["added the road", "added and", "added old", "added really"]
 }
 
-test "a letter closes at the nearer of two words as well" {
+test "a letter closes at the nearer of two words, if another letter is between them" {
   expect changes_in_any_order("{road.replace("parking", "free parking")} {pool} parking")
     == ["added free", "added parking"]
 }

@@ -76,7 +76,7 @@ test "a mistake among the letters is refused, with its line" {
   expect letters_in("name,text\nA,\"a b\nc\"\n{row}\n") == expected
 }
 
-test "so is a file of letters that has the wrong header, or isn't UTF-8" {
+test "a file of letters is refused if it has the wrong header, or isn't UTF-8" {
   expect letters_in("") == `line 1: the header has no column "name"`
   expect letters_in("\nname,body\n") == `line 2: the header has no column "text"`
   expect letters_in(concat(["name,text\ncaf", [0xe9]])).starts_with("line 2 isn't UTF-8")

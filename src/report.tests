@@ -74,7 +74,7 @@ test "a paragraph that's moved to different places is listed apart" {
   expect entries_of(["{b} {a} {c}", "{b} {c} {a}", "{b} {a} {c}"], ["{a} {b} {c}"]) == [[0, 2], [1]]
 }
 
-test "so are two orders in which the same words come after the letter's end" {
+test "two orders in which the same words come after the letter's end are listed apart" {
   (a, b, c) = ("a1 a2 a3 not a4 a5 a6", numbered("b", 1, 6), numbered("c", 1, 6))
   supplied = ["{numbered("a", 1, 6)} {b} {c}"]
   expect entries_of(["{b} {c} {a}", "{c} {a} {b}"], supplied) == [[0], [1]]

@@ -33,7 +33,10 @@ fn plainly_counted(responses: [List<Word>], run_size: RunSize) -> List<(Int, Int
   runs.map((_, run) => (run.0, run.1.size))
 }
 
-test "it counts as the plain version does" (drawn: List<List<FewWords>>, run_size: SmallRun) {
+test "the table counts as the plain version does" (
+  drawn: List<List<FewWords>>,
+  run_size: SmallRun,
+) {
   responses: List<List<Word>> = drawn.map(response => response.map(word => u32(word)))
   expect counted(responses, run_size) == plainly_counted(responses, run_size)
 }

@@ -229,7 +229,7 @@ test "how a response counts for a supplied letter never depends on the others" (
   expect verdicts(texts, supplied) == texts.map(text => verdicts([text], supplied)[0])
 }
 
-test "that holds if a blank is only filled once a letter's opening has been mended" {
+test "a blank that's only filled once an opening is mended doesn't depend on the others" {
   supplied: List<Text> = ["a [x] b c d e f g h", "a i j k l m n o"]
   texts = sent([(1, "a i j k l m n o a p q r s b c d e f g h"), (each(0, 3), "p q r s")])
   expect verdicts(texts, supplied)[0] == [(0, :only_filled_in), (1, :only_filled_in)]
@@ -269,7 +269,7 @@ test "a letter with just its blanks filled has no other change, and its own word
   expect unshown.size >= letters[letters.size - 1].span.size()
 }
 
-test "that holds whatever marks or words touch a blank" {
+test "a filled copy is never with changes, whatever marks or words touch its blank" {
   marks = ["", " ", "\n", "-", " -", " -£", "£", "<", " + ", "'s", "x", "5", ".", "%", "-5", " -5"]
   (before, line_start) = (each(marks), each(" ", "\n"))
   for after in marks {
