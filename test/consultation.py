@@ -1,36 +1,23 @@
 #!/usr/bin/env python3
 """Makes up a consultation of 50,000 responses, and checks the built program's answer against what
 each writer really did. With a number as its argument, it prints that many responses instead."""
-import csv
 import itertools
 import json
-import os
-import random
 import re
-import subprocess
 import sys
-import time
 
-rng = random.Random(1)
+from helpers import (
+    letters,
+    rng,
+    run,
+    save_responses,
+    sentence,
+    stock_phrases,
+    vocabulary,
+    write_csv,
+)
 
-# As in English, a few words are very common. "not" is kept for the writers who insert it.
-vocabulary = [f"w{rank}" for rank in range(20_000)]
-weights = list(itertools.accumulate(1 / (rank + 1) for rank in range(len(vocabulary))))
-
-
-def phrase(size):
-    return rng.choices(vocabulary, cum_weights=weights, k=size)
-
-
-stock_phrases = [phrase(7) for _ in range(20)]
-
-
-def sentence():
-    opening = rng.choice(stock_phrases) if rng.random() < 0.1 else ["I"]
-    return " ".join(opening + phrase(rng.randint(10, 20))) + "."
-
-
-letters = [[sentence() for _ in range(size)] for size in (18, 25, 10, 14, 5, 20)]
+# How many writers pick each of the letters, in proportion.
 popularity = [35, 20, 12, 8, 4, 1]
 
 
@@ -56,25 +43,6 @@ def respond():
         sentences.insert(rng.randint(0, len(sentences)), additions[0])
 
     return " ".join(sentences), letter, additions
-
-
-def write_csv(file, texts):
-    writer = csv.writer(file)
-    writer.writerow(["ref", "text"])
-    writer.writerows(enumerate(texts))
-
-
-def save_responses(texts):
-    with open("responses.csv", "w", newline="") as file:
-        write_csv(file, texts)
-
-
-def run(*options):
-    start = time.monotonic()
-    command = [os.environ["PROGRAM"], "responses.csv", "--id", "ref", *options]
-    output = subprocess.run(command, check=True, stdout=subprocess.PIPE, timeout=60).stdout
-    print(f"{options} took {time.monotonic() - start:.1f} s")
-    return output.decode()
 
 
 def check_json(responses):

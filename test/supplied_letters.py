@@ -1,16 +1,10 @@
 #!/usr/bin/env python3
 """Supplies 50 letters with blanks to a made-up consultation of 50,000 responses, and checks the
 built program's answer against what each writer really did."""
-import csv
 import json
 import re
 
-from consultation import letters, phrase, rng, run, save_responses, sentence
-
-
-def save_letters(texts):
-    with open("letters.csv", "w", newline="") as file:
-        csv.writer(file).writerows([("name", "text"), *enumerate(texts)])
+from helpers import letters, phrase, rng, run, save_letters, save_responses, sentence
 
 
 def with_blanks(sentences):
