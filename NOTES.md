@@ -24,16 +24,17 @@ These go by the passages and shared words that were found. README.md gives the l
 9. The table of runs holds locations and counts, and copies no text.
 
 ## Other rules
-These are the finer rules, which README.md doesn't give. A passage is either a *letter*, which is
-supplied by `--letters`, or is *found* among the responses.
+These are the finer rules, which README.md doesn't give. A passage is either a *letter*, which here
+is always one that's supplied by `--letters`, or is *found* among the responses.
 
 ### Input and words
 - The header decides whether the separator is a comma, a semicolon, a tab or a bar, by which gives
-  it the text column. An empty cell is a blank response, and an empty line is skipped.
+  it the text column. An empty cell is a blank response, and an empty line is skipped. A file is
+  refused if two columns have one name, even if neither is read.
 - The letters' columns are always `name` and `text`, whatever `--text` and `--id` say. Names are
   compared as ids are. Letters have the same words if only case, punctuation or blanks differ.
 - Invisible characters, and the shape of an apostrophe or a hyphen, aren't changes.
-- An emoji, `%`, `&`, a currency sign or a non-ASCII symbol is a word. So is each character of a
+- A one-character emoji, `%`, `&`, a currency sign or a non-ASCII symbol is a word. So is each character of a
   script that has no spaces, and a whole response that has only punctuation. `--brief` counts words
   as the totals do.
 - A hyphen or an en dash is a number's minus if it's straight before the number, and not straight
